@@ -1,0 +1,35 @@
+// What the organizers list: topics, tables, interpreters, participants and spare cards.
+// Everything refers to a topic or a table by its index, which is one less than its printed number.
+
+pub type Count = Int where 0 <= it <= 0xffff_ffff
+pub type PositiveCount = Int where 1 <= it <= 0xffff_ffff
+
+pub data Topic { name: Text, question: Text? = none }
+
+// The seats are for participants, spare cards and interpreters. The facilitator's is extra.
+pub data Table { seats: PositiveCount, is_accessible: Bool = false, facilitator: Text? = none }
+
+// A language has one spelling throughout a consultation, so languages can be compared with `==`.
+pub data Interpreter { name: Text, language: Text }
+
+pub type Need = access | interpreter
+pub data Needs { access: Bool = false, language: Text? = none }
+
+// The wishes are topics, with the favorite first.
+pub data Participant { name: Text, wishes: List<Size> = [], needs: Needs = Needs {} }
+
+// A request for spare cards whose routes meet these needs.
+pub data SpareOrder { count: Count, needs: Needs = Needs {} }
+
+pub data Consultation {
+  rounds: PositiveCount,
+  topics: List<Topic>,
+  tables: List<Table>,
+  interpreters: List<Interpreter> = [],
+  participants: List<Participant> = [],
+  spare_orders: List<SpareOrder> = [],
+}
+
+pub fn Consultation.seat_count(self) -> Int { @tables.sum(table => Int(table.seats)) }
+
+pub fn Consultation.spares_ordered(self) -> Int { @spare_orders.sum(order => Int(order.count)) }

@@ -1,0 +1,66 @@
+import ./consultation { Interpreter, Participant, Table, Topic }
+
+// Ana needs an accessible table, and Beto needs the interpreter.
+fn small_event() -> Consultation {
+  Consultation {
+    rounds: 2,
+    topics: [Topic { name: "Agua" }, Topic { name: "Salud" }],
+    tables: [Table { seats: 3, is_accessible: true }, Table { seats: 2 }, Table { seats: 2 }],
+    interpreters: [Interpreter { name: "Elisa", language: "Kreyòl" }],
+    participants: [
+      Participant { name: "Ana", needs: Needs { access: true } },
+      Participant { name: "Beto", needs: Needs { language: "Kreyòl" } },
+    ],
+  }
+}
+
+// The third guest is a spare card, and the third table is closed.
+fn small_draft() -> Draft {
+  Draft {
+    guests: [
+      Guest { needs: Needs { access: true }, route: [0, 0] },
+      Guest { needs: Needs { language: "Kreyòl" }, route: [0, 0] },
+      Guest { needs: Needs {}, route: [1, 1] },
+    ],
+    agendas: [[0, 1], [1, 0], []],
+    stations: [0],
+  }
+}
+
+fn is_accepted(change: fn(edit Draft)) -> Bool {
+  var draft = small_draft()
+  change(edit draft)
+  Plan.of(small_event(), draft) is not none
+}
+
+test "a sound draft becomes a plan, with rosters that match its routes" {
+  plan = Plan.of(small_event(), small_draft()) else panic("the draft is sound")
+  expect plan.roster(0, 1) == [0, 1]
+  expect plan.roster(1, 0) == [2]
+  expect plan.roster(2, 0) == []
+}
+
+test "a draft that leaves out a participant or a need is refused" {
+  expect not is_accepted(draft => draft.guests.truncate(1))
+  expect not is_accepted(draft => draft.guests[0].needs.access = false)
+}
+
+test "a draft without exactly one seat per round is refused" {
+  expect not is_accepted(draft => draft.guests[2].route = [1])
+  expect not is_accepted(draft => draft.guests[2].route = [1, 1, 1])
+  expect not is_accepted(draft => draft.guests[2].route = [1, 2])
+  expect not is_accepted(draft => draft.guests[2].route = [1, 3])
+}
+
+test "a draft that repeats a topic is refused" {
+  expect not is_accepted(draft => draft.guests[0].route = [0, 1])
+  expect not is_accepted(draft => draft.agendas[1] = [0, 0])
+}
+
+test "spare cards and interpreters count toward a table's size" {
+  expect not is_accepted(draft => draft.guests[2].route = [0, 0])
+  expect is_accepted(draft => {
+    draft.guests[2].route = [0, 0]
+    draft.stations[0] = none
+  })
+}
