@@ -19,6 +19,7 @@ pub type Plan { pub readonly event: Consultation, pub readonly draft: Draft }
   claim has_one_seat_per_round(@event, @draft)
   claim never_repeats_a_topic(@event, @draft)
   claim fits_the_tables(@event, @draft)
+  claim spares_keep_their_promises(@event, @draft)
 
 // Nobody is left out, and nobody's needs are forgotten.
 pub fn is_complete(event: Consultation, draft: Draft) -> Bool {
@@ -61,6 +62,28 @@ pub fn fits_the_tables(event: Consultation, draft: Draft) -> Bool {
   }
 }
 
+// Whether a table meets one of these needs. A need that the person doesn't have is always met.
+fn is_met(event: Consultation, draft: Draft, needs: Needs, need: Need, table: Size) -> Bool {
+  require table < event.tables.size, draft.stations.size == event.interpreters.size
+
+  match need {
+    :access => not needs.access or event.tables[table].is_accessible
+    :interpreter => needs.language is none or any at, interpreter in event.interpreters {
+      draft.stations[at] == table and needs.language == interpreter.language
+    }
+  }
+}
+
+// A participant may have to go without, but a spare card that can't meet its needs isn't printed.
+pub fn spares_keep_their_promises(event: Consultation, draft: Draft) -> Bool {
+  require is_complete(event, draft), has_one_seat_per_round(event, draft)
+
+  draft.guests[event.participants.size..].all(spare => spare.route.all(table => {
+    is_met(event, draft, spare.needs, :access, table)
+      and is_met(event, draft, spare.needs, :interpreter, table)
+  }))
+}
+
 // Returns none if the draft breaks a rule.
 pub fn Plan.of(take event: Consultation, take draft: Draft) -> Plan? {
   claim if result is some(plan) { plan.event == old event and plan.draft == old draft }
@@ -69,6 +92,7 @@ pub fn Plan.of(take event: Consultation, take draft: Draft) -> Plan? {
     and has_one_seat_per_round(event, draft)
     and never_repeats_a_topic(event, draft)
     and fits_the_tables(event, draft)
+    and spares_keep_their_promises(event, draft)
   if keeps_rules { Plan { event, draft } } else { none }
 }
 
@@ -87,4 +111,62 @@ pub fn Plan.roster(self, table: Size, round: Size) -> List<Size> {
   }
 
   roster
+}
+
+// Returns the rounds in which a guest goes without something that they need.
+pub fn Plan.rounds_without(self, guest: Size, need: Need) -> List<Size> {
+  require guest < @draft.guests.size
+
+  // Every shortage is found, and no other.
+  claim every round in 0..@event.rounds { result.has(round) == @goes_without(guest, need, round) }
+  claim every round in result { round < @event.rounds }
+
+  Guest { needs, route } = @draft.guests[guest]
+  var rounds = List<Size>()
+  for round, table in route {
+    if not is_met(@event, @draft, needs, need, table) { rounds.push(round) }
+  }
+
+  rounds
+}
+
+// What a shortage is, in terms that share no code with the functions above.
+spec fn Plan.goes_without(self, guest: Size, need: Need, round: Size) -> Bool {
+  needs = @draft.guests[guest].needs
+  table = @draft.guests[guest].route[round]
+  match need {
+    :access => needs.access and not @event.tables[table].is_accessible
+    :interpreter => needs.language is some(language) and every at, station in @draft.stations {
+      if station == table { @event.interpreters[at].language != language }
+    }
+  }
+}
+
+pub data Shortage { guest: Size, need: Need, rounds: List<Size> }
+
+spec fn is_listed(shortages: [Shortage], guest: Size, need: Need, round: Size) -> Bool {
+  any listed in shortages {
+    listed.guest == guest and listed.need == need and listed.rounds.has(round)
+  }
+}
+
+pub fn Plan.shortages(self) -> List<Shortage> {
+  // Whoever needs an interpreter or an accessible table always has one, or is on this list.
+  claim every guest in 0..@draft.guests.size {
+    every need in Need.all {
+      every round in 0..@event.rounds {
+        if @goes_without(guest, need, round) { is_listed(result, guest, need, round) }
+      }
+    }
+  }
+
+  var shortages = List<Shortage>()
+  for guest in 0..@draft.guests.size {
+    for need in Need.all {
+      rounds = @rounds_without(guest, need)
+      if not rounds.is_empty() { shortages.push(Shortage { guest, need, rounds }) }
+    }
+  }
+
+  shortages
 }

@@ -64,3 +64,21 @@ test "spare cards and interpreters count toward a table's size" {
     draft.stations[0] = none
   })
 }
+
+test "a spare card that promises what its route lacks is refused" {
+  expect not is_accepted(draft => draft.guests[2].needs.access = true)
+  expect not is_accepted(draft => draft.guests[2].needs.language = "Kreyòl")
+}
+
+test "each need that isn't met is a shortage, with its rounds" {
+  var event = small_event(), draft = small_draft()
+  expect Plan.of(event, draft)?.shortages() == []
+
+  draft.agendas[1] = [0, 1]
+  draft.guests[0].route = [0, 1]
+  event.interpreters[0].language = "Mapudungun"
+  expect Plan.of(event, draft)?.shortages() == [
+    Shortage { guest: 0, need: :access, rounds: [1] },
+    Shortage { guest: 1, need: :interpreter, rounds: [0, 1] },
+  ]
+}
