@@ -1,0 +1,168 @@
+// Lays out the room: which tables are open, and where each interpreter stays.
+//
+// Topics play no part here. A table's topic changes each round, so a seating that meets everyone's
+// needs once can meet them in every round.
+import ./allotment { Group, Zone, allot, groups_of }
+import ./consultation { Consultation }
+
+pub data Room {
+  is_open: List<Bool>,
+  stations: List<Size?>,  // Each interpreter's table, unless they're off duty.
+}
+
+// What a layout falls short on, with the most important first.
+data Flaws {
+  unmet_needs: Int = 0,
+  spare_loss: Int = 0,
+  off_duty: Int = 0,       // Each interpreter on duty lets their listeners meet more people.
+  shared_tables: Int = 0,  // Interpreters who sit together talk over each other.
+}
+
+Flaws is Ordered
+
+// Before it settles for a shortage, the search tries every layout of a room that's this small.
+const few_interpreters = 6
+const max_layouts = 50_000
+
+// Returns none if there aren't enough seats for the participants.
+pub fn lay_out(event: Consultation) -> Room? {
+  room = Room {
+    is_open: List.filled(event.tables.size, true),
+    stations: List.filled(event.interpreters.size, none),
+  }
+
+  groups = groups_of(event)
+  wanted = wanted_interpreters(event, groups)
+  flaws = try room.flaws(event, groups, wanted)
+
+  var search = Search { event, groups, wanted, room, flaws }
+  search.station_interpreters()
+  if wanted.size <= few_interpreters {
+    var layouts_left = max_layouts
+    search.try_every_layout(room, wanted, edit layouts_left)
+  }
+
+  search.room
+}
+
+// Returns what a table offers its guests, once its interpreters have sat down.
+pub fn Room.zone(self, event: Consultation, table: Size) -> Zone {
+  var languages = List<Text>()
+  for at, station in @stations {
+    if station == table { languages.push(event.interpreters[at].language) }
+  }
+
+  seats = if @is_open[table] { event.tables[table].seats - languages.size } else { 0 }
+  Zone { seats, is_accessible: event.tables[table].is_accessible, languages }
+}
+
+// Leaves out the interpreters of a language who would outnumber its listeners.
+fn wanted_interpreters(event: Consultation, groups: [Group]) -> List<Size> {
+  var wanted = List<Size>()
+  for at, interpreter in event.interpreters {
+    language = interpreter.language
+    listeners = groups.filter(group => group.needs.language == language).sum(group => group.count)
+    if event.interpreters[..at].count(other => other.language == language) < listeners {
+      wanted.push(at)
+    }
+  }
+
+  wanted
+}
+
+// Returns none if the layout can't be used.
+fn Room.flaws(self, event: Consultation, groups: [Group], wanted: [Size]) -> Flaws? {
+  // Tables with no interpreter are pooled, so that a large room takes no longer to allot.
+  var zones: List<Zone> = [
+    Zone { seats: 0, is_accessible: false },
+    Zone { seats: 0, is_accessible: true },
+  ]
+  var shared_tables = 0
+  for table in 0..event.tables.size {
+    zone = @zone(event, table)
+    if zone.languages.is_empty() {
+      zones[if zone.is_accessible { 1 } else { 0 }].seats += zone.seats
+      continue
+    }
+
+    if zone.seats < 1 or Set.of(zone.languages).size < zone.languages.size { return none }
+    shared_tables += zone.languages.size - 1
+    zones.push(zone)
+  }
+
+  allotment = try allot(groups, zones)
+  Flaws {
+    unmet_needs: allotment.unmet,
+    spare_loss: allotment.spare_loss,
+    off_duty: wanted.count(interpreter => @stations[interpreter] is none),
+    shared_tables,
+  }
+}
+
+// Returns the open tables that are worth trying for an interpreter: each that already has one, and
+// one of each other kind. Accessible tables come last, to keep their seats for those who need them.
+fn Room.possible_stations(self, event: Consultation) -> List<Size> {
+  var tables = List<Size>(), kinds = Set<(Int, Bool)>()
+  for at, table in event.tables {
+    if not @is_open[at] { continue }
+    if @stations.has(at) or kinds.add((table.seats, table.is_accessible)) { tables.push(at) }
+  }
+
+  tables.sorted_by(at => (event.tables[at].is_accessible, -event.tables[at].seats))
+}
+
+type Search { event: read Consultation, groups: [Group], wanted: [Size], room: Room, flaws: Flaws }
+
+fn Search.adopt_if_better(edit self, take room: Room) {
+  flaws = room.flaws(@event, @groups, @wanted) else return
+  if flaws < @flaws {
+    @room = room
+    @flaws = flaws
+  }
+}
+
+// Moves one interpreter to the table where they do the most good.
+fn Search.move_interpreter(edit self, interpreter: Size) {
+  for table in @room.possible_stations(@event) {
+    var room = @room
+    room.stations[interpreter] = table
+    @adopt_if_better(room)
+  }
+}
+
+// Moves interpreters and exchanges their places, for as long as that helps.
+fn Search.station_interpreters(edit self) {
+  wanted = @wanted
+  while @flaws != Flaws {} {
+    before = @flaws
+    for interpreter in wanted { @move_interpreter(interpreter) }
+    for at, interpreter in wanted {
+      if @flaws == Flaws {} { return }
+      for other in wanted[..at] {
+        var room = @room
+        room.stations.swap(interpreter, other)
+        @adopt_if_better(room)
+      }
+    }
+
+    if @flaws == before { return }
+  }
+}
+
+// Finds the layouts that can only be reached by moving several interpreters at once.
+fn Search.try_every_layout(edit self, room: Room, unplaced: [Size], edit layouts_left: Int) {
+  if @flaws.unmet_needs == 0 or layouts_left == 0 { return }
+
+  interpreter = unplaced.first() else {
+    layouts_left -= 1
+    return @adopt_if_better(copy room)
+  }
+
+  for table in room.possible_stations(@event) {
+    var next = copy room
+    next.stations[interpreter] = table
+    @try_every_layout(next, unplaced[1..], edit layouts_left)
+  }
+
+  @try_every_layout(room, unplaced[1..], edit layouts_left)
+}
