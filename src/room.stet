@@ -42,6 +42,7 @@ pub fn lay_out(event: Consultation) -> Room? {
     search.try_every_layout(room, wanted, edit layouts_left)
   }
 
+  search.close_unneeded_tables()
   search.room
 }
 
@@ -165,4 +166,36 @@ fn Search.try_every_layout(edit self, room: Room, unplaced: [Size], edit layouts
   }
 
   @try_every_layout(room, unplaced[1..], edit layouts_left)
+}
+
+// A table that's only open to make room for more topics should have at least this many
+// participants.
+const smallest_discussion = 3
+
+// Fuller tables give everyone more neighbors, so this closes each table that nobody would miss,
+// beginning with the smallest, and among equals with the last.
+fn Search.close_unneeded_tables(edit self) {
+  event = @event
+  tables_for_topics = event.topics.size.ceil_div(event.rounds)
+  keep_open = max(1, min(tables_for_topics, event.participants.size / smallest_discussion))
+  tables = List.filled_by(event.tables.size, at => Size(at))
+  for table in tables.sorted_by(at => (event.tables[at].seats, -at)) {
+    if @room.is_open.count(is_open => is_open) <= keep_open { return }
+    @try_closing(table)
+  }
+}
+
+fn Search.try_closing(edit self, table: Size) {
+  var room = @room
+  room.is_open[table] = false
+  displaced = @wanted.filter(interpreter => room.stations[interpreter] == table)
+  for interpreter in displaced { room.stations[interpreter] = none }
+  flaws = room.flaws(@event, @groups, @wanted) else return
+
+  var trial = Search { event: @event, groups: @groups, wanted: @wanted, room, flaws }
+  for interpreter in displaced { trial.move_interpreter(interpreter) }
+  if trial.flaws <= @flaws {
+    @flaws = trial.flaws
+    @room = take trial.room
+  }
 }

@@ -1,4 +1,4 @@
-import ./consultation { Interpreter, Needs, Participant, Table }
+import ./consultation { Interpreter, Needs, Participant, SpareOrder, Table }
 import ./samples { crowd, numbered_topics }
 
 fn event_with(tables: [Table], languages: [Str], participants: [Participant]) -> Consultation {
@@ -41,3 +41,27 @@ test "an interpreter is off duty if nobody needs them, or there's no seat for th
 }
 
 expect lay_out(event_with([Table { seats: 2 }], [], crowd(3))) is none
+
+test "tables that nobody would miss stay closed, beginning with the smallest" {
+  tables = [Table { seats: 2 }, Table { seats: 8 }, Table { seats: 8 }, Table { seats: 8 }]
+  expect lay_out(event_with(tables, [], crowd(10)))?.is_open == [false, true, true, false]
+}
+
+test "a table stays open for a need, a spare card or a topic" {
+  tables = [Table { seats: 8 }, Table { seats: 4, is_accessible: true }]
+  event = event_with(tables, [], crowd(6))
+  expect lay_out(event)?.is_open == [true, false]
+
+  participants = crowd(5) + crowd(1, Needs { access: true })
+  expect lay_out(Consultation { ..event, participants })?.is_open == [true, true]
+  expect lay_out(Consultation { ..event, spare_orders: [SpareOrder { count: 3 }] })?.is_open
+    == [true, true]
+  expect lay_out(Consultation { ..event, topics: numbered_topics(2) })?.is_open == [true, true]
+}
+
+test "an interpreter moves to let a table close" {
+  tables = [Table { seats: 8 }, Table { seats: 8, is_accessible: true }]
+  participants = crowd(1, creole) + crowd(1, Needs { access: true })
+  expect lay_out(event_with(tables, ["Kreyòl"], participants))
+    == Room { is_open: [false, true], stations: [1] }
+}
