@@ -18,6 +18,16 @@ pub data Needs { access: Bool = false, language: Text? = none }
 // The wishes are topics, with the favorite first.
 pub data Participant { name: Text, wishes: List<Size> = [], needs: Needs = Needs {} }
 
+// How much it matters that they get a topic, where meeting a neighbor again costs 1.
+pub fn Participant.worth_of(self, topic: Size) -> Int {
+  rank = @wishes.find(topic) else return 0
+  match rank {
+    0 => 5
+    1 => 4
+    else => 3
+  }
+}
+
 // A request for spare cards whose routes meet these needs.
 pub data SpareOrder { count: Count, needs: Needs = Needs {} }
 
