@@ -1,0 +1,92 @@
+import ./consultation { Needs, SpareOrder, Table }
+import ./samples { Sketch, crowd, numbered_topics }
+
+// The fewest needs that can go unmet in one round, found by trying every seat for everyone. This
+// shares no code with the planner. `free` has each table's free seats, and `spoken` its languages.
+fn fewest_unmet(
+  event: Consultation,
+  placed: Size,
+  edit free: List<Int>,
+  edit spoken: List<List<Text>>,
+) -> Int {
+  interpreter = event.interpreters.get(placed)
+  participant = event.participants.get(placed - event.interpreters.size)
+  if interpreter is none and participant is none { return 0 }
+
+  var fewest = 1000
+  if interpreter is not none {
+    fewest = fewest_unmet(event, placed + 1, edit free, edit spoken)
+  }
+
+  for at, table in event.tables {
+    if free[at] == 0 { continue }
+    var unmet = 0
+    if participant is some(person) {
+      if person.needs.access and not table.is_accessible { unmet += 1 }
+      if person.needs.language is some(language) and not spoken[at].has(language) { unmet += 1 }
+    }
+
+    free[at] -= 1
+    spoken[at].push(interpreter?.language else "")
+    fewest = min(fewest, unmet + fewest_unmet(event, placed + 1, edit free, edit spoken))
+    _ = spoken[at].pop()
+    free[at] += 1
+  }
+
+  fewest
+}
+
+test "a shortage is reported only if no seating could avoid it" (sketch: Sketch) {
+  var event = sketch.event()
+
+  // The model takes exponential time.
+  event.tables.truncate(3)
+  event.interpreters.truncate(3)
+  event.participants.truncate(min(6, event.seat_count()))
+
+  var free = event.tables.map(table => Int(table.seats))
+  var spoken = List.filled(event.tables.size, List<Text>())
+  expect make_plan(event).shortages().sum(shortage => shortage.rounds.size)
+    == fewest_unmet(event, 0, edit free, edit spoken) * event.rounds
+}
+
+test "there's a plan whenever the participants fit" (sketch: Sketch) {
+  var event = sketch.event()
+  if event.participants.size > event.seat_count() {
+    expect make_plan(event) fails :too_few_seats(_, _)
+    event.participants.truncate(event.seat_count())
+  }
+
+  draft = make_plan(event).draft
+  spares = draft.guests[event.participants.size..]
+  for spare in spares {
+    orders = event.spare_orders.filter(order => order.needs == spare.needs)
+    expect spares.count(other => other.needs == spare.needs)
+      <= orders.sum(order => Int(order.count))
+  }
+
+  // An ordinary spare card is only left out of a full room.
+  ordered =
+    event.spare_orders.filter(order => order.needs == Needs {}).sum(order => Int(order.count))
+  if spares.count(spare => spare.needs == Needs {}) < ordered {
+    expect draft.guests.size + draft.stations.count(station => station is not none)
+      == event.seat_count()
+  }
+}
+
+test "a full room with one accessible table still gives a wheelchair user every topic" {
+  plan = make_plan(Consultation {
+    rounds: 3,
+    topics: numbered_topics(3),
+    tables: [Table { seats: 4, is_accessible: true }] + List.filled(4, Table { seats: 8 }),
+    participants: crowd(30) + crowd(3, Needs { access: true }),
+    spare_orders: [SpareOrder { count: 3 }],
+  })
+
+  expect plan.shortages() == [] and plan.draft.guests.size == 36
+}
+
+test "fewer topics than rounds can't be planned" {
+  event = Consultation { rounds: 3, topics: numbered_topics(2), tables: [Table { seats: 4 }] }
+  expect make_plan(event) fails :too_few_topics(2, 3)
+}
