@@ -6,12 +6,13 @@ import ./homes { Home }
 import ./plan { Guest }
 
 pub type Floor {
-  event: read Consultation,
+  pub readonly event: read Consultation,
   zones: [Zone],
-  homes: [Home],
+  pub readonly homes: [Home],
   agendas: [List<Size>],
-  tables: List<Size>,              // Each guest's table in each round, one guest after another.
-  seated: List<List<List<Size>>>,  // For each round and table, the guests who sit there.
+  tables: List<Size>,  // Each guest's table in each round, one guest after another.
+  // For each round and table, the guests who sit there.
+  pub readonly seated: List<List<List<Size>>>,
 }
 
 // Begins with everyone at their home table in every round.
@@ -34,15 +35,17 @@ pub fn Floor.guests(self) -> List<Guest> {
   })
 }
 
-fn Floor.route(self, guest: Size) -> [Size] {
+pub fn Floor.route(self, guest: Size) -> [Size] {
   @tables[guest * @event.rounds..(guest + 1) * @event.rounds]
 }
 
-fn Floor.table(self, guest: Size, round: Size) -> Size { @tables[guest * @event.rounds + round] }
+pub fn Floor.table(self, guest: Size, round: Size) -> Size {
+  @tables[guest * @event.rounds + round]
+}
 
-fn Floor.topic(self, guest: Size, round: Size) -> Size { @agendas[@table(guest, round)][round] }
+pub fn Floor.topic(self, guest: Size, round: Size) -> Size { @agendas[@table(guest, round)][round] }
 
-fn Floor.is_participant(self, guest: Size) -> Bool { guest < @event.participants.size }
+pub fn Floor.is_participant(self, guest: Size) -> Bool { guest < @event.participants.size }
 
 // If two guests swap seats in one round, either may get a topic that they have in another, so they
 // have to swap in that round too, and so on. This fills `rounds` with all of those rounds, and

@@ -1,9 +1,11 @@
 // Turns a consultation into a plan.
-import ./agendas { assign_topics }
+import ./agendas { Timing, assign_topics }
 import ./consultation { Consultation }
+import ./floor { Floor }
 import ./homes { find_homes }
-import ./plan { Draft, Guest, Plan }
-import ./room { lay_out }
+import ./mixing { MixOptions, mix, total_cost }
+import ./plan { Draft, Plan }
+import ./room { Room, lay_out }
 
 pub type Impossible =
   | too_few_topics(topics: Int, rounds: Int)
@@ -20,7 +22,7 @@ Impossible is Shown {
   }
 }
 
-pub fn make_plan(event: Consultation) -> Plan {
+pub fn make_plan(event: Consultation, options: MixOptions = MixOptions {}) -> Plan {
   // The plan is for the consultation that was asked about.
   claim if succeeds { result.event == event }
 
@@ -32,14 +34,22 @@ pub fn make_plan(event: Consultation) -> Plan {
     lay_out(event) else fail Impossible.too_few_seats(event.seat_count(), event.participants.size)
   zones = List.filled_by(event.tables.size, table => room.zone(event, table))
   homes = find_homes(event, zones)
-  agendas = assign_topics(event, zones, homes, :together)
-  guests =
-    homes.map(home => Guest { needs: home.needs, route: List.filled(event.rounds, home.table) })
 
-  // An interpreter has nothing to do at a table where nobody sits.
-  stations = room.stations.map(station => {
-    if station is some(table) and not agendas[table].is_empty() { station } else { none }
+  // Which timing is better depends on the wishes and the room, so try both.
+  candidates = Timing.all.map(timing => {
+    agendas = assign_topics(event, zones, homes, timing)
+    var floor = Floor(event, zones, homes, agendas)
+    mix(edit floor, options)
+    (total_cost(floor), Draft { guests: floor.guests(), agendas, stations: on_duty(room, agendas) })
   })
 
-  Plan.of(event, Draft { guests, agendas, stations }) else panic("the planner broke a seating rule")
+  (_, draft) = candidates.min_by(((cost, _)) => cost) else panic("there are two timings")
+  Plan.of(event, draft) else panic("the planner broke a seating rule")
+}
+
+// An interpreter has nothing to do at a table where nobody sits.
+fn on_duty(room: Room, agendas: [List<Size>]) -> List<Size?> {
+  room.stations.map(station => {
+    if station is some(table) and not agendas[table].is_empty() { station } else { none }
+  })
 }

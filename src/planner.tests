@@ -1,5 +1,8 @@
-import ./consultation { Needs, SpareOrder, Table }
+import ./consultation { Interpreter, Needs, SpareOrder, Table }
 import ./samples { Sketch, crowd, numbered_topics }
+
+// The rules don't depend on how long the mixing goes on.
+const quickly = MixOptions { tries_per_seat: 10 }
 
 // The fewest needs that can go unmet in one round, found by trying every seat for everyone. This
 // shares no code with the planner. `free` has each table's free seats, and `spoken` its languages.
@@ -46,7 +49,7 @@ test "a shortage is reported only if no seating could avoid it" (sketch: Sketch)
 
   var free = event.tables.map(table => Int(table.seats))
   var spoken = List.filled(event.tables.size, List<Text>())
-  expect make_plan(event).shortages().sum(shortage => shortage.rounds.size)
+  expect make_plan(event, quickly).shortages().sum(shortage => shortage.rounds.size)
     == fewest_unmet(event, 0, edit free, edit spoken) * event.rounds
 }
 
@@ -57,7 +60,7 @@ test "there's a plan whenever the participants fit" (sketch: Sketch) {
     event.participants.truncate(event.seat_count())
   }
 
-  draft = make_plan(event).draft
+  draft = make_plan(event, quickly).draft
   spares = draft.guests[event.participants.size..]
   for spare in spares {
     orders = event.spare_orders.filter(order => order.needs == spare.needs)
@@ -89,4 +92,65 @@ test "a full room with one accessible table still gives a wheelchair user every 
 test "fewer topics than rounds can't be planned" {
   event = Consultation { rounds: 3, topics: numbered_topics(2), tables: [Table { seats: 4 }] }
   expect make_plan(event) fails :too_few_topics(2, 3)
+}
+
+fn even_room(tables: Size, seats: Size, rounds: Size, topics: Size) -> Consultation {
+  Consultation {
+    rounds,
+    topics: numbered_topics(topics),
+    tables: List.filled(tables, Table { seats }),
+    participants: crowd(tables * seats),
+  }
+}
+
+fn neighbor_count(plan: Plan, guest: Size) -> Int {
+  var met = Set<Size>()
+  for round, table in plan.draft.guests[guest].route { met.extend(plan.roster(table, round)) }
+  met.size - 1
+}
+
+fn topics_of(plan: Plan, guest: Size) -> List<Size> {
+  route = plan.draft.guests[guest].route
+  List.filled_by(route.size, round => plan.draft.agendas[route[round]][round])
+}
+
+test "nobody meets twice in rooms where that's known to be possible" {
+  (tables, seats, rounds) = each((3, 3, 4), (4, 4, 5), (5, 5, 3), (8, 8, 3))
+  plan = make_plan(even_room(tables, seats, rounds, rounds))
+  for guest in 0..tables * seats { expect neighbor_count(plan, guest) == rounds * (seats - 1) }
+}
+
+test "everyone gets their wishes when there's room for that" {
+  var event = even_room(6, 4, 2, 4)
+  for at, edit participant in event.participants { participant.wishes = [at % 4, (at + 1) % 4] }
+  plan = make_plan(event)
+  for at, participant in event.participants {
+    expect topics_of(plan, at).sorted() == participant.wishes.sorted()
+  }
+}
+
+test "spare cards are spread over the tables" {
+  spare_orders: List<SpareOrder> = [SpareOrder { count: 4 }]
+  plan = make_plan(Consultation { ..even_room(4, 5, 3, 3), participants: crowd(16), spare_orders })
+  for table in 0..4 {
+    for round in 0..3 {
+      expect plan.roster(table, round).count(guest => guest >= 16) == 1
+    }
+  }
+}
+
+test "someone who stays with an interpreter gets new neighbors" {
+  plan = make_plan(Consultation {
+    ..even_room(5, 4, 3, 3),
+    interpreters: [Interpreter { name: "Elisa", language: "Mapudungun" }],
+    participants: crowd(1, Needs { language: "Mapudungun" }) + crowd(18),
+  })
+
+  expect plan.shortages() == [] and neighbor_count(plan, 0) == 6
+}
+
+test "the seed decides the plan" {
+  event = even_room(3, 3, 2, 2)
+  expect make_plan(event).draft == make_plan(event).draft
+  expect make_plan(event).draft != make_plan(event, MixOptions { seed: 2 }).draft
 }
