@@ -31,7 +31,12 @@ pub fn Participant.worth_of(self, topic: Size) -> Int {
 // A request for spare cards whose routes meet these needs.
 pub data SpareOrder { count: Count, needs: Needs = Needs {} }
 
+// The language of what's handed out.
+pub type PrintLanguage = spanish | english
+
 pub data Consultation {
+  title: Text = "",
+  print_in: PrintLanguage = :spanish,
   rounds: PositiveCount,
   topics: List<Topic>,
   tables: List<Table>,

@@ -1,0 +1,30 @@
+// What the readers of the two input files share.
+import text_search
+import unicode
+
+// A mistake that concerns the whole file has no line.
+pub data Mistake { line: Int?, message: Text }
+
+// Trims a text, and turns each run of spaces or line breaks into one space.
+pub fn tidy(text: Str) -> Text { unicode.words(text).join(" ") }
+
+// Keywords, topics and languages match whatever their case and accents.
+pub fn key_of(text: Str) -> Text { text_search.fold(tidy(text)) }
+
+// The people who have been listed so far. Nobody can be in two places, and two cards with the same
+// name couldn't be told apart, so each name may only be listed once.
+pub type Names { keys: Set<Text> }
+
+pub fn Names.new() -> Names { Names { keys: Set() } }
+
+pub fn Names.add(edit self, name: Str, line: Int?) {
+  if not @keys.add(unicode.name_key(name)) {
+    fail Mistake {
+      line,
+      message: "\"{name}\" is already listed. If these are two people, add something to one name",
+    }
+  }
+}
+
+expect tidy(" Ana\u{a0} María\n Soto ") == "Ana María Soto"
+expect key_of(" Kreyòl") == key_of("KREYOL")
