@@ -1,0 +1,136 @@
+// Reads the attendance list, a CSV file with a row for each participant.
+import csv
+import ./consultation { Consultation, Needs, Participant, SpareOrder, Topic }
+import ./input { Mistake, Names, key_of, tidy }
+
+// Every column is required, so that a misspelled heading can't hide anyone's needs.
+table Column  | spanish: Str {
+  name        | "nombre"
+  topics      | "temas"
+  interpreter | "intérprete"
+  accessible  | "accesible"
+}
+
+// Completes an event with the participants on its attendance list.
+pub fn add_to(take event: Consultation, text: Str) -> Consultation {
+  event.participants = read_participants(text, event) catch csv.ParseError(e) {
+    fail Mistake { line: e.line, message: "{e.kind.message()}" }
+  }
+
+  if event.participants.is_empty() { fail Mistake { line: none, message: "nobody is listed" } }
+  if event.spare_orders.is_empty() { event.spare_orders.push(usual_spares(event)) }
+  spell_languages_alike(edit event)
+  event
+}
+
+// One for every ten participants, as far as there are seats.
+fn usual_spares(event: Consultation) -> SpareOrder {
+  free_seats = event.seat_count() - event.participants.size - event.interpreters.size
+  SpareOrder { count: min(event.participants.size.ceil_div(10), max(free_seats, 0)) }
+}
+
+fn spell_languages_alike(edit event: Consultation) {
+  var spellings = Map<Text, Text>()
+  for edit interpreter in event.interpreters { respell(edit interpreter.language, edit spellings) }
+  for edit order in event.spare_orders {
+    if edit order.needs.language is some(language) { respell(edit language, edit spellings) }
+  }
+
+  for edit participant in event.participants {
+    if edit participant.needs.language is some(language) { respell(edit language, edit spellings) }
+  }
+}
+
+fn respell(edit language: Text, edit spellings: Map<Text, Text>) {
+  language = spellings.get_or_insert(key_of(language), language)
+}
+
+fn read_participants(text: Str, event: Consultation) -> List<Participant> {
+  // Only the header shows the separator, since a list of topics may have semicolons.
+  var reader = csv.reader(text, csv.guess_separator(text.trim_start().cut('\n').0))
+  if not reader.next() { return [] }
+  header = reader.row.map(heading => key_of(heading))
+  positions = Column.all.map(column => find_column(header, column, reader.line))
+
+  var names = staff_names(event), participants = List<Participant>()
+  while reader.next() {
+    row = Row { line: reader.line, cells: reader.row.map(cell => tidy(cell)), positions }
+    last_filled = row.cells.find_last_where(cell => not cell.is_empty()) else continue
+    if last_filled >= header.size { fail row.mistake("there are more cells than headings") }
+
+    participant = row.participant(event.topics)
+    names.add(participant.name, row.line)
+    participants.push(participant)
+  }
+
+  participants
+}
+
+fn find_column(header: [Text], column: Column, line: Int) -> Size {
+  headings = [key_of(column.name), key_of(column.spanish)]
+  if header.count(heading => headings.has(heading)) == 1 {
+    return header.find_where(heading => headings.has(heading)) else panic("there's one")
+  }
+
+  fail Mistake {
+    line,
+    message: "one column has to be headed \"{column.name}\" or \"{column.spanish}\"",
+  }
+}
+
+fn staff_names(event: Consultation) -> Names {
+  var names = Names()
+  for name in event.tables.filter_map(table => table.facilitator) { names.add(name, none) }
+  for interpreter in event.interpreters { names.add(interpreter.name, none) }
+  names
+}
+
+type Row { line: Int, cells: List<Text>, positions: [Size] }
+
+fn Row.mistake(self, take message: Text) -> Mistake { Mistake { line: @line, message } }
+
+// A row may leave off blank cells at its end.
+fn Row.cell(self, column: Column) -> Str { @cells.get(@positions[Int(column)]) else "" }
+
+fn Row.participant(self, topics: [Topic]) -> Participant {
+  name = @cell(:name)
+  if name.is_empty() { fail @mistake("the name is missing") }
+
+  access = yes_or_no(@cell(:accessible))
+    else fail @mistake("under \"accessible\", write yes or no, and not \"{@cell(:accessible)}\"")
+  language: Text? = match yes_or_no(@cell(:interpreter)) {
+    none => @cell(:interpreter)
+    some(false) => none
+    some(true) => fail @mistake("under \"interpreter\", write the language")
+  }
+
+  Participant { name, wishes: @wishes(topics), needs: Needs { access, language } }
+}
+
+fn yes_or_no(cell: Str) -> Bool? {
+  match key_of(cell) {
+    "yes" | "si" | "x" => true
+    "no" | "-" | "" => false
+    else => none
+  }
+}
+
+fn Row.wishes(self, topics: [Topic]) -> List<Size> {
+  var wishes = List<Size>()
+  for wish in @cell(:topics).replace("|", ";").split(';') {
+    if wish.is_blank() { continue }
+    wishes.push_unique(
+      find_topic(topics, wish.trim())
+        else fail @mistake("\"{wish.trim()}\" isn't the name or the number of a topic")
+    )
+  }
+
+  wishes
+}
+
+fn find_topic(topics: [Topic], wish: Str) -> Size? {
+  key = key_of(wish)
+  if topics.find_where(topic => key_of(topic.name) == key) is some(at) { return at }
+  number = try wish.to_int()
+  if 1 <= number <= topics.size { number - 1 } else { none }
+}
