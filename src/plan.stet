@@ -1,6 +1,8 @@
 // A seating plan, and the rules that it has to keep. The planner only proposes a Draft. Everything
 // that's printed comes from a Plan, which can't exist unless it keeps the rules.
-import ./consultation { Consultation, Need, Needs }
+import codec
+import sha256
+import ./consultation { Consultation, Interpreter, Need, Needs, Topic }
 
 // Whoever holds one card: a participant, or someone who arrives unannounced and takes a spare.
 pub data Guest {
@@ -94,6 +96,32 @@ pub fn Plan.of(take event: Consultation, take draft: Draft) -> Plan? {
     and fits_the_tables(event, draft)
     and spares_keep_their_promises(event, draft)
   if keeps_rules { Plan { event, draft } } else { none }
+}
+
+// A few letters and digits that tell one plan's papers from another's.
+pub fn Plan.code(self) -> Text {
+  codec.hex(sha256.sha256("{@event} {@draft}")[..3]).upper_ascii()
+}
+
+pub fn Plan.is_spare(self, guest: Size) -> Bool { guest >= @event.participants.size }
+
+pub fn Plan.spares(self) -> [Guest] { @draft.guests[@event.participants.size..] }
+
+pub fn Plan.open_tables(self) -> List<Size> {
+  List.filled_by(@event.tables.size, at => Size(at)).filter(at => is_open(@event, @draft, at))
+}
+
+pub fn Plan.topic(self, table: Size, round: Size) -> read Topic {
+  @event.topics[@draft.agendas[table][round]]
+}
+
+pub fn Plan.interpreters_at(self, table: Size) -> List<Interpreter> {
+  var interpreters = List<Interpreter>()
+  for at, station in @draft.stations {
+    if station == table { interpreters.push(@event.interpreters[at]) }
+  }
+
+  interpreters
 }
 
 // Returns the guests who sit at a table in a round.

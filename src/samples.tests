@@ -1,5 +1,8 @@
 // Consultations for the tests to share.
-import ./consultation { Consultation, Interpreter, Needs, Participant, SpareOrder, Table, Topic }
+import ./consultation {
+  Consultation, Interpreter, Needs, Participant, PrintLanguage, SpareOrder, Table, Topic,
+}
+import ./plan { Draft, Guest, Plan }
 
 pub fn numbered_topics(count: Size) -> List<Topic> {
   List.filled_by(count, at => Topic { name: "Topic {at + 1}" })
@@ -55,4 +58,42 @@ pub fn Sketch.event(self) -> Consultation {
   }
 
   event
+}
+
+// A plan that was made by hand. Beto has an interpreter, Dalia lacks one, and Ana lacks an
+// accessible table in round 2. One of the two spare cards has a seat, and table 3 is closed.
+pub fn handmade_plan(print_in: PrintLanguage = :english) -> Plan {
+  event = Consultation {
+    title: "Cabildo <1>",
+    print_in,
+    rounds: 2,
+    topics: [
+      Topic { name: "Agua", question: "¿De quién es?" },
+      Topic { name: "Salud" },
+      Topic { name: "Vivienda" },
+    ],
+    tables: [
+      Table { seats: 4, is_accessible: true, facilitator: "Rosa" },
+      Table { seats: 2 },
+      Table { seats: 2 },
+    ],
+    interpreters: [
+      Interpreter { name: "Elisa", language: "Kreyòl" },
+      Interpreter { name: "Iván", language: "Aymara" },
+    ],
+    participants: [
+      Participant { name: "Dalia", wishes: [2, 0], needs: Needs { language: "LSCh" } },
+      Participant { name: "Ana", wishes: [1], needs: Needs { access: true } },
+      Participant { name: "Beto", needs: Needs { language: "Kreyòl" } },
+      Participant { name: "Cai" },
+    ],
+    spare_orders: [SpareOrder { count: 2, needs: Needs { access: true } }],
+  }
+
+  routes: List<List<Size>> = [[1, 1], [0, 1], [0, 0], [1, 0]]
+  var guests =
+    List.filled_by(4, at => Guest { needs: event.participants[at].needs, route: routes[at] })
+  guests.push(Guest { needs: Needs { access: true }, route: [0, 0] })
+  Plan.of(event, Draft { guests, agendas: [[0, 1], [0, 1], []], stations: [0, none] })
+    else panic("the plan keeps the rules")
 }

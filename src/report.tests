@@ -1,0 +1,46 @@
+import ./consultation { Consultation, Interpreter, Table }
+import ./planner { make_plan }
+import ./samples { crowd, handmade_plan, numbered_topics }
+
+test "the report has the shortages, the figures and the room" {
+  plan = handmade_plan()
+  expect report(plan) == """
+    Cabildo <1> (plan {plan.code()})
+    4 participants, 1 spare card, 2 tables, 2 rounds
+
+    SHORTAGES
+    - Dalia has no LSCh interpreter in rounds 1, 2. None is listed.
+    - Ana has no accessible table in round 2.
+    - Spare cards (accessible): 2 asked for, 1 seated.
+
+    Different neighbors per person: 2.0 on average, from 2 to 2
+    Pairs who meet more than once: 0
+    First choices granted: 1 of 2
+    All choices granted: 2 of 3
+    Nobody discusses: Vivienda
+
+    Table 1: 4 seats, accessible, led by Rosa, Elisa interprets Kreyòl
+      Agua > Salud
+    Table 2: 2 seats
+      Agua > Salud
+    Table 3: 2 seats
+      not needed
+    Iván (Aymara) has no table.
+
+    """
+}
+
+test "a full table leaves no seat for the interpreter, and everyone meets again" {
+  text = report(make_plan(Consultation {
+    rounds: 2,
+    topics: numbered_topics(2),
+    tables: [Table { seats: 3 }],
+    interpreters: [Interpreter { name: "Elisa", language: "LSCh" }],
+    participants: crowd(3, Needs { language: "LSCh" }),
+  }))
+
+  expect text.count("There's no suitable seat beside one.") == 3
+  expect text.contains("Pairs who meet more than once: 3\n")
+}
+
+expect handmade_plan(:english).code() != handmade_plan(:spanish).code()
