@@ -5,8 +5,11 @@ import unicode
 // A mistake that concerns the whole file has no line.
 pub data Mistake { line: Int?, message: Text }
 
-// Trims a text, and turns each run of spaces or line breaks into one space.
-pub fn tidy(text: Str) -> Text { unicode.words(text).join(" ") }
+// Trims a text, and turns each run of spaces, line breaks and control characters into one space.
+pub fn tidy(text: Str) -> Text {
+  words = unicode.split_where(text, c => c.is_space() or c.is_unsafe_to_print())
+  words.filter(word => not word.is_empty()).join(" ")
+}
 
 // Keywords, topics and languages match whatever their case and accents.
 pub fn key_of(text: Str) -> Text { text_search.fold(tidy(text)) }
@@ -26,5 +29,5 @@ pub fn Names.add(edit self, name: Str, line: Int?) {
   }
 }
 
-expect tidy(" Ana\u{a0} María\n Soto ") == "Ana María Soto"
+expect tidy(" Ana\u{a0} María\n\u{1b}Soto ") == "Ana María Soto"
 expect key_of(" Kreyòl") == key_of("KREYOL")
