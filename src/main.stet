@@ -6,6 +6,7 @@ import file_changes
 import io
 import system
 import ./attendance
+import ./cards
 import ./consultation { Consultation }
 import ./event_file
 import ./input { Mistake }
@@ -83,8 +84,13 @@ fn run(options: Options) {
   }
 
   summary = report.report(plan)
+  papers = [
+    Paper { name: "route-cards.html", contents: cards.route_cards(plan) },
+    Paper { name: "spare-cards.html", contents: cards.spare_cards(plan) },
+    Paper { name: "report.txt", contents: summary },
+  ]
   {
-    save([Paper { name: "report.txt", contents: summary }], options)
+    save(papers, options)
     io.write_stdout(summary)
   } catch io.Error(e) {
     fail Failure { trouble: :lost_output, message: "{e.unquoted()}" }

@@ -97,3 +97,11 @@ pub fn handmade_plan(print_in: PrintLanguage = :english) -> Plan {
   Plan.of(event, Draft { guests, agendas: [[0, 1], [0, 1], []], stations: [0, none] })
     else panic("the plan keeps the rules")
 }
+
+// Returns the words on each card or sheet of a document, with a space in place of its tags.
+pub fn sections_of(html: Str) -> List<Text> {
+  html.split_text("<section").list()[1..].map(section => {
+    texts = section.split('<').map(piece => piece.cut('>').1 else "")
+    texts.join(" ").words().list().join(" ")
+  })
+}

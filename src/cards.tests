@@ -1,0 +1,23 @@
+import ./samples { handmade_plan, sections_of }
+
+test "each participant has a card, in alphabetical order, that owns up to any shortage" {
+  plan = handmade_plan()
+  top = "Cabildo &lt;1&gt; Plan {plan.code()}"
+  no_access = "No accessible table. Please tell the organizers."
+  no_interpreter = "No interpreter (LSCh). Please tell the organizers."
+  elisa = "Interpreter: Elisa (Kreyòl)"
+  expect sections_of(route_cards(plan)) == [
+    "{top} Ana Round Table Topic 1 1 Agua Accessible table 2 2 Salud {no_access}",
+    "{top} Beto Round Table Topic 1 1 Agua {elisa} 2 1 Salud {elisa}",
+    "{top} Cai Round Table Topic 1 2 Agua 2 1 Salud",
+    "{top} Dalia Round Table Topic 1 2 Agua {no_interpreter} 2 2 Salud {no_interpreter}",
+  ]
+}
+
+test "a spare card has a number, a line for a name, and what it offers" {
+  plan = handmade_plan(:spanish)
+  top = "Cabildo &lt;1&gt; Plan {plan.code()}"
+  expect sections_of(spare_cards(plan))
+    == ["{top} Reserva 1 Nombre: Ronda Mesa Tema 1 1 Agua Mesa accesible 2 1 Salud Mesa accesible"]
+  expect spare_cards(plan).contains("<html lang=\"es\">")
+}
