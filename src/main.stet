@@ -11,6 +11,7 @@ import ./consultation { Consultation }
 import ./event_file
 import ./input { Mistake }
 import ./mixing { MixOptions }
+import ./packs
 import ./planner
 import ./report
 
@@ -87,6 +88,7 @@ fn run(options: Options) {
   papers = [
     Paper { name: "route-cards.html", contents: cards.route_cards(plan) },
     Paper { name: "spare-cards.html", contents: cards.spare_cards(plan) },
+    Paper { name: "facilitator-packs.html", contents: packs.facilitator_packs(plan) },
     Paper { name: "report.txt", contents: summary },
   ]
   {

@@ -17,4 +17,15 @@
   .card { display: inline-block; width: 91mm; min-height: 80mm; padding: 5mm; border: 1px dashed #666; vertical-align: top; break-inside: avoid }
   .card th:not(:last-child) { width: 14mm }
   .card .table { font-size: 22pt; font-weight: bold; line-height: 1 }
+
+  .sheet + .sheet { break-before: page }
+  .sheet h2 { margin: 5mm 0 1mm; font-size: 12pt }
+  .sheet p { margin: 1mm 0 }
+  .sheet .blank { margin-top: 7mm }
+  .roster { break-inside: avoid; font-size: 10pt }
+  .roster td { padding-block: 1mm }
+  .roster th:first-child { width: 16mm }
+  .roster th:last-child { width: 26mm }
+  .notes { height: 48mm; border: 1px solid }
+  @media screen { .sheet { margin: 10mm 0 20mm } }
 </style>
