@@ -26,13 +26,19 @@ fn card(plan: Plan, guest: Size, top: Html) -> Html {
     rows.push("<tr><td>{round + 1}</td><td class=\"table\">{table + 1}</td><td>{topic}</td></tr>\n")
   }
 
-  blank: Html = if plan.is_spare(guest) { "<p class=\"blank\">{say(plan, :name)}:</p>" } else { "" }
+  // Whoever takes a spare card may have needs that nobody planned for.
+  var blank: Html = "", advice: Html = ""
+  if plan.is_spare(guest) {
+    blank = "<p class=\"blank\">{say(plan, :name)}:</p>"
+    advice = "<small>{say(plan, :other_needs)} {say(plan, :tell_organizers)}.</small>"
+  }
+
   """
     <section class="card">{top}
     <h1>{guest_name(plan, guest)}</h1>{blank}
     <table>
     <tr><th>{say(plan, :round)}</th><th>{say(plan, :table)}</th><th>{say(plan, :topic)}</th></tr>
-    {rows}</table>
+    {rows}</table>{advice}
     </section>
     """
 }

@@ -17,7 +17,9 @@ test "each participant has a card, in alphabetical order, that owns up to any sh
 test "a spare card has a number, a line for a name, and what it offers" {
   plan = handmade_plan(:spanish)
   top = "Cabildo &lt;1&gt; Plan {plan.code()}"
-  expect sections_of(spare_cards(plan))
-    == ["{top} Reserva 1 Nombre: Ronda Mesa Tema 1 1 Agua Mesa accesible 2 1 Salud Mesa accesible"]
+  expect sections_of(spare_cards(plan)) == [
+    "{top} Reserva 1 Nombre: Ronda Mesa Tema 1 1 Agua Mesa accesible 2 1 Salud Mesa accesible "
+      + "¿Le falta acceso o intérprete? Avise a la organización.",
+  ]
   expect spare_cards(plan).contains("<html lang=\"es\">")
 }

@@ -4,30 +4,31 @@ import ./consultation { Need }
 import ./input { key_of }
 import ./plan { Plan }
 
-pub table Phrase  | spanish: Str               | english: Str {
-  route_cards     | "Tarjetas de ruta"         | "Route cards"
-  spare_cards     | "Tarjetas de reserva"      | "Spare cards"
-  spare_card      | "Reserva"                  | "Spare"
-  name            | "Nombre"                   | "Name"
-  round           | "Ronda"                    | "Round"
-  table           | "Mesa"                     | "Table"
-  topic           | "Tema"                     | "Topic"
-  interpreter     | "Intérprete"               | "Interpreter"
-  accessible      | "Mesa accesible"           | "Accessible table"
-  no_access       | "Falta mesa accesible"     | "No accessible table"
-  no_interpreter  | "Falta intérprete"         | "No interpreter"
-  tell_organizers | "Avise a la organización"  | "Please tell the organizers"
-  packs           | "Carpetas de facilitación" | "Facilitator packs"
-  facilitator     | "Facilita"                 | "Facilitator"
-  seats           | "Asientos"                 | "Seats"
-  present         | "Asiste"                   | "Present"
-  next_table      | "Mesa siguiente"           | "Next table"
-  note_sheet      | "Hoja de notas"            | "Note sheet"
-  of              | "de"                       | "of"
-  note_taker      | "Toma notas"               | "Notes taken by"
-  agreements      | "Acuerdos"                 | "Agreements"
-  disagreements   | "Desacuerdos"              | "Disagreements"
-  proposals       | "Propuestas"               | "Proposals"
+pub table Phrase  | spanish: Str                     | english: Str {
+  route_cards     | "Tarjetas de ruta"               | "Route cards"
+  spare_cards     | "Tarjetas de reserva"            | "Spare cards"
+  spare_card      | "Reserva"                        | "Spare"
+  name            | "Nombre"                         | "Name"
+  round           | "Ronda"                          | "Round"
+  table           | "Mesa"                           | "Table"
+  topic           | "Tema"                           | "Topic"
+  interpreter     | "Intérprete"                     | "Interpreter"
+  accessible      | "Mesa accesible"                 | "Accessible table"
+  no_access       | "Falta mesa accesible"           | "No accessible table"
+  no_interpreter  | "Falta intérprete"               | "No interpreter"
+  tell_organizers | "Avise a la organización"        | "Please tell the organizers"
+  other_needs     | "¿Le falta acceso o intérprete?" | "Missing access or an interpreter?"
+  packs           | "Carpetas de facilitación"       | "Facilitator packs"
+  facilitator     | "Facilita"                       | "Facilitator"
+  seats           | "Asientos"                       | "Seats"
+  present         | "Asiste"                         | "Present"
+  next_table      | "Mesa siguiente"                 | "Next table"
+  note_sheet      | "Hoja de notas"                  | "Note sheet"
+  of              | "de"                             | "of"
+  note_taker      | "Toma notas"                     | "Notes taken by"
+  agreements      | "Acuerdos"                       | "Agreements"
+  disagreements   | "Desacuerdos"                    | "Disagreements"
+  proposals       | "Propuestas"                     | "Proposals"
 }
 
 pub fn say(plan: Plan, phrase: Phrase) -> Str {
