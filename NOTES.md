@@ -17,3 +17,25 @@
 4. No table has more people than seats, even when every spare card is used.
 5. My card and my facilitator's roster agree about where I sit and what I discuss.
 6. A spare card that promises an interpreter or an accessible table has one in every round.
+
+## Other rules
+- Needs come before spare cards, and both come before topic wishes and new neighbors.
+- A first choice of topic weighs as much as five repeat meetings, a second four, and any other three.
+  A repeat meeting with a spare card counts for half.
+- Topics get tables in proportion to the wishes for them. Each gets at least one if there are enough
+  tables and rounds. The report names any topic that no participant discusses.
+- Tables that aren't needed for seats, needs or topics stay closed, smallest first, since fuller tables
+  give more neighbors. The rest are filled evenly. For smaller groups, list smaller sizes.
+- A table stays open just for more topics only if that leaves three participants for each table.
+- Someone may stay at a table for the next round, while its topic and their neighbors change.
+- An interpreter has one language, and stays at one table all day. One who isn't needed, or for whom
+  there's no seat, has no table, and the report says so.
+- If a need can't be met for everyone who has the same needs, those who are listed first get it, in
+  every round. A shortage is also printed on the person's card and their facilitators' rosters.
+- A spare card that has no seat, or can't meet the needs it was ordered for, isn't printed. That counts
+  as a shortage.
+- A name may appear only once among the participants, facilitators and interpreters, whatever its case.
+- Keywords, headings, topics and languages match whatever their case and accents.
+- Rosters show people's needs. Note sheets name no participant.
+- A run replaces the four files in its output folder, and refuses if one of them is an input.
+- A number in the event file has to be below 2^32.
