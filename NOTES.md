@@ -38,4 +38,5 @@
 - Keywords, headings, topics and languages match whatever their case and accents.
 - Rosters show people's needs. Note sheets name no participant.
 - A run replaces the four files in its output folder, and refuses if one of them is an input.
+- New files can be read only by the user who made them, since they list people's needs.
 - A number in the event file has to be below 2^32.
