@@ -19,7 +19,10 @@ pub data Draft {
 pub type Plan { pub readonly event: Consultation, pub readonly draft: Draft }
   claim is_complete(@event, @draft)
   claim has_one_seat_per_round(@event, @draft)
+  claim has_distinct_topics(@event)
+  claim uses_listed_topics(@event, @draft)
   claim never_repeats_a_topic(@event, @draft)
+  claim interpreters_are_at_open_tables(@event, @draft)
   claim fits_the_tables(@event, @draft)
   claim spares_keep_their_promises(@event, @draft)
 
@@ -41,15 +44,34 @@ pub fn has_one_seat_per_round(event: Consultation, draft: Draft) -> Bool {
   })
 }
 
+// A card shows only a topic's name, so two topics with one name would be a repeat.
+pub fn has_distinct_topics(event: Consultation) -> Bool {
+  every at, topic in event.topics {
+    every earlier in 0..at { event.topics[earlier].name != topic.name }
+  }
+}
+
+pub fn uses_listed_topics(event: Consultation, draft: Draft) -> Bool {
+  draft.agendas.all(agenda => agenda.all(topic => topic < event.topics.size))
+}
+
 pub fn never_repeats_a_topic(event: Consultation, draft: Draft) -> Bool {
   require has_one_seat_per_round(event, draft)
 
-  draft.guests.all(guest => {
-    every round, table in guest.route {
-      every earlier in 0..round {
-        draft.agendas[guest.route[earlier]][earlier] != draft.agendas[table][round]
-      }
+  every at in 0..draft.guests.size {
+    every round in 0..event.rounds {
+      every earlier in 0..round { draft.topic_of(at, earlier) != draft.topic_of(at, round) }
     }
+  }
+}
+
+fn Draft.topic_of(self, guest: Size, round: Size) -> Size {
+  @agendas[@guests[guest].route[round]][round]
+}
+
+pub fn interpreters_are_at_open_tables(event: Consultation, draft: Draft) -> Bool {
+  draft.stations.all(station => {
+    if station is some(table) { is_open(event, draft, table) } else { true }
   })
 }
 
@@ -92,7 +114,10 @@ pub fn Plan.of(take event: Consultation, take draft: Draft) -> Plan? {
 
   keeps_rules = is_complete(event, draft)
     and has_one_seat_per_round(event, draft)
+    and has_distinct_topics(event)
+    and uses_listed_topics(event, draft)
     and never_repeats_a_topic(event, draft)
+    and interpreters_are_at_open_tables(event, draft)
     and fits_the_tables(event, draft)
     and spares_keep_their_promises(event, draft)
   if keeps_rules { Plan { event, draft } } else { none }
@@ -108,14 +133,55 @@ pub fn Plan.is_spare(self, guest: Size) -> Bool { guest >= @event.participants.s
 pub fn Plan.spares(self) -> [Guest] { @draft.guests[@event.participants.size..] }
 
 pub fn Plan.open_tables(self) -> List<Size> {
-  List.filled_by(@event.tables.size, at => Size(at)).filter(at => is_open(@event, @draft, at))
+  // Every table that a guest or an interpreter is sent to is on this list, and none is on it twice.
+  claim every guest in @draft.guests {
+    every table in guest.route { result.has(table) }
+  }
+
+  claim every station in @draft.stations {
+    if station is some(table) { result.has(table) }
+  }
+
+  claim every at in 1..result.size { result[at - 1] < result[at] }
+
+  tables = List.filled_by(@event.tables.size, at => Size(at))
+  prove every at in 0..tables.size { tables[at] == at and tables.has(at) }
+  tables.filter(at => is_open(@event, @draft, at))
 }
 
 pub fn Plan.topic(self, table: Size, round: Size) -> read Topic {
+  claim result == @event.topics[@draft.agendas[table][round]]
+
   @event.topics[@draft.agendas[table][round]]
 }
 
+// The topics that `Plan.topic` gives for a guest's rounds all have different names.
+pub proof fn topics_on_a_route_differ(plan: Plan, guest: Size, earlier: Size, later: Size) {
+  require guest < plan.draft.guests.size, earlier < later < plan.event.rounds
+
+  spec route = plan.draft.guests[guest].route
+  claim plan.topic(route[earlier], earlier).name != plan.topic(route[later], later).name
+
+  spec first = plan.draft.topic_of(guest, earlier)
+  spec second = plan.draft.topic_of(guest, later)
+  prove first != second
+  prove plan.event.topics[first].name != plan.event.topics[second].name by { cases first < second }
+}
+
 pub fn Plan.interpreters_at(self, table: Size) -> List<Interpreter> {
+  // These are exactly the interpreters who are stationed at the table.
+  claim every at, station in @draft.stations {
+    if station == table { result.has(@event.interpreters[at]) }
+  }
+
+  claim every interpreter in result {
+    any at, station in @draft.stations {
+      station == table and @event.interpreters[at] == interpreter
+    }
+  }
+
+  claim result.size == @draft.stations.count(station => station == table)
+
   var interpreters = List<Interpreter>()
   for at, station in @draft.stations {
     if station == table { interpreters.push(@event.interpreters[at]) }
@@ -133,8 +199,15 @@ pub fn Plan.roster(self, table: Size, round: Size) -> List<Size> {
   claim every at in result { at < @draft.guests.size }
   claim every at in 1..result.size { result[at - 1] < result[at] }
 
+  // The table has a seat for each of them, spare cards included, and for each of its interpreters.
+  claim if table < @event.tables.size {
+    result.size + @interpreters_at(table).size <= @event.tables[table].seats
+  }
+
   var roster = List<Size>()
   for at, guest in @draft.guests {
+    invariant roster.size == @draft.guests[..at].count(other => other.route.get(round) == table)
+
     if guest.route[round] == table { roster.push(at) }
   }
 
@@ -167,6 +240,17 @@ spec fn Plan.goes_without(self, guest: Size, need: Need, round: Size) -> Bool {
     :interpreter => needs.language is some(language) and every at, station in @draft.stations {
       if station == table { @event.interpreters[at].language != language }
     }
+  }
+}
+
+// A guest goes without an interpreter just when `Plan.interpreters_at` has none for their language.
+pub proof fn interpreter_is_there_or_missed(plan: Plan, guest: Size, round: Size) {
+  require guest < plan.draft.guests.size, round < plan.event.rounds
+
+  spec table = plan.draft.guests[guest].route[round]
+  claim if plan.draft.guests[guest].needs.language is some(language) {
+    plan.goes_without(guest, :interpreter, round)
+      == plan.interpreters_at(table).all(interpreter => interpreter.language != language)
   }
 }
 

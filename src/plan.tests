@@ -57,6 +57,22 @@ test "a draft that repeats a topic is refused" {
   expect not is_accepted(draft => draft.agendas[1] = [0, 0])
 }
 
+test "two topics with the same name count as a repeat" {
+  var event = small_event()
+  event.topics[1].name = "Agua"
+  expect Plan.of(event, small_draft()) is none
+}
+
+test "a draft with a topic that isn't listed is refused" {
+  expect not is_accepted(draft => draft.agendas[1] = [1, 2])
+}
+
+test "a draft that sends an interpreter to a closed or unlisted table is refused" {
+  expect not is_accepted(draft => draft.stations[0] = 2)
+  expect not is_accepted(draft => draft.stations[0] = 3)
+  expect is_accepted(draft => draft.stations[0] = 1)
+}
+
 test "spare cards and interpreters count toward a table's size" {
   expect not is_accepted(draft => draft.guests[2].route = [0, 0])
   expect is_accepted(draft => {
