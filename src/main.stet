@@ -109,6 +109,18 @@ fn run(options: Options) {
 }
 
 fn main() -> u8 {
+  // A shortage never ends in 0, and 1 is only for a shortage.
+  claim every planner.make_plan(_, _) returned plan {
+    if plan.has_shortage() { result != 0 } else { result != 1 }
+  }
+
+  // Once there's a plan, the code is 0 or 1 just when its papers were saved and its report printed.
+  claim if planner.make_plan returned _ {
+    (result <= 1) == (save returned _ and io.write_stdout returned _)
+  }
+
+  claim if result == 1 { planner.make_plan returned _ }
+
   options = cli.read<Options>("table-cards") catch e { return cli.report(e) }
   run(options) catch failure {
     message = system.unquoted_line(failure.message)

@@ -53,6 +53,15 @@ test "a shortage is reported, and exits with 1" with scenarios {
   })
 }
 
+test "a spare card with no seat is enough to exit with 1" with scenarios {
+  with_tool(() => {
+    write_file("event", event.replace("spare cards: 1", "spare cards: 2"))
+    result = run_command("event people --out cards")
+    expect result.exit_code == 1
+    expect result.stdout.contains("SHORTAGES\n- Spare cards: 2 asked for, 1 seated.\n\n")
+  })
+}
+
 test "input that can't be planned exits with 2, and writes nothing" with scenarios {
   with_tool(() => {
     expect run_command("event missing -o cards") == refusal("missing: no such file or folder")

@@ -232,7 +232,7 @@ pub fn Plan.rounds_without(self, guest: Size, need: Need) -> List<Size> {
 }
 
 // What a shortage is, in terms that share no code with the functions above.
-spec fn Plan.goes_without(self, guest: Size, need: Need, round: Size) -> Bool {
+pub spec fn Plan.goes_without(self, guest: Size, need: Need, round: Size) -> Bool {
   needs = @draft.guests[guest].needs
   table = @draft.guests[guest].route[round]
   match need {
@@ -272,6 +272,15 @@ pub fn Plan.shortages(self) -> List<Shortage> {
     }
   }
 
+  // It has no false alarm.
+  claim every listed in result {
+    listed.guest < @draft.guests.size
+      and not listed.rounds.is_empty()
+      and every round in listed.rounds {
+        round < @event.rounds and @goes_without(listed.guest, listed.need, round)
+      }
+  }
+
   var shortages = List<Shortage>()
   for guest in 0..@draft.guests.size {
     for need in Need.all {
@@ -281,4 +290,49 @@ pub fn Plan.shortages(self) -> List<Shortage> {
   }
 
   shortages
+}
+
+// Fewer spare cards of this kind have seats than were ordered.
+pub spec fn Plan.is_short_of_spares(self, needs: Needs) -> Bool {
+  @draft.guests[@event.participants.size..].count(spare => spare.needs == needs)
+    < @event.spare_orders.sum(order => if order.needs == needs { Int(order.count) } else { 0 })
+}
+
+pub data SpareShortage { needs: Needs, ordered: Int, seated: Int }
+
+// This adds up the orders itself, so that one which the planner lost would still be reported.
+pub fn Plan.spare_shortages(self) -> List<SpareShortage> {
+  // It lists every kind of spare card that's short, and no other.
+  claim every order in @event.spare_orders {
+    if @is_short_of_spares(order.needs) {
+      any listed in result { listed.needs == order.needs }
+    }
+  }
+
+  claim every listed in result {
+    @is_short_of_spares(listed.needs)
+      and any order in @event.spare_orders { order.needs == listed.needs }
+  }
+
+  var shortages = List<SpareShortage>()
+  for order in @event.spare_orders {
+    needs = order.needs
+    ordered =
+      @event.spare_orders.sum(other => if other.needs == needs { Int(other.count) } else { 0 })
+    seated = @spares().count(spare => spare.needs == needs)
+    if seated < ordered and not shortages.any(listed => listed.needs == needs) {
+      shortages.push(SpareShortage { needs, ordered, seated })
+    }
+  }
+
+  shortages
+}
+
+// Someone goes without what they need, or a spare card that was ordered has no seat.
+pub spec fn Plan.has_shortage(self) -> Bool {
+  (any guest in 0..@draft.guests.size {
+    any round in 0..@event.rounds {
+      @goes_without(guest, :access, round) or @goes_without(guest, :interpreter, round)
+    }
+  }) or any order in @event.spare_orders { @is_short_of_spares(order.needs) }
 }

@@ -1,7 +1,6 @@
 // The organizers' report: what's short, how well the groups mix, and how to set up the room.
-import ./allotment { groups_of }
 import ./consultation { Needs }
-import ./plan { Plan, Shortage }
+import ./plan { Plan, Shortage, SpareShortage }
 
 pub fn report(plan: Plan) -> Text {
   shortages = shortage_lines(plan)
@@ -27,17 +26,15 @@ fn heading_lines(plan: Plan) -> List<Text> {
 // Returns a line for each participant's need that isn't met, and each kind of spare card that's
 // short.
 pub fn shortage_lines(plan: Plan) -> List<Text> {
-  var lines = plan.shortages().map(shortage => describe_shortage(plan, shortage))
-  for group in groups_of(plan.event) {
-    seated = plan.spares().count(spare => spare.needs == group.needs)
-    if group.is_spare and seated < group.count {
-      lines.push(
-        "- Spare cards{describe_needs(group.needs)}: {group.count} asked for, {seated} seated."
-      )
-    }
-  }
+  claim result.is_empty() == not plan.has_shortage()
 
-  lines
+  plan.shortages().map(shortage => describe_shortage(plan, shortage))
+    + plan.spare_shortages().map(shortage => describe_spare_shortage(shortage))
+}
+
+fn describe_spare_shortage(shortage: SpareShortage) -> Text {
+  SpareShortage { needs, ordered, seated } = shortage
+  "- Spare cards{describe_needs(needs)}: {ordered} asked for, {seated} seated."
 }
 
 fn describe_shortage(plan: Plan, shortage: Shortage) -> Text {

@@ -1,4 +1,4 @@
-import ./consultation { Consultation, Interpreter, Table }
+import ./consultation { Consultation, Interpreter, SpareOrder, Table }
 import ./planner { make_plan }
 import ./samples { crowd, handmade_plan, numbered_topics }
 
@@ -41,6 +41,24 @@ test "a full table leaves no seat for the interpreter, and everyone meets again"
 
   expect text.count("There's no suitable seat beside one.") == 3
   expect text.contains("Pairs who meet more than once: 3\n")
+}
+
+test "orders for the same kind of spare card are added up, and each kind that's short has a line" {
+  plan = handmade_plan()
+  spare_orders: List<SpareOrder> = [
+    SpareOrder { count: 1, needs: Needs { access: true } },
+    SpareOrder { count: 3 },
+    SpareOrder { count: 0, needs: Needs { language: "Aymara" } },
+    SpareOrder { count: 1, needs: Needs { access: true, language: "LSCh" } },
+    SpareOrder { count: 1, needs: Needs { access: true } },
+  ]
+  short = Plan.of(Consultation { ..plan.event, spare_orders }, plan.draft)
+    else panic("the seating is the same")
+  expect shortage_lines(short)[2..] == [
+    "- Spare cards (accessible): 2 asked for, 1 seated.",
+    "- Spare cards: 3 asked for, 0 seated.",
+    "- Spare cards (accessible, LSCh): 1 asked for, 0 seated.",
+  ]
 }
 
 expect handmade_plan(:english).code() != handmade_plan(:spanish).code()
