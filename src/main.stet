@@ -78,6 +78,31 @@ fn save(papers: [Paper], options: Options) {
   })
 }
 
+// A run makes one plan, for the consultation that it read.
+claim before planner.make_plan(event, _) {
+  not planner.make_plan called and last read_consultation returned listed and event == listed
+}
+
+// What's saved and printed is that plan's papers, each under its own name.
+claim before save(papers, _) {
+  last planner.make_plan returned plan
+    and papers.size == 4
+    and includes(papers, "route-cards.html", cards.route_cards(plan))
+    and includes(papers, "spare-cards.html", cards.spare_cards(plan))
+    and includes(papers, "facilitator-packs.html", packs.facilitator_packs(plan))
+    and includes(papers, "report.txt", report.report(plan))
+}
+
+claim before io.write_stdout(text) {
+  last planner.make_plan returned plan and text == report.report(plan).bytes
+}
+
+claim never uses files except [files.read, save]
+
+spec fn includes(papers: [Paper], name: [u8], contents: [u8]) -> Bool {
+  any paper in papers { paper.name == name and paper.contents == contents }
+}
+
 fn run(options: Options) {
   event = read_consultation(options)
   plan = planner.make_plan(event, MixOptions { seed: options.seed }) catch e {

@@ -1,16 +1,43 @@
 // The organizers' report: what's short, how well the groups mix, and how to set up the room.
-import ./consultation { Needs }
+import ./consultation { Need, Needs, Participant }
 import ./plan { Plan, Shortage, SpareShortage }
 
 pub fn report(plan: Plan) -> Text {
+  // Whoever goes without an interpreter or an accessible table is named, with what they lack.
+  claim every guest in 0..plan.draft.guests.size {
+    every need in Need.all {
+      every round in 0..plan.event.rounds {
+        if plan.goes_without(guest, need, round) { names_as_lacking(result, plan, guest, need) }
+      }
+    }
+  }
+
+  // No line about a shortage is left out.
+  claim every line in shortage_lines(plan) { result.contains(line) }
+
   shortages = shortage_lines(plan)
-  sections: List<List<Text>> = [
-    heading_lines(plan),
-    if shortages.is_empty() { ["No shortages."] } else { ["SHORTAGES"] + shortages },
-    mixing_lines(plan) + topic_lines(plan),
-    room_lines(plan),
-  ]
-  sections.map(lines => lines.join("\n") + "\n").join("\n")
+  verdict: Text = if shortages.is_empty() { "No shortages." } else { "SHORTAGES" }
+  above = heading_lines(plan) + ["", verdict]
+  below = [""] + mixing_lines(plan) + topic_lines(plan) + [""] + room_lines(plan)
+  text_of(above + shortages + below)
+}
+
+spec fn names_as_lacking(text: [u8], plan: Plan, guest: Size, need: Need) -> Bool {
+  plan.event.participants.get(guest) is some(person) and text.contains(lack_words(person, need))
+}
+
+spec fn lack_words(person: Participant, need: Need) -> [u8] {
+  match need {
+    :access => "- " + person.name + " has no accessible table in "
+    :interpreter =>
+      "- " + person.name + " has no " + (person.needs.language else "") + " interpreter in "
+  }
+}
+
+fn text_of(lines: [Text]) -> Text {
+  claim every line in lines { result.contains(line) }
+
+  lines.join("\n") + "\n"
 }
 
 fn heading_lines(plan: Plan) -> List<Text> {
@@ -27,6 +54,15 @@ fn heading_lines(plan: Plan) -> List<Text> {
 // short.
 pub fn shortage_lines(plan: Plan) -> List<Text> {
   claim result.is_empty() == not plan.has_shortage()
+  claim every guest in 0..plan.draft.guests.size {
+    every need in Need.all {
+      every round in 0..plan.event.rounds {
+        if plan.goes_without(guest, need, round) {
+          any line in result { names_as_lacking(line, plan, guest, need) }
+        }
+      }
+    }
+  }
 
   plan.shortages().map(shortage => describe_shortage(plan, shortage))
     + plan.spare_shortages().map(shortage => describe_spare_shortage(shortage))
@@ -38,6 +74,8 @@ fn describe_spare_shortage(shortage: SpareShortage) -> Text {
 }
 
 fn describe_shortage(plan: Plan, shortage: Shortage) -> Text {
+  claim names_as_lacking(result, plan, shortage.guest, shortage.need)
+
   participant = plan.event.participants[shortage.guest]
   rounds = "{if shortage.rounds.size == 1 { "round" } else { "rounds" }} {numbers(shortage.rounds)}"
   match shortage.need {
