@@ -1,30 +1,67 @@
 // The route cards, laid out for cutting.
 import markup
-import ./paper { Phrase, banner, document, guest_name, need_notes, say, sorted_by_name }
+import ./paper {
+  Phrase, banner, document, escaped, guest_name, joined, need_notes, say, sorted_by_name,
+  warns_of_shortages,
+}
 import ./plan { Plan }
 
 pub fn route_cards(plan: Plan) -> Text {
+  // Every participant's card is there.
+  claim every guest in 0..plan.event.participants.size {
+    result.contains(card(plan, guest, banner(plan)).text())
+  }
+
   cards(plan, :route_cards, 0, plan.event.participants.size)
 }
 
 pub fn spare_cards(plan: Plan) -> Text {
+  // Every spare card that has seats is there.
+  claim every guest in plan.event.participants.size..plan.draft.guests.size {
+    result.contains(card(plan, guest, banner(plan)).text())
+  }
+
   cards(plan, :spare_cards, plan.event.participants.size, plan.spares().size)
 }
 
 fn cards(plan: Plan, kind: Phrase, first: Size, count: Size) -> Text {
-  top = banner(plan)
-  guests = sorted_by_name(plan, List.filled_by(count, at => Size(first + at)))
+  claim every guest in first..first + count {
+    result.contains(card(plan, guest, banner(plan)).text())
+  }
 
-  // A space between two cards would push the second onto the next row.
-  document(plan, kind, Html.join(guests.map(guest => card(plan, guest, top))))
+  top = banner(plan)
+  listed = List.filled_by(count, at => Size(first + at))
+  guests = sorted_by_name(plan, listed)
+  prove every guest in first..first + count { listed[guest - first] == guest and guests.has(guest) }
+  sections = guests.map(guest => card(plan, guest, top))
+  document(plan, kind, sections)
+}
+
+fn route_row(plan: Plan, guest: Size, round: Size) -> Html {
+  require guest < plan.draft.guests.size, round < plan.event.rounds
+
+  // It gives the round, the guest's table and that table's topic, and owns up to any shortage.
+  spec seat = plan.draft.guests[guest].route[round]
+  claim result.text().starts_with(
+    "<tr><td>{round + 1}</td><td class=\"table\">{seat + 1}</td><td>"
+      + escaped(plan.topic(seat, round).name).text()
+  )
+  claim warns_of_shortages(result.text(), plan, guest, round)
+
+  table = plan.draft.guests[guest].route[round]
+  topic: Html = "{escaped(plan.topic(table, round).name)}{need_notes(plan, guest, round)}"
+  "<tr><td>{round + 1}</td><td class=\"table\">{table + 1}</td><td>{topic}</td></tr>\n"
 }
 
 fn card(plan: Plan, guest: Size, top: Html) -> Html {
-  var rows = List<Html>()
-  for round, table in plan.draft.guests[guest].route {
-    topic: Html = "{plan.topic(table, round).name}{need_notes(plan, guest, round)}"
-    rows.push("<tr><td>{round + 1}</td><td class=\"table\">{table + 1}</td><td>{topic}</td></tr>\n")
+  // It has the guest's name, and their row for every round.
+  claim result.text().contains("<h1>" + escaped(guest_name(plan, guest)).text() + "</h1>")
+  claim every round in 0..plan.event.rounds {
+    result.text().contains(route_row(plan, guest, round).text())
   }
+
+  name: Html = "<h1>{escaped(guest_name(plan, guest))}</h1>"
+  rows = joined(List.filled_by(plan.event.rounds, round => route_row(plan, guest, round)))
 
   // Whoever takes a spare card may have needs that nobody planned for.
   var blank: Html = "", advice: Html = ""
@@ -35,7 +72,7 @@ fn card(plan: Plan, guest: Size, top: Html) -> Html {
 
   """
     <section class="card">{top}
-    <h1>{guest_name(plan, guest)}</h1>{blank}
+    {name}{blank}
     <table>
     <tr><th>{say(plan, :round)}</th><th>{say(plan, :table)}</th><th>{say(plan, :topic)}</th></tr>
     {rows}</table>{advice}

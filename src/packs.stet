@@ -26,7 +26,7 @@ pub fn facilitator_packs(plan: Plan) -> Text {
     }
   }
 
-  document(plan, :packs, Html.join(pages))
+  document(plan, :packs, pages)
 }
 
 fn table_heading(plan: Plan, at: Size) -> Html {

@@ -40,12 +40,32 @@ pub fn say(plan: Plan, phrase: Phrase) -> Str {
 
 const style: Html = embed "style.html"
 
-pub fn document(plan: Plan, kind: Phrase, body: Html) -> Text {
+// How a text appears in a page's source.
+pub fn escaped(text: Str) -> Html { "{text}" }
+
+// `Html.join`, with the claim that lets a proof follow a row or a card into its page.
+pub fn joined(parts: [Html]) -> Html {
+  claim every part in parts { result.text().contains(part.text()) }
+
+  var whole: Html = ""
+  for part in parts { whole.add(part) }
+  whole
+}
+
+pub proof fn contains_is_transitive(whole: [u8], part: [u8], piece: [u8]) {
+  claim if whole.contains(part) and part.contains(piece) { whole.contains(piece) }
+}
+
+pub fn document(plan: Plan, kind: Phrase, sections: [Html]) -> Text {
+  claim every section in sections { result.contains(section.text()) }
+
   language = match plan.event.print_in {
     :spanish => "es"
     :english => "en"
   }
 
+  // A space between two cards would push the second onto the next row.
+  body = joined(sections)
   page: Html = """
     <!doctype html>
     <html lang="{language}">
@@ -58,6 +78,11 @@ pub fn document(plan: Plan, kind: Phrase, body: Html) -> Text {
     </html>
 
     """
+  prove page.text().contains(body.text())
+  prove every section in sections { page.text().contains(section.text()) } by {
+    contains_is_transitive(page.text(), body.text(), section.text())
+  }
+
   page.into_text()
 }
 
@@ -67,12 +92,17 @@ pub fn banner(plan: Plan) -> Html {
 }
 
 pub fn guest_name(plan: Plan, guest: Size) -> Text {
+  claim if guest < plan.event.participants.size { result == plan.event.participants[guest].name }
+
   if plan.event.participants.get(guest) is some(participant) { return participant.name }
   "{say(plan, :spare_card)} {guest - plan.event.participants.size + 1}"
 }
 
 // Puts participants in alphabetical order, and the spare cards after them.
 pub fn sorted_by_name(plan: Plan, guests: [Size]) -> List<Size> {
+  // Nobody is lost or repeated.
+  claim is_permutation(result, guests)
+
   keyed = guests.map(guest => {
     (
       plan.is_spare(guest),
@@ -85,13 +115,17 @@ pub fn sorted_by_name(plan: Plan, guests: [Size]) -> List<Size> {
 }
 
 // Says what a guest has been given in a round, and what they need but lack.
-pub fn need_notes(plan: Plan, guest: Size, round: Size) -> List<Html> {
+pub fn need_notes(plan: Plan, guest: Size, round: Size) -> Html {
+  require guest < plan.draft.guests.size, round < plan.event.rounds
+
+  claim warns_of_shortages(result.text(), plan, guest, round)
+
   needs = plan.draft.guests[guest].needs
   var notes = List<Html>()
   if needs.access {
     notes.push(
       if lacks(plan, guest, :access, round) {
-        warning(plan, say(plan, :no_access))
+        warning(plan, :no_access)
       } else {
         "<small>{say(plan, :accessible)}</small>"
       }
@@ -100,7 +134,7 @@ pub fn need_notes(plan: Plan, guest: Size, round: Size) -> List<Html> {
 
   if needs.language is some(language) {
     if lacks(plan, guest, :interpreter, round) {
-      notes.push(warning(plan, "{say(plan, :no_interpreter)} ({language})"))
+      notes.push(warning(plan, :no_interpreter, " ({language})"))
     }
 
     for interpreter in plan.interpreters_at(plan.draft.guests[guest].route[round]) {
@@ -110,13 +144,26 @@ pub fn need_notes(plan: Plan, guest: Size, round: Size) -> List<Html> {
     }
   }
 
-  notes
+  joined(notes)
+}
+
+// The source has a warning for each thing that the guest goes without in this round.
+pub spec fn warns_of_shortages(source: [u8], plan: Plan, guest: Size, round: Size) -> Bool {
+  (not plan.goes_without(guest, :access, round) or source.contains(warning_start(plan, :no_access)))
+    and (not plan.goes_without(guest, :interpreter, round)
+      or source.contains(warning_start(plan, :no_interpreter)))
+}
+
+spec fn warning_start(plan: Plan, lack: Phrase) -> [u8] {
+  "<small class=\"warning\">" + escaped(say(plan, lack)).text()
 }
 
 fn lacks(plan: Plan, guest: Size, need: Need, round: Size) -> Bool {
   plan.rounds_without(guest, need).has(round)
 }
 
-fn warning(plan: Plan, text: Str) -> Html {
-  "<small class=\"warning\">{text}. {say(plan, :tell_organizers)}.</small>"
+fn warning(plan: Plan, lack: Phrase, detail: Str = "") -> Html {
+  claim result.text().contains(warning_start(plan, lack))
+
+  "<small class=\"warning\">{escaped(say(plan, lack))}{detail}. {say(plan, :tell_organizers)}.</small>"
 }
