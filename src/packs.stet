@@ -1,32 +1,67 @@
 // The facilitators' packs. Each open table has its rosters, and then a note sheet for each round.
 import markup
-import ./paper { Phrase, banner, document, guest_name, need_notes, say, sorted_by_name }
+import ./paper {
+  Phrase, banner, contains_is_transitive, document, escaped, guest_name, joined, need_notes, say,
+  sorted_by_name, warns_of_shortages,
+}
 import ./plan { Plan }
 
 // One table in one round. The note sheets are numbered straight through all the packs, so that a
 // missing one shows when they're collected.
 data Session { table: Size, round: Size, sheet: Int, sheet_count: Int }
 
-pub fn facilitator_packs(plan: Plan) -> Text {
-  top = banner(plan)
-  tables = plan.open_tables()
-  rounds = plan.event.rounds
-  var pages = List<Html>()
-  for at, table in tables {
-    sessions = List.filled_by(rounds, round => {
-      Session { table, round, sheet: at * rounds + round + 1, sheet_count: tables.size * rounds }
-    })
+// The packs are counted from 0, and there's one for each of the open `tables`.
+fn Session.new(plan: Plan, tables: [Size], pack: Size, round: Size) -> Session {
+  claim result.table == tables[pack] and result.round == round
 
-    rosters = sessions.map(session => roster(plan, session))
-    pages.push(
-      "<section class=\"sheet\">{top}\n{table_heading(plan, table)}\n{rosters}</section>\n"
-    )
-    for session in sessions {
-      pages.push("<section class=\"sheet\">{top}\n{note_sheet(plan, session)}\n</section>\n")
-    }
+  rounds = plan.event.rounds
+  Session {
+    table: tables[pack],
+    round,
+    sheet: pack * rounds + round + 1,
+    sheet_count: tables.size * rounds,
+  }
+}
+
+pub fn facilitator_packs(plan: Plan) -> Text {
+  // Every open table's pack is there.
+  claim every at in 0..plan.open_tables().size {
+    result.contains(table_pack(plan, plan.open_tables(), at, banner(plan)).text())
   }
 
-  document(plan, :packs, pages)
+  top = banner(plan)
+  tables = plan.open_tables()
+  packs = List.filled_by(tables.size, at => table_pack(plan, tables, at, top))
+  document(plan, :packs, packs)
+}
+
+fn table_pack(plan: Plan, tables: [Size], at: Size, top: Html) -> Html {
+  // It has the table's roster for every round.
+  claim every round in 0..plan.event.rounds {
+    result.text().contains(roster(plan, Session(plan, tables, at, round)).text())
+  }
+
+  rounds = plan.event.rounds
+  rosters = List.filled_by(rounds, round => roster(plan, Session(plan, tables, at, round)))
+  note_sheets = List.filled_by(rounds, round => {
+    page(top, "{note_sheet(plan, Session(plan, tables, at, round))}\n")
+  })
+
+  body = joined(rosters)
+  var pack = page(top, "{table_heading(plan, tables[at])}\n{body}")
+  pack.add(joined(note_sheets))
+  prove pack.text().contains(body.text())
+  prove every part in rosters { pack.text().contains(part.text()) } by {
+    contains_is_transitive(pack.text(), body.text(), part.text())
+  }
+
+  pack
+}
+
+fn page(top: Html, body: Html) -> Html {
+  claim result.text().contains(body.text())
+
+  "<section class=\"sheet\">{top}\n{body}</section>\n"
 }
 
 fn table_heading(plan: Plan, at: Size) -> Html {
@@ -47,24 +82,69 @@ fn facilitator(plan: Plan, table: Size) -> Html {
 }
 
 fn roster(plan: Plan, session: Session) -> Html {
-  Session { table, round, sheet, .. } = session
-  var rows = List<Html>()
-  for guest in sorted_by_name(plan, plan.roster(table, round)) {
-    blank = if plan.is_spare(guest) { ": ____________________" } else { "" }
-    name: Html = "{guest_name(plan, guest)}{blank}{need_notes(plan, guest, round)}"
-    next = if plan.draft.guests[guest].route.get(round + 1) is some(to) { "{to + 1}" } else { "–" }
-    rows.push("<tr><td>☐</td><td>{name}</td><td>{next}</td></tr>\n")
+  require session.round < plan.event.rounds
+
+  // Everyone whose route leads here has a row, under the topic that their card gives.
+  claim every at, guest in plan.draft.guests {
+    if guest.route[session.round] == session.table {
+      result.text().contains(roster_row(plan, at, session.round).text())
+    }
   }
 
-  """
+  claim result.text().contains(roster_heading(plan, session).text())
+
+  guests = sorted_by_name(plan, plan.roster(session.table, session.round))
+  rows = guests.map(guest => roster_row(plan, guest, session.round))
+  body = joined(rows)
+  columns: Html =
+    "<th>{say(plan, :present)}</th><th>{say(plan, :name)}</th><th>{say(plan, :next_table)}</th>"
+  whole: Html = """
     <div class="roster">
-    <h2>{say(plan, :round)} {round + 1}: {plan.topic(table, round).name} ({say(plan, :note_sheet)} {sheet})</h2>
+    {roster_heading(plan, session)}
     <table>
-    <tr><th>{say(plan, :present)}</th><th>{say(plan, :name)}</th><th>{say(plan, :next_table)}</th></tr>
-    {rows}</table>
+    <tr>{columns}</tr>
+    {body}</table>
     </div>
 
     """
+  prove whole.text().contains(body.text())
+  prove every row in rows { whole.text().contains(row.text()) } by {
+    contains_is_transitive(whole.text(), body.text(), row.text())
+  }
+
+  whole
+}
+
+fn roster_heading(plan: Plan, session: Session) -> Html {
+  claim result.text().contains(
+    "{session.round + 1}: " + escaped(plan.topic(session.table, session.round).name).text()
+  )
+
+  Session { table, round, sheet, .. } = session
+  title: Html = "{round + 1}: {escaped(plan.topic(table, round).name)}"
+  "<h2>{say(plan, :round)} {title} ({say(plan, :note_sheet)} {sheet})</h2>"
+}
+
+fn roster_row(plan: Plan, guest: Size, round: Size) -> Html {
+  require guest < plan.draft.guests.size, round < plan.event.rounds
+
+  // It names the guest, owns up to any shortage, and sends them on to the next table on their
+  // route.
+  claim result.text().starts_with("<tr><td>☐</td><td>" + escaped(guest_name(plan, guest)).text())
+  claim warns_of_shortages(result.text(), plan, guest, round)
+  claim if round + 1 < plan.event.rounds {
+    result.text().ends_with("<td>{plan.draft.guests[guest].route[round + 1] + 1}</td></tr>\n")
+  }
+
+  blank: Html = if plan.is_spare(guest) { ": ____________________" } else { "" }
+  name: Html = "{escaped(guest_name(plan, guest))}{blank}{need_notes(plan, guest, round)}"
+  next: Html = if plan.draft.guests[guest].route.get(round + 1) is some(to) {
+    "{to + 1}"
+  } else {
+    "–"
+  }
+
+  "<tr><td>☐</td><td>{name}</td><td>{next}</td></tr>\n"
 }
 
 // It names no participant, so that the notes can be shared.
