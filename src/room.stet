@@ -38,8 +38,12 @@ pub fn lay_out(event: Consultation) -> Room? {
   var search = Search { event, groups, wanted, room, flaws }
   search.station_interpreters()
   if wanted.size <= few_interpreters {
-    var layouts_left = max_layouts
-    search.try_every_layout(room, wanted, edit layouts_left)
+    var limit = SearchLimit {
+      layouts_left: max_layouts,
+      spare_loss: least_spare_loss(event, groups),
+    }
+
+    search.try_every_layout(room, wanted, edit limit)
   }
 
   search.close_unneeded_tables()
@@ -150,22 +154,39 @@ fn Search.station_interpreters(edit self) {
   }
 }
 
+// No layout that meets the participants' needs loses fewer spare cards than one great table would,
+// with all that the room offers and a seat set aside for each language that they need.
+fn least_spare_loss(event: Consultation, groups: [Group]) -> Int {
+  needed = Set.of(event.participants.filter_map(participant => participant.needs.language))
+  whole_room = Zone {
+    seats: max(event.seat_count() - needed.size, 0),
+    is_accessible: event.tables.any(table => table.is_accessible),
+    languages: event.interpreters.map(interpreter => interpreter.language),
+  }
+
+  allot(groups, [whole_room])?.spare_loss else 0
+}
+
+// The search ends when its layouts run out, or all needs are met with no more loss than this.
+data SearchLimit { layouts_left: Int, spare_loss: Int }
+
 // Finds the layouts that can only be reached by moving several interpreters at once.
-fn Search.try_every_layout(edit self, room: Room, unplaced: [Size], edit layouts_left: Int) {
-  if @flaws.unmet_needs == 0 or layouts_left == 0 { return }
+fn Search.try_every_layout(edit self, room: Room, unplaced: [Size], edit limit: SearchLimit) {
+  if @flaws.unmet_needs == 0 and @flaws.spare_loss <= limit.spare_loss { return }
+  if limit.layouts_left == 0 { return }
 
   interpreter = unplaced.first() else {
-    layouts_left -= 1
+    limit.layouts_left -= 1
     return @adopt_if_better(copy room)
   }
 
   for table in room.possible_stations(@event) {
     var next = copy room
     next.stations[interpreter] = table
-    @try_every_layout(next, unplaced[1..], edit layouts_left)
+    @try_every_layout(next, unplaced[1..], edit limit)
   }
 
-  @try_every_layout(room, unplaced[1..], edit layouts_left)
+  @try_every_layout(room, unplaced[1..], edit limit)
 }
 
 // A table that's only open to make room for more topics should have at least this many

@@ -35,6 +35,15 @@ test "two interpreters share the only accessible table if both are needed there"
   expect lay_out(event_with(tables, ["Kreyòl", "LSCh"], participants))?.stations == [1, 1]
 }
 
+test "three interpreters move at once if that seats the spare cards" {
+  signing = Needs { language: "LSCh" }
+  participants = crowd(1, Needs { language: "Aymara" }) + crowd(4, signing) + crowd(2, creole)
+  tables = [Table { seats: 7 }, Table { seats: 5 }]
+  var event = event_with(tables, ["Aymara", "LSCh", "Kreyòl"], participants)
+  event.spare_orders.push(SpareOrder { count: 2, needs: signing })
+  expect lay_out(event)?.stations == [1, 0, 1]
+}
+
 test "an interpreter is off duty if nobody needs them, or there's no seat for them" {
   expect lay_out(event_with([Table { seats: 4 }], ["LSCh"], crowd(2, creole)))?.stations == [none]
   expect lay_out(event_with([Table { seats: 2 }], ["Kreyòl"], crowd(2, creole)))?.stations == [none]
