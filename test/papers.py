@@ -1,6 +1,7 @@
 #!/usr/bin/env python3
 """Runs the built program, $PROGRAM, on random consultations and on a very large one, and checks
 the rules in NOTES.md against nothing but its input and the papers that it prints."""
+import html
 import os
 import random
 import re
@@ -10,34 +11,71 @@ from pathlib import Path
 
 Table = namedtuple("Table", "seats is_accessible")
 Person = namedtuple("Person", "wishes language needs_access")
-Event = namedtuple("Event", "rounds topic_count tables interpreters people spares")
+Event = namedtuple("Event", "print_in rounds topics tables interpreters people spares")
+Stop = namedtuple("Stop", "round table topic notes")
+Row = namedtuple("Row", "name notes next_table")
 LANGUAGES = ["Mapudungun", "Kreyòl", "LSCh", "Aymara"]
 
+# The wording is repeated here, so that a phrase that's wrong or untranslated fails.
+SPANISH = {
+    "Spare": "Reserva",
+    "Name": "Nombre",
+    "Round": "Ronda",
+    "Table": "Mesa",
+    "Topic": "Tema",
+    "Interpreter": "Intérprete",
+    "Accessible table": "Mesa accesible",
+    "No accessible table": "Falta mesa accesible",
+    "No interpreter": "Falta intérprete",
+    "Please tell the organizers": "Avise a la organización",
+    "Facilitator": "Facilita",
+    "Seats": "Asientos",
+    "Present": "Asiste",
+    "Next table": "Mesa siguiente",
+    "Note sheet": "Hoja de notas",
+    "of": "de",
+    "Notes taken by": "Toma notas",
+    "Agreements": "Acuerdos",
+    "Disagreements": "Desacuerdos",
+    "Proposals": "Propuestas",
+}
 
-def random_event(rng, tables, people_count, interpreter_count, need_rate):
+
+def say(event, phrase):
+    return phrase if event.print_in == "English" else SPANISH[phrase]
+
+
+def random_event(rng, print_in, tables, people_count, interpreter_count, need_rate):
+    """Its `spares` has the number of cards that are ordered for each (language, needs_access)."""
     rounds = rng.randint(1, 5)
-    topic_count = rounds + rng.choice([0, 0, 1, 4])
+    topics = [f"Región & <agua> {n}" for n in range(rounds + rng.choice([0, 0, 1, 4]))]
     people = {
-        f"Person {n}": Person(
-            wishes=rng.sample(range(topic_count), rng.randint(0, topic_count)),
+        f"Ñusta O'Ryan <{n}>": Person(
+            wishes=rng.sample(topics, rng.randint(0, len(topics))),
             language=rng.choice(LANGUAGES) if rng.random() < need_rate else "",
             needs_access=rng.random() < need_rate,
         )
         for n in range(people_count)
     }
-    interpreters = {f"Interpreter {n}": rng.choice(LANGUAGES) for n in range(interpreter_count)}
-    return Event(rounds, topic_count, tables, interpreters, people, spares=people_count // 10)
+    interpreters = {f"Elisa <{n}>": rng.choice(LANGUAGES) for n in range(interpreter_count)}
+    spares = Counter({("", False): people_count // 10, ("LSCh", True): 1})
+    spares[rng.choice(LANGUAGES + [""]), rng.random() < 0.5] += 2
+    return Event(print_in, rounds, topics, tables, interpreters, people, spares)
 
 
 def run(event):
-    lines = ["title: Test", "print in: English", f"rounds: {event.rounds}"]
-    lines += [f"topic: Topic {n}" for n in range(event.topic_count)]
-    lines += [f"table: {t.seats}" + " | accessible" * t.is_accessible for t in event.tables]
+    lines = ["title: Test", f"rounds: {event.rounds}"]
+    lines += [f"print in: {event.print_in}"] * bool(event.print_in)
+    lines += [f"topic: {topic} | question: ¿{topic}?" for topic in event.topics]
+    for number, (seats, is_accessible) in enumerate(event.tables, 1):
+        lines.append(f"table: {seats} | facilitator: Rosa {number}" + " | accessible" * is_accessible)
     lines += [f"interpreter: {who} | language: {what}" for who, what in event.interpreters.items()]
-    lines += [f"spare cards: {event.spares}", "spare cards: 1 | accessible | language: LSCh"]
+    for (language, needs_access), count in event.spares.items():
+        options = " | accessible" * needs_access + f" | language: {language}" * bool(language)
+        lines.append(f"spare cards: {count}{options}")
     rows = ["name,topics,interpreter,accessible"]
     for name, person in event.people.items():
-        wishes = ";".join(f"Topic {n}" for n in person.wishes)
+        wishes = ";".join(person.wishes)
         rows.append(f"{name},{wishes},{person.language},{'yes' * person.needs_access}")
     Path("event.txt").write_text("\n".join(lines), encoding="utf-8")
     Path("people.csv").write_text("\n".join(rows), encoding="utf-8")
@@ -45,81 +83,190 @@ def run(event):
     return subprocess.run(command, capture_output=True, encoding="utf-8")
 
 
-def sections(name):
-    return Path("papers", name).read_text(encoding="utf-8").split("<section")[1:]
+def texts(source):
+    """Returns what a reader sees between one tag and the next."""
+    return [html.unescape(text) for text in re.split(r"<[^>]*>", source) if text.strip()]
 
 
-def read_cards(name):
-    """Returns each card's name, and its (round, table, topic, notes) rows."""
-    row = r'<td>(\d+)</td><td class="table">(\d+)</td><td>([^<]*)(.*)</td>'
-    return [
-        (
-            re.search(r"<h1>(.*)</h1>", card)[1],
-            [(int(r), int(t), topic, notes) for r, t, topic, notes in re.findall(row, card)],
-        )
-        for card in sections(name)
-    ]
+def table_rows(source):
+    return [texts(row) for row in re.findall(r"<tr>(.*)</tr>", source)]
 
 
-def read_packs():
-    """Returns the names for each (round, table, topic), and each table's interpreters."""
+def sections(event, name, code):
+    """Returns each card or sheet of a file, once it has checked and removed the banner."""
+    head, *found = re.split(r"<section[^>]*>", Path("papers", name).read_text(encoding="utf-8"))
+    assert f'<html lang="{"en" if event.print_in == "English" else "es"}">' in head
+    parts = [section.split("</header>") for section in found]
+    assert all(texts(banner) == ["Test", f"Plan {code}"] for banner, _ in parts)
+    return [body for _, body in parts]
+
+
+def read_cards(event, name, code):
+    """Returns each card's name and stops."""
+    cards = []
+    for card in sections(event, name, code):
+        columns, *rows = table_rows(card)
+        assert columns == [say(event, phrase) for phrase in ["Round", "Table", "Topic"]]
+        stops = [Stop(int(r), int(t), topic, notes) for r, t, topic, *notes in rows]
+        cards.append((texts(card)[0], stops))
+    return cards
+
+
+def read_table_heading(event, source):
+    """Returns the table's number and its interpreters."""
+    title, facilitator, facts = texts(source)
+    number = int(title.removeprefix(say(event, "Table")))
+    assert facilitator == f"{say(event, 'Facilitator')}: Rosa {number}"
+
+    table, names = event.tables[number - 1], re.findall(r"Elisa <\d+>", facts)
+    expected = [f"{say(event, 'Seats')}: {table.seats}"]
+    expected += [say(event, "Accessible table")] * table.is_accessible
+    assert facts.split(" · ") == expected + [interpreter_note(event, who) for who in names]
+    return number, names
+
+
+def read_packs(event, code):
+    """Returns the rows for each (round, table, topic), and each table's interpreters. Checks that
+    a table's rosters are followed by the note sheets whose numbers they give."""
+    pages = sections(event, "facilitator-packs.html", code)
+    packs = [pages[at : at + event.rounds + 1] for at in range(0, len(pages), event.rounds + 1)]
     rosters, interpreters, sheets = {}, {}, []
-    for page in sections("facilitator-packs.html"):
-        if sheet := re.search(r"<h1>Note sheet (\d+) of", page):
-            sheets.append(int(sheet[1]))
-            continue
-        heading, *rounds = page.split('<div class="roster">')
-        table = int(re.search(r"<h1>Table (\d+)", heading)[1])
-        interpreters[table] = re.findall(r"Interpreter \d+", heading)
-        for roster in rounds:
-            number, topic = re.search(r"<h2>Round (\d+): (.*) \(", roster).groups()
-            rosters[int(number), table, topic] = sorted(re.findall(r"☐</td><td>([^<:]*)", roster))
+    for first_page, *note_sheets in packs:
+        heading, *rounds = first_page.split('<div class="roster">')
+        table, names = read_table_heading(event, heading)
+        interpreters[table] = names
+        for roster, note_sheet in zip(rounds, note_sheets, strict=True):
+            title = rf"{say(event, 'Round')} (\d+): (.*) \({say(event, 'Note sheet')} (\d+)\)"
+            number, topic, sheet = re.fullmatch(title, texts(roster)[0]).groups()
+            columns, *rows = table_rows(roster)
+            assert columns == [say(event, phrase) for phrase in ["Present", "Name", "Next table"]]
+            session = (int(number), table, topic)
+            rosters[session] = sorted(
+                Row(name.rstrip(": _"), notes, next_table) for _, name, *notes, next_table in rows
+            )
+            check_note_sheet(event, note_sheet, session, sheet, len(packs) * event.rounds)
+            sheets.append(int(sheet))
     assert sheets == list(range(1, len(rosters) + 1))
     return rosters, interpreters
 
 
+def check_note_sheet(event, source, session, sheet, sheet_count):
+    """It has these words and no others, so it names no participant."""
+    number, table, topic = session
+    assert texts(source) == [
+        f"{say(event, 'Note sheet')} {sheet} {say(event, 'of')} {sheet_count}",
+        f"{say(event, 'Table')} {table} · {say(event, 'Round')} {number}",
+        f"{say(event, 'Facilitator')}: Rosa {table}",
+        f"{say(event, 'Notes taken by')}:",
+        f"{say(event, 'Topic')}: {topic}",
+        f"¿{topic}?",
+        *(say(event, phrase) for phrase in ["Agreements", "Disagreements", "Proposals"]),
+    ]
+
+
+def interpreter_note(event, who):
+    return f"{say(event, 'Interpreter')}: {who} ({event.interpreters[who]})"
+
+
+def promised(event, stops):
+    """Returns the person whom a spare card says that it would suit."""
+    notes = " ".join(note for stop in stops for note in stop.notes)
+    language = next((language for language in LANGUAGES if language in notes), "")
+    return Person([], language, say(event, "Accessible table") in notes)
+
+
+def notes_and_lacks(event, person, table, interpreters):
+    """Returns the notes that someone should have at a table, and what they lack there."""
+    notes, lacks, advice = [], [], say(event, "Please tell the organizers")
+    if person.needs_access and event.tables[table - 1].is_accessible:
+        notes.append(say(event, "Accessible table"))
+    elif person.needs_access:
+        notes.append(f"{say(event, 'No accessible table')}. {advice}.")
+        lacks.append("accessible table")
+    helpers = [who for who in interpreters[table] if event.interpreters[who] == person.language]
+    notes += [interpreter_note(event, who) for who in helpers]
+    if person.language and not helpers:
+        notes.append(f"{say(event, 'No interpreter')} ({person.language}). {advice}.")
+        lacks.append(f"{person.language} interpreter")
+    return notes, lacks
+
+
+def check_spares(event, spares, report):
+    """The cards are numbered, and each one that was ordered is either printed or reported."""
+    numbered = [f"{say(event, 'Spare')} {n + 1}" for n in range(len(spares))]
+    assert [name for name, _ in spares] == numbered
+    printed = Counter(promised(event, stops)[1:] for _, stops in spares)
+    assert printed <= event.spares
+    expected = []
+    for kind in event.spares - printed:
+        language, needs_access = kind
+        words = ", ".join(["accessible"] * needs_access + [language] * bool(language))
+        label = f"Spare cards ({words})" if words else "Spare cards"
+        expected.append(f"- {label}: {event.spares[kind]} asked for, {printed[kind]} seated.")
+    assert re.findall(r"^- Spare cards.*", report, re.M) == expected
+
+
+def check_room_setup(event, rosters, interpreters, report):
+    """The report sends the interpreters and the topics to the tables that the packs do."""
+    setup = re.findall(r"^Table (\d+): (.*)\n  (.*)", report, re.M)
+    assert [int(table) for table, _, _ in setup] == list(range(1, len(event.tables) + 1))
+    agendas = defaultdict(list)
+    for _, table, topic in sorted(rosters):
+        agendas[table].append(topic)
+    for table, facts, agenda in setup:
+        assert re.findall(r"Elisa <\d+>", facts) == interpreters.get(int(table), [])
+        assert agenda == (" > ".join(agendas[int(table)]) or "not needed")
+    idle = re.findall(r"^(Elisa <\d+>) .* has no table\.", report, re.M)
+    assert sorted(sum(interpreters.values(), idle)) == sorted(event.interpreters)
+
+
 def check(event):
     result = run(event)
-    assert result.returncode == (1 if "SHORTAGES" in result.stdout else 0), result.stderr
-    cards, spares = read_cards("route-cards.html"), read_cards("spare-cards.html")
-    rosters, interpreters = read_packs()
+    report = result.stdout
+    assert result.returncode == (1 if "SHORTAGES" in report else 0), result.stderr
+    code = re.match(r"Test \(plan (\w+)\)", report)[1]
+    cards = read_cards(event, "route-cards.html", code)
+    spares = read_cards(event, "spare-cards.html", code)
+    rosters, interpreters = read_packs(event, code)
     assert sorted(name for name, _ in cards) == sorted(event.people)
-    assert len(spares) == event.spares + 1 or "- Spare cards" in result.stdout
-    assert set(Counter(sum(interpreters.values(), [])).values()) <= {1}
+    check_spares(event, spares, report)
+    check_room_setup(event, rosters, interpreters, report)
 
     seated, shortages = defaultdict(list), defaultdict(list)
-    for name, rows in cards + spares:
-        assert [row[0] for row in rows] == list(range(1, event.rounds + 1))
-        assert len({row[2] for row in rows}) == event.rounds
-        promises = "".join(row[3] for row in rows)
-        person = event.people.get(name) or Person([], "LSCh" * bool(promises), bool(promises))
-        for number, table, topic, _ in rows:
-            seated[number, table, topic].append(name)
-            spoken = [event.interpreters[who] for who in interpreters[table]]
-            if person.needs_access and not event.tables[table - 1].is_accessible:
-                shortages[name, "accessible table"].append(str(number))
-            if person.language and person.language not in spoken:
-                shortages[name, f"{person.language} interpreter"].append(str(number))
+    for name, stops in cards + spares:
+        assert [stop.round for stop in stops] == list(range(1, event.rounds + 1))
+        assert len({stop.topic for stop in stops} & set(event.topics)) == event.rounds
+        person = event.people.get(name) or promised(event, stops)
+        next_tables = [str(stop.table) for stop in stops[1:]] + ["–"]
+        for stop, next_table in zip(stops, next_tables):
+            notes, lacks = notes_and_lacks(event, person, stop.table, interpreters)
+            assert stop.notes == notes, (name, stop)
+            seated[stop.round, stop.table, stop.topic].append(Row(name, notes, next_table))
+            for need in lacks:
+                shortages[name, need].append(str(stop.round))
 
-    assert rosters == {session: sorted(names) for session, names in seated.items()}
-    for (_, table, _), names in rosters.items():
-        assert len(names) + len(interpreters[table]) <= event.tables[table - 1].seats
-    reported = re.findall(r"^- (Person \d+) has no (.*) in rounds? ([\d, ]+)\.", result.stdout, re.M)
+    assert rosters == {session: sorted(rows) for session, rows in seated.items()}
+    for (_, table, _), rows in rosters.items():
+        assert len(rows) + len(interpreters[table]) <= event.tables[table - 1].seats
+    reported = re.findall(r"^- (Ñusta .*) has no (.*) in rounds? ([\d, ]+)\.", report, re.M)
     assert shortages == {(name, need): rounds.split(", ") for name, need, rounds in reported}
+    assert ("SHORTAGES" in report) == (bool(shortages) or len(spares) < event.spares.total())
 
 
 def main():
     for seed in range(40):
-        print("seed", seed)
-        rng = random.Random(seed)
-        tables = [Table(rng.randint(2, 9), rng.random() < 0.4) for _ in range(rng.randint(1, 8))]
-        people_count = max(1, sum(table.seats for table in tables) - rng.choice([0, 1, 5, 15]))
-        check(random_event(rng, tables, people_count, rng.randint(0, 6), need_rate=0.15))
+        # With no "print in" line, the papers are in Spanish.
+        for print_in in ["English", "Spanish" if seed % 2 else ""]:
+            print("seed", seed, print_in)
+            rng = random.Random(seed)
+            tables = [Table(rng.randint(2, 9), rng.random() < 0.4) for _ in range(rng.randint(1, 8))]
+            count = max(1, sum(table.seats for table in tables) - rng.choice([0, 1, 5, 15]))
+            check(random_event(rng, print_in, tables, count, rng.randint(0, 6), need_rate=0.15))
 
     print("5,000 people")
     rng = random.Random(5)
     tables = [Table(rng.choice([8, 10, 12]), rng.random() < 0.1) for _ in range(600)]
-    check(random_event(rng, tables, 5000, interpreter_count=30, need_rate=0.05))
+    check(random_event(rng, "", tables, 5000, interpreter_count=30, need_rate=0.05))
 
 
 if __name__ == "__main__":
