@@ -1,4 +1,6 @@
+import random
 import ./event_file
+import ./samples { Sketch }
 
 const header = "name,topics,interpreter,accessible\n"
 
@@ -30,6 +32,46 @@ test "a Chilean spreadsheet's export is read" {
   text = "\u{feff}Accesible;Nombre;Teléfono;Intérprete;Temas\r\nSí;Ñusta;555;;\"2;3\"\r\n;;;;\r\n"
   expect read_list(text).participants
     == [Participant { name: "Ñusta", wishes: [1, 2], needs: Needs { access: true } }]
+}
+
+// No later check could notice a need that was lost in reading.
+test "needs and wishes read back, however the list is laid out" (sketch: Sketch, seed: Int) {
+  event = sketch.event()
+  if event.participants.is_empty() { return }
+
+  var rng = random.new(seed), order: List<Size> = [0, 1, 2, 3, 4]
+  rng.shuffle(edit order)
+  separator = if rng.chance(0.5) { "," } else { ";" }
+  var rows: List<List<Text>> = [
+    [
+      one_of(["name", "Nombre"], edit rng),
+      one_of(["topics", "TEMAS"], edit rng),
+      one_of(["interpreter", "Intérprete", "interprete"], edit rng),
+      one_of(["accessible", " accesible"], edit rng),
+      "phone",
+    ],
+  ]
+  for person in event.participants {
+    no = one_of(["", "no", "No ", "-"], edit rng)
+    wishes = person.wishes.map(at => one_of(["{at + 1}", "topic {at + 1}"], edit rng))
+    rows.push([
+      person.name,
+      "\"{wishes.join(one_of([";", " | "], edit rng))}\"",
+      person.needs.language else no,
+      if person.needs.access { one_of(["yes", "Sí", "si", " X"], edit rng) } else { no },
+      one_of(["", "555"], edit rng),
+    ])
+  }
+
+  text = rows.map(row => order.map(at => row[at]).join(separator)).join("\n")
+  expect add_to(Consultation { ..event, participants: [] }, text).participants == event.participants
+}
+
+fn one_of(choices: [Text], edit rng: random.Rng) -> Text { choices[rng.below(choices.size)] }
+
+test "a spare card's language is spelled as its interpreter's is" {
+  expect read_list("{header}Ana", "spare cards: 1 | language: KREYOL").spare_orders
+    == [SpareOrder { count: 1, needs: Needs { language: "Kreyòl" } }]
 }
 
 test "a mistake is reported with its line" {

@@ -69,6 +69,12 @@ test "input that can't be planned exits with 2, and writes nothing" with scenari
     write_file("latin", [u8(0xf1)])
     expect run_command("event latin -o cards").stderr.ends_with("Save it as UTF-8\n")
 
+    write_file("typo", event.replace("table: 3\n", "table: tres\n"))
+    expect run_command("typo people -o cards") == refusal("typo:6: \"tres\" isn't a whole number")
+
+    write_file("empty", "")
+    expect run_command("event empty -o cards") == refusal("empty: nobody is listed")
+
     write_file("twice", "{people}ana")
     expect run_command("event twice -o cards") == refusal(
       "twice:6: \"ana\" is already listed. If these are two people, add something to one name"
