@@ -1,5 +1,7 @@
 // These tests run the real main on a simulated machine.
-import server/scenarios { CommandResult, check_concurrent, read_file, run_command, write_file }
+import server/scenarios {
+  CommandResult, check_concurrent, main_host, read_file, run_command, write_file,
+}
 
 const event = """
   title: Cabildo
@@ -103,6 +105,35 @@ test "a folder that can't be written exits with 3" with scenarios {
   with_tool(() => {
     write_file("taken", "")
     expect run_command("event people -o taken").exit_code == 3
+  })
+}
+
+fn saved_papers() -> List<Text> {
+  names: [Str] = ["route-cards.html", "spare-cards.html", "facilitator-packs.html", "report.txt"]
+  names.map(name => read_file("cards/{name}") else panic("every paper is saved"))
+}
+
+test "a disk that fills up partway leaves all of the earlier plan's papers" with scenarios {
+  with_tool(() => {
+    expect run_command("event people -o cards").exit_code == 0
+    earlier = saved_papers()
+    room = earlier[..each(0..4)].sum(paper => paper.size) + 100
+    main_host().edit_disk(disk => disk.free_bytes = room)
+    expect run_command("event people -o cards --seed 2").exit_code == 3
+    expect saved_papers() == earlier
+  })
+}
+
+test "another seating replaces every paper, under another code" with scenarios {
+  with_tool(() => {
+    codes = [1, 2].map(seed => {
+      heading = run_command("event people -o cards --seed {seed}").stdout
+      copy heading.cut(')').0.trim_prefix("Cabildo (plan ")
+    })
+
+    for paper in saved_papers() {
+      expect paper.contains(codes[1]) and not paper.contains(codes[0])
+    }
   })
 }
 

@@ -1,6 +1,7 @@
 #!/bin/sh
 # Runs the built program, $PROGRAM, on the example that README.md uses.
 set -eu
+umask 022
 
 example=$(dirname "$0")/../example
 "$PROGRAM" "$example/event.txt" "$example/people.csv" --out cards > out
@@ -11,3 +12,8 @@ grep -qx 'No shortages.' out
 # The same input gives the same papers, so a lost card can be printed again.
 "$PROGRAM" "$example/event.txt" "$example/people.csv" --out again > out
 diff -r cards again
+
+# The papers list people's needs, so only their user may read them.
+for paper in cards/*; do
+  ls -l "$paper" | grep -q '^-rw-------'
+done
