@@ -254,6 +254,13 @@ pub proof fn interpreter_is_there_or_missed(plan: Plan, guest: Size, round: Size
   }
 }
 
+// Whoever takes a spare card has what it was made for, in every round.
+pub proof fn spares_never_go_without(plan: Plan, guest: Size, need: Need, round: Size) {
+  require plan.event.participants.size <= guest < plan.draft.guests.size, round < plan.event.rounds
+
+  claim not plan.goes_without(guest, need, round)
+}
+
 pub data Shortage { guest: Size, need: Need, rounds: List<Size> }
 
 spec fn is_listed(shortages: [Shortage], guest: Size, need: Need, round: Size) -> Bool {
