@@ -20,6 +20,7 @@
 
 ## Other rules
 - Needs come before spare cards, and both come before topic wishes and new neighbors.
+- If spare cards compete for seats, one that's made for a need counts as two ordinary ones.
 - A first choice of topic weighs as much as five repeat meetings, a second four, and any other three.
   A repeat meeting with a spare card counts for half.
 - Topics get tables in proportion to the wishes for them. Each gets at least one if there are enough

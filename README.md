@@ -62,19 +62,40 @@ Save it as CSV in UTF-8, with commas or semicolons.
 - Every participant and spare card has exactly one seat in each round, and never repeats a topic.
 - No table exceeds its size, counting its interpreters and all the spare cards.
 - A spare card that's made for an interpreter or an accessible table has one in every round.
+- Each interpreter who's on duty is at an open table.
 
-**Proved** of every plan:
-- Each round in which someone lacks an interpreter or an accessible table that they need is on the
-  list of shortages.
-- A roster lists exactly the people whose routes lead to that table, once each.
+**Proved** of every plan that passes it:
+- The topics on a route have different names.
+- The list behind a roster has exactly the people whose routes lead to that table, once each. They and
+  the table's interpreters fit its seats.
+- Every participant and seated spare card has a card. For each round it has their table, that table's
+  topic, and a warning if they lack an interpreter or an accessible table that they need.
+- Every table in use has a roster for each round, with the same topic. Everyone who sits there has a
+  row, with those warnings and the next table on their route.
+- The report names everyone who lacks an interpreter or an accessible table, and says which.
+- A run makes one plan. The four papers that it hands over to be saved are that plan's, and so is the
+  report that it prints.
+- Once they're saved and printed, the exit code is 1 if someone lacks what they need or a spare card
+  that was ordered has no seat, and otherwise 0. If saving or printing fails, it's neither.
+
+The proofs begin with the consultation as it was read, and end with the text that's handed over to be
+saved. They say what that text contains, and not what else it has, in what order, or how a browser
+draws it. They don't rule out a crash.
 
 **Only tested:**
-- Reading the input, and turning the plan, its rosters and its shortages into the papers.
-  test/papers.py reads the papers back and checks all of the above, for up to 5,000 people.
+- Reading the input, and writing the files, including on a full disk and by two runs at once.
+- The rest of the papers: their wording, the note sheets, the interpreters' names, the rounds and the
+  numbers of spare cards in the report, and that there's no extra card, row or warning. test/papers.py
+  reads the papers back in both languages, and compares them with the input and with each other, for
+  up to 5,000 people.
 - That there's a plan whenever there are enough seats and topics.
-- That a shortage is only reported if no seating could avoid it. That's compared with a search of all
-  seatings in small rooms. With more than six interpreters or many sizes of table, the planner may
-  miss a better place for them.
+- That a shortage is only reported if no seating could avoid it. The planner tries every place for up
+  to six interpreters, in a room with up to five tables or three kinds of table, where a kind is a size
+  with or without access. Beyond that, it may miss a better place for them. test/shortages.py tries up
+  to six interpreters: against a search of all seatings at up to five tables, and at up to nine in
+  full rooms that are known to have a seating with no shortage.
 - How well the groups mix and the wishes are met. The result isn't always the best possible.
+
+Nothing tests how the pages look, so see a print preview before the day.
 
 A room of 50 takes under a second, 5,000 people take about 8 seconds, and 20,000 about 20.
