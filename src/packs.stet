@@ -1,8 +1,8 @@
 // The facilitators' packs. Each open table has its rosters, and then a note sheet for each round.
 import markup
 import ./paper {
-  Phrase, banner, contains_is_transitive, document, escaped, guest_name, joined, need_notes, say,
-  sorted_by_name, warns_of_shortages,
+  Phrase, banner, document, escaped, guest_name, joined, need_notes, say, sorted_by_name,
+  warns_of_shortages,
 }
 import ./plan { Plan }
 
@@ -50,12 +50,15 @@ fn table_pack(plan: Plan, tables: [Size], at: Size, top: Html) -> Html {
   body = joined(rosters)
   var pack = page(top, "{table_heading(plan, tables[at])}\n{body}")
   pack.add(joined(note_sheets))
-  prove pack.text().contains(body.text())
   prove every part in rosters { pack.text().contains(part.text()) } by {
     contains_is_transitive(pack.text(), body.text(), part.text())
   }
 
   pack
+}
+
+proof fn contains_is_transitive(whole: [u8], part: [u8], piece: [u8]) {
+  claim if whole.contains(part) and part.contains(piece) { whole.contains(piece) }
 }
 
 fn page(top: Html, body: Html) -> Html {
@@ -107,10 +110,7 @@ fn roster(plan: Plan, session: Session) -> Html {
     </div>
 
     """
-  prove whole.text().contains(body.text())
-  prove every row in rows { whole.text().contains(row.text()) } by {
-    contains_is_transitive(whole.text(), body.text(), row.text())
-  }
+  prove every row in rows { whole.text().contains(row.text()) }
 
   whole
 }

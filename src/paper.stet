@@ -52,10 +52,6 @@ pub fn joined(parts: [Html]) -> Html {
   whole
 }
 
-pub proof fn contains_is_transitive(whole: [u8], part: [u8], piece: [u8]) {
-  claim if whole.contains(part) and part.contains(piece) { whole.contains(piece) }
-}
-
 pub fn document(plan: Plan, kind: Phrase, sections: [Html]) -> Text {
   claim every section in sections { result.contains(section.text()) }
 
@@ -78,10 +74,6 @@ pub fn document(plan: Plan, kind: Phrase, sections: [Html]) -> Text {
     </html>
 
     """
-  prove page.text().contains(body.text())
-  prove every section in sections { page.text().contains(section.text()) } by {
-    contains_is_transitive(page.text(), body.text(), section.text())
-  }
 
   page.into_text()
 }

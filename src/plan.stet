@@ -161,11 +161,6 @@ pub proof fn topics_on_a_route_differ(plan: Plan, guest: Size, earlier: Size, la
 
   spec route = plan.draft.guests[guest].route
   claim plan.topic(route[earlier], earlier).name != plan.topic(route[later], later).name
-
-  spec first = plan.draft.topic_of(guest, earlier)
-  spec second = plan.draft.topic_of(guest, later)
-  prove first != second
-  prove plan.event.topics[first].name != plan.event.topics[second].name by { cases first < second }
 }
 
 pub fn Plan.interpreters_at(self, table: Size) -> List<Interpreter> {
