@@ -96,6 +96,10 @@ test "a mistake is reported with its line" {
   expect false
 }
 
+test "a row with another separator is refused, and not taken for a name" {
+  expect read_list("{header}Ana,,,\nBeto;2;Kreyòl;yes\n") fails Mistake { line: some(3), .. }
+}
+
 test "a missing or repeated column is refused" {
   text =
     each("name,topics,interpreter,acessible\nAna", "name,nombre,temas,interpreter,accessible\nAna")
