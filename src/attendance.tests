@@ -69,6 +69,40 @@ test "needs and wishes read back, however the list is laid out" (sketch: Sketch,
 
 fn one_of(choices: [Text], edit rng: random.Rng) -> Text { choices[rng.below(choices.size)] }
 
+type Slip = commas | semicolons | tabs | quoted_whole | quote_runs_on
+
+test "a slip in a row never loses a person or a need unnoticed" (sketch: Sketch, slip: Slip) {
+  event = Consultation { ..sketch.event(), participants: [] }
+  people = sketch.event().participants
+  if people.size < 2 { return }
+
+  separator = each(",", ";")
+  cells = people.map(person => [
+    person.name,
+    person.wishes.map(at => "{at + 1}").join("|"),
+    person.needs.language else "",
+    if person.needs.access { "yes" } else { "" },
+  ])
+  var rows = cells.map(row => row.join(separator))
+  match slip {
+    :commas => rows[0] = cells[0].join(",")
+    :semicolons => rows[0] = cells[0].join(";")
+    :tabs => rows[0] = cells[0].join("\t")
+    :quoted_whole => rows[0] = "\"{rows[0]}\""
+    :quote_runs_on => {
+      rows[0] = "\"{rows[0]}"
+      rows[1] = rows[1].replace(people[1].name, "{people[1].name}\"")
+    }
+  }
+
+  listed = add_to(event, header.replace(",", separator) + rows.join("\n")) catch mistake {
+    expect mistake.line == 2
+    return
+  }
+
+  expect listed.participants == people
+}
+
 test "a spare card's language is spelled as its interpreter's is" {
   expect read_list("{header}Ana", "spare cards: 1 | language: KREYOL").spare_orders
     == [SpareOrder { count: 1, needs: Needs { language: "Kreyòl" } }]
