@@ -36,6 +36,8 @@
 - A spare card that has no seat, or can't meet the needs it was ordered for, isn't printed. That counts
   as a shortage.
 - A name may appear only once among the participants, facilitators and interpreters, whatever its case.
+- A participant's name may have only one comma, semicolon or tab. With more, it's refused as a row
+  whose separators or quotes are wrong.
 - Keywords, headings, topics and languages match whatever their case and accents.
 - Rosters show people's needs. Note sheets name no participant.
 - A run replaces the four files in its output folder, and refuses if one of them is an input.

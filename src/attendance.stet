@@ -58,6 +58,10 @@ fn read_participants(text: Str, event: Consultation) -> List<Participant> {
     last_filled = row.cells.find_last_where(cell => not cell.is_empty()) else continue
     if last_filled >= header.size { fail row.mistake("there are more cells than headings") }
 
+    if reader.row.get(positions[Int(Column.name)]) is some(name) and looks_like_a_row(name) {
+      fail row.mistake("the name looks like a whole row. Check its separators and quotes")
+    }
+
     participant = row.participant(event.topics)
     names.add(participant.name, row.line)
     participants.push(participant)
@@ -65,6 +69,10 @@ fn read_participants(text: Str, event: Consultation) -> List<Participant> {
 
   participants
 }
+
+// A row with the wrong separator or a stray quote ends up in one cell, and would pass for the name
+// of someone with no needs. One comma is ordinary, as in "Soto, Beto".
+fn looks_like_a_row(name: Str) -> Bool { name.bytes.count(byte => byte is ',' | ';' | '\t') > 1 }
 
 fn find_column(header: [Text], column: Column, line: Int) -> Size {
   headings = [key_of(column.name), key_of(column.spanish)]
