@@ -34,6 +34,12 @@ test "a Chilean spreadsheet's export is read" {
     == [Participant { name: "Ñusta", wishes: [1, 2], needs: Needs { access: true } }]
 }
 
+test "a list with semicolons is read though a heading has many commas" {
+  text = "nombre;temas;intérprete;accesible;Calle, número, depto, comuna, región, país\nAna;;;x"
+  expect read_list(text).participants
+    == [Participant { name: "Ana", needs: Needs { access: true } }]
+}
+
 // No later check could notice a need that was lost in reading.
 test "needs and wishes read back, however the list is laid out" (sketch: Sketch, seed: Int) {
   event = sketch.event()
