@@ -47,14 +47,14 @@ test "needs and wishes read back, however the list is laid out" (sketch: Sketch,
 
   var rng = random.new(seed), order: List<Size> = [0, 1, 2, 3, 4]
   rng.shuffle(edit order)
-  separator = if rng.chance(0.5) { "," } else { ";" }
+  (separator, other_separator) = if rng.chance(0.5) { (",", ";") } else { (";", ",") }
   var rows: List<List<Text>> = [
     [
       one_of(["name", "Nombre"], edit rng),
       one_of(["topics", "TEMAS"], edit rng),
       one_of(["interpreter", "Intérprete", "interprete"], edit rng),
       one_of(["accessible", " accesible"], edit rng),
-      "phone",
+      one_of(["phone", "\"Date of\nbirth\"", "a{other_separator.repeat(6)} b"], edit rng),
     ],
   ]
   for person in event.participants {
@@ -69,7 +69,8 @@ test "needs and wishes read back, however the list is laid out" (sketch: Sketch,
     ])
   }
 
-  text = rows.map(row => order.map(at => row[at]).join(separator)).join("\n")
+  top = one_of(["", "\u{feff}\n", "{separator.repeat(4)}\n"], edit rng)
+  text = top + rows.map(row => order.map(at => row[at]).join(separator)).join("\n")
   expect add_to(Consultation { ..event, participants: [] }, text).participants == event.participants
 }
 
