@@ -11,6 +11,8 @@ table Column  | spanish: Str {
   accessible  | "accesible"
 }
 
+fn Column.is_headed(self, key: Str) -> Bool { key == @name or key == key_of(@spanish) }
+
 // Completes an event with the participants on its attendance list.
 pub fn add_to(take event: Consultation, text: Str) -> Consultation {
   event.participants = read_participants(text, event) catch csv.ParseError(e) {
@@ -46,10 +48,8 @@ fn respell(edit language: Text, edit spellings: Map<Text, Text>) {
 }
 
 fn read_participants(text: Str, event: Consultation) -> List<Participant> {
-  // Only the header shows the separator, since a list of topics may have semicolons.
-  var reader = csv.reader(text, csv.guess_separator(text.trim_start().cut('\n').0))
-  if not reader.next() { return [] }
-  header = reader.row.map(heading => key_of(heading))
+  var reader = csv.reader(text, separator_of(text))
+  header = read_header(edit reader) else return []
   positions = Column.all.map(column => find_column(header, column, reader.line))
 
   var names = staff_names(event), participants = List<Participant>()
@@ -70,14 +70,33 @@ fn read_participants(text: Str, event: Consultation) -> List<Participant> {
   participants
 }
 
+// Returns the keys of the first row that isn't blank.
+fn read_header(edit reader: csv.Reader) -> List<Text>? {
+  while reader.next() {
+    header = reader.row.map(heading => key_of(heading))
+    if header.any(heading => not heading.is_empty()) { return header }
+  }
+
+  none
+}
+
+// The separator is the one that reveals the most columns, since any cell may hold the others.
+fn separator_of(text: Str) -> csv.Separator {
+  separators: [csv.Separator] = [',', ';', '\t', '|']
+  separators.max_by(separator => {
+    var reader = csv.reader(text, separator)
+    header = (read_header(edit reader) catch csv.ParseError(_) { none }) else return 0
+    Column.all.count(column => header.any(heading => column.is_headed(heading)))
+  }) else panic("there are separators")
+}
+
 // A row with the wrong separator or a stray quote ends up in one cell, and would pass for the name
 // of someone with no needs. One comma is ordinary, as in "Soto, Beto".
 fn looks_like_a_row(name: Str) -> Bool { name.bytes.count(byte => byte is ',' | ';' | '\t') > 1 }
 
 fn find_column(header: [Text], column: Column, line: Int) -> Size {
-  headings = [key_of(column.name), key_of(column.spanish)]
-  if header.count(heading => headings.has(heading)) == 1 {
-    return header.find_where(heading => headings.has(heading)) else panic("there's one")
+  if header.count(heading => column.is_headed(heading)) == 1 {
+    return header.find_where(heading => column.is_headed(heading)) else panic("there's one")
   }
 
   fail Mistake {
