@@ -137,6 +137,14 @@ test "a mistake is reported with its line" {
   expect false
 }
 
+test "an invisible character makes no new person, topic or language" {
+  hidden = each("\u{200b}", "\u{ad}", "\u{2060}", "\u{feff}")
+  expect read_list("{header}Ana\nAna{hidden}") fails Mistake { line: some(3), .. }
+  expect read_list("{header}Ana\n{hidden},1") fails Mistake { line: some(3), .. }
+  expect read_list("{header}Ana", "topic: A{hidden}gua") fails Mistake { line: some(8), .. }
+  expect read_list("{header}Ana,,{hidden} Kreyòl,").participants[0].needs.language == "Kreyòl"
+}
+
 test "a row with another separator is refused, and not taken for a name" {
   expect read_list("{header}Ana,,,\nBeto;2;Kreyòl;yes\n") fails Mistake { line: some(3), .. }
 }
