@@ -38,7 +38,8 @@
 - A name may appear only once among the participants, facilitators and interpreters, whatever its case.
 - A participant's name may have only one comma, semicolon or tab. With more, it's refused as a row
   whose separators or quotes are wrong.
-- Keywords, headings, topics and languages match whatever their case and accents.
+- Keywords, headings, topics and languages match whatever their case and accents. Invisible
+  characters never tell two of them apart, or two names.
 - Rosters show people's needs. Note sheets name no participant.
 - A run replaces the four files in its output folder, and refuses if one of them is an input.
 - New files can be read only by the user who made them, since they list people's needs.

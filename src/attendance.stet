@@ -121,7 +121,7 @@ fn Row.cell(self, column: Column) -> Str { @cells.get(@positions[Int(column)]) e
 
 fn Row.participant(self, topics: [Topic]) -> Participant {
   name = @cell(:name)
-  if name.is_empty() { fail @mistake("the name is missing") }
+  if key_of(name).is_empty() { fail @mistake("the name is missing") }
 
   access = yes_or_no(@cell(:accessible))
     else fail @mistake("under \"accessible\", write yes or no, and not \"{@cell(:accessible)}\"")

@@ -12,7 +12,12 @@ pub fn tidy(text: Str) -> Text {
 }
 
 // Keywords, topics and languages match whatever their case and accents.
-pub fn key_of(text: Str) -> Text { text_search.fold(tidy(text)) }
+pub fn key_of(text: Str) -> Text { text_search.fold(visible(text)) }
+
+// Two texts that look the same on paper mustn't differ by a character that nobody can see.
+fn visible(text: Str) -> Text {
+  tidy(unicode.split_where(tidy(text), c => unicode.is_default_ignorable(c)).join(""))
+}
 
 // The people who have been listed so far. Nobody can be in two places, and two cards with the same
 // name couldn't be told apart, so each name may only be listed once.
@@ -21,7 +26,7 @@ pub type Names { keys: Set<Text> }
 pub fn Names.new() -> Names { Names { keys: Set() } }
 
 pub fn Names.add(edit self, name: Str, line: Int?) {
-  if not @keys.add(unicode.name_key(name)) {
+  if not @keys.add(unicode.name_key(visible(name))) {
     fail Mistake {
       line,
       message: "\"{name}\" is already listed. If these are two people, add something to one name",
