@@ -58,6 +58,11 @@ test "a mistake is reported with its line" {
   expect false
 }
 
+test "a line separator doesn't give one table's access to another" {
+  text = "{minimal}table: 8 | facilitator: Rosa\u{2028}table: 6 | accessible"
+  expect parse(text).tables.map(table => table.is_accessible) == [false, false, true]
+}
+
 test "one person can't have two jobs" {
   text = "{minimal}table: 4 | facilitator: Rosa\ninterpreter: ROSA | language: LSCh"
   expect parse(text) fails Mistake { line: some(6), .. }
