@@ -58,6 +58,15 @@ test "a mistake is reported with its line" {
   expect false
 }
 
+test "any line may end with any of Unicode's line breaks" {
+  lines = ["title: Cabildo", "# A comment", "rounds: 1", "topic: Agua", "topic: Salud", "table: 4"]
+  line_break = each("\r\n", "\r", "\u{b}", "\u{c}", "\u{85}", "\u{2028}", "\u{2029}")
+  at = each(1..6)
+  text = lines[..at].join("\n") + line_break + lines[at..].join("\n")
+  expect parse(text) == parse(lines.join("\n"))
+  expect parse("{text}\ntable: 0") fails Mistake { line: some(7), .. }
+}
+
 test "a line separator doesn't give one table's access to another" {
   text = "{minimal}table: 8 | facilitator: Rosa\u{2028}table: 6 | accessible"
   expect parse(text).tables.map(table => table.is_accessible) == [false, false, true]
