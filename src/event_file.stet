@@ -1,5 +1,6 @@
 // Reads the event file, which lists all but the participants. Each line is `keyword: value`, and
 // may go on with options, as in `table: 8 | accessible | facilitator: Rosa Paillal`.
+import unicode
 import ./consultation {
   Consultation, Count, Interpreter, Needs, PositiveCount, PrintLanguage, SpareOrder, Table, Topic,
 }
@@ -8,7 +9,7 @@ import ./input { Mistake, Names, key_of, tidy }
 pub fn parse(text: Str) -> Consultation {
   var event = Consultation { rounds: 1, topics: [], tables: [] }
   var names = Names(), seen = Set<Keyword>()
-  for at, written in text.trim_prefix("\u{feff}").lines() {
+  for at, written in lines_of(text.trim_prefix("\u{feff}")) {
     content = tidy(written)
     if content.is_empty() or content.starts_with("#") { continue }
 
@@ -27,6 +28,13 @@ pub fn parse(text: Str) -> Consultation {
   }
 
   event
+}
+
+// Splits wherever an editor may show a new line, which `Str.lines` doesn't.
+fn lines_of(text: Str) -> List<Text> {
+  unix = text.replace("\r\n", "\n")
+  lines = unicode.split_where(unix, c => c is '\n'..='\r' | '\u{85}' | '\u{2028}' | '\u{2029}')
+  lines.map(line => copy line)
 }
 
 table Keyword | text: Str     | is_required: Bool | can_repeat: Bool | options: [Option] {
