@@ -149,6 +149,16 @@ test "someone who stays with an interpreter gets new neighbors" {
   expect plan.shortages() == [] and neighbor_count(plan, 0) == 6
 }
 
+test "two listeners sit together, though there's an interpreter for each" {
+  plan = make_plan(Consultation {
+    ..even_room(2, 8, 2, 2),
+    interpreters: ["Elisa", "Iván"].map(name => Interpreter { name, language: "LSCh" }),
+    participants: crowd(2, Needs { language: "LSCh" }),
+  })
+
+  expect plan.shortages() == [] and neighbor_count(plan, 0) == 1
+}
+
 test "the seed decides the plan" {
   event = even_room(3, 3, 2, 2)
   expect make_plan(event).draft == make_plan(event).draft
