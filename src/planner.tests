@@ -149,6 +149,26 @@ test "someone who stays with an interpreter gets new neighbors" {
   expect plan.shortages() == [] and neighbor_count(plan, 0) == 6
 }
 
+// Adds a table that could hold everyone, so that no other is needed for a seat or a need.
+fn with_great_table(take event: Consultation) -> Consultation {
+  seats = 7 + event.participants.size + event.interpreters.size + event.spares_ordered()
+  event.tables.push(Table { seats, is_accessible: true })
+  event
+}
+
+test "people aren't spread below three to a table unless they have to be" (sketch: Sketch) {
+  event = with_great_table(sketch.event())
+  expect make_plan(event, quickly).open_tables().size <= max(1, event.participants.size / 3)
+}
+
+test "more interpreters of one language keep no more tables open" (sketch: Sketch) {
+  var event = with_great_table(sketch.event())
+  event.topics.truncate(event.rounds)
+  for edit interpreter in event.interpreters { interpreter.language = "sign" }
+  for edit participant in event.participants { participant.wishes.clear() }
+  expect make_plan(event, quickly).open_tables().size <= 1
+}
+
 test "two listeners sit together, though there's an interpreter for each" {
   plan = make_plan(Consultation {
     ..even_room(2, 8, 2, 2),
