@@ -27,7 +27,8 @@
   tables and rounds. The report names any topic that no participant discusses.
 - Tables that aren't needed for seats, needs or topics stay closed, smallest first, since fuller tables
   give more neighbors. The rest are filled evenly. For smaller groups, list smaller sizes.
-- A table stays open just for more topics only if that leaves three participants for each table.
+- A table stays open just for more topics, or so that interpreters of different languages needn't share
+  one, only if that leaves three participants for each table. None stays open just to employ one.
 - Someone may stay at a table for the next round, while its topic and their neighbors change.
 - An interpreter has one language, and stays at one table all day. One who isn't needed, or for whom
   there's no seat, has no table, and the report says so.

@@ -20,6 +20,8 @@ data Flaws {
 
 Flaws is Ordered
 
+fn Flaws.shortage(self) -> (Int, Int) { (@unmet_needs, @spare_loss) }
+
 // Before it settles for a shortage, the search tries every layout of a room that's this small.
 const few_interpreters = 6
 const max_layouts = 50_000
@@ -189,24 +191,35 @@ fn Search.try_every_layout(edit self, room: Room, unplaced: [Size], edit limit: 
   @try_every_layout(room, unplaced[1..], edit limit)
 }
 
-// A table that's only open to make room for more topics should have at least this many
-// participants.
+// A table that's only open to make room for more topics, or to keep interpreters apart, should have
+// at least this many participants.
 const smallest_discussion = 3
 
-// Fuller tables give everyone more neighbors, so this closes each table that nobody would miss,
-// beginning with the smallest, and among equals with the last.
+// Fuller tables give everyone more neighbors, so this closes each table that isn't needed.
 fn Search.close_unneeded_tables(edit self) {
+  most_discussions = max(1, @event.participants.size / smallest_discussion)
+  for_topics = min(@event.topics.size.ceil_div(@event.rounds), most_discussions)
+
+  // The tables whose closing changes least for the interpreters go first.
+  @close_tables(for_topics, (after, before) => after <= before)
+  @close_tables(for_topics, (after, before) => {
+    after.shortage() <= before.shortage() and after.shared_tables <= before.shared_tables
+  })
+
+  @close_tables(most_discussions, (after, before) => after.shortage() <= before.shortage())
+}
+
+// Begins with the smallest table, and among equals with the last.
+fn Search.close_tables(edit self, keep_open: Int, is_acceptable: fn(Flaws, Flaws) -> Bool) {
   event = @event
-  tables_for_topics = event.topics.size.ceil_div(event.rounds)
-  keep_open = max(1, min(tables_for_topics, event.participants.size / smallest_discussion))
-  tables = List.filled_by(event.tables.size, at => Size(at))
+  tables = List.filled_by(event.tables.size, at => Size(at)).filter(at => @room.is_open[at])
   for table in tables.sorted_by(at => (event.tables[at].seats, -at)) {
     if @room.is_open.count(is_open => is_open) <= keep_open { return }
-    @try_closing(table)
+    @try_closing(table, is_acceptable)
   }
 }
 
-fn Search.try_closing(edit self, table: Size) {
+fn Search.try_closing(edit self, table: Size, is_acceptable: fn(Flaws, Flaws) -> Bool) {
   var room = @room
   room.is_open[table] = false
   displaced = @wanted.filter(interpreter => room.stations[interpreter] == table)
@@ -215,7 +228,7 @@ fn Search.try_closing(edit self, table: Size) {
 
   var trial = Search { event: @event, groups: @groups, wanted: @wanted, room, flaws }
   for interpreter in displaced { trial.move_interpreter(interpreter) }
-  if trial.flaws <= @flaws {
+  if is_acceptable(trial.flaws, @flaws) {
     @flaws = trial.flaws
     @room = take trial.room
   }

@@ -74,3 +74,10 @@ test "an interpreter moves to let a table close" {
   expect lay_out(event_with(tables, ["Kreyòl"], participants))
     == Room { is_open: [false, true], stations: [1] }
 }
+
+test "two languages keep their own tables if there are three participants for each" {
+  (others, open_tables) = each((4, 2), (3, 1))
+  participants = crowd(1, creole) + crowd(1, Needs { language: "LSCh" }) + crowd(others)
+  event = event_with(List.filled(2, Table { seats: 8 }), ["Kreyòl", "LSCh"], participants)
+  expect lay_out(event)?.is_open.count(is_open => is_open) == open_tables
+}
