@@ -179,6 +179,18 @@ test "two listeners sit together, though there's an interpreter for each" {
   expect plan.shortages() == [] and neighbor_count(plan, 0) == 1
 }
 
+test "a seventh interpreter doesn't cost a spare card when another could stand down" {
+  languages = List.filled(6, "LSCh") + ["Aymara"]
+  plan = make_plan(Consultation {
+    ..even_room(6, 4, 1, 1),
+    interpreters: languages.map(language => Interpreter { name: "Elisa", language }),
+    participants: crowd(6, Needs { language: "LSCh" }) + crowd(1, Needs { language: "Aymara" }),
+    spare_orders: [SpareOrder { count: 11 }],
+  })
+
+  expect plan.shortages() == [] and plan.spares().size == 11
+}
+
 test "the seed decides the plan" {
   event = even_room(3, 3, 2, 2)
   expect make_plan(event).draft == make_plan(event).draft
