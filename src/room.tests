@@ -1,5 +1,6 @@
+import random
 import ./consultation { Interpreter, Needs, Participant, SpareOrder, Table }
-import ./samples { crowd, numbered_topics }
+import ./samples { Language, Sketch, crowd, numbered_topics }
 
 fn event_with(tables: [Table], languages: [Str], participants: [Participant]) -> Consultation {
   Consultation {
@@ -42,6 +43,34 @@ test "three interpreters move at once if that seats the spare cards" {
   var event = event_with(tables, ["Aymara", "LSCh", "Kreyòl"], participants)
   event.spare_orders.push(SpareOrder { count: 2, needs: signing })
   expect lay_out(event)?.stations == [1, 0, 1]
+}
+
+test "no interpreter keeps a seat that would lessen a shortage" (sketch: Sketch, seed: Int) {
+  // The room is about full, and has too many interpreters for the full search.
+  var event = sketch.event(), rng = random.new(seed)
+  for _ in 0..=few_interpreters {
+    language = Language.all[rng.below(Language.all.size)].name
+    event.interpreters.push(Interpreter { name: "Elisa", language })
+    event.participants.push(Participant { name: "Ana", needs: Needs { language } })
+  }
+
+  while event.seat_count() < event.participants.size + few_interpreters {
+    event.tables.push(Table { seats: 2 + rng.below(6), is_accessible: rng.chance(0.5) })
+  }
+
+  event.spare_orders.push(SpareOrder { count: rng.below(6) })
+  room = lay_out(event) else panic("the participants fit")
+  for interpreter in 0..event.interpreters.size {
+    var without = copy room
+    without.stations[interpreter] = none
+    expect shortage_in(room, event) <= shortage_in(without, event)
+  }
+}
+
+fn shortage_in(room: Room, event: Consultation) -> (Int, Int) {
+  zones = List.filled_by(event.tables.size, table => room.zone(event, table))
+  allotment = allot(groups_of(event), zones) else panic("the participants fit")
+  (allotment.unmet, allotment.spare_loss)
 }
 
 test "an interpreter is off duty if nobody needs them, or there's no seat for them" {
