@@ -46,6 +46,7 @@ pub fn lay_out(event: Consultation) -> Room? {
     }
 
     search.try_every_layout(room, wanted, edit limit)
+    search.station_interpreters()  // That search may have stopped short of the best.
   }
 
   search.close_unneeded_tables()
@@ -128,13 +129,17 @@ fn Search.adopt_if_better(edit self, take room: Room) {
   }
 }
 
-// Moves one interpreter to the table where they do the most good.
+// Moves one interpreter to the table where they do the most good, or takes them off duty if their
+// seat would do more.
 fn Search.move_interpreter(edit self, interpreter: Size) {
-  for table in @room.possible_stations(@event) {
-    var room = @room
-    room.stations[interpreter] = table
-    @adopt_if_better(room)
-  }
+  for table in @room.possible_stations(@event) { @try_station(interpreter, table) }
+  @try_station(interpreter, none)
+}
+
+fn Search.try_station(edit self, interpreter: Size, station: Size?) {
+  var room = @room
+  room.stations[interpreter] = station
+  @adopt_if_better(room)
 }
 
 // Moves interpreters and exchanges their places, for as long as that helps.
