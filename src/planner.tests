@@ -191,6 +191,17 @@ test "a seventh interpreter doesn't cost a spare card when another could stand d
   expect plan.shortages() == [] and plan.spares().size == 11
 }
 
+test "an interpreter isn't sent to a table that their listeners can't reach" {
+  plan = make_plan(Consultation {
+    ..even_room(2, 8, 2, 2),
+    tables: [Table { seats: 8, is_accessible: true }, Table { seats: 8 }],
+    interpreters: ["Elisa", "Iván"].map(name => Interpreter { name, language: "LSCh" }),
+    participants: crowd(2, Needs { access: true, language: "LSCh" }) + crowd(10),
+  })
+
+  expect plan.shortages() == [] and plan.interpreters_at(1) == []
+}
+
 test "the seed decides the plan" {
   event = even_room(3, 3, 2, 2)
   expect make_plan(event).draft == make_plan(event).draft
