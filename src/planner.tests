@@ -191,6 +191,18 @@ test "a seventh interpreter doesn't cost a spare card when another could stand d
   expect plan.shortages() == [] and plan.spares().size == 11
 }
 
+test "every interpreter on duty has a listener in some round" (sketch: Sketch) {
+  var event = sketch.event()
+  event.participants.truncate(event.seat_count())
+  plan = make_plan(event, quickly)
+  for table in plan.open_tables() {
+    visitors = plan.draft.guests.filter(guest => guest.route.has(table))
+    for interpreter in plan.interpreters_at(table) {
+      expect visitors.any(guest => guest.needs.language == interpreter.language)
+    }
+  }
+}
+
 test "an interpreter isn't sent to a table that their listeners can't reach" {
   plan = make_plan(Consultation {
     ..even_room(2, 8, 2, 2),
