@@ -4,7 +4,7 @@ import ./consultation { Consultation }
 import ./floor { Floor }
 import ./homes { find_homes }
 import ./mixing { MixOptions, mix, total_cost }
-import ./plan { Draft, Plan }
+import ./plan { Draft, Guest, Plan }
 import ./room { Room, lay_out }
 
 pub type Impossible =
@@ -40,16 +40,20 @@ pub fn make_plan(event: Consultation, options: MixOptions = MixOptions {}) -> Pl
     agendas = assign_topics(event, zones, homes, timing)
     var floor = Floor(event, zones, homes, agendas)
     mix(edit floor, options)
-    (total_cost(floor), Draft { guests: floor.guests(), agendas, stations: on_duty(room, agendas) })
+    guests = floor.guests()
+    (total_cost(floor), Draft { guests, agendas, stations: on_duty(event, room, guests) })
   })
 
   (_, draft) = candidates.min_by(((cost, _)) => cost) else panic("there are two timings")
   Plan.of(event, draft) else panic("the planner broke a seating rule")
 }
 
-// An interpreter has nothing to do at a table where nobody sits.
-fn on_duty(room: Room, agendas: [List<Size>]) -> List<Size?> {
-  room.stations.map(station => {
-    if station is some(table) and not agendas[table].is_empty() { station } else { none }
+// An interpreter has nothing to do at a table where nobody who needs them ever sits.
+fn on_duty(event: Consultation, room: Room, guests: [Guest]) -> List<Size?> {
+  List.filled_by(event.interpreters.size, at => {
+    table = try room.stations[at]
+    language = event.interpreters[at].language
+    has_listener = guests.any(guest => guest.needs.language == language and guest.route.has(table))
+    if has_listener { table } else { none }
   })
 }
