@@ -64,6 +64,15 @@ test "a spare card with no seat is enough to exit with 1" with scenarios {
   })
 }
 
+test "an interpreter whom nobody needs doesn't cost the usual spare card" with scenarios {
+  with_tool(() => {
+    write_file("event", event.replace("spare cards: 1", ""))
+    write_file("people", people.replace("Kreyòl", "") + "Eva")
+    result = run_command("event people --out cards")
+    expect result.exit_code == 0 and result.stdout.contains("5 participants, 1 spare card,")
+  })
+}
+
 test "input that can't be planned exits with 2, and writes nothing" with scenarios {
   with_tool(() => {
     expect run_command("event missing -o cards") == refusal("missing: no such file or folder")
