@@ -1,5 +1,7 @@
 import random
 import ./event_file
+import ./mixing { MixOptions }
+import ./planner { make_plan }
 import ./samples { Sketch }
 
 const header = "name,topics,interpreter,accessible\n"
@@ -162,4 +164,17 @@ test "unless the event says, there's a spare card for every ten people, as far a
     each((11, "", 2), (22, "", 1), (24, "", 0), (11, "spare cards: 0", 0))
   rows = List.filled_by(people, at => "Person {at}\n").join("")
   expect read_list(header + rows, more_lines).spares_ordered() == spares
+}
+
+test "the usual spare cards stop only at a full room, and are never a shortage" (sketch: Sketch) {
+  var event = Consultation { ..sketch.event(), spare_orders: [] }
+  people = copy event.participants.first_items(event.seat_count())
+  if people.is_empty() { return }
+
+  rows = people.map(person => "{person.name},,{person.needs.language else ""}")
+  plan = make_plan(add_to(event, header + rows.join("\n")), MixOptions { tries_per_seat: 10 })
+  on_duty = plan.draft.stations.count(station => station is not none)
+  expect plan.spares().size
+    == min(people.size.ceil_div(10), event.seat_count() - people.size - on_duty)
+  expect plan.spare_shortages() == []
 }
