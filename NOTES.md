@@ -35,7 +35,7 @@
 - If a need can't be met for everyone who has the same needs, those who are listed first get it, in
   every round. A shortage is also printed on the person's card and their facilitators' rosters.
 - A spare card that has no seat, or can't meet the needs it was ordered for, isn't printed. That counts
-  as a shortage.
+  as a shortage, if the event file ordered it.
 - A name may appear only once among the participants, facilitators and interpreters, whatever its case.
 - A participant's name may have only one comma, semicolon or tab. With more, it's refused as a row
   whose separators or quotes are wrong.

@@ -27,8 +27,7 @@ pub fn add_to(take event: Consultation, text: Str) -> Consultation {
 
 // One for every ten participants, as far as there are seats.
 fn usual_spares(event: Consultation) -> SpareOrder {
-  free_seats = event.seat_count() - event.participants.size - event.interpreters.size
-  SpareOrder { count: min(event.participants.size.ceil_div(10), max(free_seats, 0)) }
+  SpareOrder { count: event.participants.size.ceil_div(10), is_optional: true }
 }
 
 fn spell_languages_alike(edit event: Consultation) {

@@ -161,9 +161,9 @@ expect read_list(each("", header)) fails Mistake { line: none, message: "nobody 
 
 test "unless the event says, there's a spare card for every ten people, as far as seats go" {
   (people, more_lines, spares) =
-    each((11, "", 2), (22, "", 1), (24, "", 0), (11, "spare cards: 0", 0))
+    each((11, "", 2), (22, "", 2), (23, "", 1), (24, "", 0), (11, "spare cards: 0", 0))
   rows = List.filled_by(people, at => "Person {at}\n").join("")
-  expect read_list(header + rows, more_lines).spares_ordered() == spares
+  expect make_plan(read_list(header + rows, more_lines)).spares().size == spares
 }
 
 test "the usual spare cards stop only at a full room, and are never a shortage" (sketch: Sketch) {

@@ -28,8 +28,9 @@ pub fn Participant.worth_of(self, topic: Size) -> Int {
   }
 }
 
-// A request for spare cards whose routes meet these needs.
-pub data SpareOrder { count: Count, needs: Needs = Needs {} }
+// A request for spare cards whose routes meet these needs. It's no shortage if optional ones don't
+// fit.
+pub data SpareOrder { count: Count, needs: Needs = Needs {}, is_optional: Bool = false }
 
 // The language of what's handed out.
 pub type PrintLanguage = spanish | english
@@ -46,5 +47,3 @@ pub data Consultation {
 }
 
 pub fn Consultation.seat_count(self) -> Int { @tables.sum(table => Int(table.seats)) }
-
-pub fn Consultation.spares_ordered(self) -> Int { @spare_orders.sum(order => Int(order.count)) }

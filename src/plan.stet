@@ -294,10 +294,12 @@ pub fn Plan.shortages(self) -> List<Shortage> {
   shortages
 }
 
-// Fewer spare cards of this kind have seats than were ordered.
+// Fewer spare cards of this kind have seats than were ordered, leaving aside the optional ones.
 pub spec fn Plan.is_short_of_spares(self, needs: Needs) -> Bool {
   @draft.guests[@event.participants.size..].count(spare => spare.needs == needs)
-    < @event.spare_orders.sum(order => if order.needs == needs { Int(order.count) } else { 0 })
+    < @event.spare_orders.sum(order => {
+      if order.needs == needs and not order.is_optional { Int(order.count) } else { 0 }
+    })
 }
 
 pub data SpareShortage { needs: Needs, ordered: Int, seated: Int }
@@ -319,8 +321,10 @@ pub fn Plan.spare_shortages(self) -> List<SpareShortage> {
   var shortages = List<SpareShortage>()
   for order in @event.spare_orders {
     needs = order.needs
-    ordered =
-      @event.spare_orders.sum(other => if other.needs == needs { Int(other.count) } else { 0 })
+    ordered = @event.spare_orders.sum(other => {
+      if other.needs == needs and not other.is_optional { Int(other.count) } else { 0 }
+    })
+
     seated = @spares().count(spare => spare.needs == needs)
     if seated < ordered and not shortages.any(listed => listed.needs == needs) {
       shortages.push(SpareShortage { needs, ordered, seated })

@@ -151,7 +151,8 @@ test "someone who stays with an interpreter gets new neighbors" {
 
 // Adds a table that could hold everyone, so that no other is needed for a seat or a need.
 fn with_great_table(take event: Consultation) -> Consultation {
-  seats = 7 + event.participants.size + event.interpreters.size + event.spares_ordered()
+  spares = event.spare_orders.sum(order => Int(order.count))
+  seats = 7 + event.participants.size + event.interpreters.size + spares
   event.tables.push(Table { seats, is_accessible: true })
   event
 }
