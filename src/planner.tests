@@ -129,6 +129,15 @@ test "everyone gets their wishes when there's room for that" {
   }
 }
 
+test "one person's wish doesn't outweigh seven at the only table, whatever they need" {
+  var event = even_room(1, 8, 1, 2)
+  event.tables[0].is_accessible = true
+  for edit participant in event.participants { participant.wishes = [0] }
+  event.participants[7].wishes = [1]
+  event.participants[7].needs.access = true
+  expect make_plan(event).draft.agendas == [[0]]
+}
+
 test "spare cards are spread over the tables" {
   spare_orders: List<SpareOrder> = [SpareOrder { count: 4 }]
   plan = make_plan(Consultation { ..even_room(4, 5, 3, 3), participants: crowd(16), spare_orders })
