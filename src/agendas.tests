@@ -1,5 +1,5 @@
 import ./consultation { Participant }
-import ./samples { numbered_topics }
+import ./samples { Language, Sketch, numbered_topics }
 
 // The participants sit in pairs, and only the last table is accessible.
 fn agendas_for(
@@ -40,4 +40,23 @@ test "with too few tables for the topics, the least wanted are left out" {
 test "topics come to those who can't leave their table" {
   participants = wishing(4, [0]) + wishing(2, [2], Needs { access: true })
   expect agendas_for(1, 3, participants) == [[0], [1], [2]]
+}
+
+test "a need that rules out no table changes no topic" (sketch: Sketch, is_met: Bool) {
+  event = sketch.event()
+  languages: List<Text> = if is_met { Language.all.map(language => "{language.name}") } else { [] }
+  zones = List.filled(each(1..=3), Zone {
+    seats: event.participants.size,
+    is_accessible: is_met,
+    languages,
+  })
+
+  homes = List.filled_by(event.participants.size, at => {
+    Home { needs: event.participants[at].needs, table: at % zones.size }
+  })
+
+  var needless = copy event
+  for edit participant in needless.participants { participant.needs = Needs {} }
+  expect assign_topics(event, zones, homes, :together)
+    == assign_topics(needless, zones, homes, :together)
 }
