@@ -70,6 +70,7 @@ fn choose_topics(event: Consultation, zones: [Zone], homes: [Home]) -> List<List
 // them. Returns how much each topic is worth to those who are tied to each table.
 fn votes_of_the_tied(event: Consultation, zones: [Zone], homes: [Home]) -> List<List<Int>> {
   var votes = List.filled(zones.size, List.filled(event.topics.size, 0))
+  open_tables = zones.count(zone => zone.seats > 0)
   for at, participant in event.participants {
     if participant.needs == Needs {} { continue }
     home = homes[at].table
@@ -77,7 +78,7 @@ fn votes_of_the_tied(event: Consultation, zones: [Zone], homes: [Home]) -> List<
       zone.seats > 0 and zone.serves_as_well_as(zones[home], participant.needs)
     })
 
-    if choices > event.rounds { continue }
+    if choices > event.rounds or choices == open_tables { continue }
     for topic in participant.wishes { votes[home][topic] += participant.worth_of(topic) }
   }
 
