@@ -117,9 +117,12 @@ test "a folder that can't be written exits with 3" with scenarios {
   })
 }
 
+const paper_names: List<Text> = [
+  "route-cards.html", "spare-cards.html", "facilitator-packs.html", "report.txt",
+]
+
 fn saved_papers() -> List<Text> {
-  names: [Str] = ["route-cards.html", "spare-cards.html", "facilitator-packs.html", "report.txt"]
-  names.map(name => read_file("cards/{name}") else panic("every paper is saved"))
+  paper_names.map(name => read_file("cards/{name}") else panic("every paper is saved"))
 }
 
 test "a disk that fills up partway leaves all of the earlier plan's papers" with scenarios {
@@ -130,6 +133,34 @@ test "a disk that fills up partway leaves all of the earlier plan's papers" with
     main_host().edit_disk(disk => disk.free_bytes = room)
     expect run_command("event people -o cards --seed 2").exit_code == 3
     expect saved_papers() == earlier
+  })
+}
+
+// Whichever papers are in the folder, they're whole, and all from one of these plans.
+fn has_papers_of_one(plans: [List<Text>]) -> Bool {
+  plans.any(papers => {
+    every at, name in paper_names {
+      if read_file("cards/{name}") is some(saved) { saved == papers[at] } else { true }
+    }
+  })
+}
+
+// Returns the papers of seeds 2 and 1, and leaves the latter in the folder.
+fn two_plans() -> List<List<Text>> {
+  [2, 1].map(seed => {
+    expect run_command("event people -o cards --seed {seed}").exit_code == 0
+    saved_papers()
+  })
+}
+
+test "a kill between two renames doesn't leave new cards beside old rosters" with scenarios {
+  with_tool(() => {
+    plans = two_plans()
+    simulate(replay: "crash(Disk.publish, 2)", () => {
+      _ = run_command("event people -o cards --seed 2")
+    })
+
+    expect has_papers_of_one(plans)
   })
 }
 
