@@ -164,6 +164,18 @@ test "a kill between two renames doesn't leave new cards beside old rosters" wit
   })
 }
 
+test "whatever fails, the folder never has papers of two plans" with scenarios {
+  with_tool(() => {
+    plans = two_plans()
+    result = simulate(() => run_command("event people -o cards --seed 2"))
+    expect has_papers_of_one(plans)
+    if result.exit_code == 0 { expect saved_papers() == plans[0] }
+
+    expect run_command("event people -o cards --seed 2").exit_code == 0
+    expect saved_papers() == plans[0]
+  })
+}
+
 test "another seating replaces every paper, under another code" with scenarios {
   with_tool(() => {
     codes = [1, 2].map(seed => {
