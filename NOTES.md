@@ -42,6 +42,7 @@
 - Keywords, headings, topics and languages match whatever their case and accents. Invisible
   characters never tell two of them apart, or two names.
 - Rosters show people's needs. Note sheets name no participant.
-- A run replaces the four files in its output folder, and refuses if one of them is an input.
+- A run replaces the four files in its output folder, and refuses if one of them is an input. If it's
+  cut short, some may be missing, but the folder never has papers of two plans.
 - New files can be read only by the user who made them, since they list people's needs.
 - A number in the event file has to be below 2^32.

@@ -2,7 +2,6 @@
 //
 // Reads the two input files, makes a plan, saves its papers and prints its report.
 import cli
-import file_changes
 import io
 import system
 import ./attendance
@@ -56,26 +55,44 @@ fn read_consultation(options: Options) -> Consultation {
 
 data Paper { name: Text, contents: Text }
 
+// What it's called until it's put in place.
+fn Paper.draft_name(self) -> Text { ".{@name}.draft~" }
+
 fn save(papers: [Paper], options: Options) {
   out = options.out.path()
   io.make_folders(out)
-  for paper in papers {
+  for name in papers.flat_map(paper => [paper.name, paper.draft_name()]) {
     for input in [options.event, options.people] {
-      if io.is_same_file(input.path(), "{out}/{paper.name}") {
+      if io.is_same_file(input.path(), "{out}/{name}") {
         fail Failure { trouble: :bad_input, message: "{input.text()} would be overwritten" }
       }
     }
   }
 
-  // All are written before any is replaced, and runs take turns, so that a full disk or a second
-  // run doesn't leave one plan's cards beside another's rosters.
   folder = io.Folder.open_to_edit(out)
   _lock = folder.lock()
-  file_changes.save_many(batch => {
-    for paper in papers {
-      batch.stage(folder, paper.name, file_changes.SaveOptions {}, add => add(paper.contents))
-    }
-  })
+  replace_papers(folder, papers) catch e {
+    remove_drafts(folder, papers) catch _ {}  // The next run tries again.
+    fail e
+  }
+}
+
+// The new papers are all written before an old one goes, so that a full disk loses none. The old
+// ones all go before a new one appears, so that a kill can't leave papers of two plans together.
+fn replace_papers(folder: io.Folder, papers: [Paper]) {
+  remove_drafts(folder, papers)
+  for paper in papers {
+    // This refuses a folder, a link or a read-only file.
+    if folder.stat(paper.name) is not none { _ = folder.open_to_write(paper.name, create: false) }
+    folder.stage(paper.name, paper.contents, at: paper.draft_name(), mode: 0o600)
+  }
+
+  for paper in papers { folder.remove(paper.name) }
+  for paper in papers { folder.rename(paper.draft_name(), paper.name) }
+}
+
+fn remove_drafts(folder: io.Folder, papers: [Paper]) {
+  for paper in papers { folder.remove(paper.draft_name()) }
 }
 
 // A run makes one plan, for the consultation that it read.

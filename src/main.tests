@@ -156,11 +156,11 @@ fn two_plans() -> List<List<Text>> {
 test "a kill between two renames doesn't leave new cards beside old rosters" with scenarios {
   with_tool(() => {
     plans = two_plans()
-    simulate(replay: "crash(Disk.publish, 2)", () => {
-      _ = run_command("event people -o cards --seed 2")
+    result = simulate(replay: "crash(Fs.rename, 2)", () => {
+      run_command("event people -o cards --seed 2")
     })
 
-    expect has_papers_of_one(plans)
+    expect result.exit_code == 137 and has_papers_of_one(plans)
   })
 }
 

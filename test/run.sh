@@ -17,3 +17,11 @@ diff -r cards again
 for paper in cards/*; do
   ls -l "$paper" | grep -q '^-rw-------'
 done
+
+# A run that can't replace one paper leaves the others as they were, and no drafts.
+rm cards/report.txt again/report.txt
+mkdir cards/report.txt again/report.txt
+code=0
+"$PROGRAM" "$example/event.txt" "$example/people.csv" --out cards --seed 2 > out 2>&1 || code=$?
+test "$code" = 3
+diff -r cards again
