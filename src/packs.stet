@@ -36,6 +36,9 @@ pub fn facilitator_packs(plan: Plan) -> Text {
 }
 
 fn table_pack(plan: Plan, tables: [Size], at: Size, top: Html) -> Html {
+  // It's headed by the table's number, as the cards give it.
+  claim result.text().contains(table_title(plan, tables[at]))
+
   // It has the table's roster for every round.
   claim every round in 0..plan.event.rounds {
     result.text().contains(roster(plan, Session(plan, tables, at, round)).text())
@@ -67,7 +70,13 @@ fn page(top: Html, body: Html) -> Html {
   "<section class=\"sheet\">{top}\n{body}</section>\n"
 }
 
+spec fn table_title(plan: Plan, table: Size) -> [u8] {
+  "<h1>" + escaped(say(plan, :table)).text() + " {table + 1}</h1>"
+}
+
 fn table_heading(plan: Plan, at: Size) -> Html {
+  claim result.text().contains(table_title(plan, at))
+
   table = plan.event.tables[at]
   var facts: List<Text> = ["{say(plan, :seats)}: {table.seats}"]
   if table.is_accessible { facts.push(say(plan, :accessible)) }
@@ -75,7 +84,9 @@ fn table_heading(plan: Plan, at: Size) -> Html {
     facts.push("{say(plan, :interpreter)}: {interpreter.name} ({interpreter.language})")
   }
 
-  "<h1>{say(plan, :table)} {at + 1}</h1>{facilitator(plan, at)}<p>{facts.join(" · ")}</p>"
+  title: Html = "<h1>{escaped(say(plan, :table))} {at + 1}</h1>"
+  prove title.text().contains(table_title(plan, at))
+  joined([title, facilitator(plan, at), "<p>{facts.join(" · ")}</p>"])
 }
 
 fn facilitator(plan: Plan, table: Size) -> Html {
