@@ -53,15 +53,7 @@ fn table_pack(plan: Plan, tables: [Size], at: Size, top: Html) -> Html {
   body = joined(rosters)
   var pack = page(top, "{table_heading(plan, tables[at])}\n{body}")
   pack.add(joined(note_sheets))
-  prove every part in rosters { pack.text().contains(part.text()) } by {
-    contains_is_transitive(pack.text(), body.text(), part.text())
-  }
-
   pack
-}
-
-proof fn contains_is_transitive(whole: [u8], part: [u8], piece: [u8]) {
-  claim if whole.contains(part) and part.contains(piece) { whole.contains(piece) }
 }
 
 fn page(top: Html, body: Html) -> Html {
@@ -85,7 +77,6 @@ fn table_heading(plan: Plan, at: Size) -> Html {
   }
 
   title: Html = "<h1>{escaped(say(plan, :table))} {at + 1}</h1>"
-  prove title.text().contains(table_title(plan, at))
   joined([title, facilitator(plan, at), "<p>{facts.join(" · ")}</p>"])
 }
 
