@@ -110,3 +110,14 @@ test "two languages keep their own tables if there are three participants for ea
   event = event_with(List.filled(2, Table { seats: 8 }), ["Kreyòl", "LSCh"], participants)
   expect lay_out(event)?.is_open.count(is_open => is_open) == open_tables
 }
+
+test "a large table isn't closed while small ones stay open for interpreters" {
+  small = [4, 4, 5, 3, 5, 2, 5].map(seats => Table { seats })
+  languages = "Kreyòl LSCh LSCh Kreyòl Kreyòl Aymara LSCh LSCh Kreyòl LSCh".words().list()
+  listeners =
+    crowd(5, Needs { language: "LSCh" }) + crowd(3, creole) + crowd(1, Needs { language: "Aymara" })
+  var event = event_with(small, languages, crowd(9) + listeners)
+  event.tables.push(Table { seats: 36, is_accessible: true })
+  event.spare_orders.push(SpareOrder { count: 1, needs: creole })
+  expect lay_out(event)?.is_open.last() == true
+}
