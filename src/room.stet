@@ -200,31 +200,22 @@ fn Search.try_every_layout(edit self, room: Room, unplaced: [Size], edit limit: 
 // at least this many participants.
 const smallest_discussion = 3
 
-// Fuller tables give everyone more neighbors, so this closes each table that isn't needed.
+// Fuller tables give everyone more neighbors, so this closes each table that isn't needed. It
+// begins with the smallest, and among equals with the last that has no interpreter.
 fn Search.close_unneeded_tables(edit self) {
-  most_discussions = max(1, @event.participants.size / smallest_discussion)
-  for_topics = min(@event.topics.size.ceil_div(@event.rounds), most_discussions)
-
-  // The tables whose closing changes least for the interpreters go first.
-  @close_tables(for_topics, (after, before) => after <= before)
-  @close_tables(for_topics, (after, before) => {
-    after.shortage() <= before.shortage() and after.shared_tables <= before.shared_tables
-  })
-
-  @close_tables(most_discussions, (after, before) => after.shortage() <= before.shortage())
-}
-
-// Begins with the smallest table, and among equals with the last.
-fn Search.close_tables(edit self, keep_open: Int, is_acceptable: fn(Flaws, Flaws) -> Bool) {
   event = @event
-  tables = List.filled_by(event.tables.size, at => Size(at)).filter(at => @room.is_open[at])
-  for table in tables.sorted_by(at => (event.tables[at].seats, -at)) {
-    if @room.is_open.count(is_open => is_open) <= keep_open { return }
-    @try_closing(table, is_acceptable)
+  most_discussions = max(1, event.participants.size / smallest_discussion)
+  keep_open = min(event.topics.size.ceil_div(event.rounds), most_discussions)
+  tables = List.filled_by(event.tables.size, at => Size(at))
+  for table in tables.sorted_by(at => (event.tables[at].seats, @room.stations.has(at), -at)) {
+    open_count = @room.is_open.count(is_open => is_open)
+    if open_count <= keep_open { return }
+    @try_closing(table, may_share: open_count > most_discussions)
   }
 }
 
-fn Search.try_closing(edit self, table: Size, is_acceptable: fn(Flaws, Flaws) -> Bool) {
+// An interpreter may lose their table by this, so long as no shortage grows.
+fn Search.try_closing(edit self, table: Size, may_share: Bool) {
   var room = @room
   room.is_open[table] = false
   displaced = @wanted.filter(interpreter => room.stations[interpreter] == table)
@@ -233,7 +224,8 @@ fn Search.try_closing(edit self, table: Size, is_acceptable: fn(Flaws, Flaws) ->
 
   var trial = Search { event: @event, groups: @groups, wanted: @wanted, room, flaws }
   for interpreter in displaced { trial.move_interpreter(interpreter) }
-  if is_acceptable(trial.flaws, @flaws) {
+  if trial.flaws.shared_tables > @flaws.shared_tables and not may_share { return }
+  if trial.flaws.shortage() <= @flaws.shortage() {
     @flaws = trial.flaws
     @room = take trial.room
   }
