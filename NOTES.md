@@ -8,6 +8,13 @@
   facilitator doesn't.
 - **Should a shortage stop the printing?** Here it doesn't. The person still gets a seat, and the
   shortage is reported.
+- **Is a shortage that could have been avoided acceptable in a very full room?** Here it's reported like
+  any other. It can happen beyond the limits in README.md. Ruling it out would take a much longer search.
+- **Should every listed interpreter work?** Here fuller tables and spare cards come first, so a second
+  interpreter of a language may have no table. Two of one language never share a table, even to take turns.
+- **Whose wishes decide the topics of a table that someone can't leave?** Here theirs, if their needs
+  rule out some table and leave no more tables than rounds. That can displace a topic that more people
+  want. The alternative is to count their wishes like anyone's.
 
 ## Rules that must always hold
 1. I have exactly one seat in every round.
@@ -23,8 +30,9 @@
 - If spare cards compete for seats, one that's made for a need counts as two ordinary ones.
 - A first choice of topic weighs as much as five repeat meetings, a second four, and any other three.
   A repeat meeting with a spare card counts for half.
-- Topics get tables in proportion to the wishes for them. Each gets at least one if there are enough
-  tables and rounds. The report names any topic that no participant discusses.
+- Topics get tables in proportion to the wishes for them, apart from the last question above. Each gets
+  at least one if there are enough tables and rounds. The report names any topic that no participant
+  discusses.
 - Tables that aren't needed for seats, needs or topics stay closed, smallest first, since fuller tables
   give more neighbors. The rest are filled evenly. For smaller groups, list smaller sizes.
 - A table stays open just for more topics, or so that interpreters of different languages needn't share

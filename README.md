@@ -53,7 +53,8 @@ Save it as CSV in UTF-8, with commas or semicolons.
 
 - All four columns are required, and others are ignored. They may also be headed `nombre`, `temas`,
   `intérprete` and `accesible`.
-- `topics` has names or numbers, with the favorite first, separated by `;` or `|`.
+- `topics` has names or numbers, with the favorite first, separated by `;` or `|`. If a topic's name has
+  a semicolon, give its number.
 - `interpreter` is the language that the person needs. It's blank or `no` if they need none.
 - `accessible` is `yes`, `sí` or `x` if they need an accessible table, and otherwise blank or `no`.
 
@@ -70,20 +71,21 @@ Save it as CSV in UTF-8, with commas or semicolons.
   the table's interpreters fit its seats.
 - Every participant and seated spare card has a card. For each round it has their table, that table's
   topic, and a warning if they lack an interpreter or an accessible table that they need.
-- Every table in use has a roster for each round, with the same topic. Everyone who sits there has a
-  row, with those warnings and the next table on their route.
+- Every table in use has a pack with its number, and a roster for each round with the same topic.
+  Everyone who sits there has a row, with those warnings and the next table on their route.
 - The report names everyone who lacks an interpreter or an accessible table, and says which.
 - A run makes one plan. The four papers that it hands over to be saved are that plan's, and so is the
   report that it prints.
 - Once they're saved and printed, the exit code is 1 if someone lacks what they need or a spare card
-  that was ordered has no seat, and otherwise 0. If saving or printing fails, it's neither.
+  that the event file ordered has no seat, and otherwise 0. If saving or printing fails, it's neither.
 
 The proofs begin with the consultation as it was read, and end with the text that's handed over to be
 saved. They say what that text contains, and not what else it has, in what order, or how a browser
-draws it. They don't rule out a crash.
+draws it. They take the phrases and the escaping of HTML on trust, and don't rule out a crash.
 
 **Only tested:**
-- Reading the input, and writing the files, including on a full disk and by two runs at once.
+- Reading the input, and writing the files, including on a full or failing disk, through a kill or a
+  power cut, and by two runs at once.
 - The rest of the papers: their wording, the note sheets, the interpreters' names, the rounds and the
   numbers of spare cards in the report, and that there's no extra card, row or warning. test/papers.py
   reads the papers back in both languages, and compares them with the input and with each other, for
@@ -91,9 +93,11 @@ draws it. They don't rule out a crash.
 - That there's a plan whenever there are enough seats and topics.
 - That a shortage is only reported if no seating could avoid it. The planner tries every place for up
   to six interpreters, in a room with up to five tables or three kinds of table, where a kind is a size
-  with or without access. Beyond that, it may miss a better place for them. test/shortages.py tries up
-  to six interpreters: against a search of all seatings at up to five tables, and at up to nine in
-  full rooms that are known to have a seating with no shortage.
+  with or without access. test/shortages.py tries up to six interpreters: against a search of all
+  seatings at up to five tables, and at up to nine in full rooms that are known to have a seating with
+  no shortage. Beyond those limits, the planner may miss a better place for them. In rooms with no seat
+  to spare and 8 to 12 interpreters, it reported an avoidable shortage in 2 to 10 of every 100.
+- Which tables stay closed, and that every interpreter on duty has a listener.
 - How well the groups mix and the wishes are met. The result isn't always the best possible.
 
 Nothing tests how the pages look, so see a print preview before the day.
