@@ -1,20 +1,7 @@
 # Notes
 
 ## Open questions
-- **Does a table keep one topic all day?** The spec doesn't say. Here a table's topic changes each
-  round. With fixed topics, a room with one accessible table couldn't give a wheelchair user a second
-  topic, and five full tables couldn't share three topics.
-- **Who counts toward a table's size?** Here participants, spare cards and interpreters do, and the
-  facilitator doesn't.
-- **Should a shortage stop the printing?** Here it doesn't. The person still gets a seat, and the
-  shortage is reported.
-- **Is a shortage that could have been avoided acceptable in a very full room?** Here it's reported like
-  any other. It can happen beyond the limits in README.md. Ruling it out would take a much longer search.
-- **Should every listed interpreter work?** Here fuller tables and spare cards come first, so a second
-  interpreter of a language may have no table. Two of one language never share a table, even to take turns.
-- **Whose wishes decide the topics of a table that someone can't leave?** Here theirs, if their needs
-  rule out some table and leave no more tables than rounds. That can displace a topic that more people
-  want. The alternative is to count their wishes like anyone's.
+None.
 
 ## Rules that must always hold
 1. I have exactly one seat in every round.
@@ -26,20 +13,27 @@
 6. A spare card that promises an interpreter or an accessible table has one in every round.
 
 ## Other rules
+- A table's topic changes each round.
+- A shortage doesn't stop the printing. The person still gets a seat.
+- Beyond the limits in README.md, a shortage that another seating would have avoided is accepted, and
+  is reported like any other.
 - Needs come before spare cards, and both come before topic wishes and new neighbors.
 - If spare cards compete for seats, one that's made for a need counts as two ordinary ones.
 - A first choice of topic weighs as much as five repeat meetings, a second four, and any other three.
   A repeat meeting with a spare card counts for half.
-- Topics get tables in proportion to the wishes for them, apart from the last question above. Each gets
-  at least one if there are enough tables and rounds. The report names any topic that no participant
-  discusses.
+- Someone whose needs rule out some table, and leave no more tables than rounds, chooses the topics of
+  the tables that they're tied to. That can displace a topic that more people want.
+- Otherwise topics get tables in proportion to the wishes for them. Each gets at least one if there are
+  enough tables and rounds. The report names any topic that no participant discusses.
 - Tables that aren't needed for seats, needs or topics stay closed, smallest first, since fuller tables
   give more neighbors. The rest are filled evenly. For smaller groups, list smaller sizes.
 - A table stays open just for more topics, or so that interpreters of different languages needn't share
   one, only if that leaves three participants for each table. None stays open just to employ one.
 - Someone may stay at a table for the next round, while its topic and their neighbors change.
-- An interpreter has one language, and stays at one table all day. One who isn't needed, or for whom
-  there's no seat, has no table, and the report says so.
+- An interpreter has one language, and takes a seat at one table all day. A facilitator takes none.
+- An interpreter who isn't needed, or for whom there's no seat, has no table, and the report says so.
+  Fuller tables and spare cards come before work for a second interpreter of a language, and two of one
+  language never share a table.
 - If a need can't be met for everyone who has the same needs, those who are listed first get it, in
   every round. A shortage is also printed on the person's card and their facilitators' rosters.
 - A spare card that has no seat, or can't meet the needs it was ordered for, isn't printed. That counts
