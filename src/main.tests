@@ -192,3 +192,102 @@ test "another seating replaces every paper, under another code" with scenarios {
 test "two runs at once leave the papers of just one plan" with scenarios {
   with_tool(() => check_concurrent("event people -o cards", "event people -o cards --seed 2"))
 }
+
+const one_table = "title: Cabildo\nrounds: 1\ntopic: Agua\ntable: 8\n"
+const headings = "name,topics,interpreter,accessible,notes"
+
+fn run_on_list(list: Str) -> CommandResult {
+  write_file("e.txt", one_table)
+  write_file("p.csv", list)
+  run_command("e.txt p.csv --out cards")
+}
+
+fn one_table_report(code: Str, participants: Int, shortages: Str = "No shortages.") -> Text {
+  neighbors = participants - 1
+  """
+    Cabildo (plan {code})
+    {participants} participants, 1 spare card, 1 table, 1 round
+
+    {shortages}
+
+    Different neighbors per person: {neighbors}.0 on average, from {neighbors} to {neighbors}
+    Pairs who meet more than once: 0
+
+    Table 1: 8 seats
+      Agua
+
+    """
+}
+
+fn quote_warning(first: Int, last: Int) -> Text {
+  "table-cards: p.csv:{first}: lines {first} to {last} were read as one row. "
+    + "If they are several people, check the quotes\n"
+}
+
+const stray_quotes = """
+  {headings}
+  Ana,,,,"llega tarde
+  Beto,,Kreyòl,yes,
+  Carla,,,,silla de 18"
+  Dora,,,,
+
+  """
+
+test "people between two stray quotes aren't lost without a word" with scenarios {
+  with_tool(() => {
+    expect run_on_list(stray_quotes) == CommandResult {
+      exit_code: 0,
+      stdout: one_table_report("82401D", 2),
+      stderr: quote_warning(2, 4),
+    }
+  })
+}
+
+test "a warning counts CR LF once and blank lines too, and hides no shortage" with scenarios {
+  with_tool(() => {
+    list = "{headings}\r\nAna,,,,\r\n\r\nBeto,,Kreyòl,,\"llega tarde,\r\ncon su hija\"\r\n"
+      + "Carla,,,,\"agua, salud\"\r\n"
+    shortages = "SHORTAGES\n- Beto has no Kreyòl interpreter in round 1. None is listed."
+    expect run_on_list(list) == CommandResult {
+      exit_code: 1,
+      stdout: one_table_report("3F9E4C", 3, shortages),
+      stderr: quote_warning(4, 5)
+        + "table-cards: the cards are written, but the report has 1 shortage\n",
+    }
+  })
+}
+
+test "the row of headings can get a warning" with scenarios {
+  with_tool(() => {
+    list = "name,topics,interpreter,accessible,\"notes\nAna,,,,silla de 18\"\nBeto,,,,\nCarla,,,,\n"
+    expect run_on_list(list) == CommandResult {
+      exit_code: 0,
+      stdout: one_table_report("DF2BBE", 2),
+      stderr: quote_warning(1, 2),
+    }
+  })
+}
+
+test "only the list's own separator brings a warning" with scenarios {
+  with_tool(() => {
+    list = "nombre;temas;intérprete;accesible;notas\nAna;;;;\"agua, salud,\ny vivienda\"\n"
+      + "Beto;;;;\"llega tarde\nCarla;;;;silla de 18\"\nDora;;;;\n"
+    expect run_on_list(list) == CommandResult {
+      exit_code: 0,
+      stdout: one_table_report("1123C0", 3),
+      stderr: quote_warning(4, 5),
+    }
+  })
+}
+
+test "a run that's refused gives its error, and no warning" with scenarios {
+  with_tool(() => {
+    expect run_on_list("{headings}\nAna,,,,\"llega tarde,\ncon su hija\"\nBeto,,,maybe,\n")
+      == refusal("p.csv:4: under \"accessible\", write yes or no, and not \"maybe\"")
+    expect run_on_list(stray_quotes + "A\nB\nC\nD\nE\nF\nG\n")
+      == refusal("too few seats (8) for 9 participants: add a table or make one larger")
+
+    write_file("report.txt", stray_quotes)
+    expect run_command("e.txt report.txt -o .") == refusal("report.txt would be overwritten")
+  })
+}
