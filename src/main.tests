@@ -1,7 +1,9 @@
 // These tests run the real main on a simulated machine.
+import random
 import server/scenarios {
   CommandResult, check_concurrent, main_host, read_file, run_command, write_file,
 }
+import ./samples { Few }
 
 const event = """
   title: Cabildo
@@ -289,5 +291,80 @@ test "a run that's refused gives its error, and no warning" with scenarios {
 
     write_file("report.txt", stray_quotes)
     expect run_command("e.txt report.txt -o .") == refusal("report.txt would be overwritten")
+  })
+}
+
+table Separator | text: Str {
+  comma         | ","
+  semicolon     | ";"
+  tab           | "\t"
+  bar           | "|"
+}
+
+// The space keeps a lone CR from pairing with an LF.
+const line_breaks: List<Text> = ["\n", "\r\n", "\r "]
+
+// Returns the pieces of a quoted cell in a list with this separator.
+fn drawn_cell(separator: Separator, edit rng: random.Rng) -> List<Text> {
+  pieces = line_breaks + ["añil", "\"\"", ",", ";", "\t", "|", separator.text]
+  List.filled_by(rng.below(5), _ => pieces[rng.below(pieces.size)])
+}
+
+test "a row gets a warning just if one cell has a line break and the separator" (
+  separator: Separator,
+  seed: Int,
+) with scenarios {
+  var rng = random.new(seed), list = "", warnings = "", line = 1
+  for at in 0..=8 {
+    ending = if rng.chance(0.5) { "\r\n" } else { "\n" }
+    blank_lines = rng.below(3)
+    start = if at == 0 { "name,topics,interpreter,accessible," } else { "Person {at},,,," }
+    cells = [drawn_cell(separator, edit rng), drawn_cell(separator, edit rng)]
+    list.add(ending.repeat(blank_lines) + start.replace(",", separator.text))
+    list.add(cells.map(cell => "\"{cell.join("")}\"").join(separator.text) + ending)
+
+    first = line + blank_lines
+    last = first + cells.sum(cell => cell.count(piece => line_breaks.has(piece)))
+    if cells.any(cell => cell.has(separator.text) and cell.any(piece => line_breaks.has(piece))) {
+      warnings.add(quote_warning(first, last))
+    }
+
+    line = last + 1
+  }
+
+  with_tool(() => {
+    result = run_on_list(list)
+    expect result.exit_code == 0 and result.stdout.contains("\n8 participants,")
+    expect result.stderr == warnings
+  })
+}
+
+type ColumnNumber = Int where 0 <= it <= 4
+
+// One quote opens a cell and another closes one, with whole rows between them.
+test "rows that quotes swallow are refused, or their lines are named" (
+  rows_before: Few,
+  extra_swallowed: Few,
+  opened: ColumnNumber,
+  closed: ColumnNumber,
+  first_column: ColumnNumber,
+  separator: Separator,
+) with scenarios {
+  last_row = rows_before + extra_swallowed + 2
+  var rows = List.filled_by(last_row + 2, at => {
+    row = if at == 0 { headings } else { "Person {at},1,no,no,tarde" }
+    cells = row.split(',').map(cell => copy cell)
+    cells[first_column..] + cells[..first_column]
+  })
+
+  rows[rows_before][opened].insert(0, "\"")
+  rows[last_row][closed].add("\"")
+  with_tool(() => {
+    result = run_on_list(rows.map(row => row.join(separator.text)).join("\n"))
+    if result.exit_code == 2 {
+      expect read_file("cards/route-cards.html") is none
+    } else {
+      expect result.stderr.starts_with(quote_warning(rows_before + 1, last_row + 1))
+    }
   })
 }
