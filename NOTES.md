@@ -11,6 +11,8 @@ None.
 4. No table has more people than seats, even when every spare card is used.
 5. My card and my facilitator's roster agree about where I sit and what I discuss.
 6. A spare card that promises an interpreter or an accessible table has one in every round.
+7. If quotes swallow somebody's row, with its separators, the list is refused or the organizers are told
+   which lines to look at.
 
 ## Other rules
 - A table's topic changes each round.
@@ -41,6 +43,10 @@ None.
 - A name may appear only once among the participants, facilitators and interpreters, whatever its case.
 - A participant's name may have only one comma, semicolon or tab. With more, it's refused as a row
   whose separators or quotes are wrong.
+- In a warning about quotes, lines count from 1, with the blank ones. LF, CR LF and a lone CR are each
+  one line break.
+- Warnings are given whenever the papers were saved, even if the report then can't be printed. They come
+  in the file's order, and before the line about a shortage or lost output.
 - Keywords, headings, topics and languages match whatever their case and accents. Invisible
   characters never tell two of them apart, or two names.
 - Rosters show people's needs. Note sheets name no participant.

@@ -58,6 +58,16 @@ Save it as CSV in UTF-8, with commas or semicolons.
 - `interpreter` is the language that the person needs. It's blank or `no` if they need none.
 - `accessible` is `yes`, `sí` or `x` if they need an accessible table, and otherwise blank or `no`.
 
+Two stray quotes turn the lines between them into one cell, just as a comment of several lines does. So
+if any cell of a row, even the row of headings, holds both a line break and the list's own separator,
+there's a warning for that row on standard error, after the report:
+
+    table-cards: people.csv:2: lines 2 to 4 were read as one row. If they are several people, check the quotes
+
+**Those lines are still read as one row,** so anyone inside the quotes has no card until you mend them.
+A cell with only a line break, or only the separator, gives no warning. A warning changes neither the
+papers, the report nor the exit code, and a run that's refused gives only its error.
+
 ## What's proved, checked and tested
 **Checked on every run,** before anything is written. It's proved that no plan can skip this check:
 - Every participant and spare card has exactly one seat in each round, and never repeats a topic.
@@ -78,6 +88,8 @@ Save it as CSV in UTF-8, with commas or semicolons.
   report that it prints.
 - Once they're saved and printed, the exit code is 1 if someone lacks what they need or a spare card
   that the event file ordered has no seat, and otherwise 0. If saving or printing fails, it's neither.
+- A run that saves its papers goes on to its warnings, after the report. Finding the rows to warn about,
+  and printing a line for each, are only tested.
 
 The proofs begin with the consultation as it was read, and end with the text that's handed over to be
 saved. They say what that text contains, and not what else it has, in what order, or how a browser

@@ -16,13 +16,40 @@ fn Column.is_headed(self, key: Str) -> Bool { key == @name or key == key_of(@spa
 // Completes an event with the participants on its attendance list.
 pub fn add_to(take event: Consultation, text: Str) -> Consultation {
   event.participants = read_participants(text, event) catch csv.ParseError(e) {
-    fail Mistake { line: e.line, message: "{e.kind.message()}" }
+    fail invalid_csv(e)
   }
 
   if event.participants.is_empty() { fail Mistake { line: none, message: "nobody is listed" } }
   if event.spare_orders.is_empty() { event.spare_orders.push(usual_spares(event)) }
   spell_languages_alike(edit event)
   event
+}
+
+fn invalid_csv(error: csv.ParseError) -> Mistake {
+  Mistake { line: error.line, message: "{error.kind.message()}" }
+}
+
+// Two stray quotes make one cell of all the rows between them. A comment of several lines can look
+// just the same, so these are only possible mistakes.
+pub fn warnings(text: Str) -> List<Mistake> {
+  separator = separator_of(text)
+
+  // Quotes may hold a lone CR, which an editor shows as a new line, but the reader doesn't count.
+  unix = text.replace("\r\n", "\n").replace("\r", "\n")
+  var reader = csv.reader(unix, separator), found = List<Mistake>()
+  while (reader.next() catch e { fail invalid_csv(e) }) {
+    if reader.row.any(cell => cell.has('\n') and cell.has(separator)) {
+      first = reader.line
+      last = first + reader.row.sum(cell => cell.count("\n"))
+      advice = "If they are several people, check the quotes"
+      found.push(Mistake {
+        line: first,
+        message: "lines {first} to {last} were read as one row. {advice}",
+      })
+    }
+  }
+
+  found
 }
 
 // One for every ten participants, as far as there are seats.

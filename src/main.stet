@@ -41,16 +41,40 @@ fn read_text(file: cli.File) -> Text {
   }
 }
 
-fn mistake_in(file: cli.File, mistake: Mistake) -> Failure {
+fn located(file: cli.File, mistake: Mistake) -> Text {
   place = if mistake.line is some(line) { "{file.text()}:{line}" } else { "{file.text()}" }
-  Failure { trouble: :bad_input, message: "{place}: {mistake.message}" }
+  "{place}: {mistake.message}"
 }
 
-fn read_consultation(options: Options) -> Consultation {
+fn mistake_in(file: cli.File, mistake: Mistake) -> Failure {
+  Failure { trouble: :bad_input, message: located(file, mistake) }
+}
+
+// The warnings are kept out of the consultation, since the plan's code covers all of that.
+data Input { event: Consultation, warnings: List<Mistake> }
+
+fn read_input(options: Options) -> Input {
   event_text = read_text(options.event)
   event = event_file.parse(event_text) catch e { fail mistake_in(options.event, e) }
   people_text = read_text(options.people)
-  attendance.add_to(event, people_text) catch e { fail mistake_in(options.people, e) }
+  {
+    Input {
+      event: attendance.add_to(event, people_text),
+      warnings: attendance.warnings(people_text),
+    }
+  } catch e {
+    fail mistake_in(options.people, e)
+  }
+}
+
+fn warn(file: cli.File, warnings: [Mistake]) {
+  for warning in warnings {
+    Log.line("table-cards: {system.unquoted_line(located(file, warning))}")
+  }
+}
+
+fn lost_output(error: io.Error) -> Failure {
+  Failure { trouble: :lost_output, message: "{error.unquoted()}" }
 }
 
 data Paper { name: Text, contents: Text }
@@ -97,7 +121,7 @@ fn remove_drafts(folder: io.Folder, papers: [Paper]) {
 
 // A run makes one plan, for the consultation that it read.
 claim before planner.make_plan(event, _) {
-  not planner.make_plan called and last read_consultation returned listed and event == listed
+  not planner.make_plan called and last read_input returned input and event == input.event
 }
 
 // What's saved and printed is that plan's papers, each under its own name.
@@ -114,6 +138,14 @@ claim before io.write_stdout(text) {
   last planner.make_plan returned plan and text == report.report(plan).bytes
 }
 
+// The warnings are those of the list that was read, and come after the papers and the report.
+claim before warn(_, warnings) {
+  save returned _
+    and io.write_stdout called
+    and last read_input returned input
+    and warnings == input.warnings
+}
+
 claim never uses files except [files.read, save]
 
 spec fn includes(papers: [Paper], name: [u8], contents: [u8]) -> Bool {
@@ -121,7 +153,7 @@ spec fn includes(papers: [Paper], name: [u8], contents: [u8]) -> Bool {
 }
 
 fn run(options: Options) {
-  event = read_consultation(options)
+  Input { event, warnings } = read_input(options)
   plan = planner.make_plan(event, MixOptions { seed: options.seed }) catch e {
     fail Failure { trouble: :bad_input, message: "{e}" }
   }
@@ -133,12 +165,13 @@ fn run(options: Options) {
     Paper { name: "facilitator-packs.html", contents: packs.facilitator_packs(plan) },
     Paper { name: "report.txt", contents: summary },
   ]
-  {
-    save(papers, options)
-    io.write_stdout(summary)
-  } catch io.Error(e) {
-    fail Failure { trouble: :lost_output, message: "{e.unquoted()}" }
+  save(papers, options) catch io.Error(e) { fail lost_output(e) }
+  io.write_stdout(summary) catch e {
+    warn(options.people, warnings)  // The papers are saved, so someone may print them.
+    fail lost_output(e)
   }
+
+  warn(options.people, warnings)
 
   shortages = report.shortage_lines(plan).size
   if shortages > 0 {
@@ -162,6 +195,9 @@ fn main() -> u8 {
   }
 
   claim if result == 1 { planner.make_plan returned _ }
+
+  // A run that saves its papers never keeps its warnings back.
+  claim after save(_, _) returned _ { warn called }
 
   options = cli.read<Options>("table-cards") catch e { return cli.report(e) }
   run(options) catch failure {

@@ -294,6 +294,14 @@ test "a run that's refused gives its error, and no warning" with scenarios {
   })
 }
 
+test "a run that saves no papers gives no warning" with scenarios {
+  with_tool(() => {
+    write_file("cards", "")
+    result = run_on_list(stray_quotes)
+    expect result.exit_code == 3 and result.stderr.lines().size == 1
+  })
+}
+
 table Separator | text: Str {
   comma         | ","
   semicolon     | ";"

@@ -25,3 +25,19 @@ code=0
 "$PROGRAM" "$example/event.txt" "$example/people.csv" --out cards --seed 2 > out 2>&1 || code=$?
 test "$code" = 3
 diff -r cards again
+
+# A warning comes after the report, and is in none of the papers.
+printf 'name,topics,interpreter,accessible,notes\nAna,,,,"tarde\nBeto,,,,18"\n' > quotes.csv
+run_on_quotes() { "$PROGRAM" "$example/event.txt" quotes.csv --out quoted; }
+warning='table-cards: quotes.csv:2: lines 2 to 3 were read as one row.'
+echo "$warning If they are several people, check the quotes" > warning
+run_on_quotes > out 2>&1
+cat quoted/report.txt warning | diff - out
+test "$(cat quoted/* | grep -c 'one row')" = 0
+
+# It's still given if the report is lost, and losing it doesn't change the exit code.
+code=0
+run_on_quotes > /dev/full 2> out || code=$?
+test "$code" = 3
+head -n 1 out | diff - warning
+run_on_quotes > out 2> /dev/full
