@@ -151,6 +151,11 @@ test "a row with another separator is refused, and not taken for a name" {
   expect read_list("{header}Ana,,,\nBeto;2;Kreyòl;yes\n") fails Mistake { line: some(3), .. }
 }
 
+test "a whole row in quotes is refused in a list with bars too" {
+  text = "name|topics|interpreter|accessible\nAna|||\n\"Beto||Kreyòl|yes\"\n"
+  expect read_list(text) fails Mistake { line: some(3), .. }
+}
+
 test "a missing or repeated column is refused" {
   text =
     each("name,topics,interpreter,acessible\nAna", "name,nombre,temas,interpreter,accessible\nAna")
