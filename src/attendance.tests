@@ -112,6 +112,24 @@ test "a slip in a row never loses a person or a need unnoticed" (sketch: Sketch,
   expect listed.participants == people
 }
 
+test "whole rows in quotes are refused or warned of, with any separator" (sketch: Sketch) {
+  people = sketch.event().participants
+  if people.is_empty() { return }
+
+  separator = each(",", ";", "\t", "|")
+  rows = people.first_items(each(1, 2, 3)).map(person => {
+    "{person.name},,{person.needs.language else ""},{if person.needs.access { "yes" } else { "" }}"
+  })
+
+  text = "{header}\"{rows.join("\n")}\"\nAna,,,\n".replace(",", separator)
+  _ = read_list(text) catch mistake {
+    expect mistake.line == 2
+    return
+  }
+
+  expect warnings(text) is [Mistake { line: some(2), .. }]
+}
+
 test "a spare card's language is spelled as its interpreter's is" {
   expect read_list("{header}Ana", "spare cards: 1 | language: KREYOL").spare_orders
     == [SpareOrder { count: 1, needs: Needs { language: "Kreyòl" } }]
