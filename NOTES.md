@@ -42,7 +42,8 @@ None.
   as a shortage, if the event file ordered it.
 - A name may appear only once among the participants, facilitators and interpreters, whatever its case.
 - A participant's name may have only one comma, semicolon or tab. With more, it's refused as a row
-  whose separators or quotes are wrong.
+  whose separators or quotes are wrong. In a list that's separated by `|`, so is a name on one line
+  with two or more of those.
 - In a warning about quotes, lines count from 1, with the blank ones. LF, CR LF and a lone CR are each
   one line break.
 - Warnings are given whenever the papers were saved, even if the report then can't be printed. They come

@@ -74,7 +74,8 @@ fn respell(edit language: Text, edit spellings: Map<Text, Text>) {
 }
 
 fn read_participants(text: Str, event: Consultation) -> List<Participant> {
-  var reader = csv.reader(text, separator_of(text))
+  separator = separator_of(text)
+  var reader = csv.reader(text, separator)
   header = read_header(edit reader) else return []
   positions = Column.all.map(column => find_column(header, column, reader.line))
 
@@ -84,7 +85,8 @@ fn read_participants(text: Str, event: Consultation) -> List<Participant> {
     last_filled = row.cells.find_last_where(cell => not cell.is_empty()) else continue
     if last_filled >= header.size { fail row.mistake("there are more cells than headings") }
 
-    if reader.row.get(positions[Int(Column.name)]) is some(name) and looks_like_a_row(name) {
+    if reader.row.get(positions[Int(Column.name)]) is some(name)
+        and looks_like_a_row(name, separator) {
       fail row.mistake("the name looks like a whole row. Check its separators and quotes")
     }
 
@@ -117,8 +119,12 @@ fn separator_of(text: Str) -> csv.Separator {
 }
 
 // A row with the wrong separator or a stray quote ends up in one cell, and would pass for the name
-// of someone with no needs. One comma is ordinary, as in "Soto, Beto".
-fn looks_like_a_row(name: Str) -> Bool { name.bytes.count(byte => byte is ',' | ';' | '\t') > 1 }
+// of someone with no needs. One comma is ordinary, as in "Soto, Beto". Bars only count in a
+// list that they separate, and on one line, since several lines get a warning.
+fn looks_like_a_row(name: Str, separator: csv.Separator) -> Bool {
+  name.bytes.count(byte => byte is ',' | ';' | '\t') > 1
+    or (separator == '|' and name.count("|") > 1 and not name.has('\n'))
+}
 
 fn find_column(header: [Text], column: Column, line: Int) -> Size {
   if header.count(heading => column.is_headed(heading)) == 1 {

@@ -174,6 +174,13 @@ test "a whole row in quotes is refused in a list with bars too" {
   expect read_list(text) fails Mistake { line: some(3), .. }
 }
 
+test "bars in a name are refused only where they could hide a row unnoticed" {
+  expect read_list("{header}Ana | Anita | Soto").participants[0].name == "Ana | Anita | Soto"
+
+  text = "name|topics|interpreter|accessible\n\"Ana|||\nBeto\"|||\n"
+  expect read_list(text).participants.size == 1 and warnings(text).size == 1
+}
+
 test "a missing or repeated column is refused" {
   text =
     each("name,topics,interpreter,acessible\nAna", "name,nombre,temas,interpreter,accessible\nAna")
