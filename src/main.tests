@@ -3,7 +3,7 @@ import random
 import server/scenarios {
   CommandResult, check_concurrent, main_host, read_file, run_command, write_file,
 }
-import ./samples { Few }
+import ./samples { Few, rosters_of }
 
 const event = """
   title: Cabildo
@@ -374,5 +374,92 @@ test "rows that quotes swallow are refused, or their lines are named" (
     } else {
       expect result.stderr.starts_with(quote_warning(rows_before + 1, last_row + 1))
     }
+  })
+}
+
+fn saved_rosters() -> List<Text> {
+  rosters_of(read_file("cards/facilitator-packs.html") else panic("the packs are saved"))
+}
+
+test "each of a table's four rosters shows the table and the plan's code" with scenarios {
+  with_tool(() => {
+    write_file(
+      "event",
+      """
+        title: Cabildo
+        rounds: 4
+        topic: Salud
+        topic: Vivienda
+        topic: Regiones
+        topic: Agua
+        table: 8
+        """,
+    )
+    names: List<Text> = ["Ana", "Beto", "Carla", "Dora", "Eva", "Fidel", "Gloria", "Hugo"]
+    write_file("people", "name,topics,interpreter,accessible\n{names.join(",,,\n")},,,\n")
+    expect run_command("event people --out cards") == CommandResult {
+      exit_code: 0,
+      stdout: """
+        Cabildo (plan 552B61)
+        8 participants, 0 spare cards, 1 table, 4 rounds
+
+        No shortages.
+
+        Different neighbors per person: 7.0 on average, from 7 to 7
+        Pairs who meet more than once: 28
+
+        Table 1: 8 seats
+          Salud > Vivienda > Regiones > Agua
+
+        """,
+    }
+
+    expect saved_rosters().map(roster => copy roster.cut_text(" Asiste").0) == [
+      "Ronda 1: Salud (Hoja de notas 1) Mesa 1 · Ronda 1 · Plan 552B61",
+      "Ronda 2: Vivienda (Hoja de notas 2) Mesa 1 · Ronda 2 · Plan 552B61",
+      "Ronda 3: Regiones (Hoja de notas 3) Mesa 1 · Ronda 3 · Plan 552B61",
+      "Ronda 4: Agua (Hoja de notas 4) Mesa 1 · Ronda 4 · Plan 552B61",
+    ]
+  })
+}
+
+test "a roster shows its table's own number, though an earlier table is closed" with scenarios {
+  with_tool(() => {
+    write_file(
+      "event",
+      """
+        title: Cabildo
+        rounds: 2
+        print in: English
+        topic: Agua
+        topic: Salud
+        table: 4
+        table: 6 | accessible
+        """,
+    )
+    write_file("people", "name,topics,interpreter,accessible\nAna,,,yes\nBeto,,,\nCarla,,,\n")
+    expect run_command("event people --out cards") == CommandResult {
+      exit_code: 0,
+      stdout: """
+        Cabildo (plan 5ECC22)
+        3 participants, 1 spare card, 1 table, 2 rounds
+
+        No shortages.
+
+        Different neighbors per person: 2.0 on average, from 2 to 2
+        Pairs who meet more than once: 3
+
+        Table 1: 4 seats
+          not needed
+        Table 2: 6 seats, accessible
+          Agua > Salud
+
+        """,
+    }
+
+    expect saved_rosters().map(roster => copy roster.cut_text(" Present").0) == [
+      "Round 1: Agua (Note sheet 1) Table 2 · Round 1 · Plan 5ECC22",
+      "Round 2: Salud (Note sheet 2) Table 2 · Round 2 · Plan 5ECC22",
+    ]
   })
 }

@@ -98,10 +98,19 @@ pub fn handmade_plan(print_in: PrintLanguage = :english) -> Plan {
     else panic("the plan keeps the rules")
 }
 
-// Returns the words on each card or sheet of a document, with a space in place of its tags.
+// Returns the words on each card or sheet of a document.
 pub fn sections_of(html: Str) -> List<Text> {
-  html.split_text("<section").list()[1..].map(section => {
-    texts = section.split('<').map(piece => piece.cut('>').1 else "")
-    texts.join(" ").words().list().join(" ")
-  })
+  html.split_text("<section").list()[1..].map(section => words_of(section))
+}
+
+// Returns the words on each roster, and none from the page around it.
+pub fn rosters_of(html: Str) -> List<Text> {
+  rosters = html.split_text("<div class=\"roster\"").list()[1..]
+  rosters.map(roster => words_of(roster.cut_text("</div>").0))
+}
+
+// Puts a space in place of each tag.
+fn words_of(html: Str) -> Text {
+  texts = html.split('<').map(piece => piece.cut('>').1 else "")
+  texts.join(" ").words().list().join(" ")
 }
