@@ -29,6 +29,11 @@ pub fn facilitator_packs(plan: Plan) -> Text {
     result.contains(table_pack(plan, plan.open_tables(), at, banner(plan)).text())
   }
 
+  // Wherever a card sends someone, there's a roster that says so, under the card's plan code.
+  claim every guest in plan.draft.guests {
+    every round, table in guest.route { result.contains(roster_label(plan, table, round)) }
+  }
+
   top = banner(plan)
   tables = plan.open_tables()
   packs = List.filled_by(tables.size, at => table_pack(plan, tables, at, top))
@@ -86,6 +91,17 @@ fn facilitator(plan: Plan, table: Size) -> Html {
   "<p>{say(plan, :facilitator)}: {name}</p>"
 }
 
+// What tells one roster's pages from another's. A browser repeats a `thead` on each page.
+spec fn roster_label(plan: Plan, table: Size, round: Size) -> [u8] {
+  "<thead><tr><th colspan=\"3\"><b>"
+    + escaped(say(plan, :table)).text()
+    + " {table + 1} · "
+    + escaped(say(plan, :round)).text()
+    + " {round + 1} · Plan "
+    + escaped(plan.code()).text()
+    + "</b>"
+}
+
 fn roster(plan: Plan, session: Session) -> Html {
   require session.round < plan.event.rounds
 
@@ -97,6 +113,9 @@ fn roster(plan: Plan, session: Session) -> Html {
   }
 
   claim result.text().contains(roster_heading(plan, session).text())
+
+  // It may be printed on any page, so it gives that table's number and the plan's code itself.
+  claim result.text().contains(roster_label(plan, session.table, session.round))
 
   guests = sorted_by_name(plan, plan.roster(session.table, session.round))
   rows = guests.map(guest => roster_row(plan, guest, session.round))

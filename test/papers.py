@@ -125,6 +125,15 @@ def read_table_heading(event, source):
     return number, names
 
 
+def check_roster_head(event, source, table, number, code):
+    """Whatever page a row is on, the head that's repeated there says whose it is."""
+    head = re.search(r"<table>\s*<thead>(.*)</thead>", source, re.S)
+    assert head and table_rows(head[1]) == [
+        [f"{say(event, 'Table')} {table} · {say(event, 'Round')} {number} · Plan {code}"],
+        [say(event, phrase) for phrase in ["Present", "Name", "Next table"]],
+    ]
+
+
 def read_packs(event, code):
     """Returns the rows for each (round, table, topic), and each table's interpreters. Checks that
     a table's rosters are followed by the note sheets whose numbers they give."""
@@ -138,8 +147,8 @@ def read_packs(event, code):
         for roster, note_sheet in zip(rounds, note_sheets, strict=True):
             title = rf"{say(event, 'Round')} (\d+): (.*) \({say(event, 'Note sheet')} (\d+)\)"
             number, topic, sheet = re.fullmatch(title, texts(roster)[0]).groups()
-            columns, *rows = table_rows(roster)
-            assert columns == [say(event, phrase) for phrase in ["Present", "Name", "Next table"]]
+            check_roster_head(event, roster, table, number, code)
+            rows = table_rows(roster.split("</thead>")[1])
             session = (int(number), table, topic)
             rosters[session] = sorted(
                 Row(name.rstrip(": _"), notes, next_table) for _, name, *notes, next_table in rows
