@@ -13,6 +13,7 @@ None.
 6. A spare card that promises an interpreter or an accessible table has one in every round.
 7. If quotes swallow somebody's row, with its separators, the list is refused or the organizers are told
    which lines to look at.
+8. Every roster shows the table that its people's cards send them to, and the same plan code.
 
 ## Other rules
 - A table's topic changes each round.

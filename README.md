@@ -16,8 +16,12 @@ Open the pages in a browser, and print them on Letter or A4.
 | facilitator-packs.html | For each table, its rosters and a numbered note sheet for each round |
 | report.txt | Shortages, how well the groups mix, and how to set up the room. It's also printed |
 
-The same input always gives the same plan, and `--seed 2` gives another. Each card and sheet shows
-its plan's code. Any edit to the input can move everyone, so never mix papers whose codes differ.
+The same input always gives the same plan, and `--seed 2` gives another. Each card, roster and note
+sheet shows its plan's code. Any edit to the input can move everyone, so never mix papers whose codes
+differ.
+
+A table's rosters share pages. Each gives its own table, round and plan code, in a line that the browser
+is asked to repeat if the roster runs on to another page.
 
 The exit code is 0 if all is well, 1 if the papers were written but there's a shortage, 2 if the input
 is wrong or can't be planned, and 3 if the output couldn't be written.
@@ -83,6 +87,8 @@ papers, the report nor the exit code, and a run that's refused gives only its er
   topic, and a warning if they lack an interpreter or an accessible table that they need.
 - Every table in use has a pack with its number, and a roster for each round with the same topic.
   Everyone who sits there has a row, with those warnings and the next table on their route.
+- Each roster gives the number of the table that its people's routes lead to, its round and the plan's
+  code.
 - The report names everyone who lacks an interpreter or an accessible table, and says which.
 - A run makes one plan. The four papers that it hands over to be saved are that plan's, and so is the
   report that it prints.
@@ -112,6 +118,7 @@ draws it. They take the phrases and the escaping of HTML on trust, and don't rul
 - Which tables stay closed, and that every interpreter on duty has a listener.
 - How well the groups mix and the wishes are met. The result isn't always the best possible.
 
-Nothing tests how the pages look, so see a print preview before the day.
+Nothing tests how the pages look, or that your browser repeats a long roster's head, so see a print
+preview before the day.
 
 A room of 50 takes under a second, 5,000 people take about 8 seconds, and 20,000 about 20.

@@ -26,7 +26,7 @@ fn Session.new(plan: Plan, tables: [Size], pack: Size, round: Size) -> Session {
 pub fn facilitator_packs(plan: Plan) -> Text {
   // Every open table's pack is there.
   claim every at in 0..plan.open_tables().size {
-    result.contains(table_pack(plan, plan.open_tables(), at, banner(plan)).text())
+    result.contains(table_pack(plan, plan.open_tables(), at, banner(plan), plan.code()).text())
   }
 
   // Wherever a card sends someone, there's a roster that says so, under the card's plan code.
@@ -35,22 +35,38 @@ pub fn facilitator_packs(plan: Plan) -> Text {
   }
 
   top = banner(plan)
+  code = plan.code()  // This hashes the whole plan, so it's too slow to repeat for each roster.
   tables = plan.open_tables()
-  packs = List.filled_by(tables.size, at => table_pack(plan, tables, at, top))
-  document(plan, :packs, packs)
+  packs = List.filled_by(tables.size, at => table_pack(plan, tables, at, top, code))
+  whole = document(plan, :packs, packs)
+  prove every at, table in tables {
+    every round in 0..plan.event.rounds {
+      packs[at].text().contains(roster_label(plan, table, round))
+        and whole.contains(packs[at].text())
+        and whole.contains(roster_label(plan, table, round))
+    }
+  }
+
+  whole
 }
 
-fn table_pack(plan: Plan, tables: [Size], at: Size, top: Html) -> Html {
+fn table_pack(plan: Plan, tables: [Size], at: Size, top: Html, code: Str) -> Html {
+  proved require code == plan.code()
+
   // It's headed by the table's number, as the cards give it.
   claim result.text().contains(table_title(plan, tables[at]))
 
   // It has the table's roster for every round.
   claim every round in 0..plan.event.rounds {
-    result.text().contains(roster(plan, Session(plan, tables, at, round)).text())
+    result.text().contains(roster(plan, Session(plan, tables, at, round), code).text())
+  }
+
+  claim every round in 0..plan.event.rounds {
+    result.text().contains(roster_label(plan, tables[at], round))
   }
 
   rounds = plan.event.rounds
-  rosters = List.filled_by(rounds, round => roster(plan, Session(plan, tables, at, round)))
+  rosters = List.filled_by(rounds, round => roster(plan, Session(plan, tables, at, round), code))
   note_sheets = List.filled_by(rounds, round => {
     page(top, "{note_sheet(plan, Session(plan, tables, at, round))}\n")
   })
@@ -102,8 +118,9 @@ spec fn roster_label(plan: Plan, table: Size, round: Size) -> [u8] {
     + "</b>"
 }
 
-fn roster(plan: Plan, session: Session) -> Html {
+fn roster(plan: Plan, session: Session, code: Str) -> Html {
   require session.round < plan.event.rounds
+  proved require code == plan.code()
 
   // Everyone whose route leads here has a row, under the topic that their card gives.
   claim every at, guest in plan.draft.guests {
@@ -120,13 +137,11 @@ fn roster(plan: Plan, session: Session) -> Html {
   guests = sorted_by_name(plan, plan.roster(session.table, session.round))
   rows = guests.map(guest => roster_row(plan, guest, session.round))
   body = joined(rows)
-  columns: Html =
-    "<th>{say(plan, :present)}</th><th>{say(plan, :name)}</th><th>{say(plan, :next_table)}</th>"
   whole: Html = """
     <div class="roster">
     {roster_heading(plan, session)}
     <table>
-    <tr>{columns}</tr>
+    {repeated_head(plan, session, code)}
     {body}</table>
     </div>
 
@@ -144,6 +159,22 @@ fn roster_heading(plan: Plan, session: Session) -> Html {
   Session { table, round, sheet, .. } = session
   title: Html = "{round + 1}: {escaped(plan.topic(table, round).name)}"
   "<h2>{say(plan, :round)} {title} ({say(plan, :note_sheet)} {sheet})</h2>"
+}
+
+// This leaves out the topic, which can be of any length, since a browser won't repeat a tall head.
+fn repeated_head(plan: Plan, session: Session, code: Str) -> Html {
+  proved require code == plan.code()
+
+  claim result.text().contains(roster_label(plan, session.table, session.round))
+
+  table: Html = "{escaped(say(plan, :table))} {session.table + 1}"
+  round: Html = "{escaped(say(plan, :round))} {session.round + 1}"
+  columns: Html =
+    "<th>{say(plan, :present)}</th><th>{say(plan, :name)}</th><th>{say(plan, :next_table)}</th>"
+  """
+    <thead><tr><th colspan="3"><b>{table} · {round} · Plan {escaped(code)}</b></th></tr>
+    <tr>{columns}</tr></thead>
+    """
 }
 
 fn roster_row(plan: Plan, guest: Size, round: Size) -> Html {
