@@ -83,8 +83,9 @@ papers, the report nor the exit code, and a run that's refused gives only its er
 - The topics on a route have different names.
 - The list behind a roster has exactly the people whose routes lead to that table, once each. They and
   the table's interpreters fit its seats.
-- Every participant and seated spare card has a card. For each round it has their table, that table's
-  topic, and a warning if they lack an interpreter or an accessible table that they need.
+- Every participant and seated spare card has a card with the plan's code. For each round it has their
+  table, that table's topic, and a warning if they lack an interpreter or an accessible table that they
+  need.
 - Every table in use has a pack with its number, and a roster for each round with the same topic.
   Everyone who sits there has a row, with those warnings and the next table on their route.
 - Each roster gives the number of the table that its people's routes lead to, its round and the plan's

@@ -54,7 +54,8 @@ fn route_row(plan: Plan, guest: Size, round: Size) -> Html {
 }
 
 fn card(plan: Plan, guest: Size, top: Html) -> Html {
-  // It has the guest's name, and their row for every round.
+  // It has the banner, the guest's name, and their row for every round.
+  claim result.text().contains(top.text())
   claim result.text().contains("<h1>" + escaped(guest_name(plan, guest)).text() + "</h1>")
   claim every round in 0..plan.event.rounds {
     result.text().contains(route_row(plan, guest, round).text())
@@ -70,8 +71,11 @@ fn card(plan: Plan, guest: Size, top: Html) -> Html {
     advice = "<small>{say(plan, :other_needs)} {say(plan, :tell_organizers)}.</small>"
   }
 
+  start: Html = "<section class=\"card\">{top}"
+  prove start.text().contains(top.text())
+
   """
-    <section class="card">{top}
+    {start}
     {name}{blank}
     <table>
     <tr><th>{say(plan, :round)}</th><th>{say(plan, :table)}</th><th>{say(plan, :topic)}</th></tr>

@@ -80,7 +80,9 @@ pub fn document(plan: Plan, kind: Phrase, sections: [Html]) -> Text {
 
 // Tops every card and sheet. Papers with different codes mustn't be used together.
 pub fn banner(plan: Plan) -> Html {
-  "<header><span>{plan.event.title}</span> <span>Plan {plan.code()}</span></header>"
+  claim result.text().contains("<span>Plan " + escaped(plan.code()).text() + "</span>")
+
+  "<header><span>{plan.event.title}</span> <span>Plan {escaped(plan.code())}</span></header>"
 }
 
 pub fn guest_name(plan: Plan, guest: Size) -> Text {
