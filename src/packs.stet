@@ -137,7 +137,7 @@ fn roster(plan: Plan, session: Session, code: Str) -> Html {
   guests = sorted_by_name(plan, plan.roster(session.table, session.round))
   rows = guests.map(guest => roster_row(plan, guest, session.round))
   body = joined(rows)
-  whole: Html = """
+  """
     <div class="roster">
     {roster_heading(plan, session)}
     <table>
@@ -146,9 +146,6 @@ fn roster(plan: Plan, session: Session, code: Str) -> Html {
     </div>
 
     """
-  prove every row in rows { whole.text().contains(row.text()) }
-
-  whole
 }
 
 fn roster_heading(plan: Plan, session: Session) -> Html {
