@@ -69,8 +69,9 @@ there's a warning for that row on standard error, after the report:
     table-cards: people.csv:2: lines 2 to 4 were read as one row. If they are several people, check the quotes
 
 **Those lines are still read as one row,** so anyone inside the quotes has no card until you mend them.
-A cell with only a line break, or only the separator, gives no warning. A warning changes neither the
-papers, the report nor the exit code, and a run that's refused gives only its error.
+A warning changes neither the papers, the report nor the exit code, and a run that's refused gives only
+its error. A cell with only a line break, or only the separator, gives no warning. So quotes can still
+hide part of a row, or a line that has none of the list's separators, and `"Beto,2"` passes for a name.
 
 ## What's proved, checked and tested
 **Checked on every run,** before anything is written. It's proved that no plan can skip this check:
