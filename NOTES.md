@@ -1,7 +1,12 @@
 # Notes
 
 ## Open questions
-None.
+1. With `--keep`, "an ordinary one goes if that will do". What if it takes several ordinary spare cards
+   to do what one that's made for a need would? For now that one still counts as two: two ordinary cards
+   go before it, and it goes before three.
+2. May an interpreter follow their only listener to another table? For now they may, if that meets a
+   need or saves a spare card, and the listener no longer sits at the old table in any round.
+3. May FOLDER be a folder inside PRINTED? For now it may, since that changes none of PRINTED's own files.
 
 ## Rules that must always hold
 1. I have exactly one seat in every round.
@@ -14,6 +19,11 @@ None.
 7. If quotes swallow somebody's row, with its separators, the list is refused or the organizers are told
    which lines to look at.
 8. Every roster shows the table that its people's cards send them to, and the same plan code.
+9. If I do as a revision's changes say, the papers in my hands are exactly the revised plan's, after any
+   number of revisions.
+10. If my card gives me all that I need, and my row hasn't changed, my card stays valid.
+11. A revised plan keeps rules 1 to 8.
+12. `--keep` never changes the plan or the papers that it revises.
 
 ## Other rules
 - A table's topic changes each round.
@@ -52,7 +62,30 @@ None.
 - Keywords, headings, topics and languages match whatever their case and accents. Invisible
   characters never tell two of them apart, or two names.
 - Rosters show people's needs. Note sheets name no participant.
-- A run replaces the four files in its output folder, and refuses if one of them is an input. If it's
-  cut short, some may be missing, but the folder never has papers of two plans.
+- A run replaces the papers and the saved plan in its output folder, and a fresh plan removes any
+  reprints there. It refuses if one of those is an input. If it's cut short, some may be missing, but the
+  folder never has papers of two plans or revisions, or a saved plan without all of its papers.
 - New files can be read only by the user who made them, since they list people's needs.
 - A number in the event file has to be below 2^32.
+
+## Other rules, with `--keep`
+These come before the rules above, where they differ.
+- The open tables and their topics stay, even if a table is left empty.
+- People are matched by name, as duplicates are. A name that's now written another way gets a new card
+  with the same route. A language keeps the spelling that was printed, and names that sort alike keep
+  their order, so the order of the rows alone changes no paper.
+- Someone moves only if they lack something that they need, and the new route lacks less. Each need
+  counts once for each round without it.
+- In placing people, seats for everyone come first, and then needs, spare cards, leaving people and
+  interpreters where they are, wishes, and the number of different participants met, in that order.
+- There's always room for as many newcomers as there are cancellations and spare cards together. If
+  there isn't room for all, the refusal names those who are listed last.
+- A spare card is withdrawn only to seat someone or meet a need, even in just one round. The others keep
+  their routes and numbers. None is added or brought back.
+- An interpreter keeps their table while a spare card or someone who already had a card needs them there.
+  Otherwise their seat is free, and they may take one, all day, for someone who needs them.
+- A fresh plan is revision 1, and its papers have no mark. A run with changes to list adds one. A new or
+  replaced paper is marked like "Plan 1A710E, revisión 2", until it's replaced again.
+- A table's rosters are replaced together, if anything on them or in their heading differs.
+- With no changes, reprints.html is still written, and is empty.
+- An event is the same if it reads the same, so the case of its keywords doesn't matter either.
