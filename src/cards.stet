@@ -8,9 +8,7 @@ import ./plan { Plan }
 
 pub fn route_cards(plan: Plan) -> Text {
   // Every participant's card is there.
-  claim every guest in 0..plan.event.participants.size {
-    result.contains(card(plan, guest, banner(plan)).text())
-  }
+  claim every guest in 0..plan.event.participants.size { result.contains(card(plan, guest).text()) }
 
   cards(plan, :route_cards, 0, plan.event.participants.size)
 }
@@ -18,22 +16,19 @@ pub fn route_cards(plan: Plan) -> Text {
 pub fn spare_cards(plan: Plan) -> Text {
   // Every spare card that has seats is there.
   claim every guest in plan.event.participants.size..plan.draft.guests.size {
-    result.contains(card(plan, guest, banner(plan)).text())
+    result.contains(card(plan, guest).text())
   }
 
   cards(plan, :spare_cards, plan.event.participants.size, plan.spares().size)
 }
 
 fn cards(plan: Plan, kind: Phrase, first: Size, count: Size) -> Text {
-  claim every guest in first..first + count {
-    result.contains(card(plan, guest, banner(plan)).text())
-  }
+  claim every guest in first..first + count { result.contains(card(plan, guest).text()) }
 
-  top = banner(plan)
   listed = List.filled_by(count, at => Size(first + at))
   guests = sorted_by_name(plan, listed)
   prove every guest in first..first + count { listed[guest - first] == guest and guests.has(guest) }
-  sections = guests.map(guest => card(plan, guest, top))
+  sections = guests.map(guest => card(plan, guest))
   document(plan, kind, sections)
 }
 
@@ -53,9 +48,9 @@ fn route_row(plan: Plan, guest: Size, round: Size) -> Html {
   "<tr><td>{round + 1}</td><td class=\"table\">{table + 1}</td><td>{topic}</td></tr>\n"
 }
 
-fn card(plan: Plan, guest: Size, top: Html) -> Html {
+fn card(plan: Plan, guest: Size) -> Html {
   // It has the banner, the guest's name, and their row for every round.
-  claim result.text().contains(top.text())
+  claim result.text().contains(banner(plan, plan.edition.cards[guest].revision).text())
   claim result.text().contains("<h1>" + escaped(guest_name(plan, guest)).text() + "</h1>")
   claim every round in 0..plan.event.rounds {
     result.text().contains(route_row(plan, guest, round).text())
@@ -71,6 +66,7 @@ fn card(plan: Plan, guest: Size, top: Html) -> Html {
     advice = "<small>{say(plan, :other_needs)} {say(plan, :tell_organizers)}.</small>"
   }
 
+  top = banner(plan, plan.edition.cards[guest].revision)
   start: Html = "<section class=\"card\">{top}"
   prove start.text().contains(top.text())
 

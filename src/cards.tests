@@ -1,4 +1,5 @@
-import ./samples { handmade_plan, sections_of }
+import ./consultation { PrintLanguage }
+import ./samples { handmade_plan, revised_handmade_plan, sections_of }
 
 test "each participant has a card, in alphabetical order, that owns up to any shortage" {
   plan = handmade_plan()
@@ -22,4 +23,18 @@ test "a spare card has a number, a line for a name, and what it offers" {
       + "¿Le falta acceso o intérprete? Avise a la organización.",
   ]
   expect spare_cards(plan).contains("<html lang=\"es\">")
+}
+
+test "a card shows the revision that made it, and a spare card keeps its number" {
+  (print_in, mark, spare) = each(
+    (PrintLanguage.english, "revision 2", "Spare 2"),
+    (PrintLanguage.spanish, "revisión 2", "Reserva 2"),
+  )
+
+  plan = revised_handmade_plan(print_in)
+  top = "Cabildo &lt;1&gt; Plan {plan.code()}"
+  cards = sections_of(route_cards(plan))
+  expect cards[0].starts_with("{top}, {mark} Ana ")
+  expect cards[1..] == sections_of(route_cards(handmade_plan(print_in)))[1..]
+  expect sections_of(spare_cards(plan))[0].starts_with("{top} {spare} ")
 }

@@ -1,7 +1,7 @@
 // The facilitators' packs. Each open table has its rosters, and then a note sheet for each round.
 import markup
 import ./paper {
-  Phrase, banner, document, escaped, guest_name, joined, need_notes, say, sorted_by_name,
+  Phrase, banner, document, escaped, guest_name, joined, mark, need_notes, say, sorted_by_name,
   warns_of_shortages,
 }
 import ./plan { Plan }
@@ -26,7 +26,7 @@ fn Session.new(plan: Plan, tables: [Size], pack: Size, round: Size) -> Session {
 pub fn facilitator_packs(plan: Plan) -> Text {
   // Every open table's pack is there.
   claim every at in 0..plan.open_tables().size {
-    result.contains(table_pack(plan, plan.open_tables(), at, banner(plan), plan.code()).text())
+    result.contains(table_pack(plan, plan.open_tables(), at).text())
   }
 
   // Wherever a card sends someone, there's a roster that says so, under the card's plan code.
@@ -34,10 +34,8 @@ pub fn facilitator_packs(plan: Plan) -> Text {
     every round, table in guest.route { result.contains(roster_label(plan, table, round)) }
   }
 
-  top = banner(plan)
-  code = plan.code()  // This hashes the whole plan, so it's too slow to repeat for each roster.
   tables = plan.open_tables()
-  packs = List.filled_by(tables.size, at => table_pack(plan, tables, at, top, code))
+  packs = List.filled_by(tables.size, at => table_pack(plan, tables, at))
   whole = document(plan, :packs, packs)
   prove every at, table in tables {
     every round in 0..plan.event.rounds {
@@ -50,15 +48,13 @@ pub fn facilitator_packs(plan: Plan) -> Text {
   whole
 }
 
-fn table_pack(plan: Plan, tables: [Size], at: Size, top: Html, code: Str) -> Html {
-  proved require code == plan.code()
-
+fn table_pack(plan: Plan, tables: [Size], at: Size) -> Html {
   // It's headed by the table's number, as the cards give it.
   claim result.text().contains(table_title(plan, tables[at]))
 
   // It has the table's roster for every round.
   claim every round in 0..plan.event.rounds {
-    result.text().contains(roster(plan, Session(plan, tables, at, round), code).text())
+    result.text().contains(roster(plan, Session(plan, tables, at, round)).text())
   }
 
   claim every round in 0..plan.event.rounds {
@@ -66,13 +62,16 @@ fn table_pack(plan: Plan, tables: [Size], at: Size, top: Html, code: Str) -> Htm
   }
 
   rounds = plan.event.rounds
-  rosters = List.filled_by(rounds, round => roster(plan, Session(plan, tables, at, round), code))
+  rosters = List.filled_by(rounds, round => roster(plan, Session(plan, tables, at, round)))
   note_sheets = List.filled_by(rounds, round => {
-    page(top, "{note_sheet(plan, Session(plan, tables, at, round))}\n")
+    page(banner(plan, revision: 1), "{note_sheet(plan, Session(plan, tables, at, round))}\n")
   })
 
   body = joined(rosters)
-  var pack = page(top, "{table_heading(plan, tables[at])}\n{body}")
+  var pack = page(
+    banner(plan, plan.edition.rosters[tables[at]]),
+    "{table_heading(plan, tables[at])}\n{body}",
+  )
   pack.add(joined(note_sheets))
   pack
 }
@@ -115,12 +114,12 @@ spec fn roster_label(plan: Plan, table: Size, round: Size) -> [u8] {
     + escaped(say(plan, :round)).text()
     + " {round + 1} · Plan "
     + escaped(plan.code()).text()
+    + mark(plan, plan.edition.rosters[table]).text()
     + "</b>"
 }
 
-fn roster(plan: Plan, session: Session, code: Str) -> Html {
+fn roster(plan: Plan, session: Session) -> Html {
   require session.round < plan.event.rounds
-  proved require code == plan.code()
 
   // Everyone whose route leads here has a row, under the topic that their card gives.
   claim every at, guest in plan.draft.guests {
@@ -141,7 +140,7 @@ fn roster(plan: Plan, session: Session, code: Str) -> Html {
     <div class="roster">
     {roster_heading(plan, session)}
     <table>
-    {repeated_head(plan, session, code)}
+    {repeated_head(plan, session)}
     {body}</table>
     </div>
 
@@ -159,17 +158,16 @@ fn roster_heading(plan: Plan, session: Session) -> Html {
 }
 
 // This leaves out the topic, which can be of any length, since a browser won't repeat a tall head.
-fn repeated_head(plan: Plan, session: Session, code: Str) -> Html {
-  proved require code == plan.code()
-
+fn repeated_head(plan: Plan, session: Session) -> Html {
   claim result.text().contains(roster_label(plan, session.table, session.round))
 
   table: Html = "{escaped(say(plan, :table))} {session.table + 1}"
   round: Html = "{escaped(say(plan, :round))} {session.round + 1}"
+  code: Html = "{escaped(plan.code())}{mark(plan, plan.edition.rosters[session.table])}"
   columns: Html =
     "<th>{say(plan, :present)}</th><th>{say(plan, :name)}</th><th>{say(plan, :next_table)}</th>"
   """
-    <thead><tr><th colspan="3"><b>{table} · {round} · Plan {escaped(code)}</b></th></tr>
+    <thead><tr><th colspan="3"><b>{table} · {round} · Plan {code}</b></th></tr>
     <tr>{columns}</tr></thead>
     """
 }

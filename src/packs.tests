@@ -1,4 +1,4 @@
-import ./samples { handmade_plan, sections_of }
+import ./samples { handmade_plan, revised_handmade_plan, rosters_of, sections_of }
 
 test "each open table has its rosters and its numbered note sheets" {
   plan = handmade_plan()
@@ -23,4 +23,13 @@ test "each open table has its rosters and its numbered note sheets" {
     "{top} Note sheet 3 of 4 Table 2 · Round 1 Facilitator: {agua}",
     "{top} Note sheet 4 of 4 Table 2 · Round 2 Facilitator: {salud}",
   ]
+}
+
+test "a table's rosters show the revision that made them, and its note sheets don't" {
+  plan = revised_handmade_plan()
+  mark = "Plan {plan.code()}, revision 3 "
+  packs = facilitator_packs(plan)
+  expect sections_of(packs).map(page => page.count(mark)) == [0, 0, 0, 3, 0, 0]
+  expect rosters_of(packs).map(roster => roster.count(mark)) == [0, 0, 1, 1]
+  expect packs.count("revision") == 3
 }

@@ -8,6 +8,7 @@ pub table Phrase  | spanish: Str                     | english: Str {
   route_cards     | "Tarjetas de ruta"               | "Route cards"
   spare_cards     | "Tarjetas de reserva"            | "Spare cards"
   spare_card      | "Reserva"                        | "Spare"
+  revision        | "revisión"                       | "revision"
   name            | "Nombre"                         | "Name"
   round           | "Ronda"                          | "Round"
   table           | "Mesa"                           | "Table"
@@ -78,18 +79,25 @@ pub fn document(plan: Plan, kind: Phrase, sections: [Html]) -> Text {
   page.into_text()
 }
 
-// Tops every card and sheet. Papers with different codes mustn't be used together.
-pub fn banner(plan: Plan) -> Html {
-  claim result.text().contains("<span>Plan " + escaped(plan.code()).text() + "</span>")
+// Follows the plan's code on a paper that this revision made.
+pub fn mark(plan: Plan, revision: Int) -> Html {
+  if revision == 1 { "" } else { ", {say(plan, :revision)} {revision}" }
+}
 
-  "<header><span>{plan.event.title}</span> <span>Plan {escaped(plan.code())}</span></header>"
+// Tops every card and sheet. Papers with different codes mustn't be used together.
+pub fn banner(plan: Plan, revision: Int) -> Html {
+  claim result.text()
+    .contains("<span>Plan " + escaped(plan.code()).text() + mark(plan, revision).text() + "</span>")
+
+  code: Html = "<span>Plan {escaped(plan.code())}{mark(plan, revision)}</span>"
+  "<header><span>{plan.event.title}</span> {code}</header>"
 }
 
 pub fn guest_name(plan: Plan, guest: Size) -> Text {
   claim if guest < plan.event.participants.size { result == plan.event.participants[guest].name }
 
   if plan.event.participants.get(guest) is some(participant) { return participant.name }
-  "{say(plan, :spare_card)} {guest - plan.event.participants.size + 1}"
+  "{say(plan, :spare_card)} {plan.edition.cards[guest].serial + 1}"
 }
 
 // Puts participants in alphabetical order, and the spare cards after them.
@@ -101,11 +109,12 @@ pub fn sorted_by_name(plan: Plan, guests: [Size]) -> List<Size> {
     (
       plan.is_spare(guest),
       if plan.is_spare(guest) { "" } else { key_of(guest_name(plan, guest)) },
+      plan.edition.cards[guest].serial,
       guest,
     )
   })
 
-  keyed.sorted().map(key => key.2)
+  keyed.sorted().map(key => key.3)
 }
 
 // Says what a guest has been given in a round, and what they need but lack.

@@ -2,7 +2,7 @@
 // that's printed comes from a Plan, which can't exist unless it keeps the rules.
 import codec
 import sha256
-import ./consultation { Consultation, Interpreter, Need, Needs, Topic }
+import ./consultation { Consultation, Interpreter, Need, Needs, PositiveCount, Topic }
 
 // Whoever holds one card: a participant, or someone who arrives unannounced and takes a spare.
 pub data Guest {
@@ -16,7 +16,27 @@ pub data Draft {
   stations: List<Size?>,      // The table where each interpreter stays, unless they're off duty.
 }
 
-pub type Plan { pub readonly event: Consultation, pub readonly draft: Draft }
+// What a card keeps from one revision of a plan to the next.
+pub data Stamp {
+  // A spare card's number, less one. A participant's isn't printed, and orders names that sort
+  // alike.
+  serial: Size,
+  revision: PositiveCount = 1,  // The one that made the card.
+}
+
+// What tells a plan's papers from those of other plans and revisions.
+pub data Edition {
+  code: Text,
+  revision: PositiveCount,
+  cards: List<Stamp>,            // One for each guest.
+  rosters: List<PositiveCount>,  // For each table, the revision that made its rosters.
+}
+
+pub type Plan {
+  pub readonly event: Consultation,
+  pub readonly draft: Draft,
+  pub readonly edition: Edition,
+}
   claim is_complete(@event, @draft)
   claim has_one_seat_per_round(@event, @draft)
   claim has_distinct_topics(@event)
@@ -25,6 +45,7 @@ pub type Plan { pub readonly event: Consultation, pub readonly draft: Draft }
   claim interpreters_are_at_open_tables(@event, @draft)
   claim fits_the_tables(@event, @draft)
   claim spares_keep_their_promises(@event, @draft)
+  claim @edition.cards.size == @draft.guests.size and @edition.rosters.size == @event.tables.size
 
 // Nobody is left out, and nobody's needs are forgotten.
 pub fn is_complete(event: Consultation, draft: Draft) -> Bool {
@@ -108,9 +129,32 @@ pub fn spares_keep_their_promises(event: Consultation, draft: Draft) -> Bool {
   }))
 }
 
-// Returns none if the draft breaks a rule.
+// Makes a fresh plan. Returns none if the draft breaks a rule.
 pub fn Plan.of(take event: Consultation, take draft: Draft) -> Plan? {
   claim if result is some(plan) { plan.event == old event and plan.draft == old draft }
+
+  people = event.participants.size
+  edition = Edition {
+    code: codec.hex(sha256.sha256("{event} {draft}")[..3]).upper_ascii(),
+    revision: 1,
+    cards: List.filled_by(draft.guests.size, at => Stamp {
+      serial: if at < people { at } else { at - people },
+    }),
+    rosters: List.filled(event.tables.size, 1),
+  }
+
+  Plan.of_edition(event, draft, edition)
+}
+
+// Returns none if the draft breaks a rule, or the edition doesn't fit it.
+pub fn Plan.of_edition(
+  take event: Consultation,
+  take draft: Draft,
+  take edition: Edition,
+) -> Plan? {
+  claim if result is some(plan) {
+    plan.event == old event and plan.draft == old draft and plan.edition == old edition
+  }
 
   keeps_rules = is_complete(event, draft)
     and has_one_seat_per_round(event, draft)
@@ -120,13 +164,13 @@ pub fn Plan.of(take event: Consultation, take draft: Draft) -> Plan? {
     and interpreters_are_at_open_tables(event, draft)
     and fits_the_tables(event, draft)
     and spares_keep_their_promises(event, draft)
-  if keeps_rules { Plan { event, draft } } else { none }
+    and edition.cards.size == draft.guests.size
+    and edition.rosters.size == event.tables.size
+  if keeps_rules { Plan { event, draft, edition } } else { none }
 }
 
-// A few letters and digits that tell one plan's papers from another's.
-pub fn Plan.code(self) -> Text {
-  codec.hex(sha256.sha256("{@event} {@draft}")[..3]).upper_ascii()
-}
+// A few letters and digits that tell one plan's papers from another's. Revisions keep it.
+pub fn Plan.code(self) -> Str { @edition.code }
 
 pub fn Plan.is_spare(self, guest: Size) -> Bool { guest >= @event.participants.size }
 

@@ -47,7 +47,13 @@ fn heading_lines(plan: Plan) -> List<Text> {
     plan.open_tables().size.with_noun("table", "tables"),
     plan.event.rounds.with_noun("round", "rounds"),
   ]
-  ["{plan.event.title} (plan {plan.code()})", counts.join(", ")]
+  revision: Text = if plan.edition.revision == 1 {
+    ""
+  } else {
+    ", revision {plan.edition.revision}"
+  }
+
+  ["{plan.event.title} (plan {plan.code()}{revision})", counts.join(", ")]
 }
 
 // Returns a line for each participant's need that isn't met, and each kind of spare card that's

@@ -1,6 +1,6 @@
 import ./consultation { Consultation, Interpreter, SpareOrder, Table }
 import ./planner { make_plan }
-import ./samples { crowd, handmade_plan, numbered_topics }
+import ./samples { crowd, handmade_plan, revised_handmade_plan, numbered_topics }
 
 test "the report has the shortages, the figures and the room" {
   plan = handmade_plan()
@@ -62,3 +62,8 @@ test "orders for the same kind of spare card are added up, and each kind that's 
 }
 
 expect handmade_plan(:english).code() != handmade_plan(:spanish).code()
+
+test "a revised plan's report begins with its revision" {
+  expect report(revised_handmade_plan()).lines()[0]
+    == "Cabildo <1> (plan {handmade_plan().code()}, revision 3)"
+}

@@ -98,6 +98,18 @@ pub fn handmade_plan(print_in: PrintLanguage = :english) -> Plan {
     else panic("the plan keeps the rules")
 }
 
+// The same plan at revision 3. Ana's card is from revision 2, and table 2's rosters are from
+// revision 3. The spare card that's left is the second.
+pub fn revised_handmade_plan(print_in: PrintLanguage = :english) -> Plan {
+  plan = handmade_plan(print_in)
+  var edition = plan.edition
+  edition.revision = 3
+  edition.cards[1].revision = 2
+  edition.cards[4].serial = 1
+  edition.rosters[1] = 3
+  Plan.of_edition(plan.event, plan.draft, edition) else panic("the seating is the same")
+}
+
 // Returns the words on each card or sheet of a document.
 pub fn sections_of(html: Str) -> List<Text> {
   html.split_text("<section").list()[1..].map(section => words_of(section))
