@@ -13,6 +13,7 @@ import ./mixing { MixOptions }
 import ./packs
 import ./planner
 import ./report
+import ./saved_plan
 
 // Seats a consultation's participants, and writes their cards and the facilitators' packs.
 data Options {
@@ -103,6 +104,7 @@ fn save(papers: [Paper], options: Options) {
 
 // The new papers are all written before an old one goes, so that a full disk loses none. The old
 // ones all go before a new one appears, so that a kill can't leave papers of two plans together.
+// The last paper goes first and appears last, so it's only there with all of the others.
 fn replace_papers(folder: io.Folder, papers: [Paper]) {
   remove_drafts(folder, papers)
   for paper in papers {
@@ -111,7 +113,7 @@ fn replace_papers(folder: io.Folder, papers: [Paper]) {
     folder.stage(paper.name, paper.contents, at: paper.draft_name(), mode: 0o600)
   }
 
-  for paper in papers { folder.remove(paper.name) }
+  for paper in reverse papers { folder.remove(paper.name) }
   for paper in papers { folder.rename(paper.draft_name(), paper.name) }
 }
 
@@ -127,11 +129,12 @@ claim before planner.make_plan(event, _) {
 // What's saved and printed is that plan's papers, each under its own name.
 claim before save(papers, _) {
   last planner.make_plan returned plan
-    and papers.size == 4
+    and papers.size == 5
     and includes(papers, "route-cards.html", cards.route_cards(plan))
     and includes(papers, "spare-cards.html", cards.spare_cards(plan))
     and includes(papers, "facilitator-packs.html", packs.facilitator_packs(plan))
     and includes(papers, "report.txt", report.report(plan))
+    and includes(papers, saved_plan.file_name, saved_plan.encode(plan))
 }
 
 claim before io.write_stdout(text) {
@@ -164,6 +167,7 @@ fn run(options: Options) {
     Paper { name: "spare-cards.html", contents: cards.spare_cards(plan) },
     Paper { name: "facilitator-packs.html", contents: packs.facilitator_packs(plan) },
     Paper { name: "report.txt", contents: summary },
+    Paper { name: saved_plan.file_name, contents: saved_plan.encode(plan) },
   ]
   save(papers, options) catch io.Error(e) { fail lost_output(e) }
   io.write_stdout(summary) catch e {

@@ -120,7 +120,7 @@ test "a folder that can't be written exits with 3" with scenarios {
 }
 
 const paper_names: List<Text> = [
-  "route-cards.html", "spare-cards.html", "facilitator-packs.html", "report.txt",
+  "route-cards.html", "spare-cards.html", "facilitator-packs.html", "report.txt", "plan.json",
 ]
 
 fn saved_papers() -> List<Text> {
@@ -131,7 +131,7 @@ test "a disk that fills up partway leaves all of the earlier plan's papers" with
   with_tool(() => {
     expect run_command("event people -o cards").exit_code == 0
     earlier = saved_papers()
-    room = earlier[..each(0..4)].sum(paper => paper.size) + 100
+    room = earlier[..each(0..5)].sum(paper => paper.size) + 100
     main_host().edit_disk(disk => disk.free_bytes = room)
     expect run_command("event people -o cards --seed 2").exit_code == 3
     expect saved_papers() == earlier
@@ -171,6 +171,7 @@ test "whatever fails, the folder never has papers of two plans" with scenarios {
     plans = two_plans()
     result = simulate(() => run_command("event people -o cards --seed 2"))
     expect has_papers_of_one(plans)
+    if read_file("cards/plan.json") is not none { expect plans.has(saved_papers()) }
     if result.exit_code == 0 { expect saved_papers() == plans[0] }
 
     expect run_command("event people -o cards --seed 2").exit_code == 0
