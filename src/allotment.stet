@@ -45,7 +45,7 @@ pub data Allotment {
 // participants first.
 const unmet_need_cost: u32 = 3
 
-fn spare_worth(needs: Needs) -> u32 {
+pub fn spare_worth(needs: Needs) -> u32 {
   if needs == Needs {} { 1 } else { 2 }
 }
 

@@ -14,6 +14,9 @@ pub fn tidy(text: Str) -> Text {
 // Keywords, topics and languages match whatever their case and accents.
 pub fn key_of(text: Str) -> Text { text_search.fold(visible(text)) }
 
+// Names match whatever their case, but their accents count.
+pub fn name_key(name: Str) -> Text { unicode.name_key(visible(name)) }
+
 // Two texts that look the same on paper mustn't differ by a character that nobody can see.
 fn visible(text: Str) -> Text {
   tidy(unicode.split_where(tidy(text), c => unicode.is_default_ignorable(c)).join(""))
@@ -26,7 +29,7 @@ pub type Names { keys: Set<Text> }
 pub fn Names.new() -> Names { Names { keys: Set() } }
 
 pub fn Names.add(edit self, name: Str, line: Int?) {
-  if not @keys.add(unicode.name_key(visible(name))) {
+  if not @keys.add(name_key(name)) {
     fail Mistake {
       line,
       message: "\"{name}\" is already listed. If these are two people, add something to one name",

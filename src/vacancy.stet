@@ -7,7 +7,7 @@ import ./cost { Cost }
 import ./matching { cheapest_topics }
 
 pub data Vacancy {
-  agendas: [List<Size>],
+  agendas: Frozen<List<List<Size>>>,
   topic_count: Size,
   free: List<List<Int>>,  // For each round and table. It's negative if the table is overfull.
 }

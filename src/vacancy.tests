@@ -2,8 +2,8 @@ import random
 import ./samples { Few }
 
 // Each table keeps one topic all day, which gives every round a seat count for every topic.
-fn agendas_for(rounds: Size, topics: Size) -> List<List<Size>> {
-  List.filled_by(topics, topic => List.filled(rounds, Size(topic)))
+fn agendas_for(rounds: Size, topics: Size) -> Frozen<List<List<Size>>> {
+  Frozen.of(List.filled_by(topics, topic => List.filled(rounds, Size(topic))))
 }
 
 // Tries every seat for one person after another. `route` is the last one's, so far.

@@ -1,0 +1,226 @@
+// A printed plan's room, while late changes are made to it. The tables and their topics are
+// settled. People leave seats and take them, and spare cards and interpreters make way.
+import ./allotment { spare_worth }
+import ./consultation { Needs, Participant }
+import ./cost { Cost }
+import ./input { name_key }
+import ./plan { Draft, Guest, Plan }
+import ./vacancy { Vacancy }
+
+pub data Setup {
+  is_withdrawn: List<Bool>,  // For each of the printed spare cards.
+  // The table where participants count on each interpreter. Any other interpreter is at their
+  // printed table for as long as a spare card needs them, and then has none.
+  engagements: List<Size?>,
+}
+
+pub type Hall {
+  pub readonly printed: read Plan,
+  pub readonly people: [Participant],
+  // Each person's place in the printed plan, unless they're new.
+  pub readonly origins: List<Size?>,
+  pub readonly routes: List<List<Size>>,        // A person's is empty while they have no seats.
+  pub readonly seated: List<List<List<Size>>>,  // For each round and table, the people there.
+  pub readonly setup: Setup,
+  agendas: Frozen<List<List<Size>>>,  // The printed ones, for each Vacancy to share.
+}
+
+// Begins with everyone who has a card on its route.
+pub fn Hall.new(printed: Plan, people: [Participant]) -> Hall {
+  var places = Map<Text, Size>()
+  for at, person in printed.event.participants { places[name_key(person.name)] = at }
+
+  var hall = Hall {
+    printed,
+    people,
+    origins: people.map(person => places.get(name_key(person.name))),
+    routes: List.filled(people.size, []),
+    seated: List.filled(printed.event.rounds, List.filled(printed.event.tables.size, [])),
+    setup: Setup {
+      is_withdrawn: List.filled(printed.spares().size, false),
+      engagements: printed.draft.stations,
+    },
+    agendas: Frozen.of(printed.draft.agendas),
+  }
+
+  for person in 0..people.size {
+    if hall.origins[person] is some(was) { hall.put(person, printed.draft.guests[was].route) }
+  }
+
+  hall.release_interpreters()
+  hall
+}
+
+fn Hall.put(edit self, person: Size, route: [Size]) {
+  @routes[person] = copy route
+  for round, table in route { @seated[round][table].push(person) }
+}
+
+pub fn Hall.seat(edit self, person: Size, route: [Size], take setup: Setup) {
+  @put(person, route)
+  @setup = setup
+}
+
+pub fn Hall.unseat(edit self, person: Size) {
+  for round, table in replace(edit @routes[person], []) {
+    @seated[round][table].retain(other => other != person)
+  }
+
+  @release_interpreters()
+}
+
+fn Hall.release_interpreters(edit self) {
+  for at, interpreter in @printed.event.interpreters {
+    table = @setup.engagements[at] else continue
+    has_listener = @seated.any(tables => {
+      tables[table].any(person => @people[person].needs.language == interpreter.language)
+    })
+
+    if not has_listener { @setup.engagements[at] = none }
+  }
+}
+
+// Whether this interpreter was printed on this spare card.
+pub fn Hall.serves(self, interpreter: Size, spare: Guest) -> Bool {
+  spare.needs.language == @printed.event.interpreters[interpreter].language
+    and @printed.draft.stations[interpreter] is some(table)
+    and spare.route.has(table)
+}
+
+// Returns each interpreter's table.
+pub fn Hall.stations(self, setup: Setup) -> List<Size?> {
+  var stations = setup.engagements
+  for at, spare in @printed.spares() {
+    if setup.is_withdrawn[at] or spare.needs.language is none { continue }
+    for interpreter, edit station in stations {
+      if @serves(interpreter, spare) { station = @printed.draft.stations[interpreter] }
+    }
+  }
+
+  stations
+}
+
+// A closed table has no free seat.
+pub fn Hall.vacancy(self, setup: Setup) -> Vacancy {
+  event = @printed.event
+  agendas = @agendas
+  free = @seated.map(tables => List.filled_by(tables.size, table => {
+    if agendas[table].is_empty() { 0 } else { event.tables[table].seats - tables[table].size }
+  }))
+
+  var vacancy = Vacancy { agendas, topic_count: event.topics.size, free }
+  for at, spare in @printed.spares() {
+    if not setup.is_withdrawn[at] { vacancy.fill(spare.route) }
+  }
+
+  for station in @stations(setup) {
+    if station is some(table) { vacancy.fill(List.filled(event.rounds, table)) }
+  }
+
+  vacancy
+}
+
+// The seats that would be free if every spare card were withdrawn.
+pub fn Hall.utmost_vacancy(self, setup: Setup) -> Vacancy {
+  @vacancy(Setup { ..setup, is_withdrawn: List.filled(setup.is_withdrawn.size, true) })
+}
+
+// Puts back the spare cards that this run withdrew and that now fit, with the ordinary ones last.
+pub fn Hall.restore_spares(edit self) {
+  var vacancy = @vacancy(@setup)
+  for is_ordinary in [false, true] {
+    for at, spare in @printed.spares() {
+      if not @setup.is_withdrawn[at] or (spare.needs == Needs {}) != is_ordinary { continue }
+      if not @has_seats_for(spare, vacancy) or @has_lost_an_interpreter(spare) { continue }
+
+      // Its interpreters come back with it, and need seats too.
+      var setup = @setup
+      setup.is_withdrawn[at] = false
+      with_spare = @vacancy(setup)
+      if with_spare.overfull_table() is none {
+        @setup = setup
+        vacancy = with_spare
+      }
+    }
+  }
+}
+
+fn Hall.has_seats_for(self, spare: Guest, vacancy: Vacancy) -> Bool {
+  every round, table in spare.route { vacancy.free[round][table] > 0 }
+}
+
+fn Hall.has_lost_an_interpreter(self, spare: Guest) -> Bool {
+  any at, engagement in @setup.engagements {
+    @serves(at, spare) and engagement is not none and engagement != @printed.draft.stations[at]
+  }
+}
+
+// Returns how many of a person's needs a route leaves unmet, counting each round.
+pub fn Hall.lacks(self, person: Size, route: [Size], stations: [Size?]) -> Int {
+  event = @printed.event
+  needs = @people[person].needs
+  route.count(table => needs.access and not event.tables[table].is_accessible)
+    + route.count(table => {
+      needs.language is some(language) and every at, station in stations {
+        station != table or event.interpreters[at].language != language
+      }
+    })
+}
+
+// Returns none for a newcomer.
+pub fn Hall.printed_route(self, person: Size) -> [Size]? {
+  @printed.draft.guests[try @origins[person]].route
+}
+
+// What someone would lack if their route and the interpreters stayed as they were printed.
+pub fn Hall.printed_lacks(self, person: Size) -> Int? {
+  @lacks(person, try @printed_route(person), @printed.draft.stations)
+}
+
+pub fn Hall.cost_of_lacks(self, person: Size, lacks: Int) -> Cost {
+  Cost { lacks, early_lacks: lacks * (@people.size - person) }
+}
+
+// What a route costs the person who takes it.
+pub fn Hall.cost_of_route(self, person: Size, route: [Size], stations: [Size?]) -> Cost {
+  var cost = @cost_of_lacks(person, @lacks(person, route, stations)), met = Set<Size>()
+  if @printed_route(person) is some(printed) and printed != route { cost.moves = 1 }
+  for round, table in route {
+    cost.wishes -= @people[person].worth_of(@printed.draft.agendas[table][round])
+    for other in @seated[round][table] {
+      if other == person { continue }
+      cost.meetings += 1
+      if met.add(other) { cost.neighbors -= 1 }
+    }
+  }
+
+  cost
+}
+
+pub fn Hall.cost_of_setup(self, setup: Setup) -> Cost {
+  var cost = Cost {}
+  for at, spare in @printed.spares() {
+    if not setup.is_withdrawn[at] { continue }
+    cost.spare_loss += spare_worth(spare.needs)
+    if spare.needs != Needs {} { cost.special_spares += 1 }
+  }
+
+  for at, engagement in setup.engagements {
+    if engagement is not none and engagement != @printed.draft.stations[at] {
+      cost.invitations += 1
+    }
+  }
+
+  cost
+}
+
+pub fn Hall.draft(self) -> Draft {
+  var guests =
+    List.filled_by(@people.size, at => Guest { needs: @people[at].needs, route: @routes[at] })
+
+  for at, spare in @printed.spares() {
+    if not @setup.is_withdrawn[at] { guests.push(spare) }
+  }
+
+  Draft { guests, agendas: @printed.draft.agendas, stations: @stations(@setup) }
+}
