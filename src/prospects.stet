@@ -1,0 +1,201 @@
+// The best that one person can hope for in a hall, once some choices have been made. It assumes
+// that any spare card can go unless it was chosen to stay, and that a free interpreter can come to
+// every table at once. So no route can do better, and route_search.stet checks what it assumes.
+import ./cost { Cost }
+import ./hall { Hall, Setup }
+import ./matching { cheapest_topics }
+import ./plan { Guest }
+import ./vacancy { Vacancy }
+
+pub data Choices {
+  setup: Setup,
+  is_kept: List<Bool>,      // For each spare card, whether it has to stay.
+  may_invite: Bool = true,  // Whether an interpreter can be brought to a table.
+  // These pairs of an interpreter's printed table and another mean that they aren't to go there.
+  declined: List<(Size?, Size)> = [],
+  route: List<Size> = [],    // The tables of the first rounds.
+  avoided: List<Size> = [],  // Tables that are ruled out for the round after those.
+  topics: List<Size> = [],   // Each round's topic, if they're settled.
+}
+
+pub type Question =
+  | withdraw(spare: Size)
+  | invite(interpreter: Size, table: Size)
+  | sit_at(table: Size)
+
+pub data Prospect {
+  route: List<Size>,
+  // The sum for its seats, where `spare_loss` and `invitations` count the rounds that call for one.
+  cost: Cost,
+  assumption: Question?,  // The first thing that has to be settled before the route can be taken.
+}
+
+// The hall as it is, or as it would be without the spare cards that can still be withdrawn.
+data View { stations: List<Size?>, vacancy: Vacancy }
+
+type Outlook { hall: read Hall, person: Size, choices: read Choices, now: View, at_best: View }
+
+// `worth` says how much the person wants each table in each round. Returns none if there's no
+// route.
+pub fn best_prospect(hall: Hall, person: Size, worth: [List<Int>], choices: Choices) -> Prospect? {
+  cleared = Setup { ..choices.setup, is_withdrawn: choices.is_kept.map(is_kept => not is_kept) }
+  outlook = Outlook {
+    hall,
+    person,
+    choices,
+    now: View { stations: hall.stations(choices.setup), vacancy: hall.vacancy(choices.setup) },
+    at_best: View { stations: hall.stations(cleared), vacancy: hall.vacancy(cleared) },
+  }
+
+  if outlook.at_best.vacancy.overfull_table() is not none { return none }
+  seats = outlook.best_seats(worth)
+  topics = try cheapest_topics(seats.map(offers => offers.map(seat => seat?.cost)))
+
+  var route = List<Size>(), cost = Cost {}, invitation: (Size, Size)? = none
+  for round, topic in topics {
+    seat = seats[round][topic] else panic("only a topic with a seat is chosen")
+    route.push(seat.table)
+    cost = cost.plus(seat.cost)
+    if invitation is none and seat.invited is some(interpreter) {
+      invitation = (interpreter, seat.table)
+    }
+  }
+
+  if outlook.now.vacancy.overfull_table() is not none { cost.spare_loss += 1 }
+  Prospect { assumption: outlook.assumption(route, invitation), route, cost }
+}
+
+data Seat { table: Size, cost: Cost, invited: Size? }
+
+// Returns the best seat for each round and topic.
+fn Outlook.best_seats(self, worth: [List<Int>]) -> List<List<Seat?>> {
+  event = @hall.printed.event
+  strangers = @strangers()
+  var best: List<List<Seat?>> = List.filled(event.rounds, List.filled(event.topics.size, none))
+  for table, agenda in @hall.printed.draft.agendas {
+    interpreter = @interpreter_for(table)
+    for round, topic in agenda {
+      if not @choices.allow(round, table, topic) { continue }
+      var seat = @seat(round, table, interpreter) else continue
+      seat.cost.wishes = -worth[round][table]
+      seat.cost.neighbors = -strangers[round][table]
+      seat.cost.meetings = @hall.seated[round][table].size
+      if best[round][topic] is some(other) and other.cost <= seat.cost { continue }
+      best[round][topic] = seat
+    }
+  }
+
+  best
+}
+
+fn Choices.allow(self, round: Size, table: Size, topic: Size) -> Bool {
+  if @route.get(round) is some(chosen) { return table == chosen }
+  if @topics.get(round) is some(chosen) and topic != chosen { return false }
+  round > @route.size or not @avoided.has(table)
+}
+
+// For each round and table, counts the people who aren't met in a round that's chosen before it.
+fn Outlook.strangers(self) -> List<List<Int>> {
+  var counts = @hall.seated.map(tables => tables.map(people => Int(people.size)))
+  var met = Set<Size>()
+  for round, table in @choices.route {
+    for other in @hall.seated[round][table] {
+      if not met.add(other) { continue }
+      for later in round + 1..counts.size { counts[later][@hall.routes[other][later]] -= 1 }
+    }
+  }
+
+  counts
+}
+
+fn Outlook.speaks_for_them(self, interpreter: Size) -> Bool {
+  @hall.people[@person].needs.language == @hall.printed.event.interpreters[interpreter].language
+}
+
+// Returns the interpreter of the person's language whom these stations have at a table.
+fn Outlook.speaker_at(self, table: Size, stations: [Size?]) -> Size? {
+  if @hall.people[@person].needs.language is none { return none }
+  for at, station in stations {
+    if station == table and @speaks_for_them(at) { return at }
+  }
+
+  none
+}
+
+// Returns the interpreter who's at a table for the person, or could be. No other takes the place of
+// one who was printed there, since the two could as well stay as they were.
+fn Outlook.interpreter_for(self, table: Size) -> Size? {
+  if @hall.people[@person].needs.language is none { return none }
+  if @speaker_at(table, @at_best.stations) is some(present) { return present }
+  if not @choices.may_invite or not @at_best.vacancy.has_seat_all_day(table) { return none }
+
+  printed = @hall.printed.draft.stations
+  own = @speaker_at(table, printed)
+  var candidates = List<Size>()
+  for at, station in @at_best.stations {
+    is_free = station is none and @speaks_for_them(at) and (own is none or own == at)
+    if is_free and not @choices.declined.has((printed[at], table)) { candidates.push(at) }
+  }
+
+  candidates.min_by(at => (@now.stations[at] is not none, printed[at] is not none))
+}
+
+// Returns none if the person can't sit there.
+fn Outlook.seat(self, round: Size, table: Size, interpreter: Size?) -> Seat? {
+  needs = @hall.people[@person].needs
+  most_free = @at_best.vacancy.free[round][table]
+  if most_free < 1 { return none }
+
+  var seat = Seat { table, cost: Cost {}, invited: none }
+  var is_blocked = @now.vacancy.free[round][table] < 1
+  if needs.access and not @hall.printed.event.tables[table].is_accessible { seat.cost.lacks += 1 }
+  if interpreter is some(at) and (@at_best.stations[at] == table or most_free >= 2) {
+    if @now.stations[at] != table {
+      seat.invited = at
+      if @hall.printed.draft.stations[at] != table { seat.cost.invitations = 1 }
+      is_blocked = @now.stations[at] is not none
+        or @now.vacancy.free[round][table] < 2
+        or not @now.vacancy.has_seat_all_day(table)
+    }
+  } else if needs.language is not none {
+    // An interpreter never leaves someone who had a card behind at their table.
+    had_a_card = @hall.origins[@person] is not none
+    if had_a_card and @speaker_at(table, @hall.printed.draft.stations) is not none { return none }
+    seat.cost.lacks += 1
+  }
+
+  if is_blocked { seat.cost.spare_loss = 1 }
+  seat
+}
+
+// Interpreters come first, since only they can leave the person with more lacks than was hoped.
+fn Outlook.assumption(self, route: [Size], invitation: (Size, Size)?) -> Question? {
+  if invitation is some((interpreter, table)) {
+    if @now.stations[interpreter] is none { return :invite(interpreter, table) }
+    return :withdraw(@listener_of(interpreter) else panic("only spare cards hold a free one"))
+  }
+
+  var vacancy = @now.vacancy
+  vacancy.fill(route)
+  (round, table) = try vacancy.overfull_table()
+  if @open_spare(spare => spare.route[round] == table) is some(spare) { return :withdraw(spare) }
+  for at, station in @now.stations {
+    if station == table and @listener_of(at) is some(spare) { return :withdraw(spare) }
+  }
+
+  panic("the route fits once the spare cards are gone")
+}
+
+fn Outlook.listener_of(self, interpreter: Size) -> Size? {
+  @open_spare(spare => @hall.serves(interpreter, spare))
+}
+
+// Finds a spare card that's neither withdrawn nor kept.
+fn Outlook.open_spare(self, is_wanted: fn(Guest) -> Bool) -> Size? {
+  for at, spare in @hall.printed.spares() {
+    is_open = not @choices.setup.is_withdrawn[at] and not @choices.is_kept[at]
+    if is_open and is_wanted(spare) { return at }
+  }
+
+  none
+}
