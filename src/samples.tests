@@ -1,4 +1,5 @@
 // Consultations for the tests to share.
+import random
 import ./consultation {
   Consultation, Interpreter, Needs, Participant, PrintLanguage, SpareOrder, Table, Topic,
 }
@@ -125,4 +126,65 @@ pub fn rosters_of(html: Str) -> List<Text> {
 fn words_of(html: Str) -> Text {
   texts = html.split('<').map(piece => piece.cut('>').1 else "")
   texts.join(" ").words().list().join(" ")
+}
+
+const drawn_languages: List<Text> = ["Aymara", "Aymara", "LSCh"]
+
+fn drawn_needs(edit rng: random.Rng, rate: F64) -> Needs {
+  language = rng.choice(drawn_languages)
+  Needs { access: rng.chance(rate), language: if rng.chance(rate) { language } else { none } }
+}
+
+pub fn drawn_person(edit rng: random.Rng, name: Str, topics: Size, need_rate: F64) -> Participant {
+  wishes = rng.sample(List.filled_by(topics, at => Size(at)), rng.below(3))
+  Participant { name, wishes, needs: drawn_needs(edit rng, need_rate) }
+}
+
+// A small room that's all but full. It keeps the rules, but is odder than the planner's: people sit
+// at random, so many lack something, and interpreters are often there just for a spare card.
+pub fn drawn_plan(edit rng: random.Rng) -> Plan {
+  rounds = rng.between(1, 3)
+  topics = numbered_topics(rounds + rng.below(3))
+  tables = List.filled_by(rng.between(2, 4), _ => Table {
+    seats: rng.between(2, 5),
+    is_accessible: rng.chance(0.5),
+  })
+
+  var event = Consultation { rounds, topics, tables }
+  indexes = List.filled_by(topics.size, at => Size(at))
+  var draft = Draft { guests: [], agendas: tables.map(_ => rng.sample(indexes, rounds)), stations: [] }
+  for at in 0..rng.below(4) {
+    language = drawn_languages[at]
+    table: Size? = rng.below(tables.size)
+    event.interpreters.push(Interpreter { name: "Interpreter {at + 1}", language })
+    draft.stations.push(if rng.chance(0.6) and not draft.stations.has(table) { table } else { none })
+  }
+
+  for at in 0..30 {
+    var next_event = event, next_draft = draft
+    person = drawn_person(edit rng, "Person {at + 1}", topics.size, need_rate: 0.3)
+    route = List.filled_by(rounds, _ => Size(rng.below(tables.size)))
+    if draft.guests.size < event.participants.size + 3 and rng.chance(0.4) {
+      next_event.spare_orders.push(SpareOrder { count: 1, needs: person.needs })
+      next_draft.guests.push(Guest { needs: person.needs, route })
+    } else {
+      next_draft.guests.insert(event.participants.size, Guest { needs: person.needs, route })
+      next_event.participants.push(person)
+    }
+
+    if Plan.of(next_event, next_draft) is none { continue }
+    event = next_event
+    draft = next_draft
+  }
+
+  for at, edit station in draft.stations {
+    if not has_listener(draft.guests, event.interpreters[at], station) { station = none }
+  }
+
+  Plan.of(event, draft) else panic("each guest was checked")
+}
+
+pub fn has_listener(guests: [Guest], interpreter: Interpreter, station: Size?) -> Bool {
+  station is some(table)
+    and guests.any(guest => guest.needs.language == interpreter.language and guest.route.has(table))
 }

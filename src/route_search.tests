@@ -1,0 +1,41 @@
+import random
+import ./consultation { Consultation }
+import ./late_model { best_score, is_allowed, score }
+import ./samples { drawn_person, drawn_plan }
+
+// Some people cancel, and one either signs up or gets other needs.
+fn check_one_change(seed: Int, patience: Size) {
+  var rng = random.new(seed)
+  printed = drawn_plan(edit rng)
+  var people = printed.event.participants.filter(_ => rng.chance(0.85))
+  name = if rng.chance(0.5) and people.pop() is some(last) { last.name } else { "Zoe" }
+  people.push(drawn_person(edit rng, name, printed.event.topics.size, need_rate: 0.6))
+  event = Consultation { ..printed.event, participants: people }
+  person = people.size - 1
+
+  var hall = Hall(printed, people)
+  hall.unseat(person)
+  best = best_score(printed, event, hall.draft().guests, person)
+  worth = List.filled_by(event.rounds, round => {
+    printed.draft.agendas.map(agenda => people[person].worth_of(agenda[round]))
+  })
+
+  found = find_route(hall, Request { person, worth, waiting: 0, patience }) else {
+    expect best is none
+    return
+  }
+
+  hall.seat(person, found.route, found.setup)
+  draft = hall.draft()
+  expect is_allowed(printed, event, draft)
+  expect score(printed, event, draft, person).lacks == best?.lacks
+  if patience > 0 { expect score(printed, event, draft, person) == best }
+}
+
+test "one person gets the best route that the rules allow" (seed: Int) {
+  check_one_change(seed, patience: 1_000_000)
+}
+
+test "with no patience, they still lack no more than they have to" (seed: Int) {
+  check_one_change(seed, patience: 0)
+}
