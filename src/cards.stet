@@ -48,7 +48,7 @@ fn route_row(plan: Plan, guest: Size, round: Size) -> Html {
   "<tr><td>{round + 1}</td><td class=\"table\">{table + 1}</td><td>{topic}</td></tr>\n"
 }
 
-fn card(plan: Plan, guest: Size) -> Html {
+pub fn card(plan: Plan, guest: Size) -> Html {
   // It has the banner, the guest's name, and their row for every round.
   claim result.text().contains(banner(plan, plan.edition.cards[guest].revision).text())
   claim result.text().contains("<h1>" + escaped(guest_name(plan, guest)).text() + "</h1>")

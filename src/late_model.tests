@@ -1,6 +1,6 @@
-// A slow model of placing one person in a printed plan, written from the rules in NOTES.md. It tries
-// every route, every set of spare cards and every table for each interpreter, and shares no code
-// with the search.
+// A slow model of placing one person in a printed plan, written from the rules in NOTES.md. It
+// tries every route, every set of spare cards and every table for each interpreter, and shares no
+// code with the search.
 import ./consultation { Consultation, Needs }
 import ./plan { Draft, Guest, Plan, fits_the_tables }
 import ./samples { has_listener }
@@ -26,7 +26,9 @@ pub fn lacks_of(event: Consultation, guest: Guest, stations: [Size?]) -> Int {
   guest.route.sum(table => {
     var is_understood = guest.needs.language is none
     for at, interpreter in event.interpreters {
-      if stations[at] == table and guest.needs.language == interpreter.language { is_understood = true }
+      if stations[at] == table and guest.needs.language == interpreter.language {
+        is_understood = true
+      }
     }
 
     lacks_access = guest.needs.access and not event.tables[table].is_accessible
@@ -93,7 +95,8 @@ pub fn score(printed: Plan, event: Consultation, draft: Draft, person: Size) -> 
 // Every list of `length` numbers below `limit`.
 fn sequences(length: Int, limit: Int) -> List<List<Size>> {
   if length == 0 { return [[]] }
-  sequences(length - 1, limit).flat_map(start => List.filled_by(limit, last => start + [Size(last)]))
+  sequences(length - 1, limit)
+    .flat_map(start => List.filled_by(limit, last => start + [Size(last)]))
 }
 
 // Every way to station the interpreters that moves none but those of this language.
@@ -102,7 +105,9 @@ fn layouts(printed: Plan, language: Text?) -> List<List<Size?>> {
   for at, interpreter in printed.event.interpreters {
     var places: List<Size?> = [none]
     for table in 0..printed.event.tables.size {
-      if language == interpreter.language or printed.draft.stations[at] == table { places.push(table) }
+      if language == interpreter.language or printed.draft.stations[at] == table {
+        places.push(table)
+      }
     }
 
     found = found.flat_map(start => places.map(place => start + [place]))

@@ -49,6 +49,22 @@ pub fn facilitator_packs(plan: Plan) -> Text {
 }
 
 fn table_pack(plan: Plan, tables: [Size], at: Size) -> Html {
+  claim result.text().contains(roster_page(plan, tables, at).text())
+  claim every round in 0..plan.event.rounds {
+    result.text().contains(roster_label(plan, tables[at], round))
+  }
+
+  note_sheets = List.filled_by(plan.event.rounds, round => {
+    page(banner(plan, revision: 1), "{note_sheet(plan, Session(plan, tables, at, round))}\n")
+  })
+
+  var pack = roster_page(plan, tables, at)
+  pack.add(joined(note_sheets))
+  pack
+}
+
+// The part of a pack that a revision may replace.
+pub fn roster_page(plan: Plan, tables: [Size], at: Size) -> Html {
   // It's headed by the table's number, as the cards give it.
   claim result.text().contains(table_title(plan, tables[at]))
 
@@ -62,18 +78,8 @@ fn table_pack(plan: Plan, tables: [Size], at: Size) -> Html {
   }
 
   rounds = plan.event.rounds
-  rosters = List.filled_by(rounds, round => roster(plan, Session(plan, tables, at, round)))
-  note_sheets = List.filled_by(rounds, round => {
-    page(banner(plan, revision: 1), "{note_sheet(plan, Session(plan, tables, at, round))}\n")
-  })
-
-  body = joined(rosters)
-  var pack = page(
-    banner(plan, plan.edition.rosters[tables[at]]),
-    "{table_heading(plan, tables[at])}\n{body}",
-  )
-  pack.add(joined(note_sheets))
-  pack
+  body = joined(List.filled_by(rounds, round => roster(plan, Session(plan, tables, at, round))))
+  page(banner(plan, plan.edition.rosters[tables[at]]), "{table_heading(plan, tables[at])}\n{body}")
 }
 
 fn page(top: Html, body: Html) -> Html {

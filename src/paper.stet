@@ -8,6 +8,7 @@ pub table Phrase  | spanish: Str                     | english: Str {
   route_cards     | "Tarjetas de ruta"               | "Route cards"
   spare_cards     | "Tarjetas de reserva"            | "Spare cards"
   spare_card      | "Reserva"                        | "Spare"
+  reprints        | "Reimpresiones"                  | "Reprints"
   revision        | "revisión"                       | "revision"
   name            | "Nombre"                         | "Name"
   round           | "Ronda"                          | "Round"

@@ -152,12 +152,19 @@ pub fn drawn_plan(edit rng: random.Rng) -> Plan {
 
   var event = Consultation { rounds, topics, tables }
   indexes = List.filled_by(topics.size, at => Size(at))
-  var draft = Draft { guests: [], agendas: tables.map(_ => rng.sample(indexes, rounds)), stations: [] }
+  var draft = Draft {
+    guests: [],
+    agendas: tables.map(_ => rng.sample(indexes, rounds)),
+    stations: [],
+  }
+
   for at in 0..rng.below(4) {
     language = drawn_languages[at]
     table: Size? = rng.below(tables.size)
     event.interpreters.push(Interpreter { name: "Interpreter {at + 1}", language })
-    draft.stations.push(if rng.chance(0.6) and not draft.stations.has(table) { table } else { none })
+    draft.stations.push(
+      if rng.chance(0.6) and not draft.stations.has(table) { table } else { none }
+    )
   }
 
   for at in 0..30 {
