@@ -1,0 +1,106 @@
+// Revises a printed plan for a new attendance list. The reseating only proposes a seating. What's
+// printed comes from a Revision, which can't exist unless it leaves the good cards alone.
+import ./cards { card }
+import ./changes { Changes, find_changes }
+import ./consultation { Consultation }
+import ./paper { guest_name }
+import ./plan { Edition, Plan, Stamp }
+import ./reseating { ReseatOptions, reseat }
+
+pub type Revision {
+  pub readonly printed: Plan,
+  pub readonly plan: Plan,
+  pub readonly origins: List<Size?>,  // Each guest's place in the printed plan, unless they're new.
+  pub readonly changes: Changes,
+}
+
+pub type Refusal = other_event | no_room(names: List<Text>)
+
+Refusal is Shown {
+  fn text(self) -> Text {
+    reason = match self {
+      :other_event => copy "the event differs from the saved one"
+      :no_room(names) => "no room for {names.join("; ")}"
+    }
+
+    "{reason}, but a run without --keep plans afresh"
+  }
+}
+
+pub fn revise(printed: Plan, event: Consultation, options: ReseatOptions) -> Revision {
+  if event_file_part(event) != event_file_part(printed.event) { fail Refusal.other_event }
+
+  hall = reseat(printed, event.participants, options) catch e { fail Refusal.no_room(e.names) }
+  var origins = hall.origins
+  for at, is_withdrawn in hall.setup.is_withdrawn {
+    if not is_withdrawn { origins.push(printed.event.participants.size + at) }
+  }
+
+  // With the old marks, a paper only differs if it has to be replaced.
+  unmarked = Plan.of_edition(event, hall.draft(), carried_over(printed.edition, origins))
+    else panic("the reseating broke a seating rule")
+  edition = next_edition(unmarked, find_changes(printed, unmarked, origins))
+  plan = Plan.of_edition(event, unmarked.draft, edition) else panic("only the marks are new")
+  Revision.of(printed, plan, origins) else panic("the reseating spoiled a good card")
+}
+
+// The usual spare cards aren't in the event file, and depend on the number of participants.
+fn event_file_part(event: Consultation) -> Consultation {
+  spare_orders = event.spare_orders.filter(order => not order.is_optional)
+  Consultation { ..event, participants: [], spare_orders }
+}
+
+fn carried_over(printed: Edition, origins: [Size?]) -> Edition {
+  var cards = List<Stamp>(), unused = printed.cards.map(stamp => stamp.serial + 1).max() else 0
+  for origin in origins {
+    if origin is some(was) {
+      cards.push(printed.cards[was])
+    } else {
+      cards.push(Stamp { serial: unused })
+      unused += 1
+    }
+  }
+
+  Edition { ..printed, cards }
+}
+
+fn next_edition(plan: Plan, changes: Changes) -> Edition {
+  var edition = plan.edition
+  if changes.is_empty() { return edition }
+
+  edition.revision += 1
+  tables = plan.open_tables()
+  for guest in changes.added + changes.replaced { edition.cards[guest].revision = edition.revision }
+  for pack in changes.packs { edition.rosters[tables[pack]] = edition.revision }
+  edition
+}
+
+// Returns none if the plan isn't a fair revision of the printed one.
+fn Revision.of(take printed: Plan, take plan: Plan, take origins: List<Size?>) -> Revision? {
+  if not is_same_room(printed, plan) or not keeps_good_cards(printed, plan, origins) { return none }
+  changes = find_changes(printed, plan, origins)
+  Revision { printed, plan, origins, changes }
+}
+
+pub fn is_same_room(printed: Plan, plan: Plan) -> Bool {
+  plan.code() == printed.code() and plan.draft.agendas == printed.draft.agendas
+}
+
+// If a card gives someone all that they need, and their name and needs are the same, so is the
+// card.
+pub fn keeps_good_cards(printed: Plan, plan: Plan, origins: [Size?]) -> Bool {
+  every guest, origin in origins {
+    if origin is some(was) and is_still_good(printed, was, plan, guest) {
+      card(plan, guest).text() == card(printed, was).text()
+    } else {
+      true
+    }
+  }
+}
+
+fn is_still_good(printed: Plan, was: Size, plan: Plan, guest: Size) -> Bool {
+  guest_name(plan, guest) == guest_name(printed, was)
+    and plan.draft.guests[guest].needs == printed.draft.guests[was].needs
+    and printed.rounds_without(was, :access).is_empty()
+    and printed.rounds_without(was, :interpreter).is_empty()
+}

@@ -1,0 +1,87 @@
+import ./cards { route_cards, spare_cards }
+import ./changes { listing }
+import ./consultation { Needs, Participant, SpareOrder }
+import ./packs { facilitator_packs }
+import ./samples { handmade_plan }
+
+fn revised(printed: Plan, change: fn(edit Consultation)) -> Revision {
+  var event = copy printed.event
+  change(edit event)
+  revise(printed, event, ReseatOptions {})
+}
+
+fn Revision.listed(self) -> List<Text> {
+  listing(@printed, @plan, @changes).lines().map(line => copy line)
+}
+
+// Nobody in it could lack less.
+fn printed_plan() -> Plan {
+  revised(handmade_plan(), event => event.participants[1].needs = Needs {}).plan
+}
+
+test "a paper keeps its mark until it's replaced again" {
+  second = printed_plan()
+  expect second.edition.revision == 2 and second.edition.rosters == [2, 2, 1]
+  expect second.edition.cards.map(stamp => stamp.revision) == [1, 2, 1, 1, 1]
+
+  third = revised(second, event => event.participants[0] = Participant { name: "Zoe" })
+  expect third.listed()
+    == ["CHANGES", "Withdraw card: Dalia", "New card: Zoe", "Replace rosters: table 2"]
+  expect third.plan.edition.revision == 3 and third.plan.edition.rosters == [2, 3, 1]
+  expect third.plan.edition.cards.map(stamp => stamp.revision) == [3, 2, 1, 1, 1]
+  expect third.plan.code() == handmade_plan().code()
+}
+
+test "a name that's written another way gets a new card, with the same route" {
+  printed = printed_plan()
+  revision = revised(printed, event => event.participants[0].name = "DALIA")
+  expect revision.listed() == ["CHANGES", "Replace card: DALIA", "Replace rosters: table 2"]
+  expect revision.plan.draft == printed.draft
+}
+
+test "the order of the rows changes no paper, even for names that sort alike" {
+  printed = revised(printed_plan(), event => {
+    event.participants[0] = Participant { name: "José" }
+    event.participants[3] = Participant { name: "Jose" }
+  }).plan
+
+  revision = revised(printed, event => event.participants.reverse())
+  expect revision.listed() == ["No changes to print."]
+  expect revision.plan.edition.revision == printed.edition.revision
+  expect route_cards(revision.plan) == route_cards(printed)
+  expect facilitator_packs(revision.plan) == facilitator_packs(printed)
+}
+
+test "a spare card that was withdrawn isn't brought back" {
+  printed = printed_plan()
+  full = revised(printed, event => event.participants.push(Participant { name: "Zoe" })).plan
+  expect full.spares().is_empty()
+  emptier = revised(full, event => event.participants.truncate(2)).plan
+  expect spare_cards(emptier) == spare_cards(full)
+}
+
+test "any change to the event is refused, but the usual spare cards aren't part of it" {
+  printed = printed_plan()
+  edit_number = each(0..6)
+  expect revised(printed, event => match edit_number {
+    0 => event.title = "Otro"
+    1 => event.print_in = :spanish
+    2 => event.topics[0].question = none
+    3 => event.tables[2].seats = 3
+    4 => event.interpreters.truncate(1)
+    else => event.spare_orders.clear()
+  }) fails :other_event
+
+  usual = SpareOrder { count: 1, is_optional: true }
+  expect revised(printed, event => event.spare_orders.push(usual)).changes.is_empty()
+}
+
+test "a seating that moves someone whose card was good isn't a revision" {
+  printed = handmade_plan()
+  var draft = copy printed.draft
+  draft.guests[1].route = [1, 0]
+  draft.guests[3].route = [0, 1]
+  plan = Plan.of_edition(printed.event, draft, printed.edition) else panic("it keeps the rules")
+  expect Revision.of(printed, plan, [0, 1, 2, 3, 4]) is none
+  expect Revision.of(printed, printed, [0, 1, 2, 3, 4]) is not none
+}
