@@ -13,15 +13,16 @@ table Column  | spanish: Str {
 
 fn Column.is_headed(self, key: Str) -> Bool { key == @name or key == key_of(@spanish) }
 
-// Completes an event with the participants on its attendance list.
-pub fn add_to(take event: Consultation, text: Str) -> Consultation {
+// Completes an event with the participants on its attendance list. A language keeps its spelling
+// from an `earlier` list, so that a printed paper doesn't depend on the order of the rows.
+pub fn add_to(take event: Consultation, text: Str, earlier: [Participant] = []) -> Consultation {
   event.participants = read_participants(text, event) catch csv.ParseError(e) {
     fail invalid_csv(e)
   }
 
   if event.participants.is_empty() { fail Mistake { line: none, message: "nobody is listed" } }
   if event.spare_orders.is_empty() { event.spare_orders.push(usual_spares(event)) }
-  spell_languages_alike(edit event)
+  spell_languages_alike(edit event, earlier)
   event
 }
 
@@ -57,11 +58,15 @@ fn usual_spares(event: Consultation) -> SpareOrder {
   SpareOrder { count: event.participants.size.ceil_div(10), is_optional: true }
 }
 
-fn spell_languages_alike(edit event: Consultation) {
+fn spell_languages_alike(edit event: Consultation, earlier: [Participant]) {
   var spellings = Map<Text, Text>()
   for edit interpreter in event.interpreters { respell(edit interpreter.language, edit spellings) }
   for edit order in event.spare_orders {
     if edit order.needs.language is some(language) { respell(edit language, edit spellings) }
+  }
+
+  for language in earlier.filter_map(participant => participant.needs.language) {
+    _ = spellings.get_or_insert(key_of(language), language)
   }
 
   for edit participant in event.participants {

@@ -1,18 +1,22 @@
-// table-cards EVENT PEOPLE --out FOLDER
+// table-cards EVENT PEOPLE [--keep PRINTED] --out FOLDER
 //
-// Reads the two input files, makes a plan, saves its papers and prints its report.
+// Reads the two input files, makes or revises a plan, saves its papers and prints its report.
 import cli
 import io
 import system
 import ./attendance
 import ./cards
+import ./changes
 import ./consultation { Consultation }
 import ./event_file
 import ./input { Mistake }
 import ./mixing { MixOptions }
 import ./packs
+import ./plan { Plan }
 import ./planner
 import ./report
+import ./reseating { ReseatOptions }
+import ./revision { Revision }
 import ./saved_plan
 
 // Seats a consultation's participants, and writes their cards and the facilitators' packs.
@@ -20,11 +24,12 @@ data Options {
   event: cli.File,   // the rounds, topics, tables, interpreters and spare cards
   people: cli.File,  // a CSV file with the columns name, topics, interpreter and accessible
   out: cli.File,     // the folder to write to
+  keep: cli.File?,   // revise the plan in this folder, and keep as many of its papers as possible
   seed: Int = 1,     // another number gives another plan
 }
 
 Options is cli.Cli {
-  event as "EVENT", people as "PEOPLE", out as "-o --out FOLDER"
+  event as "EVENT", people as "PEOPLE", out as "-o --out FOLDER", keep as "--keep PRINTED"
 }
 
 table Trouble | exit_code: u8 {
@@ -51,17 +56,30 @@ fn mistake_in(file: cli.File, mistake: Mistake) -> Failure {
   Failure { trouble: :bad_input, message: located(file, mistake) }
 }
 
+fn read_printed(folder: cli.File) -> Plan {
+  file = io.read("{folder.path()}/{saved_plan.file_name}") catch e {
+    is_absent = e.reason is :missing | :not_folder
+    message: Text = if is_absent { "{folder.text()} has no saved plan" } else { "{e.unquoted()}" }
+    fail Failure { trouble: :bad_input, message }
+  }
+
+  saved_plan.decode(file)
+    else fail Failure { trouble: :bad_input, message: "{folder.text()}: the saved plan is damaged" }
+}
+
 // The warnings are kept out of the consultation, since the plan's code covers all of that.
-data Input { event: Consultation, warnings: List<Mistake> }
+data Input { event: Consultation, warnings: List<Mistake>, printed: Plan? }
 
 fn read_input(options: Options) -> Input {
+  printed = options.keep.map(folder => read_printed(folder))
   event_text = read_text(options.event)
   event = event_file.parse(event_text) catch e { fail mistake_in(options.event, e) }
   people_text = read_text(options.people)
   {
     Input {
-      event: attendance.add_to(event, people_text),
+      event: attendance.add_to(event, people_text, printed?.event.participants else []),
       warnings: attendance.warnings(people_text),
+      printed,
     }
   } catch e {
     fail mistake_in(options.people, e)
@@ -78,7 +96,61 @@ fn lost_output(error: io.Error) -> Failure {
   Failure { trouble: :lost_output, message: "{error.unquoted()}" }
 }
 
-data Paper { name: Text, contents: Text }
+type Outcome = fresh(Plan) | revised(Revision)
+
+fn decide(input: Input, seed: Int) -> Outcome {
+  // The plan is for the consultation that was read, and revises the printed plan if there's one.
+  claim if succeeds { result.plan().event == input.event }
+  claim if succeeds {
+    match result {
+      :fresh(_) => input.printed is none
+      :revised(revised) => input.printed == revised.printed
+    }
+  }
+
+  printed = input.printed
+    else return :fresh(planner.make_plan(input.event, MixOptions { seed }) catch e {
+      fail Failure { trouble: :bad_input, message: "{e}" }
+    })
+
+  :revised(revision.revise(printed, input.event, ReseatOptions { seed }) catch e {
+    fail Failure { trouble: :bad_input, message: e.text() }
+  })
+}
+
+fn Outcome.plan(self) -> read Plan {
+  match self {
+    :fresh(plan) => plan
+    :revised(revised) => revised.plan
+  }
+}
+
+fn Outcome.summary(self) -> Text {
+  claim result.starts_with(report.report(@plan()))
+  claim match self {
+    :fresh(plan) => result == report.report(plan)
+    :revised(revised) =>
+      result.ends_with(changes.listing(revised.printed, revised.plan, revised.changes))
+  }
+
+  :revised(revised) = self else return report.report(@plan())
+  report.report(revised.plan)
+    + "\n"
+    + changes.listing(revised.printed, revised.plan, revised.changes)
+}
+
+fn Outcome.reprints(self) -> Text? {
+  claim match self {
+    :fresh(_) => result is none
+    :revised(revised) => result == changes.reprints(revised.plan, revised.changes)
+  }
+
+  :revised(revised) = self else return none
+  changes.reprints(revised.plan, revised.changes)
+}
+
+// One with no contents is only removed.
+data Paper { name: Text, contents: Text? }
 
 // What it's called until it's put in place.
 fn Paper.draft_name(self) -> Text { ".{@name}.draft~" }
@@ -86,6 +158,13 @@ fn Paper.draft_name(self) -> Text { ".{@name}.draft~" }
 fn save(papers: [Paper], options: Options) {
   out = options.out.path()
   io.make_folders(out)
+  if options.keep is some(printed) and io.is_same_file(printed.path(), out) {
+    fail Failure {
+      trouble: :bad_input,
+      message: "--out and --keep name the same folder. Write the revision to another",
+    }
+  }
+
   for name in papers.flat_map(paper => [paper.name, paper.draft_name()]) {
     for input in [options.event, options.people] {
       if io.is_same_file(input.path(), "{out}/{name}") {
@@ -110,35 +189,41 @@ fn replace_papers(folder: io.Folder, papers: [Paper]) {
   for paper in papers {
     // This refuses a folder, a link or a read-only file.
     if folder.stat(paper.name) is not none { _ = folder.open_to_write(paper.name, create: false) }
-    folder.stage(paper.name, paper.contents, at: paper.draft_name(), mode: 0o600)
+    folder.stage(paper.name, paper.contents else continue, at: paper.draft_name(), mode: 0o600)
   }
 
   for paper in reverse papers { folder.remove(paper.name) }
-  for paper in papers { folder.rename(paper.draft_name(), paper.name) }
+  for paper in papers {
+    if paper.contents is not none { folder.rename(paper.draft_name(), paper.name) }
+  }
 }
 
 fn remove_drafts(folder: io.Folder, papers: [Paper]) {
   for paper in papers { folder.remove(paper.draft_name()) }
 }
 
-// A run makes one plan, for the consultation that it read.
-claim before planner.make_plan(event, _) {
-  not planner.make_plan called and last read_input returned input and event == input.event
+// A run makes one plan, for the input that it read.
+claim before decide(given, _) {
+  not decide called and last read_input returned input and given == input
 }
+
+claim never uses planner.make_plan except [decide]
+claim never uses revision.revise except [decide]
 
 // What's saved and printed is that plan's papers, each under its own name.
 claim before save(papers, _) {
-  last planner.make_plan returned plan
-    and papers.size == 5
-    and includes(papers, "route-cards.html", cards.route_cards(plan))
-    and includes(papers, "spare-cards.html", cards.spare_cards(plan))
-    and includes(papers, "facilitator-packs.html", packs.facilitator_packs(plan))
-    and includes(papers, "report.txt", report.report(plan))
-    and includes(papers, saved_plan.file_name, saved_plan.encode(plan))
+  last decide returned outcome
+    and papers.size == 6
+    and includes(papers, "route-cards.html", cards.route_cards(outcome.plan()))
+    and includes(papers, "spare-cards.html", cards.spare_cards(outcome.plan()))
+    and includes(papers, "facilitator-packs.html", packs.facilitator_packs(outcome.plan()))
+    and papers.has(Paper { name: "reprints.html", contents: outcome.reprints() })
+    and includes(papers, "report.txt", outcome.summary())
+    and includes(papers, saved_plan.file_name, saved_plan.encode(outcome.plan()))
 }
 
 claim before io.write_stdout(text) {
-  last planner.make_plan returned plan and text == report.report(plan).bytes
+  last decide returned outcome and text == outcome.summary().bytes
 }
 
 // The warnings are those of the list that was read, and come after the papers and the report.
@@ -152,20 +237,22 @@ claim before warn(_, warnings) {
 claim never uses files except [files.read, save]
 
 spec fn includes(papers: [Paper], name: [u8], contents: [u8]) -> Bool {
-  any paper in papers { paper.name == name and paper.contents == contents }
+  any paper in papers {
+    paper.name == name and paper.contents is some(text) and text == contents
+  }
 }
 
 fn run(options: Options) {
-  Input { event, warnings } = read_input(options)
-  plan = planner.make_plan(event, MixOptions { seed: options.seed }) catch e {
-    fail Failure { trouble: :bad_input, message: "{e}" }
-  }
-
-  summary = report.report(plan)
+  input = read_input(options)
+  warnings = input.warnings
+  outcome = decide(input, options.seed)
+  plan = outcome.plan()
+  summary = outcome.summary()
   papers = [
     Paper { name: "route-cards.html", contents: cards.route_cards(plan) },
     Paper { name: "spare-cards.html", contents: cards.spare_cards(plan) },
     Paper { name: "facilitator-packs.html", contents: packs.facilitator_packs(plan) },
+    Paper { name: "reprints.html", contents: outcome.reprints() },
     Paper { name: "report.txt", contents: summary },
     Paper { name: saved_plan.file_name, contents: saved_plan.encode(plan) },
   ]
@@ -189,16 +276,16 @@ fn run(options: Options) {
 
 fn main() -> u8 {
   // A shortage never ends in 0, and 1 is only for a shortage.
-  claim every planner.make_plan(_, _) returned plan {
-    if plan.has_shortage() { result != 0 } else { result != 1 }
+  claim every decide(_, _) returned outcome {
+    if outcome.plan().has_shortage() { result != 0 } else { result != 1 }
   }
 
   // Once there's a plan, the code is 0 or 1 just when its papers were saved and its report printed.
-  claim if planner.make_plan returned _ {
+  claim if decide returned _ {
     (result <= 1) == (save returned _ and io.write_stdout returned _)
   }
 
-  claim if result == 1 { planner.make_plan returned _ }
+  claim if result == 1 { decide returned _ }
 
   // A run that saves its papers never keeps its warnings back.
   claim after save(_, _) returned _ { warn called }

@@ -3,7 +3,7 @@ import random
 import server/scenarios {
   CommandResult, check_concurrent, main_host, read_file, run_command, write_file,
 }
-import ./samples { Few, rosters_of }
+import ./samples { Few, rosters_of, sections_of }
 
 const event = """
   title: Cabildo
@@ -463,4 +463,319 @@ test "a roster shows its table's own number, though an earlier table is closed" 
       "Round 2: Salud (Note sheet 2) Table 2 · Round 2 · Plan 5ECC22",
     ]
   })
+}
+
+const cabildo = """
+  title: Cabildo
+  rounds: 2
+  print in: English
+  topic: Agua
+  topic: Salud
+  topic: Regiones
+  table: 4 | accessible
+  table: 4
+  table: 4
+  interpreter: Luc | language: Kreyòl
+  spare cards: 1
+  spare cards: 1 | accessible
+
+  """
+
+const ten_people = "Ana,,,yes Beto Carla Dora Eva Fidel Gloria Hugo Inés Juan"
+
+// The rows are separated by spaces.
+fn run_on_rows(rows: Str, options: Str) -> CommandResult {
+  write_file("p.csv", "name,topics,interpreter,accessible\n{rows.replace(" ", "\n")}\n")
+  run_command("e.txt p.csv {options}")
+}
+
+fn saved(path: Str) -> Text { read_file("./" + path) else panic("it's saved") }
+
+fn files_in(folder: Str) -> List<Text?> {
+  (paper_names + ["reprints.html"]).map(name => read_file("{folder}/{name}"))
+}
+
+const cabildo_room = """
+  Table 1: 4 seats, accessible
+    Agua > Salud
+  Table 2: 4 seats
+    Agua > Regiones
+  Table 3: 4 seats
+    Regiones > Salud
+  Luc (Kreyòl) has no table.
+  """
+
+// The folder a has the printed plan, and the scene has to leave it as it is.
+fn with_printed_plan(scene: fn()) {
+  with_tool(() => {
+    write_file("e.txt", cabildo)
+    expect run_on_rows(ten_people, "--out a") == CommandResult {
+      exit_code: 0,
+      stdout: """
+        Cabildo (plan 1A710E)
+        10 participants, 2 spare cards, 3 tables, 2 rounds
+
+        No shortages.
+
+        Different neighbors per person: 4.2 on average, from 3 to 5
+        Pairs who meet more than once: 3
+
+        {cabildo_room}
+
+        """,
+    }
+
+    printed = files_in("a")
+    scene()
+    expect files_in("a") == printed
+  })
+}
+
+// Returns the words at the top of each card or sheet, after the plan's code.
+fn tops_of(path: Str) -> List<Text> {
+  sections_of(saved(path)).map(words => {
+    top = words.trim_prefix("Cabildo Plan 1A710E").cut_text(" Round").0
+    copy top.cut_text(" Facilitator").0.trim()
+  })
+}
+
+test "another order of the rows and other wishes change no paper" with scenarios {
+  with_printed_plan(() => {
+    rows = "Juan Inés Hugo Gloria Fidel Eva Dora Carla,Agua Beto,Regiones Ana,,,yes"
+    expect run_on_rows(rows, "--keep a --out b") == CommandResult {
+      exit_code: 0,
+      stdout: """
+        Cabildo (plan 1A710E)
+        10 participants, 2 spare cards, 3 tables, 2 rounds
+
+        No shortages.
+
+        Different neighbors per person: 4.2 on average, from 3 to 5
+        Pairs who meet more than once: 3
+        First choices granted: 1 of 2
+        All choices granted: 1 of 2
+
+        {cabildo_room}
+
+        No changes to print.
+
+        """,
+    }
+
+    expect files_in("b")[..3] == files_in("a")[..3] and tops_of("b/reprints.html") == []
+  })
+}
+
+test "a cancellation replaces two tables' rosters, and a newcomer then takes the seats"
+    with scenarios {
+  with_printed_plan(() => {
+    nine_people = ten_people.replace("Beto ", "")
+    expect run_on_rows(nine_people, "--keep a --out c") == CommandResult {
+      exit_code: 0,
+      stdout: """
+        Cabildo (plan 1A710E, revision 2)
+        9 participants, 2 spare cards, 3 tables, 2 rounds
+
+        No shortages.
+
+        Different neighbors per person: 3.6 on average, from 3 to 4
+        Pairs who meet more than once: 3
+
+        {cabildo_room}
+
+        CHANGES
+        Withdraw card: Beto
+        Replace rosters: table 1
+        Replace rosters: table 3
+
+        """,
+    }
+
+    expect tops_of("c/reprints.html") == [", revision 2 Table 1", ", revision 2 Table 3"]
+    expect run_on_rows("{nine_people} Zoe,Regiones", "--keep c --out d") == CommandResult {
+      exit_code: 0,
+      stdout: """
+        Cabildo (plan 1A710E, revision 3)
+        10 participants, 2 spare cards, 3 tables, 2 rounds
+
+        No shortages.
+
+        Different neighbors per person: 4.2 on average, from 3 to 5
+        Pairs who meet more than once: 3
+        First choices granted: 0 of 1
+        All choices granted: 0 of 1
+
+        {cabildo_room}
+
+        CHANGES
+        New card: Zoe
+        Replace rosters: table 1
+        Replace rosters: table 3
+
+        """,
+    }
+
+    expect tops_of("d/reprints.html")
+      == [", revision 3 Zoe", ", revision 3 Table 1", ", revision 3 Table 3"]
+    expect tops_of("d/facilitator-packs.html")[3] == "Table 2"
+  })
+}
+
+test "a newcomer takes an ordinary spare card's seats, and the other keeps its number"
+    with scenarios {
+  with_printed_plan(() => {
+    result = run_on_rows("{ten_people} Zoe,,Kreyòl", "--keep a --out e")
+    expect result.exit_code == 1 and result.stdout == saved("e/report.txt")
+    expect result.stdout == """
+      Cabildo (plan 1A710E, revision 2)
+      11 participants, 1 spare card, 3 tables, 2 rounds
+
+      SHORTAGES
+      - Zoe has no Kreyòl interpreter in rounds 1, 2. There's no suitable seat beside one.
+      - Spare cards: 1 asked for, 0 seated.
+
+      Different neighbors per person: 4.5 on average, from 4 to 6
+      Pairs who meet more than once: 5
+
+      {cabildo_room}
+
+      CHANGES
+      Withdraw spare card: 1
+      New card: Zoe
+      Replace rosters: table 2
+
+      """
+    expect tops_of("e/spare-cards.html") == ["Spare 2 Name:"]
+  })
+}
+
+test "someone who now needs an accessible table takes the accessible spare card's seats"
+    with scenarios {
+  with_printed_plan(() => {
+    result = run_on_rows(ten_people.replace("Hugo", "Hugo,,,yes"), "--keep a --out f")
+    expect result.exit_code == 1
+    expect result.stdout == """
+      Cabildo (plan 1A710E, revision 2)
+      10 participants, 1 spare card, 3 tables, 2 rounds
+
+      SHORTAGES
+      - Spare cards (accessible): 1 asked for, 0 seated.
+
+      Different neighbors per person: 4.2 on average, from 3 to 5
+      Pairs who meet more than once: 3
+
+      {cabildo_room}
+
+      CHANGES
+      Withdraw spare card: 2
+      Replace card: Hugo
+      Replace rosters: table 1
+      Replace rosters: table 3
+
+      """
+  })
+}
+
+test "an interpreter with no table takes a freed seat for a newcomer" with scenarios {
+  with_printed_plan(() => {
+    rows = "Zoe,,Kreyòl " + ten_people.replace("Hugo Inés ", "")
+    expect run_on_rows(rows, "--keep a --out g") == CommandResult {
+      exit_code: 0,
+      stdout: """
+        Cabildo (plan 1A710E, revision 2)
+        9 participants, 2 spare cards, 3 tables, 2 rounds
+
+        No shortages.
+
+        Different neighbors per person: 3.6 on average, from 3 to 4
+        Pairs who meet more than once: 2
+
+        Table 1: 4 seats, accessible
+          Agua > Salud
+        Table 2: 4 seats
+          Agua > Regiones
+        Table 3: 4 seats, Luc interprets Kreyòl
+          Regiones > Salud
+
+        CHANGES
+        Withdraw card: Hugo
+        Withdraw card: Inés
+        New card: Zoe
+        Replace rosters: table 3
+
+        """,
+    }
+  })
+}
+
+test "a revision that's refused exits with 2, says why and writes nothing" with scenarios {
+  with_printed_plan(() => {
+    afresh = "but a run without --keep plans afresh"
+    expect run_on_rows("{ten_people} Ximena Yerko Zoe", "--keep a --out h")
+      == refusal("no room for Zoe, {afresh}")
+    expect run_on_rows(ten_people, "--keep none --out h") == refusal("none has no saved plan")
+    expect run_on_rows(ten_people, "--keep a --out ./a/")
+      == refusal("--out and --keep name the same folder. Write the revision to another")
+
+    main_host().edit_disk(disk => {
+      disk.files["torn/plan.json"] = copy disk.files["a/plan.json"][..100]
+    })
+
+    expect run_on_rows(ten_people, "--keep torn --out h")
+      == refusal("torn: the saved plan is damaged")
+
+    write_file("e.txt", cabildo.replace("spare cards: 1\n", "spare cards: 2\n"))
+    expect run_on_rows(ten_people, "--keep a --out h")
+      == refusal("the event differs from the saved one, {afresh}")
+    expect files_in("h").all(file => file is none)
+  })
+}
+
+test "comments and spacing don't make another event" with scenarios {
+  with_printed_plan(() => {
+    write_file("e.txt", "# Final\n" + cabildo.replace(": ", " :   ").replace("\n", "\r\n\r\n"))
+    expect run_on_rows(ten_people, "--keep a --out b").stdout.ends_with("No changes to print.\n")
+  })
+}
+
+test "a language keeps its printed spelling, whoever is now listed first" with scenarios {
+  with_printed_plan(() => {
+    expect run_on_rows("Ana,,aymara Beto,,AYMARA", "--out b").exit_code == 1
+    result = run_on_rows("Beto,,AYMARA Ana,,aymara", "--keep b --out c")
+    expect result.exit_code == 1 and result.stdout.ends_with("No changes to print.\n")
+  })
+}
+
+test "a fresh plan leaves no old reprints, unless they're its input" with scenarios {
+  with_printed_plan(() => {
+    expect run_on_rows(ten_people.replace("Beto", "Zoe"), "--keep a --out b").exit_code == 0
+    expect run_on_rows(ten_people, "--out b").exit_code == 0
+    expect files_in("b") == files_in("a") and read_file("b/reprints.html") is none
+
+    write_file("reprints.html", cabildo)
+    expect run_command("reprints.html p.csv -o .") == refusal("reprints.html would be overwritten")
+  })
+}
+
+test "whatever fails, a folder with a saved plan has all of its revision's papers" with scenarios {
+  with_printed_plan(() => {
+    versions = ["Yerko", "Zoe"].map(name => {
+      expect run_on_rows(ten_people.replace("Beto", name), "--keep a --out b").exit_code == 0
+      files_in("b")
+    })
+
+    rows = ten_people.replace("Beto", "Yerko")
+    write_file("yerko.csv", "name,topics,interpreter,accessible\n{rows.replace(" ", "\n")}")
+    result = simulate(() => run_command("e.txt yerko.csv --keep a --out b"))
+    left = files_in("b")
+    expect versions.any(files => every at, file in left { file is none or file == files[at] })
+    if read_file("b/plan.json") is not none { expect versions.has(left) }
+    if result.exit_code == 0 { expect left == versions[0] }
+  })
+}
+
+test "a revision and a fresh plan at once leave the papers of just one" with scenarios {
+  with_printed_plan(
+    () => check_concurrent("e.txt p.csv --keep a -o b", "e.txt p.csv -o b --seed 2")
+  )
 }

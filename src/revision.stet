@@ -28,6 +28,8 @@ Refusal is Shown {
 }
 
 pub fn revise(printed: Plan, event: Consultation, options: ReseatOptions) -> Revision {
+  claim if succeeds { result.printed == printed and result.plan.event == event }
+
   if event_file_part(event) != event_file_part(printed.event) { fail Refusal.other_event }
 
   hall = reseat(printed, event.participants, options) catch e { fail Refusal.no_room(e.names) }
