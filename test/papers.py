@@ -63,7 +63,7 @@ def random_event(rng, print_in, tables, people_count, interpreter_count, need_ra
     return Event(print_in, rounds, topics, tables, interpreters, people, spares)
 
 
-def run(event):
+def run(event, flags=("--out", "papers")):
     lines = ["title: Test", f"rounds: {event.rounds}"]
     lines += [f"print in: {event.print_in}"] * bool(event.print_in)
     lines += [f"topic: {topic} | question: ¿{topic}?" for topic in event.topics]
@@ -79,7 +79,7 @@ def run(event):
         rows.append(f"{name},{wishes},{person.language},{'yes' * person.needs_access}")
     Path("event.txt").write_text("\n".join(lines), encoding="utf-8")
     Path("people.csv").write_text("\n".join(rows), encoding="utf-8")
-    command = [os.environ["PROGRAM"], "event.txt", "people.csv", "--out", "papers"]
+    command = [os.environ["PROGRAM"], "event.txt", "people.csv", *flags]
     return subprocess.run(command, capture_output=True, encoding="utf-8")
 
 
@@ -200,9 +200,10 @@ def notes_and_lacks(event, person, table, interpreters):
     return notes, lacks
 
 
-def check_spares(event, spares, report):
+def check_spares(event, spares, report, withdrawn):
     """The cards are numbered, and each one that was ordered is either printed or reported."""
-    numbered = [f"{say(event, 'Spare')} {n + 1}" for n in range(len(spares))]
+    numbers = [n for n in range(1, len(spares) + len(withdrawn) + 1) if n not in withdrawn]
+    numbered = [f"{say(event, 'Spare')} {n}" for n in numbers]
     assert [name for name, _ in spares] == numbered
     printed = Counter(promised(event, stops)[1:] for _, stops in spares)
     assert printed <= event.spares
@@ -231,14 +232,17 @@ def check_room_setup(event, rosters, interpreters, report):
 
 def check(event):
     result = run(event)
+    check_papers(event, result, re.match(r"Test \(plan (\w+)\)", result.stdout)[1])
+
+
+def check_papers(event, result, code, withdrawn_spares=(), is_revised=False):
     report = result.stdout
     assert result.returncode == (1 if "SHORTAGES" in report else 0), result.stderr
-    code = re.match(r"Test \(plan (\w+)\)", report)[1]
     cards = read_cards(event, "route-cards.html", code)
     spares = read_cards(event, "spare-cards.html", code)
     rosters, interpreters = read_packs(event, code)
     assert sorted(name for name, _ in cards) == sorted(event.people)
-    check_spares(event, spares, report)
+    check_spares(event, spares, report, withdrawn_spares)
     check_room_setup(event, rosters, interpreters, report)
 
     seated, shortages = defaultdict(list), defaultdict(list)
@@ -254,6 +258,8 @@ def check(event):
             for need in lacks:
                 shortages[name, need].append(str(stop.round))
 
+    if is_revised:  # A table stays open though everyone has left it.
+        rosters = {session: rows for session, rows in rosters.items() if rows}
     assert rosters == {session: sorted(rows) for session, rows in seated.items()}
     for (_, table, _), rows in rosters.items():
         assert len(rows) + len(interpreters[table]) <= event.tables[table - 1].seats

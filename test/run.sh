@@ -41,3 +41,18 @@ run_on_quotes > /dev/full 2> out || code=$?
 test "$code" = 3
 head -n 1 out | diff - warning
 run_on_quotes > out 2> /dev/full
+
+# A revision is as private, and a link doesn't hide that it would replace the printed plan.
+grep -v '^Luis' "$example/people.csv" > fewer.csv
+revise() { "$PROGRAM" "$example/event.txt" fewer.csv --keep printed --out "$1"; }
+"$PROGRAM" "$example/event.txt" "$example/people.csv" --out printed > out
+cp -r printed before
+revise revised > out
+grep -q '^Withdraw card: Luis' out
+test "$(ls -l revised/* | grep -c '^-rw-------')" = 6
+
+ln -s printed link
+code=0
+revise link > out 2>&1 || code=$?
+test "$code" = 2
+diff -r printed before
