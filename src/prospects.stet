@@ -25,7 +25,8 @@ pub type Question =
 
 pub data Prospect {
   route: List<Size>,
-  // The sum for its seats, where `spare_loss` and `invitations` count the rounds that call for one.
+  // The sum for its seats, where `spare_loss` and `invitations` only say for sure whether it
+  // calls for any.
   cost: Cost,
   assumption: Question?,  // The first thing that has to be settled before the route can be taken.
 }
@@ -147,7 +148,7 @@ fn Outlook.seat(self, round: Size, table: Size, interpreter: Size?) -> Seat? {
   if most_free < 1 { return none }
 
   var seat = Seat { table, cost: Cost {}, invited: none }
-  var is_blocked = @now.vacancy.free[round][table] < 1
+  if @now.vacancy.free[round][table] < 1 { seat.cost.spare_loss = 1 }
   if needs.access and not @hall.printed.event.tables[table].is_accessible { seat.cost.lacks += 1 }
   if interpreter is some(at) and (@at_best.stations[at] == table or most_free >= 2) {
     if @now.stations[at] != table {
@@ -156,6 +157,7 @@ fn Outlook.seat(self, round: Size, table: Size, interpreter: Size?) -> Seat? {
       is_blocked = @now.stations[at] is not none
         or @now.vacancy.free[round][table] < 2
         or not @now.vacancy.has_seat_all_day(table)
+      if is_blocked { seat.cost.spare_loss = 1 + @tightness(table) }
     }
   } else if needs.language is not none {
     // An interpreter never leaves someone who had a card behind at their table.
@@ -164,8 +166,13 @@ fn Outlook.seat(self, round: Size, table: Size, interpreter: Size?) -> Seat? {
     seat.cost.lacks += 1
   }
 
-  if is_blocked { seat.cost.spare_loss = 1 }
   seat
+}
+
+// How far a table is from having two seats all day, for an interpreter and their listener.
+fn Outlook.tightness(self, table: Size) -> Int {
+  @now.vacancy.free.sum(seats => max(2 - seats[table], 0))
+    + @at_best.vacancy.free.sum(seats => max(2 - seats[table], 0))
 }
 
 // Interpreters come first, since only they can leave the person with more lacks than was hoped.
