@@ -1,7 +1,7 @@
 // Revises a printed plan for a new attendance list. The reseating only proposes a seating. What's
 // printed comes from a Revision, which can't exist unless it leaves the good cards alone.
 import ./cards { card }
-import ./changes { Changes, find_changes }
+import ./changes { Changes, are_exact, find_changes }
 import ./consultation { Consultation }
 import ./paper { guest_name }
 import ./plan { Edition, Plan, Stamp }
@@ -13,6 +13,10 @@ pub type Revision {
   pub readonly origins: List<Size?>,  // Each guest's place in the printed plan, unless they're new.
   pub readonly changes: Changes,
 }
+  claim @origins.size == @plan.draft.guests.size
+  claim is_same_room(@printed, @plan)
+  claim keeps_good_cards(@printed, @plan, @origins)
+  claim are_exact(@changes, @printed, @plan, @origins)
 
 pub type Refusal = other_event | no_room(names: List<Text>)
 
@@ -79,7 +83,10 @@ fn next_edition(plan: Plan, changes: Changes) -> Edition {
 
 // Returns none if the plan isn't a fair revision of the printed one.
 fn Revision.of(take printed: Plan, take plan: Plan, take origins: List<Size?>) -> Revision? {
-  if not is_same_room(printed, plan) or not keeps_good_cards(printed, plan, origins) { return none }
+  is_fair = origins.size == plan.draft.guests.size
+    and is_same_room(printed, plan)
+    and keeps_good_cards(printed, plan, origins)
+  if not is_fair { return none }
   changes = find_changes(printed, plan, origins)
   Revision { printed, plan, origins, changes }
 }
