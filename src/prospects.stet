@@ -115,7 +115,6 @@ fn Outlook.speaks_for_them(self, interpreter: Size) -> Bool {
 
 // Returns the interpreter of the person's language whom these stations have at a table.
 fn Outlook.speaker_at(self, table: Size, stations: [Size?]) -> Size? {
-  if @hall.people[@person].needs.language is none { return none }
   for at, station in stations {
     if station == table and @speaks_for_them(at) { return at }
   }

@@ -63,6 +63,12 @@ test "there's room for a newcomer for each cancellation and spare card, within t
   check_many_changes(seed)
 }
 
+// Few rooms are so tight that only the safe topics leave seats for everyone.
+test "that holds in 1,000 more rooms" {
+  set_time_limit(120s)
+  for seed in 0..1000 { check_many_changes(seed) }
+}
+
 // Each table is given as its seats, whether it's accessible, and its topics. Each of `staying` has
 // a route, and no needs.
 fn room(

@@ -39,3 +39,9 @@ test "one person gets the best route that the rules allow" (seed: Int) {
 test "with no patience, they still lack no more than they have to" (seed: Int) {
   check_one_change(seed, patience: 0)
 }
+
+// Few rooms call for moving an interpreter whom only a spare card needs.
+test "it's the best route in 3,000 more rooms" {
+  set_time_limit(120s)
+  for seed in 0..3000 { check_one_change(seed, patience: 1_000_000) }
+}
