@@ -15,10 +15,12 @@ Open the pages in a browser, and print them on Letter or A4.
 | spare-cards.html | Numbered cards for people who arrive unannounced. Each has its own seats |
 | facilitator-packs.html | For each table, its rosters and a numbered note sheet for each round |
 | report.txt | Shortages, how well the groups mix, and how to set up the room. It's also printed |
+| plan.json | The plan itself, for `--keep`. It lists people's needs, like the papers. Don't edit it |
+| reprints.html | Only with `--keep`: the new and replaced cards and rosters |
 
 The same input always gives the same plan, and `--seed 2` gives another. Each card, roster and note
-sheet shows its plan's code. Any edit to the input can move everyone, so never mix papers whose codes
-differ.
+sheet shows its plan's code. Without `--keep`, any edit to the input can move everyone, so never mix
+papers whose codes differ.
 
 A table's rosters share pages. Each gives its own table, round and plan code, in a line that the browser
 is asked to repeat if the roster runs on to another page.
@@ -73,12 +75,53 @@ A warning changes neither the papers, the report nor the exit code, and a run th
 its error. A cell with only a line break, or only the separator, gives no warning. So quotes can still
 hide part of a row, or a line that has none of the list's separators, and `"Beto,2"` passes for a name.
 
+## Late changes
+Once the cards are printed, edit the attendance list and revise the plan into another folder:
+
+    out/table-cards example/event.txt example/people.csv --keep tmp/papers --out tmp/papers-2
+
+The event file has to be the same, comments and spacing aside. The new folder gets all of the revised
+papers, but you only need to print reprints.html, and do what the end of the report says:
+
+    CHANGES
+    Withdraw card: Beto
+    Withdraw spare card: 1
+    New card: Zoe
+    Replace card: Hugo
+    Replace rosters: table 2
+
+The plan keeps its code, and each new paper shows its revision too, as in "Plan 1A710E, revision 2".
+Note sheets never change. **Always give `--keep` the folder whose changes you last carried out.** Two
+runs from one folder are two different revisions with the same number. A folder from before there was
+`--keep` has no saved plan, but the same input and seed write the same papers again, with one.
+
+- People are matched by name, in any order. Whoever has left the list frees their seats.
+- The open tables and their topics stay. People keep their routes, even if their wishes change, and
+  move only if they lack something that they need and another route lacks less.
+- For newcomers and movers, seats for everyone come first, and then needs, spare cards, wishes and new
+  neighbors. So one person's need can cost several spare cards, if an interpreter needs a seat all day.
+- There's always room for as many newcomers as there are cancellations and spare cards together.
+
+It exits with 2 and writes nothing if the saved plan is missing or damaged, the two folders are the
+same, the event differs, or there's no room for someone. A run without `--keep` then plans afresh.
+
+**The limit.** If just one person needs placing, no shortage of theirs is avoidable under these rules.
+Several are placed one at a time, and then choose again in small groups. In the end nobody could lack
+less by moving alone, apart from going to a table that an interpreter of their language has just left.
+But a shortage or a withdrawal may remain that moving several people at once would avoid. In 1,921 small,
+crowded rooms with two or three people to place, that happened 8 times, and it's likelier with more.
+Room for newcomers is counted before anyone moves, so nobody is moved to make it.
+
 ## What's proved, checked and tested
-**Checked on every run,** before anything is written. It's proved that no plan can skip this check:
+**Checked on every run,** before anything is written. It's proved that no plan, fresh or revised, can
+skip this check:
 - Every participant and spare card has exactly one seat in each round, and never repeats a topic.
 - No table exceeds its size, counting its interpreters and all the spare cards.
 - A spare card that's made for an interpreter or an accessible table has one in every round.
 - Each interpreter who's on duty is at an open table.
+- A revision keeps the plan's code, its open tables and their topics.
+- If a printed card lacks nothing, and its holder's name and needs are the same, a revision has the very
+  same card. Matching people to their printed cards is only tested.
 
 **Proved** of every plan that passes it:
 - The topics on a route have different names.
@@ -92,8 +135,11 @@ hide part of a row, or a line that has none of the list's separators, and `"Beto
 - Each roster gives the number of the table that its people's routes lead to, its round and the plan's
   code.
 - The report names everyone who lacks an interpreter or an accessible table, and says which.
-- A run makes one plan. The four papers that it hands over to be saved are that plan's, and so is the
-  report that it prints.
+- A run makes one plan. The files that it hands over to be saved are that plan's, and so is the report
+  that it prints.
+- A revision withdraws just the printed cards that were matched to nobody. It makes a card, or a table's
+  rosters, just if there's no printed one or that one differs in any way. Each of those changes has a
+  line in the report, and each paper that's made is in reprints.html.
 - Once they're saved and printed, the exit code is 1 if someone lacks what they need or a spare card
   that the event file ordered has no seat, and otherwise 0. If saving or printing fails, it's neither.
 - A run that saves its papers goes on to its warnings, after the report. Finding the rows to warn about,
@@ -111,16 +157,27 @@ draws it. They take the phrases and the escaping of HTML on trust, and don't rul
   reads the papers back in both languages, and compares them with the input and with each other, for
   up to 5,000 people.
 - That there's a plan whenever there are enough seats and topics.
-- That a shortage is only reported if no seating could avoid it. The planner tries every place for up
+- That a fresh plan's shortage is only reported if no seating could avoid it. The planner tries every place for up
   to six interpreters, in a room with up to five tables or three kinds of table, where a kind is a size
   with or without access. test/shortages.py tries up to six interpreters: against a search of all
   seatings at up to five tables, and at up to nine in full rooms that are known to have a seating with
   no shortage. Beyond those limits, the planner may miss a better place for them. In rooms with no seat
   to spare and 8 to 12 interpreters, it reported an avoidable shortage in 2 to 10 of every 100.
+- That a saved plan reads back, and damage to it is noticed. The refusals, and that `--keep` leaves its
+  folder as it was.
+- Revision numbers and marks, the order and wording of the changes, and that there's no extra change or
+  reprint. That note sheets never change. test/revisions.py follows the changes through chains of
+  revisions, and compares the papers in hand with each revised plan's, for up to 2,000 people.
+- Who moves, where newcomers and interpreters go, which spare cards are withdrawn, and that there's room.
+  One person's route is compared with every possible one, in rooms of up to four tables. In a large room,
+  the search for fewer withdrawals, more wishes and more neighbors may stop early.
 - Which tables stay closed, and that every interpreter on duty has a listener.
 - How well the groups mix and the wishes are met. The result isn't always the best possible.
 
 Nothing tests how the pages look, or that your browser repeats a long roster's head, so see a print
 preview before the day.
 
-A room of 50 takes under a second, 5,000 people take about 8 seconds, and 20,000 about 20.
+A room of 50 takes under a second, 5,000 people take about 8 seconds, and 20,000 about 20. A revision
+of 20,000 takes 3 to 10 seconds, or a minute and a half if every name is new. Placing even one person can
+take much longer in a full room with hundreds of tables, many rounds, and three or more idle interpreters
+of their language.
