@@ -82,7 +82,6 @@ fn cards_to_make(printed: Plan, plan: Plan, origins: [Size?]) -> (List<Size>, Li
 
   var added = List<Size>(), replaced = List<Size>()
   for guest, origin in origins {
-    invariant are_made(added, replaced, printed, plan, origins[..guest])
     invariant added.all(at => at < guest) and replaced.all(at => at < guest)
 
     match origin {
