@@ -108,8 +108,8 @@ same, the event differs, or there's no room for someone. A run without `--keep` 
 **The limit.** If just one person needs placing, no shortage of theirs is avoidable under these rules.
 Several are placed one at a time, and then choose again in small groups. In the end nobody could lack
 less by moving alone, apart from going to a table that an interpreter of their language has just left.
-But a shortage or a withdrawal may remain that moving several people at once would avoid. In 1,921 small,
-crowded rooms with two or three people to place, that happened 8 times, and it's likelier with more.
+But a shortage or a withdrawal may remain that moving several people at once would avoid. In small, crowded
+rooms with two or three people to place, that happened about 4 times in 1,000, and it's likelier with more.
 Room for newcomers is counted before anyone moves, so nobody is moved to make it.
 
 ## What's proved, checked and tested

@@ -92,7 +92,9 @@ fn Revision.of(take printed: Plan, take plan: Plan, take origins: List<Size?>) -
 }
 
 pub fn is_same_room(printed: Plan, plan: Plan) -> Bool {
-  plan.code() == printed.code() and plan.draft.agendas == printed.draft.agendas
+  plan.code() == printed.code()
+    and plan.draft.agendas == printed.draft.agendas
+    and plan.event.topics == printed.event.topics
 }
 
 // If a card gives someone all that they need, and their name and needs are the same, so is the
