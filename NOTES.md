@@ -1,12 +1,13 @@
 # Notes
 
 ## Open questions
-1. With `--keep`, "an ordinary one goes if that will do". What if it takes several ordinary spare cards
-   to do what one that's made for a need would? For now that one still counts as two: two ordinary cards
-   go before it, and it goes before three.
-2. May an interpreter follow their only listener to another table? For now they may, if that meets a
-   need or saves a spare card, and the listener no longer sits at the old table in any round.
-3. May FOLDER be a folder inside PRINTED? For now it may, since that changes none of PRINTED's own files.
+1. What becomes of a spare card whose interpreter is gone, if nobody takes over? The ticket has listeners
+   move, or stay with a shortage, but rule 6 forbids the shortage, and spare cards keep their routes. For
+   now it's withdrawn, even if it could have been given another route beside an interpreter.
+2. Is a spare card a listener, in "tables with more listeners are served first"? For now it counts as
+   one, like a participant, since it already keeps an interpreter at their table.
+3. If "Luc" is now written "LUC", should the papers follow? He isn't gone, so by rule 10 his listeners'
+   cards stay valid. For now he keeps the printed spelling, in the report too.
 
 ## Rules that must always hold
 1. I have exactly one seat in every round.
@@ -21,9 +22,13 @@
 8. Every roster shows the table that its people's cards send them to, and the same plan code.
 9. If I do as a revision's changes say, the papers in my hands are exactly the revised plan's, after any
    number of revisions.
-10. If my card gives me all that I need, and my row hasn't changed, my card stays valid.
+10. If my card gives me all that I need, and my row hasn't changed, my card stays valid. One that names an
+    interpreter who's gone doesn't give me all that I need.
 11. A revised plan keeps rules 1 to 8.
 12. `--keep` never changes the plan or the papers that it revises.
+13. If I only swap an interpreter for a new one of the same language, none of their listeners goes without,
+    or has to move for it.
+14. No revised paper names an interpreter who's no longer listed.
 
 ## Other rules
 - A table's topic changes each round.
@@ -80,12 +85,31 @@ These come before the rules above, where they differ.
   interpreters where they are, wishes, and the number of different participants met, in that order.
 - There's always room for as many newcomers as there are cancellations and spare cards together. If
   there isn't room for all, the refusal names those who are listed last.
-- A spare card is withdrawn only to seat someone or meet a need, even in just one round. The others keep
-  their routes and numbers. None is added or brought back.
+- A spare card is withdrawn only to seat someone or meet a need, even in just one round, or because its
+  interpreter is gone and nobody took over. The others keep their routes and numbers. None is added or
+  brought back.
+- One spare card that's made for a need counts as two ordinary ones: two of those go before it, and it
+  goes before three.
 - An interpreter keeps their table while a spare card or someone who already had a card needs them there.
   Otherwise their seat is free, and they may take one, all day, for someone who needs them.
+- An interpreter may follow their only listener to another table, if that meets a need or saves a spare
+  card, and the listener no longer sits at the old table in any round.
+- Interpreters are matched by name, as people are, and by language, in any order. One whose language
+  changed is one who's gone and one who's new. A new one starts with no table.
+- If one who's gone leaves a listener at their table, an interpreter of that language who has no table
+  takes over the seat, before anyone is placed. That may be one whose own listeners have just left. Tables
+  with more listeners are served first, then lower numbers, and interpreters go in the order listed.
+  Otherwise the seat is free, and the listeners lack an interpreter there.
+- A table's listeners are the spare cards and the people still listed who need the language, and whose
+  printed routes lead there. Each counts once, for however many rounds.
+- A card that names an interpreter who's gone is replaced, even if the route stays. The changes call a
+  spare card by its heading, as in "Replace card: Reserva 1".
+- While the same interpreters share a table, its rosters name them in the order that was printed, so the
+  order of their lines alone changes no paper. The report has them in the order listed.
 - A fresh plan is revision 1, and its papers have no mark. A run with changes to list adds one. A new or
   replaced paper is marked like "Plan 1A710E, revisión 2", until it's replaced again.
 - A table's rosters are replaced together, if anything on them or in their heading differs.
 - With no changes, reprints.html is still written, and is empty.
-- An event is the same if it reads the same, so the case of its keywords doesn't matter either.
+- Apart from its interpreters, the event has to be the same. It is if it reads the same, so the case of
+  its keywords and the case and accents of its languages don't matter either.
+- FOLDER may be a folder inside PRINTED, since that changes none of PRINTED's own files.
