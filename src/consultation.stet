@@ -10,6 +10,7 @@ pub data Topic { name: Text, question: Text? = none }
 pub data Table { seats: PositiveCount, is_accessible: Bool = false, facilitator: Text? = none }
 
 // A language has one spelling throughout a consultation, so languages can be compared with `==`.
+// Both it and an interpreter's name keep their spellings in a revision, so interpreters can be too.
 pub data Interpreter { name: Text, language: Text }
 
 pub type Need = access | interpreter

@@ -77,7 +77,7 @@ fn read_input(options: Options) -> Input {
   people_text = read_text(options.people)
   {
     Input {
-      event: attendance.add_to(event, people_text, printed?.event.participants else []),
+      event: attendance.add_to(event, people_text, printed?.event),
       warnings: attendance.warnings(people_text),
       printed,
     }

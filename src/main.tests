@@ -746,6 +746,20 @@ test "a language keeps its printed spelling, whoever is now listed first" with s
   })
 }
 
+test "an interpreter keeps their printed name and language, however they're now written"
+    with scenarios {
+  with_tool(() => {
+    printed = run_command("event people --out a")
+    write_file(
+      "event",
+      event.replace("Elisa | language: Kreyòl", "ELI\u{200b}SA | language: kreyol"),
+    )
+    expect run_command("event people --keep a --out b")
+      == CommandResult { exit_code: 0, stdout: printed.stdout + "\nNo changes to print.\n" }
+    expect files_in("b")[..3] == files_in("a")[..3]
+  })
+}
+
 test "a fresh plan leaves no old reprints, unless they're its input" with scenarios {
   with_printed_plan(() => {
     expect run_on_rows(ten_people.replace("Beto", "Zoe"), "--keep a --out b").exit_code == 0
