@@ -1,6 +1,6 @@
 // A slow model of placing one person in a printed plan, written from the rules in NOTES.md. It
 // tries every route, every set of spare cards and every table for each interpreter, and shares no
-// code with the search.
+// code with the search. It also models the handover between interpreters that comes before.
 import ./consultation { Consultation, Needs }
 import ./plan { Draft, Guest, Plan, fits_the_tables }
 import ./samples { has_listener }
@@ -34,6 +34,52 @@ pub fn lacks_of(event: Consultation, guest: Guest, stations: [Size?]) -> Int {
     lacks_access = guest.needs.access and not event.tables[table].is_accessible
     (if is_understood { 0 } else { 1 }) + (if lacks_access { 1 } else { 0 })
   })
+}
+
+// The printed plan with the event's interpreters, before anyone is placed.
+pub fn after_handover(printed: Plan, event: Consultation) -> Plan {
+  var holders = copy printed.spares()
+  for person in event.participants {
+    holders.push(Guest {
+      needs: person.needs,
+      route: printed_route(printed, person.name) else continue,
+    })
+  }
+
+  var stations: List<Size?> = List.filled(event.interpreters.size, none)
+  for at, interpreter in event.interpreters {
+    for was, other in printed.event.interpreters {
+      if other == interpreter { stations[at] = printed.draft.stations[was] }
+    }
+  }
+
+  // Each interpreter in turn, if they're free, goes where the most listeners have lost theirs.
+  for at, interpreter in event.interpreters {
+    if has_listener(holders, interpreter, stations[at]) { continue }
+    var most = 0, choice = stations[at]
+    for table in 0..event.tables.size {
+      listeners = holders.count(guest => {
+        stop = Guest { needs: Needs { language: interpreter.language }, route: [table] }
+        has_listener([guest], interpreter, table)
+          and lacks_of(printed.event, stop, printed.draft.stations) == 0
+          and lacks_of(event, stop, stations) == 1
+      })
+
+      if listeners > most {
+        most = listeners
+        choice = table
+      }
+    }
+
+    stations[at] = choice
+  }
+
+  guests = printed.draft.guests[..printed.event.participants.size]
+    + printed.spares().filter(spare => lacks_of(event, spare, stations) == 0)
+  Plan.of(
+    Consultation { ..printed.event, interpreters: event.interpreters },
+    Draft { ..printed.draft, guests, stations },
+  ) else panic("nobody has been added to a table")
 }
 
 // Whether the revised seating keeps the rules about who may move, and about the interpreters.

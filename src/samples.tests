@@ -191,6 +191,24 @@ pub fn drawn_plan(edit rng: random.Rng) -> Plan {
   Plan.of(event, draft) else panic("each guest was checked")
 }
 
+// Some of a plan's interpreters cancel or change their language, and others step in.
+pub fn drawn_interpreters(edit rng: random.Rng, printed: Plan) -> List<Interpreter> {
+  var interpreters = printed.event.interpreters.filter(_ => rng.chance(0.5))
+  for edit interpreter in interpreters {
+    if rng.chance(0.15) { interpreter.language = drawn_languages[rng.below(3)] }
+  }
+
+  for at in 0..rng.below(3) {
+    interpreters.push(Interpreter {
+      name: "Colleague {at + 1}",
+      language: drawn_languages[rng.below(3)],
+    })
+  }
+
+  rng.shuffle(edit interpreters)
+  interpreters
+}
+
 pub fn has_listener(guests: [Guest], interpreter: Interpreter, station: Size?) -> Bool {
   station is some(table)
     and guests.any(guest => guest.needs.language == interpreter.language and guest.route.has(table))
