@@ -793,3 +793,240 @@ test "a revision and a fresh plan at once leave the papers of just one" with sce
     () => check_concurrent("e.txt p.csv --keep a -o b", "e.txt p.csv -o b --seed 2")
   )
 }
+
+const staffed_cabildo = """
+  title: Cabildo
+  rounds: 2
+  print in: English
+  topic: Agua
+  topic: Salud
+  topic: Regiones
+  table: 4
+  table: 4
+  table: 4
+  spare cards: 1
+
+  """
+
+const nine_rows = "Ana,,Kreyòl Beto,,Kreyòl Carla,,Kreyòl Dora,,Kreyòl Eva Fidel Gloria Hugo Inés"
+const three_interpreters = "Luc:Kreyòl Paul:Kreyòl Elisa:Mapudungun"
+
+// The interpreters are separated by spaces, and each is written as name:language.
+fn write_event(interpreters: Str, rest: Str = staffed_cabildo) {
+  lines = interpreters.words().map(word => "interpreter: {word.replace(":", " | language: ")}\n")
+  write_file("e.txt", rest + lines.join(""))
+}
+
+// The report while Ana and the other eight sit as they were printed, with no shortage.
+fn staffed_report(edition: Str, first_interpreter: Str, ending: Str) -> Text {
+  """
+    Cabildo (plan E50A3E{edition})
+    9 participants, 1 spare card, 3 tables, 2 rounds
+
+    No shortages.
+
+    Different neighbors per person: 3.6 on average, from 3 to 4
+    Pairs who meet more than once: 2
+
+    Table 1: 4 seats, {first_interpreter} interprets Kreyòl
+      Agua > Regiones
+    Table 2: 4 seats, Paul interprets Kreyòl
+      Salud > Regiones
+    Table 3: 4 seats
+      Agua > Salud
+    {ending}
+    """
+}
+
+const idle_elisa = "Elisa (Mapudungun) has no table.\n"
+
+const table_1_changes =
+  "\nCHANGES\nReplace card: Beto\nReplace card: Dora\nReplace rosters: table 1\n"
+
+// The folder a has the printed plan, and the scene has to leave it as it is.
+fn with_staffed_plan(scene: fn()) {
+  with_tool(() => {
+    write_event(three_interpreters)
+    expect run_on_rows(nine_rows, "--out a")
+      == CommandResult { exit_code: 0, stdout: staffed_report("", "Luc", idle_elisa) }
+    printed = files_in("a")
+    scene()
+    expect files_in("a") == printed
+  })
+}
+
+test "another order of the interpreters, and an idle one who cancels, change no paper"
+    with scenarios {
+  with_staffed_plan(() => {
+    write_event("Paul:Kreyòl Luc:Kreyòl")
+    expect run_on_rows(nine_rows, "--keep a --out b") == CommandResult {
+      exit_code: 0,
+      stdout: staffed_report("", "Luc", "\nNo changes to print.\n"),
+    }
+
+    expect files_in("b")[..3] == files_in("a")[..3] and not saved("b/plan.json").contains("Elisa")
+  })
+}
+
+test "a colleague takes over, and the papers name her in his place" with scenarios {
+  with_staffed_plan(() => {
+    write_event("Paul:Kreyòl Elisa:Mapudungun Marie:Kreyòl")
+    expect run_on_rows(nine_rows, "--keep a --out c") == CommandResult {
+      exit_code: 0,
+      stdout: staffed_report(", revision 2", "Marie", idle_elisa + table_1_changes),
+    }
+
+    for name in paper_names[..3] {
+      expect saved("c/{name}").replace(", revision 2", "")
+        == saved("a/{name}").replace("Luc", "Marie")
+    }
+  })
+}
+
+test "with nobody to take over, the listeners are warned, until someone steps in" with scenarios {
+  with_staffed_plan(() => {
+    write_event("Paul:Kreyòl Elisa:Mapudungun")
+    result = run_on_rows(nine_rows, "--keep a --out d")
+    expect result.exit_code == 1
+    expect result.stdout == """
+      Cabildo (plan E50A3E, revision 2)
+      9 participants, 1 spare card, 3 tables, 2 rounds
+
+      SHORTAGES
+      - Beto has no Kreyòl interpreter in round 2. There's no suitable seat beside one.
+      - Dora has no Kreyòl interpreter in rounds 1, 2. There's no suitable seat beside one.
+
+      Different neighbors per person: 3.6 on average, from 3 to 4
+      Pairs who meet more than once: 2
+
+      Table 1: 4 seats
+        Agua > Regiones
+      Table 2: 4 seats, Paul interprets Kreyòl
+        Salud > Regiones
+      Table 3: 4 seats
+        Agua > Salud
+      Elisa (Mapudungun) has no table.
+
+      CHANGES
+      Replace card: Beto
+      Replace card: Dora
+      Replace rosters: table 1
+
+      """
+    reprints = sections_of(saved("d/reprints.html"))
+    warning = "No interpreter (Kreyòl). Please tell the organizers."
+    expect reprints.map(paper => paper.count(warning)) == [1, 2, 3]
+    expect files_in("d").all(file => file is some(text) and not text.contains("Luc"))
+
+    write_event("Paul:Kreyòl Elisa:Kreyòl")
+    expect run_on_rows(nine_rows, "--keep d --out f") == CommandResult {
+      exit_code: 0,
+      stdout: staffed_report(", revision 3", "Elisa", table_1_changes),
+    }
+  })
+}
+
+test "listeners move to another interpreter, if there are seats" with scenarios {
+  with_staffed_plan(() => {
+    write_event("Paul:Kreyòl Elisa:Mapudungun")
+    rows = nine_rows.replace(" Carla,,Kreyòl", "").replace(" Inés", "")
+    expect run_on_rows(rows, "--keep a --out g") == CommandResult {
+      exit_code: 0,
+      stdout: """
+        Cabildo (plan E50A3E, revision 2)
+        7 participants, 1 spare card, 3 tables, 2 rounds
+
+        No shortages.
+
+        Different neighbors per person: 2.0 on average, from 1 to 3
+        Pairs who meet more than once: 4
+
+        Table 1: 4 seats
+          Agua > Regiones
+        Table 2: 4 seats, Paul interprets Kreyòl
+          Salud > Regiones
+        Table 3: 4 seats
+          Agua > Salud
+        Elisa (Mapudungun) has no table.
+
+        CHANGES
+        Withdraw card: Carla
+        Withdraw card: Inés
+        Replace card: Beto
+        Replace card: Dora
+        Replace rosters: table 1
+        Replace rosters: table 2
+        Replace rosters: table 3
+
+        """,
+    }
+  })
+}
+
+test "a new interpreter takes a seat for someone who needs them" with scenarios {
+  with_staffed_plan(() => {
+    write_event("{three_interpreters} Marco:LSCh")
+    result = run_on_rows(nine_rows.replace("Eva", "Eva,,LSCh"), "--keep a --out h")
+    expect result.exit_code == 1
+    expect result.stdout == """
+      Cabildo (plan E50A3E, revision 2)
+      9 participants, 0 spare cards, 3 tables, 2 rounds
+
+      SHORTAGES
+      - Spare cards: 1 asked for, 0 seated.
+
+      Different neighbors per person: 3.6 on average, from 3 to 4
+      Pairs who meet more than once: 2
+
+      Table 1: 4 seats, Luc interprets Kreyòl
+        Agua > Regiones
+      Table 2: 4 seats, Paul interprets Kreyòl
+        Salud > Regiones
+      Table 3: 4 seats, Marco interprets LSCh
+        Agua > Salud
+      Elisa (Mapudungun) has no table.
+
+      CHANGES
+      Withdraw spare card: 1
+      Replace card: Eva
+      Replace rosters: table 3
+
+      """
+  })
+}
+
+test "another change to the event is still refused" with scenarios {
+  with_staffed_plan(() => {
+    larger = staffed_cabildo.replace("Regiones\ntable: 4", "Regiones\ntable: 5")
+    write_event("Paul:Kreyòl Elisa:Mapudungun Marie:Kreyòl", larger)
+    expect run_on_rows(nine_rows, "--keep a --out i")
+      == refusal("the event differs from the saved one, but a run without --keep plans afresh")
+    expect files_in("i").all(file => file is none)
+  })
+}
+
+test "a spare card is replaced if its interpreter is, and withdrawn if he only cancels"
+    with scenarios {
+  with_tool(() => {
+    rest = "title: T\nrounds: 1\ntopic: Agua\ntable: 4\nspare cards: 1 | language: kreyol\nspare cards: 1\n"
+    write_event("Luc:Kreyòl", rest)
+    expect run_on_rows("Ana", "--out a").exit_code == 0
+
+    write_event("Marie:KREYOL", rest)
+    swapped = run_on_rows("Ana", "--keep a --out b")
+    expect swapped.exit_code == 0
+    expect swapped.stdout.ends_with("CHANGES\nReplace card: Reserva 1\nReplace rosters: table 1\n")
+    expect saved("b/spare-cards.html").replace(", revisión 2", "")
+      == saved("a/spare-cards.html").replace("Luc", "Marie")
+
+    write_event("", rest)
+    canceled = run_on_rows("Ana", "--keep b --out c")
+    expect canceled.exit_code == 1
+    expect canceled.stdout.contains("SHORTAGES\n- Spare cards (Kreyòl): 1 asked for, 0 seated.\n\n")
+    expect canceled.stdout.ends_with("CHANGES\nWithdraw spare card: 1\nReplace rosters: table 1\n")
+    expect sections_of(saved("c/spare-cards.html")) == sections_of(saved("a/spare-cards.html"))[1..]
+
+    write_event("Luc:Kreyòl", rest)
+    expect run_on_rows("Ana", "--keep c --out d").stdout.ends_with("No changes to print.\n")
+  })
+}

@@ -1,8 +1,10 @@
-// Revises a printed plan for a new attendance list. The reseating only proposes a seating. What's
-// printed comes from a Revision, which can't exist unless it leaves the good cards alone.
+// Revises a printed plan for a new attendance list and new interpreters. The reseating only
+// proposes a seating. What's printed comes from a Revision, which can't exist unless it leaves the
+// good cards alone.
 import ./cards { card }
 import ./changes { Changes, are_exact, find_changes }
 import ./consultation { Consultation }
+import ./handover { hand_over }
 import ./paper { guest_name }
 import ./plan { Edition, Plan, Stamp }
 import ./reseating { ReseatOptions, reseat }
@@ -34,12 +36,16 @@ Refusal is Shown {
 pub fn revise(printed: Plan, event: Consultation, options: ReseatOptions) -> Revision {
   claim if succeeds { result.printed == printed and result.plan.event == event }
 
-  if event_file_part(event) != event_file_part(printed.event) { fail Refusal.other_event }
+  if fixed_part(event) != fixed_part(printed.event) { fail Refusal.other_event }
 
-  hall = reseat(printed, event.participants, options) catch e { fail Refusal.no_room(e.names) }
+  handover = hand_over(printed, event)
+  hall = reseat(handover.plan, event.participants, options) catch e {
+    fail Refusal.no_room(e.names)
+  }
+
   var origins = hall.origins
   for at, is_withdrawn in hall.setup.is_withdrawn {
-    if not is_withdrawn { origins.push(printed.event.participants.size + at) }
+    if not is_withdrawn { origins.push(handover.spares[at]) }
   }
 
   // With the old marks, a paper only differs if it has to be replaced.
@@ -50,10 +56,11 @@ pub fn revise(printed: Plan, event: Consultation, options: ReseatOptions) -> Rev
   Revision.of(printed, plan, origins) else panic("the reseating spoiled a good card")
 }
 
-// The usual spare cards aren't in the event file, and depend on the number of participants.
-fn event_file_part(event: Consultation) -> Consultation {
+// What a revision can't change. The usual spare cards aren't in the event file, and depend on the
+// number of participants.
+fn fixed_part(event: Consultation) -> Consultation {
   spare_orders = event.spare_orders.filter(order => not order.is_optional)
-  Consultation { ..event, participants: [], spare_orders }
+  Consultation { ..event, interpreters: [], participants: [], spare_orders }
 }
 
 fn carried_over(printed: Edition, origins: [Size?]) -> Edition {
@@ -114,4 +121,15 @@ fn is_still_good(printed: Plan, was: Size, plan: Plan, guest: Size) -> Bool {
     and plan.draft.guests[guest].needs == printed.draft.guests[was].needs
     and printed.rounds_without(was, :access).is_empty()
     and printed.rounds_without(was, :interpreter).is_empty()
+    and not names_one_who_is_gone(printed, was, plan)
+}
+
+fn names_one_who_is_gone(printed: Plan, was: Size, plan: Plan) -> Bool {
+  holder = printed.draft.guests[was]
+  any at, interpreter in printed.event.interpreters {
+    holder.needs.language == interpreter.language
+      and printed.draft.stations[at] is some(table)
+      and holder.route.has(table)
+      and not plan.event.interpreters.has(interpreter)
+  }
 }

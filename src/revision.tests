@@ -1,6 +1,6 @@
 import ./cards { route_cards, spare_cards }
 import ./changes { listing }
-import ./consultation { Needs, Participant, SpareOrder }
+import ./consultation { Interpreter, Needs, Participant, SpareOrder }
 import ./packs { facilitator_packs }
 import ./samples { handmade_plan }
 
@@ -60,7 +60,7 @@ test "a spare card that was withdrawn isn't brought back" {
   expect spare_cards(emptier) == spare_cards(full)
 }
 
-test "any change to the event is refused, but the usual spare cards aren't part of it" {
+test "any change to the event is refused, but for its interpreters and the usual spare cards" {
   printed = printed_plan()
   edit_number = each(0..6)
   expect revised(printed, event => match edit_number {
@@ -68,10 +68,11 @@ test "any change to the event is refused, but the usual spare cards aren't part 
     1 => event.print_in = :spanish
     2 => event.topics[0].question = none
     3 => event.tables[2].seats = 3
-    4 => event.interpreters.truncate(1)
+    4 => event.tables[0].facilitator = "Elisa"
     else => event.spare_orders.clear()
   }) fails :other_event
 
+  expect revised(printed, event => event.interpreters.truncate(1)).changes.is_empty()
   usual = SpareOrder { count: 1, is_optional: true }
   expect revised(printed, event => event.spare_orders.push(usual)).changes.is_empty()
 }
@@ -84,4 +85,15 @@ test "a seating that moves someone whose card was good isn't a revision" {
   plan = Plan.of_edition(printed.event, draft, printed.edition) else panic("it keeps the rules")
   expect Revision.of(printed, plan, [0, 1, 2, 3, 4]) is none
   expect Revision.of(printed, printed, [0, 1, 2, 3, 4]) is not none
+}
+
+test "a card is only spoiled by the loss of an interpreter whom it names" {
+  printed = handmade_plan()
+  (gone, is_fair) = each((0, true), (1, false))
+  var event = copy printed.event, draft = copy printed.draft
+  event.interpreters[gone].name = "Marie"
+  event.interpreters.push(Interpreter { name: "Paul", language: "Kreyòl" })
+  draft.stations = [none, none, 0]
+  plan = Plan.of_edition(event, draft, printed.edition) else panic("it keeps the rules")
+  expect (Revision.of(printed, plan, [0, 1, 2, 3, 4]) is not none) == is_fair
 }
