@@ -1030,3 +1030,51 @@ test "a spare card is replaced if its interpreter is, and withdrawn if he only c
     expect run_on_rows("Ana", "--keep c --out d").stdout.ends_with("No changes to print.\n")
   })
 }
+
+const shared_table = "title: T\nrounds: 1\ntopic: Agua\ntable: 4\nspare cards: 0\n"
+const two_listeners = "Ana,,Kreyòl Beto,,LSCh"
+
+test "interpreters who share a table keep their printed order, until one of them changes"
+    with scenarios {
+  with_tool(() => {
+    write_event("Luc:Kreyòl Elisa:LSCh", shared_table)
+    expect run_on_rows(two_listeners, "--out a").exit_code == 0
+
+    write_event("Elisa:LSCh Luc:Kreyòl", shared_table)
+    for options in ["--keep a --out b", "--keep b --out c"] {
+      expect run_on_rows(two_listeners, options).stdout.ends_with("No changes to print.\n")
+    }
+
+    expect files_in("c")[..3] == files_in("a")[..3]
+
+    write_event("Marco:LSCh Luc:Kreyòl", shared_table)
+    expect run_on_rows(two_listeners, "--keep c --out d").exit_code == 0
+    expect saved("d/reprints.html").contains("Marco (LSCh) · Intérprete: Luc (Kreyòl)")
+  })
+}
+
+// This was written before interpreters could change, for Luc and Elisa at one table.
+const earlier_saved_plan: List<Text> = [
+  `{"sha256":"12900feed9a7a000fd95009ad762eadaea678d842b6d1bba01d1bd875a699f67","plan":{"event"`,
+  `:{"title":"T","print_in":"spanish","rounds":1,"topics":[{"name":"Agua"}],"tables":[{"seats":`,
+  `4,"is_accessible":false}],"interpreters":[{"name":"Luc","language":"Kreyòl"},{"name":"Elisa"`,
+  `,"language":"LSCh"}],"participants":[{"name":"Ana","wishes":[],"needs":{"access":false,"lang`,
+  `uage":"Kreyòl"}},{"name":"Beto","wishes":[],"needs":{"access":false,"language":"LSCh"}}],"sp`,
+  `are_orders":[{"count":0,"needs":{"access":false},"is_optional":false}]},"draft":{"guests":[{`,
+  `"needs":{"access":false,"language":"Kreyòl"},"route":[0]},{"needs":{"access":false,"language`,
+  `":"LSCh"},"route":[0]}],"agendas":[[0]],"stations":[0,0]},"edition":{"code":"64D70B","revisi`,
+  `on":1,"cards":[{"serial":0,"revision":1},{"serial":1,"revision":1}],"rosters":[1]}}}`,
+]
+
+test "a plan that an earlier version saved can be revised" with scenarios {
+  with_tool(() => {
+    write_file("plan.json", earlier_saved_plan.join(""))
+    write_event("Elisa:LSCh Luc:Kreyòl", shared_table)
+    expect run_on_rows(two_listeners, "--keep . --out b").stdout.ends_with("No changes to print.\n")
+    expect saved("b/facilitator-packs.html").contains("Luc (Kreyòl) · Intérprete: Elisa (LSCh)")
+
+    write_event("Elisa:LSCh Marie:Kreyòl", shared_table)
+    expect run_on_rows(two_listeners, "--keep . --out c").stdout
+      .ends_with("CHANGES\nReplace card: Ana\nReplace rosters: table 1\n")
+  })
+}

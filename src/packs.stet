@@ -98,7 +98,7 @@ fn table_heading(plan: Plan, at: Size) -> Html {
   table = plan.event.tables[at]
   var facts: List<Text> = ["{say(plan, :seats)}: {table.seats}"]
   if table.is_accessible { facts.push(say(plan, :accessible)) }
-  for interpreter in plan.interpreters_at(at) {
+  for interpreter in plan.lineup_at(at) {
     facts.push("{say(plan, :interpreter)}: {interpreter.name} ({interpreter.language})")
   }
 

@@ -30,6 +30,8 @@ pub data Edition {
   revision: PositiveCount,
   cards: List<Stamp>,            // One for each guest.
   rosters: List<PositiveCount>,  // For each table, the revision that made its rosters.
+  // The order in which printed rosters name their interpreters. Any other table's are as listed.
+  lineup: List<Interpreter> = [],
 }
 
 pub type Plan {
@@ -227,6 +229,14 @@ pub fn Plan.interpreters_at(self, table: Size) -> List<Interpreter> {
   }
 
   interpreters
+}
+
+// Returns a table's interpreters in the order that its rosters name them.
+pub fn Plan.lineup_at(self, table: Size) -> List<Interpreter> {
+  claim is_permutation(result, @interpreters_at(table))
+
+  @interpreters_at(table)
+    .sorted_by(interpreter => @edition.lineup.find(interpreter) else @edition.lineup.size)
 }
 
 // Returns the guests who sit at a table in a round.

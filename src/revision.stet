@@ -3,10 +3,10 @@
 // good cards alone.
 import ./cards { card }
 import ./changes { Changes, are_exact, find_changes }
-import ./consultation { Consultation }
+import ./consultation { Consultation, Interpreter }
 import ./handover { hand_over }
 import ./paper { guest_name }
-import ./plan { Edition, Plan, Stamp }
+import ./plan { Draft, Edition, Plan, Stamp }
 import ./reseating { ReseatOptions, reseat }
 
 pub type Revision {
@@ -49,8 +49,13 @@ pub fn revise(printed: Plan, event: Consultation, options: ReseatOptions) -> Rev
   }
 
   // With the old marks, a paper only differs if it has to be replaced.
-  unmarked = Plan.of_edition(event, hall.draft(), carried_over(printed.edition, origins))
-    else panic("the reseating broke a seating rule")
+  draft = hall.draft()
+  lineup = kept_lineup(printed, event, draft)
+  unmarked = Plan.of_edition(event, draft, Edition {
+    ..carried_over(printed.edition, origins),
+    lineup,
+  }) else panic("the reseating broke a seating rule")
+
   edition = next_edition(unmarked, find_changes(printed, unmarked, origins))
   plan = Plan.of_edition(event, unmarked.draft, edition) else panic("only the marks are new")
   Revision.of(printed, plan, origins) else panic("the reseating spoiled a good card")
@@ -75,6 +80,19 @@ fn carried_over(printed: Edition, origins: [Size?]) -> Edition {
   }
 
   Edition { ..printed, cards }
+}
+
+// Lists the interpreters of the tables that still have just the same ones, as they were printed.
+fn kept_lineup(printed: Plan, event: Consultation, draft: Draft) -> List<Interpreter> {
+  var lineup = List<Interpreter>()
+  for table in printed.open_tables() {
+    named = printed.lineup_at(table)
+    is_same = draft.stations.count(station => station == table) == named.size
+      and named.all(one => event.interpreters.find(one) is some(at) and draft.stations[at] == table)
+    if is_same { lineup.extend(named) }
+  }
+
+  lineup
 }
 
 fn next_edition(plan: Plan, changes: Changes) -> Edition {
