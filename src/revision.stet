@@ -18,6 +18,7 @@ pub type Revision {
   claim @origins.size == @plan.draft.guests.size
   claim is_same_room(@printed, @plan)
   claim keeps_good_cards(@printed, @plan, @origins)
+  claim swaps_cost_nothing(@printed, @plan, @origins)
   claim are_exact(@changes, @printed, @plan, @origins)
 
 pub type Refusal = other_event | no_room(names: List<Text>)
@@ -111,6 +112,7 @@ fn Revision.of(take printed: Plan, take plan: Plan, take origins: List<Size?>) -
   is_fair = origins.size == plan.draft.guests.size
     and is_same_room(printed, plan)
     and keeps_good_cards(printed, plan, origins)
+    and swaps_cost_nothing(printed, plan, origins)
   if not is_fair { return none }
   changes = find_changes(printed, plan, origins)
   Revision { printed, plan, origins, changes }
@@ -136,10 +138,14 @@ pub fn keeps_good_cards(printed: Plan, plan: Plan, origins: [Size?]) -> Bool {
 
 fn is_still_good(printed: Plan, was: Size, plan: Plan, guest: Size) -> Bool {
   guest_name(plan, guest) == guest_name(printed, was)
-    and plan.draft.guests[guest].needs == printed.draft.guests[was].needs
+    and met_their_needs(printed, was, plan, guest)
+    and not names_one_who_is_gone(printed, was, plan)
+}
+
+fn met_their_needs(printed: Plan, was: Size, plan: Plan, guest: Size) -> Bool {
+  plan.draft.guests[guest].needs == printed.draft.guests[was].needs
     and printed.rounds_without(was, :access).is_empty()
     and printed.rounds_without(was, :interpreter).is_empty()
-    and not names_one_who_is_gone(printed, was, plan)
 }
 
 fn names_one_who_is_gone(printed: Plan, was: Size, plan: Plan) -> Bool {
@@ -150,4 +156,24 @@ fn names_one_who_is_gone(printed: Plan, was: Size, plan: Plan) -> Bool {
       and holder.route.has(table)
       and not plan.event.interpreters.has(interpreter)
   }
+}
+
+// If a language has as many interpreters as it had, whoever they are, then a listener whose card
+// lacked nothing keeps their route, and has an interpreter all along it.
+pub fn swaps_cost_nothing(printed: Plan, plan: Plan, origins: [Size?]) -> Bool {
+  every guest, origin in origins {
+    if origin is some(was)
+        and plan.draft.guests[guest].needs.language is some(language)
+        and speaker_count(plan, language) >= speaker_count(printed, language)
+        and met_their_needs(printed, was, plan, guest) {
+      plan.draft.guests[guest].route == printed.draft.guests[was].route
+        and plan.rounds_without(guest, :interpreter).is_empty()
+    } else {
+      true
+    }
+  }
+}
+
+fn speaker_count(plan: Plan, language: Str) -> Size {
+  plan.event.interpreters.count(interpreter => interpreter.language == language)
 }

@@ -1,8 +1,10 @@
+import random
 import ./cards { route_cards, spare_cards }
 import ./changes { listing }
 import ./consultation { Interpreter, Needs, Participant, SpareOrder }
+import ./late_model { after_handover, is_allowed }
 import ./packs { facilitator_packs }
-import ./samples { handmade_plan }
+import ./samples { drawn_interpreters, drawn_person, drawn_plan, handmade_plan }
 
 fn revised(printed: Plan, change: fn(edit Consultation)) -> Revision {
   var event = copy printed.event
@@ -96,4 +98,67 @@ test "a card is only spoiled by the loss of an interpreter whom it names" {
   draft.stations = [none, none, 0]
   plan = Plan.of_edition(event, draft, printed.edition) else panic("it keeps the rules")
   expect (Revision.of(printed, plan, [0, 1, 2, 3, 4]) is not none) == is_fair
+}
+
+test "a seating that moves a listener for a swap, or leaves them without, isn't a revision" {
+  printed = handmade_plan()
+  var event = copy printed.event, draft = copy printed.draft
+  event.interpreters[0].name = "Marie"
+  event.participants[0].needs = Needs {}
+  draft.guests[0].needs = Needs {}
+  if each(true, false) {
+    draft.stations[0] = none
+  } else {
+    // Beto and Marie take table 2, and the others table 1.
+    for at, edit guest in draft.guests {
+      guest.route = if at == 2 { [1, 1] } else { [0, 0] }
+    }
+
+    draft.stations[0] = 1
+  }
+
+  plan = Plan.of_edition(event, draft, printed.edition) else panic("it keeps the rules")
+  origins: List<Size?> = [none, none, 2, none, 4]
+  expect keeps_good_cards(printed, plan, origins) and Revision.of(printed, plan, origins) is none
+}
+
+// The rules don't depend on how often people choose again.
+const quickly = ReseatOptions { tries_per_person: 5 }
+
+test "a swap seats everyone just as a run with no change does, even those who lack something" {
+  set_time_limit(120s)
+  for seed in 0..500 {
+    var rng = random.new(seed)
+    printed = drawn_plan(edit rng)
+    var event = copy printed.event
+    for edit interpreter in event.interpreters {
+      if rng.chance(0.6) { interpreter.name += "'s colleague" }
+    }
+
+    swapped = revise(printed, event, quickly).plan
+    unchanged = revise(printed, printed.event, quickly).plan
+    expect swapped.draft.guests == unchanged.draft.guests
+    expect swapped.shortages() == unchanged.shortages()
+  }
+}
+
+test "whoever comes and goes, the rules hold, and no paper names an interpreter who's gone" {
+  set_time_limit(120s)
+  for seed in 0..500 {
+    var rng = random.new(seed)
+    printed = drawn_plan(edit rng)
+    var event = copy printed.event
+    event.interpreters = drawn_interpreters(edit rng, printed)
+    event.participants.retain(_ => rng.chance(0.8))
+    for at in rng.below(3)..printed.draft.guests.size - event.participants.size {
+      event.participants.push(drawn_person(edit rng, "Newcomer {at}", 1, need_rate: 0.3))
+    }
+
+    plan = revise(printed, event, quickly).plan
+    expect is_allowed(after_handover(printed, event), event, plan.draft)
+    papers = route_cards(plan) + spare_cards(plan) + facilitator_packs(plan)
+    for was in printed.event.interpreters {
+      expect event.interpreters.has(was) or not papers.contains("{was.name} ({was.language})")
+    }
+  }
 }
