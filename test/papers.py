@@ -216,8 +216,11 @@ def check_spares(event, spares, report, withdrawn):
     assert re.findall(r"^- Spare cards.*", report, re.M) == expected
 
 
-def check_room_setup(event, rosters, interpreters, report):
+def check_room_setup(event, rosters, interpreters, report, is_restaffed):
     """The report sends the interpreters and the topics to the tables that the packs do."""
+    if is_restaffed:  # The packs may have an earlier list's order.
+        listed = list(event.interpreters)
+        interpreters = {at: sorted(names, key=listed.index) for at, names in interpreters.items()}
     setup = re.findall(r"^Table (\d+): (.*)\n  (.*)", report, re.M)
     assert [int(table) for table, _, _ in setup] == list(range(1, len(event.tables) + 1))
     agendas = defaultdict(list)
@@ -235,7 +238,7 @@ def check(event):
     check_papers(event, result, re.match(r"Test \(plan (\w+)\)", result.stdout)[1])
 
 
-def check_papers(event, result, code, withdrawn_spares=(), is_revised=False):
+def check_papers(event, result, code, withdrawn_spares=(), is_revised=False, is_restaffed=False):
     report = result.stdout
     assert result.returncode == (1 if "SHORTAGES" in report else 0), result.stderr
     cards = read_cards(event, "route-cards.html", code)
@@ -243,7 +246,7 @@ def check_papers(event, result, code, withdrawn_spares=(), is_revised=False):
     rosters, interpreters = read_packs(event, code)
     assert sorted(name for name, _ in cards) == sorted(event.people)
     check_spares(event, spares, report, withdrawn_spares)
-    check_room_setup(event, rosters, interpreters, report)
+    check_room_setup(event, rosters, interpreters, report, is_restaffed)
 
     seated, shortages = defaultdict(list), defaultdict(list)
     for name, stops in cards + spares:

@@ -55,6 +55,21 @@ def next_list(rng, event, spare_count, turn, need_rate):
     return event._replace(people=dict(rows))
 
 
+def next_interpreters(rng, event, turn):
+    """Some cancel, send a colleague or change their language, and others step in."""
+    staying = rng.choice([1, 0.7, 0.3])
+    lines = []
+    for n, (name, language) in enumerate(event.interpreters.items()):
+        if rng.random() < staying:
+            lines.append((name, language))
+        else:
+            colleague = f"Elisa <{turn}0{n:03}>"
+            lines += rng.choice([[], [(colleague, language)], [(name, rng.choice(LANGUAGES))]])
+    lines += [(f"Elisa <{turn}1{n:03}>", rng.choice(LANGUAGES)) for n in range(rng.choice([0, 0, 2]))]
+    rng.shuffle(lines)
+    return event._replace(interpreters=dict(lines))
+
+
 def listed_changes(report):
     if report.endswith("\n\nNo changes to print.\n"):
         return []
@@ -70,6 +85,11 @@ def listed_changes(report):
     return changes
 
 
+def substance(paper):
+    """Leaves out its marks, and the order in which its heading names the interpreters."""
+    return [sorted(text.split(" · ")) for text in texts(re.sub(MARK, "", paper))]
+
+
 def follow(event, changes, in_hand, reprints, mark):
     """Does as the changes say. Each is needed, and together they use up the reprints."""
     for kind, what in changes:
@@ -82,27 +102,30 @@ def follow(event, changes, in_hand, reprints, mark):
         if not kind.startswith("Withdraw"):
             assert title not in in_hand
             new = in_hand[title] = reprints.pop(title)
-            assert re.sub(MARK, "", new) != re.sub(MARK, "", old)
+            assert substance(new) != substance(old)
             marks = 1 + event.rounds if kind == "Replace rosters" else 1
             assert sum(text.endswith(mark) for text in texts(new)) == marks
     assert not reprints
 
 
-def check_rules_of_a_fresh_plan(event, result, code, folder, withdrawn):
+def check_rules_of_a_fresh_plan(event, result, code, folder, withdrawn, is_restaffed):
     Path("papers").mkdir(exist_ok=True)
     for name in PAGES:
         source = Path(folder, name).read_text(encoding="utf-8")
         Path("papers", name).write_text(re.sub(MARK, "", source), encoding="utf-8")
-    papers.check_papers(event, result, code, withdrawn, is_revised=True)
+    papers.check_papers(event, result, code, withdrawn, is_revised=True, is_restaffed=is_restaffed)
 
 
-def check(rng, event, turns, need_rate):
+def check(rng, event, turns, need_rate, is_restaffed=False):
     code = re.match(r"Test \(plan (\w+)\)", papers.run(event, ["--out", "0"]).stdout)[1]
     in_hand, revision, withdrawn = whole_plan("0"), 1, []
     for turn in range(1, turns + 1):
         printed, folder = str(turn - 1), str(turn)
         before, untouched, earlier = dict(in_hand), contents(printed), event
-        event = next_list(rng, event, len(read(f"{printed}/spare-cards.html")), turn, need_rate)
+        if not is_restaffed or rng.random() < 0.5:
+            event = next_list(rng, event, len(read(f"{printed}/spare-cards.html")), turn, need_rate)
+        if is_restaffed:
+            event = next_interpreters(rng, event, turn)
         result = papers.run(event, ["--keep", printed, "--out", folder])
         assert result.returncode in [0, 1], result.stderr
         assert contents(printed) == untouched
@@ -114,13 +137,16 @@ def check(rng, event, turns, need_rate):
         follow(event, changes, in_hand, read(f"{folder}/reprints.html"), f"{code}, {word} {revision}")
         assert in_hand == whole_plan(folder)
 
+        gone = [html.escape(f"{who} ({what})") for who, what in earlier.interpreters.items()
+                if event.interpreters.get(who) != what]
+        assert not any(who in paper for who in gone for paper in in_hand.values())
         for name, person in event.people.items():
             same_needs = name in earlier.people and earlier.people[name][1:] == person[1:]
             if same_needs and 'class="warning"' not in before[name]:
-                assert in_hand[name] == before[name]
+                assert (in_hand[name] == before[name]) != any(who in before[name] for who in gone)
 
         withdrawn += [int(what) for kind, what in changes if kind == "Withdraw spare card"]
-        check_rules_of_a_fresh_plan(event, result, code, folder, withdrawn)
+        check_rules_of_a_fresh_plan(event, result, code, folder, withdrawn, is_restaffed)
 
 
 def main():
@@ -132,12 +158,14 @@ def main():
         print_in = rng.choice(["English", "Spanish"])
         event = papers.random_event(rng, print_in, tables, count, rng.randint(0, 6), need_rate=0.15)
         check(rng, event, turns=4, need_rate=0.15)
+        check(rng, event, turns=4, need_rate=0.15, is_restaffed=True)
 
     print("2,000 people")
     rng = random.Random(5)
     tables = [Table(rng.choice([8, 10, 12]), rng.random() < 0.1) for _ in range(240)]
     event = papers.random_event(rng, "", tables, 2000, interpreter_count=30, need_rate=0.05)
     check(rng, event, turns=2, need_rate=0.05)
+    check(rng, event, turns=1, need_rate=0.05, is_restaffed=True)
 
 
 if __name__ == "__main__":
