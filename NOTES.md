@@ -3,7 +3,7 @@
 ## Open questions
 1. What becomes of a spare card whose interpreter is gone, if nobody takes over? The ticket has listeners
    move, or stay with a shortage, but rule 6 forbids the shortage, and spare cards keep their routes. For
-   now it's withdrawn, even if it could have been given another route beside an interpreter.
+   now it's withdrawn before anyone is placed, even if another route would have given it an interpreter.
 2. Is a spare card a listener, in "tables with more listeners are served first"? For now it counts as
    one, like a participant, since it already keeps an interpreter at their table.
 3. If "Luc" is now written "LUC", should the papers follow? He isn't gone, so by rule 10 his listeners'

@@ -80,8 +80,9 @@ Once the cards are printed, edit the attendance list and revise the plan into an
 
     out/table-cards example/event.txt example/people.csv --keep tmp/papers --out tmp/papers-2
 
-The event file has to be the same, comments and spacing aside. The new folder gets all of the revised
-papers, but you only need to print reprints.html, and do what the end of the report says:
+You may also edit the event file's `interpreter` lines. The rest of it has to be the same, comments and
+spacing aside. The new folder gets all of the revised papers, but you only need to print reprints.html,
+and do what the end of the report says:
 
     CHANGES
     Withdraw card: Beto
@@ -101,9 +102,15 @@ runs from one folder are two different revisions with the same number. A folder 
 - For newcomers and movers, seats for everyone come first, and then needs, spare cards, wishes and new
   neighbors. So one person's need can cost several spare cards, if an interpreter needs a seat all day.
 - There's always room for as many newcomers as there are cancellations and spare cards together.
+- Interpreters are matched by name and language, in any order. If one is gone, another of that language
+  who has no table takes over their seat, and the cards that named them are replaced. Tables with more
+  listeners are served first.
+- If nobody takes over, their listeners move if another route lacks less, and otherwise it's a shortage.
+  A spare card that named them is withdrawn, before anyone is placed.
 
 It exits with 2 and writes nothing if the saved plan is missing or damaged, the two folders are the
-same, the event differs, or there's no room for someone. A run without `--keep` then plans afresh.
+same, the event differs in more than its interpreters, or there's no room for someone. A run without
+`--keep` then plans afresh.
 
 **The limit.** If just one person needs placing, no shortage of theirs is avoidable under these rules.
 Several are placed one at a time, and then choose again in small groups. In the end nobody could lack
@@ -120,8 +127,12 @@ skip this check:
 - A spare card that's made for an interpreter or an accessible table has one in every round.
 - Each interpreter who's on duty is at an open table.
 - A revision keeps the plan's code, its open tables and their topics.
-- If a printed card lacks nothing, and its holder's name and needs are the same, a revision has the very
-  same card. Matching people to their printed cards is only tested.
+- If a printed card lacks nothing, names no interpreter who's gone, and its holder's name and needs are
+  the same, a revision has the very same card. Matching people to their printed cards, and interpreters to
+  their printed names, is only tested.
+- If a language has as many interpreters as it had, whoever they are, then a participant who still needs
+  it keeps their route and has an interpreter in every round, provided that their card lacked nothing and
+  their needs are the same. That a swap costs no other listener or spare card anything is only tested.
 
 **Proved** of every plan that passes it:
 - The topics on a route have different names.
@@ -168,6 +179,8 @@ draws it. They take the phrases and the escaping of HTML on trust, and don't rul
 - Revision numbers and marks, the order and wording of the changes, and that there's no extra change or
   reprint. That note sheets never change. test/revisions.py follows the changes through chains of
   revisions, and compares the papers in hand with each revised plan's, for up to 2,000 people.
+- That no revised paper names an interpreter who's gone. Who takes over their seat is compared with a plain
+  model, in rooms of up to four tables.
 - Who moves, where newcomers and interpreters go, which spare cards are withdrawn, and that there's room.
   One person's route is compared with every possible one, in rooms of up to four tables. In a large room,
   the search for fewer withdrawals, more wishes and more neighbors may stop early.

@@ -125,7 +125,7 @@ pub fn is_same_room(printed: Plan, plan: Plan) -> Bool {
 }
 
 // If a card gives someone all that they need, and their name and needs are the same, so is the
-// card.
+// card. It doesn't give them that if it names an interpreter who's gone.
 pub fn keeps_good_cards(printed: Plan, plan: Plan, origins: [Size?]) -> Bool {
   every guest, origin in origins {
     if origin is some(was) and is_still_good(printed, was, plan, guest) {
