@@ -121,18 +121,17 @@ Room for newcomers is counted before anyone moves, so nobody is moved to make it
 
 ## What's proved, checked and tested
 **Checked on every run,** before anything is written. It's proved that no plan, fresh or revised, can
-skip this check:
+skip this check. One that failed it would stop the run:
 - Every participant and spare card has exactly one seat in each round, and never repeats a topic.
 - No table exceeds its size, counting its interpreters and all the spare cards.
 - A spare card that's made for an interpreter or an accessible table has one in every round.
 - Each interpreter who's on duty is at an open table.
 - A revision keeps the plan's code, its open tables and their topics.
-- If a printed card lacks nothing, names no interpreter who's gone, and its holder's name and needs are
-  the same, a revision has the very same card. Matching people to their printed cards, and interpreters to
-  their printed names, is only tested.
-- If a language has as many interpreters as it had, whoever they are, then a participant who still needs
-  it keeps their route and has an interpreter in every round, provided that their card lacked nothing and
-  their needs are the same. That a swap costs no other listener or spare card anything is only tested.
+- A participant keeps the very same card if it lacked nothing, names no interpreter who's gone, and their
+  name and needs are the same. A spare card may be withdrawn even if nothing is wrong with it.
+- Swapping an interpreter for another of the same language leaves their listeners on the same routes, with
+  an interpreter in every round. This is checked for participants whose cards lacked nothing and whose
+  needs are the same. For other listeners and for spare cards, it's only tested.
 
 **Proved** of every plan that passes it:
 - The topics on a route have different names.
@@ -148,9 +147,10 @@ skip this check:
 - The report names everyone who lacks an interpreter or an accessible table, and says which.
 - A run makes one plan. The files that it hands over to be saved are that plan's, and so is the report
   that it prints.
-- A revision withdraws just the printed cards that were matched to nobody. It makes a card, or a table's
-  rosters, just if there's no printed one or that one differs in any way. Each of those changes has a
-  line in the report, and each paper that's made is in reprints.html.
+- A revision withdraws exactly the printed cards that the revised plan no longer has. Every card or
+  roster that's new, or differs from the printed one, is in reprints.html. Each change has a line in the
+  report. That the line names the right card or table, and that nothing is reprinted needlessly, are only
+  tested.
 - Once they're saved and printed, the exit code is 1 if someone lacks what they need or a spare card
   that the event file ordered has no seat, and otherwise 0. If saving or printing fails, it's neither.
 - A run that saves its papers goes on to its warnings, after the report. Finding the rows to warn about,
@@ -160,13 +160,16 @@ The proofs begin with the consultation as it was read, and end with the text tha
 saved. They say what that text contains, and not what else it has, in what order, or how a browser
 draws it. They take the phrases and the escaping of HTML on trust, and don't rule out a crash.
 
+The rules about keeping cards and routes rely on recognizing the printed plan's people, interpreters and
+languages in the edited files. That matching is only tested.
+
 **Only tested:**
 - Reading the input, and writing the files, including on a full or failing disk, through a kill or a
   power cut, and by two runs at once.
-- The rest of the papers: their wording, the note sheets, the interpreters' names, the rounds and the
-  numbers of spare cards in the report, and that there's no extra card, row or warning. test/papers.py
-  reads the papers back in both languages, and compares them with the input and with each other, for
-  up to 5,000 people.
+- The rest of the papers: their wording, the note sheets, the interpreters' names and the tables that
+  they're sent to, the rounds and the numbers of spare cards in the report, and that there's no extra card,
+  row or warning. test/papers.py reads the papers back in both languages, and compares them with the input
+  and with each other, for up to 5,000 people.
 - That there's a plan whenever there are enough seats and topics.
 - That a fresh plan's shortage is only reported if no seating could avoid it. The planner tries every place for up
   to six interpreters, in a room with up to five tables or three kinds of table, where a kind is a size
