@@ -1,14 +1,5 @@
 # Notes
 
-## Open questions
-1. What becomes of a spare card whose interpreter is gone, if nobody takes over? The ticket has listeners
-   move, or stay with a shortage, but rule 6 forbids the shortage, and spare cards keep their routes. For
-   now it's withdrawn before anyone is placed, even if another route would have given it an interpreter.
-2. Is a spare card a listener, in "tables with more listeners are served first"? For now it counts as
-   one, like a participant, since it already keeps an interpreter at their table.
-3. If "Luc" is now written "LUC", should the papers follow? He isn't gone, so by rule 10 his listeners'
-   cards stay valid. For now he keeps the printed spelling, in the report too.
-
 ## Rules that must always hold
 1. I have exactly one seat in every round.
 2. I never discuss the same topic twice.
@@ -88,6 +79,8 @@ These come before the rules above, where they differ.
 - A spare card is withdrawn only to seat someone or meet a need, even in just one round, or because its
   interpreter is gone and nobody took over. The others keep their routes and numbers. None is added or
   brought back.
+- A spare card whose interpreter is gone, with nobody to take over, is withdrawn before anyone is placed,
+  even if another route would have given it an interpreter.
 - One spare card that's made for a need counts as two ordinary ones: two of those go before it, and it
   goes before three.
 - An interpreter keeps their table while a spare card or someone who already had a card needs them there.
@@ -96,12 +89,15 @@ These come before the rules above, where they differ.
   card, and the listener no longer sits at the old table in any round.
 - Interpreters are matched by name, as people are, and by language, in any order. One whose language
   changed is one who's gone and one who's new. A new one starts with no table.
+- An interpreter whose name is now written another way, as "LUC" for "Luc", keeps the printed spelling, in
+  the report too.
 - If one who's gone leaves a listener at their table, an interpreter of that language who has no table
   takes over the seat, before anyone is placed. That may be one whose own listeners have just left. Tables
   with more listeners are served first, then lower numbers, and interpreters go in the order listed.
   Otherwise the seat is free, and the listeners lack an interpreter there.
 - A table's listeners are the spare cards and the people still listed who need the language, and whose
-  printed routes lead there. Each counts once, for however many rounds.
+  printed routes lead there. Each counts once, for however many rounds, and a spare card counts like a
+  participant.
 - A card that names an interpreter who's gone is replaced, even if the route stays. The changes call a
   spare card by its heading, as in "Replace card: Reserva 1".
 - While the same interpreters share a table, its rosters name them in the order that was printed, so the
