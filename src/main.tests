@@ -1078,3 +1078,39 @@ test "a plan that an earlier version saved can be revised" with scenarios {
       .ends_with("CHANGES\nReplace card: Ana\nReplace rosters: table 1\n")
   })
 }
+
+const lucs_table = """
+  title: Cabildo
+  rounds: 2
+  topic: Agua
+  topic: Salud
+  table: 6
+  interpreter: Luc | language: Kreyòl
+  """
+
+test "a direction mark makes no second person, and costs nobody their interpreter" with scenarios {
+  with_tool(() => {
+    write_file("e.txt", lucs_table)
+    write_file("p.csv", "{headings}\n\"Soto, Ana\",,,\n\"Soto\u{200e}, Ana\",,,\n")
+    expect run_command("e.txt p.csv --out a") == refusal(
+      "p.csv:3: \"Soto, Ana\" is already listed. If these are two people, add something to one name"
+    )
+
+    expect run_on_rows("Ana Beto,,Krey\u{200e}òl Carla", "--out a") == CommandResult {
+      exit_code: 0,
+      stdout: """
+        Cabildo (plan 5C2EC9)
+        3 participants, 1 spare card, 1 table, 2 rounds
+
+        No shortages.
+
+        Different neighbors per person: 2.0 on average, from 2 to 2
+        Pairs who meet more than once: 3
+
+        Table 1: 6 seats, Luc interprets Kreyòl
+          Agua > Salud
+
+        """,
+    }
+  })
+}
