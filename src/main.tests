@@ -1114,3 +1114,37 @@ test "a direction mark makes no second person, and costs nobody their interprete
     }
   })
 }
+
+const direction_marks =
+  "\u{61c}\u{200e}\u{200f}\u{202a}\u{202b}\u{202c}\u{202d}\u{202e}\u{2066}\u{2067}\u{2068}\u{2069}"
+
+// A mark may land anywhere: inside a word, beside a quote or a separator, or within a CR LF.
+fn with_marks(text: Str, edit rng: random.Rng) -> Text {
+  marks = direction_marks.char_list()
+  rate = rng.float()
+  var marked = ""
+  for character in text.chars {
+    if rng.chance(rate) { marked.push_char(marks[rng.below(marks.size)]) }
+    marked.push_char(character)
+  }
+
+  marked
+}
+
+test "direction marks change no paper, report or warning, wherever they are" (seed: Int)
+    with scenarios {
+  var rng = random.new(seed)
+  list = "\u{feff}" + people.replace("\n", "\r\n") + "\"Eva,\r\nFlor\",,,\r\n"
+  with_tool(() => {
+    write_file("people", list)
+    fresh = run_command("event people --out a")
+    revised = run_command("event people --keep a --out b")
+    expect fresh.exit_code == 1 and fresh.stderr.contains("lines 6 to 7 were read as one row")
+
+    write_file("event", with_marks(event, edit rng))
+    write_file("people", with_marks(list, edit rng))
+    expect run_command("event people --out c") == fresh and files_in("c") == files_in("a")
+    expect run_command("event people --keep a --out d") == revised
+    expect files_in("d") == files_in("b")
+  })
+}
