@@ -20,6 +20,7 @@
 13. If I only swap an interpreter for a new one of the same language, none of their listeners goes without,
     or has to move for it.
 14. No revised paper names an interpreter who's no longer listed.
+15. Adding a direction mark to a name or language changes no paper.
 
 ## Other rules
 - A table's topic changes each round.
@@ -57,6 +58,8 @@
   in the file's order, and before the line about a shortage or lost output.
 - Keywords, headings, topics and languages match whatever their case and accents. Invisible
   characters never tell two of them apart, or two names.
+- Direction marks and controls (U+061C, U+200E, U+200F, U+202A to U+202E, U+2066 to U+2069) are read as if
+  they weren't there, anywhere in either file, the title and the questions included.
 - Rosters show people's needs. Note sheets name no participant.
 - A run replaces the papers and the saved plan in its output folder, and a fresh plan removes any
   reprints there. It refuses if one of those is an input. If it's cut short, some may be missing, but the
@@ -108,4 +111,6 @@ These come before the rules above, where they differ.
 - With no changes, reprints.html is still written, and is empty.
 - Apart from its interpreters, the event has to be the same. It is if it reads the same, so the case of
   its keywords and the case and accents of its languages don't matter either.
+- A saved plan may have a space where its input had a direction mark. That text only matches if the input
+  now has the space too. Otherwise a name gets a new card, and a title or a topic makes it another event.
 - FOLDER may be a folder inside PRINTED, since that changes none of PRINTED's own files.

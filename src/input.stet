@@ -5,6 +5,16 @@ import unicode
 // A mistake that concerns the whole file has no line.
 pub data Mistake { line: Int?, message: Text }
 
+// These come unseen with pasted text. They have to go before a file is parsed, since one beside a
+// quote would stop it from being a quote, and `tidy` would turn one into a space.
+pub fn without_direction_marks(text: Str) -> Text {
+  unicode.split_where(text, c => is_direction_mark(c)).join("")
+}
+
+fn is_direction_mark(c: Char) -> Bool {
+  c is '\u{61c}' | '\u{200e}' | '\u{200f}' | '\u{202a}'..='\u{202e}' | '\u{2066}'..='\u{2069}'
+}
+
 // Trims a text, and turns each run of spaces, line breaks and control characters into one space.
 pub fn tidy(text: Str) -> Text {
   words = unicode.split_where(text, c => c.is_space() or c.is_unsafe_to_print())

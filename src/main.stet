@@ -9,7 +9,7 @@ import ./cards
 import ./changes
 import ./consultation { Consultation }
 import ./event_file
-import ./input { Mistake }
+import ./input { Mistake, without_direction_marks }
 import ./mixing { MixOptions }
 import ./packs
 import ./plan { Plan }
@@ -41,10 +41,12 @@ table Trouble | exit_code: u8 {
 type Failure { trouble: Trouble, message: Text }
 
 fn read_text(file: cli.File) -> Text {
-  io.read_text(file.path()) catch e {
+  text = io.read_text(file.path()) catch e {
     advice = if e.reason is :not_utf8 { ". Save it as UTF-8" } else { "" }
     fail Failure { trouble: :bad_input, message: "{e.unquoted()}{advice}" }
   }
+
+  without_direction_marks(text)
 }
 
 fn located(file: cli.File, mistake: Mistake) -> Text {
