@@ -940,6 +940,7 @@ test "listeners move to another interpreter, if there are seats" with scenarios 
 
         Different neighbors per person: 2.0 on average, from 1 to 3
         Pairs who meet more than once: 4
+        Alone in round 2: Gloria, at table 1
 
         Table 1: 4 seats
           Agua > Regiones
@@ -1146,5 +1147,56 @@ test "direction marks change no paper, report or warning, wherever they are" (se
     expect run_command("event people --out c") == fresh and files_in("c") == files_in("a")
     expect run_command("event people --keep a --out d") == revised
     expect files_in("d") == files_in("b")
+  })
+}
+
+const two_threes = """
+  title: Cabildo
+  rounds: 2
+  print in: English
+  topic: Agua
+  topic: Salud
+  table: 3
+  table: 3
+  spare cards: 1
+  """
+
+fn run_on_names(names: [Text], options: Str) -> CommandResult {
+  write_file("p.csv", "{headings}\n{names.join("\n")}\n")
+  run_command("e.txt p.csv {options}")
+}
+
+const five_names: List<Text> = ["Ana Soto", "Beto", "Carla", "Dora", "Eva"]
+
+test "the report names those whom cancellations leave alone, and it's no shortage" with scenarios {
+  with_tool(() => {
+    write_file("e.txt", two_threes)
+    expect run_on_names(five_names, "--out a").exit_code == 0
+    expect run_on_names(five_names[..3], "--keep a --out b") == CommandResult {
+      exit_code: 0,
+      stdout: """
+        Cabildo (plan 7616CE, revision 2)
+        3 participants, 1 spare card, 2 tables, 2 rounds
+
+        No shortages.
+
+        Different neighbors per person: 1.3 on average, from 1 to 2
+        Pairs who meet more than once: 0
+        Alone in round 1: Carla, at table 2
+        Alone in round 2: Ana Soto, at table 1
+
+        Table 1: 3 seats
+          Agua > Salud
+        Table 2: 3 seats
+          Agua > Salud
+
+        CHANGES
+        Withdraw card: Dora
+        Withdraw card: Eva
+        Replace rosters: table 1
+        Replace rosters: table 2
+
+        """,
+    }
   })
 }
