@@ -396,3 +396,10 @@ pub spec fn Plan.has_shortage(self) -> Bool {
     }
   }) or any order in @event.spare_orders { @is_short_of_spares(order.needs) }
 }
+
+// No other participant is at their table. Spare cards and interpreters aren't company.
+pub spec fn Plan.sits_alone(self, guest: Size, round: Size) -> Bool {
+  guest < @event.participants.size and every other in 0..@event.participants.size {
+    other == guest or @draft.guests[other].route[round] != @draft.guests[guest].route[round]
+  }
+}

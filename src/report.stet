@@ -12,6 +12,13 @@ pub fn report(plan: Plan) -> Text {
     }
   }
 
+  // So is whoever sits alone, with the round and the table.
+  claim every guest in 0..plan.event.participants.size {
+    every round in 0..plan.event.rounds {
+      if plan.sits_alone(guest, round) { result.contains(alone_line(plan, guest, round)) }
+    }
+  }
+
   // No line about a shortage is left out.
   claim every line in shortage_lines(plan) { result.contains(line) }
 
@@ -129,6 +136,11 @@ fn mixing_lines(plan: Plan) -> List<Text> {
     "Different neighbors per person: {average.to_fixed(1)} on average, from {fewest} to {most}",
     "Pairs who meet more than once: {repeat_pairs}",
   ]
+}
+
+fn alone_line(plan: Plan, guest: Size, round: Size) -> Text {
+  table = plan.draft.guests[guest].route[round]
+  "Alone in round {round + 1}: {plan.event.participants[guest].name}, at table {table + 1}"
 }
 
 fn topic_lines(plan: Plan) -> List<Text> {

@@ -1,6 +1,7 @@
+import random
 import ./consultation { Consultation, Interpreter, SpareOrder, Table }
 import ./planner { make_plan }
-import ./samples { crowd, handmade_plan, revised_handmade_plan, numbered_topics }
+import ./samples { crowd, drawn_plan, handmade_plan, revised_handmade_plan, numbered_topics }
 
 test "the report has the shortages, the figures and the room" {
   plan = handmade_plan()
@@ -66,4 +67,22 @@ expect handmade_plan(:english).code() != handmade_plan(:spanish).code()
 test "a revised plan's report begins with its revision" {
   expect report(revised_handmade_plan()).lines()[0]
     == "Cabildo <1> (plan {handmade_plan().code()}, revision 3)"
+}
+
+test "those who sit alone come after the pairs, by round and table, and nobody else" (seed: Int) {
+  var rng = random.new(seed), expected = List<Text>()
+  plan = drawn_plan(edit rng)
+  for round in 0..plan.event.rounds {
+    for table in 0..plan.event.tables.size {
+      [only] = plan.roster(table, round).filter(guest => not plan.is_spare(guest)) else continue
+      name = plan.event.participants[only].name
+      expected.push("Alone in round {round + 1}: {name}, at table {table + 1}")
+    }
+  }
+
+  text = report(plan)
+  expect text.count("Alone") == expected.size
+  if text.cut_text("Pairs who meet more than once").1 is some(rest) {
+    expect rest.lines()[1..].first_items(expected.size).join("\n") == expected.join("\n")
+  }
 }

@@ -233,6 +233,16 @@ def check_room_setup(event, rosters, interpreters, report, is_restaffed):
     assert sorted(sum(interpreters.values(), idle)) == sorted(event.interpreters)
 
 
+def check_lone_sitters(event, rosters, report):
+    """The report calls someone alone just if their roster has no other participant."""
+    expected = []
+    for (number, table, _), rows in sorted(rosters.items()):
+        names = [row.name for row in rows if row.name in event.people]
+        if len(names) == 1:
+            expected.append(f"Alone in round {number}: {names[0]}, at table {table}")
+    assert re.findall(r"^Alone.*", report, re.M) == expected
+
+
 def check(event):
     result = run(event)
     check_papers(event, result, re.match(r"Test \(plan (\w+)\)", result.stdout)[1])
@@ -247,6 +257,7 @@ def check_papers(event, result, code, withdrawn_spares=(), is_revised=False, is_
     assert sorted(name for name, _ in cards) == sorted(event.people)
     check_spares(event, spares, report, withdrawn_spares)
     check_room_setup(event, rosters, interpreters, report, is_restaffed)
+    check_lone_sitters(event, rosters, report)
 
     seated, shortages = defaultdict(list), defaultdict(list)
     for name, stops in cards + spares:
