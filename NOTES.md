@@ -21,6 +21,7 @@
     or has to move for it.
 14. No revised paper names an interpreter who's no longer listed.
 15. Adding a direction mark to a name or language changes no paper.
+16. The report names every participant who sits alone, and calls nobody else alone.
 
 ## Other rules
 - A table's topic changes each round.

@@ -22,6 +22,9 @@ The same input always gives the same plan, and `--seed 2` gives another. Each ca
 sheet shows its plan's code. Without `--keep`, any edit to the input can move everyone, so never mix
 papers whose codes differ.
 
+If a table has just one participant in a round, the report says so, as in `Alone in round 2: Ana Soto,
+at table 1`. Spare cards and interpreters aren't company. It's no shortage, and nobody is moved for it.
+
 A table's rosters share pages. Each gives its own table, round and plan code, in a line that the browser
 is asked to repeat if the roster runs on to another page.
 
@@ -145,6 +148,8 @@ skip this check. One that failed it would stop the run:
 - Each roster gives the number of the table that its people's routes lead to, its round and the plan's
   code.
 - The report names everyone who lacks an interpreter or an accessible table, and says which.
+- The report has a line for each round in which a participant sits alone, and its list of those lines has
+  no other. Their wording, order and place in the report are only tested.
 - A run makes one plan. The files that it hands over to be saved are that plan's, and so is the report
   that it prints.
 - A revision withdraws exactly the printed cards that the revised plan no longer has. Every card or

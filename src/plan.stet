@@ -403,3 +403,28 @@ pub spec fn Plan.sits_alone(self, guest: Size, round: Size) -> Bool {
     other == guest or @draft.guests[other].route[round] != @draft.guests[guest].route[round]
   }
 }
+
+// Returns the participants who sit alone in a round, in the order of their tables.
+pub fn Plan.lone_sitters(self, round: Size) -> List<Size> {
+  require round < @event.rounds
+
+  claim every guest in 0..@event.participants.size {
+    result.has(guest) == @sits_alone(guest, round)
+  }
+
+  claim every guest in result { guest < @event.participants.size }
+
+  var seated = List.filled(@event.tables.size, List<Size>())
+  for guest in 0..@event.participants.size {
+    invariant every table, guests in seated {
+      (every other in guests { other < guest and @draft.guests[other].route[round] == table })
+        and every at in 1..guests.size { guests[at - 1] < guests[at] }
+    }
+
+    invariant every other in 0..guest { seated[@draft.guests[other].route[round]].has(other) }
+
+    seated[@draft.guests[guest].route[round]].push(guest)
+  }
+
+  seated.filter_map(guests => if guests is [only] { only } else { none })
+}

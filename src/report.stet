@@ -25,7 +25,8 @@ pub fn report(plan: Plan) -> Text {
   shortages = shortage_lines(plan)
   verdict: Text = if shortages.is_empty() { "No shortages." } else { "SHORTAGES" }
   above = heading_lines(plan) + ["", verdict]
-  below = [""] + mixing_lines(plan) + topic_lines(plan) + [""] + room_lines(plan)
+  figures = mixing_lines(plan) + alone_lines(plan) + topic_lines(plan)
+  below = [""] + figures + [""] + room_lines(plan)
   text_of(above + shortages + below)
 }
 
@@ -136,6 +137,30 @@ fn mixing_lines(plan: Plan) -> List<Text> {
     "Different neighbors per person: {average.to_fixed(1)} on average, from {fewest} to {most}",
     "Pairs who meet more than once: {repeat_pairs}",
   ]
+}
+
+fn alone_lines(plan: Plan) -> List<Text> {
+  claim every guest in 0..plan.event.participants.size {
+    every round in 0..plan.event.rounds {
+      if plan.sits_alone(guest, round) { result.has(alone_line(plan, guest, round)) }
+    }
+  }
+
+  // It calls nobody else alone.
+  claim every line in result {
+    any round in 0..plan.event.rounds {
+      any guest in 0..plan.event.participants.size {
+        plan.sits_alone(guest, round) and line == alone_line(plan, guest, round)
+      }
+    }
+  }
+
+  var lines = List<Text>()
+  for round in 0..plan.event.rounds {
+    for guest in plan.lone_sitters(round) { lines.push(alone_line(plan, guest, round)) }
+  }
+
+  lines
 }
 
 fn alone_line(plan: Plan, guest: Size, round: Size) -> Text {
