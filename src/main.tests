@@ -1200,3 +1200,30 @@ test "the report names those whom cancellations leave alone, and it's no shortag
     }
   })
 }
+
+fn holds_another_plan(folder: Str) -> CommandResult {
+  refusal(
+    "{folder} holds another plan. Write to a new folder, with --keep to revise it, or give --replace"
+  )
+}
+
+test "repeating a command keeps the printed plan, whether or not the list has changed"
+    with scenarios {
+  with_tool(() => {
+    write_file("e.txt", two_threes)
+    first = run_on_names(five_names, "--out a")
+    printed = files_in("a")
+    expect first.exit_code == 0 and first.stdout.starts_with("Cabildo (plan 7616CE)\n")
+    expect run_on_names(five_names, "--out a") == first
+    expect run_on_names(five_names[..3], "--out a") == holds_another_plan("a")
+    expect files_in("a") == printed
+
+    marked: List<Text> = ["Ana Soto", "Be\u{200e}to", "Carla", "\u{202a}Do\u{202c}ra", "Eva"]
+    expect run_on_names(marked, "--keep a --out c")
+      == CommandResult { exit_code: 0, stdout: first.stdout + "\nNo changes to print.\n" }
+
+    expect run_on_names(five_names[..4] + ["Zoe"], "--out a --replace")
+      == CommandResult { exit_code: 0, stdout: first.stdout.replace("7616CE", "7E3118") }
+    expect files_in("a")[..5].all(file => file is some(text) and text.contains("7E3118"))
+  })
+}
