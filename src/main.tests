@@ -1227,3 +1227,55 @@ test "repeating a command keeps the printed plan, whether or not the list has ch
     expect files_in("a")[..5].all(file => file is some(text) and text.contains("7E3118"))
   })
 }
+
+// Each of these saves another plan, apart from the last, which saves the same as the first.
+const rival_runs: List<Text> = [
+  "e.txt p.csv",
+  "e.txt p.csv --seed 2",
+  "e.txt fewer.csv --keep a",
+  "e.txt p.csv --keep a",
+]
+
+fn with_rivals(scene: fn()) {
+  with_printed_plan(() => {
+    write_file("fewer.csv", saved("p.csv").replace("Beto\n", ""))
+    scene()
+  })
+}
+
+fn files_on_disk() -> Map<Text, List<u8>> { main_host().edit_disk(disk => copy disk.files) }
+
+test "a folder with any other saved plan, even a damaged one, is left just as it is"
+    with scenarios {
+  with_rivals(() => {
+    (first, second) = (each(0..3), each(0..3))
+    expect run_command("{rival_runs[first]} --out b").exit_code == 0
+    if first == second {
+      whole = saved("b/plan.json")
+      write_file("b/plan.json", each("", whole[..100], whole + "\n"))
+    }
+
+    write_file("b/.report.txt.draft~", "from a run that was killed")
+    before = files_on_disk()
+    expect run_command("{rival_runs[second]} --out b") == holds_another_plan("b")
+    expect files_on_disk() == before
+  })
+}
+
+test "whatever fails, a run that saves the same plan again doesn't lose it" with scenarios {
+  with_rivals(() => {
+    expect run_command("{rival_runs[3]} --out b").exit_code == 0
+    printed = files_in("b")
+    _ = simulate(() => run_command("{rival_runs[0]} --out b"))
+    left = files_in("b")
+    for at in 0..paper_names.size {
+      expect left[at] == printed[at] or left[at] == files_in("a")[at]
+    }
+  })
+}
+
+test "two runs at once into one folder end as if one had come first" with scenarios {
+  with_rivals(() => {
+    check_concurrent("{rival_runs[0]} --out b", "{rival_runs[each(1..4)]} --out b")
+  })
+}
