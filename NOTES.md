@@ -22,6 +22,7 @@
 14. No revised paper names an interpreter who's no longer listed.
 15. Adding a direction mark to a name or language changes no paper.
 16. The report names every participant who sits alone, and calls nobody else alone.
+17. Without `--replace`, no run loses a saved plan, even when two run at once, or one is cut short.
 
 ## Other rules
 - A table's topic changes each round.
@@ -62,9 +63,12 @@
 - Direction marks and controls (U+061C, U+200E, U+200F, U+202A to U+202E, U+2066 to U+2069) are read as if
   they weren't there, anywhere in either file, the title and the questions included.
 - Rosters show people's needs. Note sheets name no participant.
-- A run replaces the papers and the saved plan in its output folder, and a fresh plan removes any
-  reprints there. It refuses if one of those is an input. If it's cut short, some may be missing, but the
-  folder never has papers of two plans or revisions, or a saved plan without all of its papers.
+- A run that isn't refused replaces the papers and the saved plan in its output folder, and a fresh plan
+  removes any reprints there. It refuses if one of those is an input. If it's cut short, some may be
+  missing, but the folder never has papers of two plans or revisions, or a saved plan without all of its
+  papers.
+- A folder holds another plan if its plan.json differs by even a byte from the one to be saved. If that's
+  a link or a folder, or can't be read, the run changes nothing and exits with 3.
 - New files can be read only by the user who made them, since they list people's needs.
 - A number in the event file has to be below 2^32.
 

@@ -28,8 +28,12 @@ at table 1`. Spare cards and interpreters aren't company. It's no shortage, and 
 A table's rosters share pages. Each gives its own table, round and plan code, in a line that the browser
 is asked to repeat if the roster runs on to another page.
 
+If the output folder has another saved plan, even a damaged one, the run is refused and changes nothing.
+Write to a new folder, or give `--replace` if you no longer need that plan. Repeating a command with the
+same input is always fine.
+
 The exit code is 0 if all is well, 1 if the papers were written but there's a shortage, 2 if the input
-is wrong or can't be planned, and 3 if the output couldn't be written.
+is wrong or can't be planned or the folder holds another plan, and 3 if the output couldn't be written.
 
 ## The event file
 
@@ -170,7 +174,7 @@ languages in the edited files. That matching is only tested.
 
 **Only tested:**
 - Reading the input, and writing the files, including on a full or failing disk, through a kill or a
-  power cut, and by two runs at once.
+  power cut, and by two runs at once. That no run loses a saved plan without `--replace`.
 - The rest of the papers: their wording, the note sheets, the interpreters' names and the tables that
   they're sent to, the rounds and the numbers of spare cards in the report, and that there's no extra card,
   row or warning. test/papers.py reads the papers back in both languages, and compares them with the input

@@ -1,4 +1,4 @@
-// table-cards EVENT PEOPLE [--keep PRINTED] --out FOLDER
+// table-cards EVENT PEOPLE [--keep PRINTED] --out FOLDER [--replace]
 //
 // Reads the two input files, makes or revises a plan, saves its papers and prints its report.
 import cli
@@ -25,6 +25,7 @@ data Options {
   people: cli.File,  // a CSV file with the columns name, topics, interpreter and accessible
   out: cli.File,     // the folder to write to
   keep: cli.File?,   // revise the plan in this folder, and keep as many of its papers as possible
+  replace: Bool,     // replace another plan that's saved in the folder to write to
   seed: Int = 1,     // another number gives another plan
 }
 
@@ -157,6 +158,10 @@ data Paper { name: Text, contents: Text? }
 // What it's called until it's put in place.
 fn Paper.draft_name(self) -> Text { ".{@name}.draft~" }
 
+fn Paper.is_saved_plan(self, file: [u8]) -> Bool {
+  @name == saved_plan.file_name and @contents is some(text) and text.bytes == file
+}
+
 fn save(papers: [Paper], options: Options) {
   out = options.out.path()
   io.make_folders(out)
@@ -177,16 +182,32 @@ fn save(papers: [Paper], options: Options) {
 
   folder = io.Folder.open_to_edit(out)
   _lock = folder.lock()
-  replace_papers(folder, papers) catch e {
+  held = if options.replace { none } else { read_saved_plan(folder) }
+  if held is some(file) and not papers.any(paper => paper.is_saved_plan(file)) {
+    advice = "Write to a new folder, with --keep to revise it, or give --replace"
+    fail Failure {
+      trouble: :bad_input,
+      message: "{options.out.text()} holds another plan. {advice}",
+    }
+  }
+
+  replace_papers(folder, papers, is_same_plan: held is not none) catch e {
     remove_drafts(folder, papers) catch _ {}  // The next run tries again.
     fail e
   }
 }
 
+// Returns none only if there's no such file. One that can't be read may still be a plan.
+fn read_saved_plan(folder: io.Folder) -> List<u8>? {
+  folder.read(saved_plan.file_name) catch io.Error { reason: :missing, .. } { none }
+}
+
 // The new papers are all written before an old one goes, so that a full disk loses none. The old
 // ones all go before a new one appears, so that a kill can't leave papers of two plans together.
 // The last paper goes first and appears last, so it's only there with all of the others.
-fn replace_papers(folder: io.Folder, papers: [Paper]) {
+// But if the folder has the same plan, each paper stays until its copy takes its place, so that a
+// kill can't lose the plan.
+fn replace_papers(folder: io.Folder, papers: [Paper], is_same_plan: Bool) {
   remove_drafts(folder, papers)
   for paper in papers {
     // This refuses a folder, a link or a read-only file.
@@ -194,7 +215,10 @@ fn replace_papers(folder: io.Folder, papers: [Paper]) {
     folder.stage(paper.name, paper.contents else continue, at: paper.draft_name(), mode: 0o600)
   }
 
-  for paper in reverse papers { folder.remove(paper.name) }
+  for paper in reverse papers {
+    if paper.contents is none or not is_same_plan { folder.remove(paper.name) }
+  }
+
   for paper in papers {
     if paper.contents is not none { folder.rename(paper.draft_name(), paper.name) }
   }

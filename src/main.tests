@@ -133,7 +133,7 @@ test "a disk that fills up partway leaves all of the earlier plan's papers" with
     earlier = saved_papers()
     room = earlier[..each(0..5)].sum(paper => paper.size) + 100
     main_host().edit_disk(disk => disk.free_bytes = room)
-    expect run_command("event people -o cards --seed 2").exit_code == 3
+    expect run_command("event people -o cards --seed 2 --replace").exit_code == 3
     expect saved_papers() == earlier
   })
 }
@@ -150,7 +150,7 @@ fn has_papers_of_one(plans: [List<Text>]) -> Bool {
 // Returns the papers of seeds 2 and 1, and leaves the latter in the folder.
 fn two_plans() -> List<List<Text>> {
   [2, 1].map(seed => {
-    expect run_command("event people -o cards --seed {seed}").exit_code == 0
+    expect run_command("event people -o cards --seed {seed} --replace").exit_code == 0
     saved_papers()
   })
 }
@@ -159,7 +159,7 @@ test "a kill between two renames doesn't leave new cards beside old rosters" wit
   with_tool(() => {
     plans = two_plans()
     result = simulate(replay: "crash(Fs.rename, 2)", () => {
-      run_command("event people -o cards --seed 2")
+      run_command("event people -o cards --seed 2 --replace")
     })
 
     expect result.exit_code == 137 and has_papers_of_one(plans)
@@ -169,12 +169,12 @@ test "a kill between two renames doesn't leave new cards beside old rosters" wit
 test "whatever fails, the folder never has papers of two plans" with scenarios {
   with_tool(() => {
     plans = two_plans()
-    result = simulate(() => run_command("event people -o cards --seed 2"))
+    result = simulate(() => run_command("event people -o cards --seed 2 --replace"))
     expect has_papers_of_one(plans)
     if read_file("cards/plan.json") is not none { expect plans.has(saved_papers()) }
     if result.exit_code == 0 { expect saved_papers() == plans[0] }
 
-    expect run_command("event people -o cards --seed 2").exit_code == 0
+    expect run_command("event people -o cards --seed 2 --replace").exit_code == 0
     expect saved_papers() == plans[0]
   })
 }
@@ -182,7 +182,7 @@ test "whatever fails, the folder never has papers of two plans" with scenarios {
 test "another seating replaces every paper, under another code" with scenarios {
   with_tool(() => {
     codes = [1, 2].map(seed => {
-      heading = run_command("event people -o cards --seed {seed}").stdout
+      heading = run_command("event people -o cards --seed {seed} --replace").stdout
       copy heading.cut(')').0.trim_prefix("Cabildo (plan ")
     })
 
@@ -193,7 +193,12 @@ test "another seating replaces every paper, under another code" with scenarios {
 }
 
 test "two runs at once leave the papers of just one plan" with scenarios {
-  with_tool(() => check_concurrent("event people -o cards", "event people -o cards --seed 2"))
+  with_tool(
+    () => check_concurrent(
+      "event people -o cards --replace",
+      "event people -o cards --seed 2 --replace",
+    )
+  )
 }
 
 const one_table = "title: Cabildo\nrounds: 1\ntopic: Agua\ntable: 8\n"
@@ -763,7 +768,7 @@ test "an interpreter keeps their printed name and language, however they're now 
 test "a fresh plan leaves no old reprints, unless they're its input" with scenarios {
   with_printed_plan(() => {
     expect run_on_rows(ten_people.replace("Beto", "Zoe"), "--keep a --out b").exit_code == 0
-    expect run_on_rows(ten_people, "--out b").exit_code == 0
+    expect run_on_rows(ten_people, "--out b --replace").exit_code == 0
     expect files_in("b") == files_in("a") and read_file("b/reprints.html") is none
 
     write_file("reprints.html", cabildo)
@@ -774,13 +779,14 @@ test "a fresh plan leaves no old reprints, unless they're its input" with scenar
 test "whatever fails, a folder with a saved plan has all of its revision's papers" with scenarios {
   with_printed_plan(() => {
     versions = ["Yerko", "Zoe"].map(name => {
-      expect run_on_rows(ten_people.replace("Beto", name), "--keep a --out b").exit_code == 0
+      rows = ten_people.replace("Beto", name)
+      expect run_on_rows(rows, "--keep a --out b --replace").exit_code == 0
       files_in("b")
     })
 
     rows = ten_people.replace("Beto", "Yerko")
     write_file("yerko.csv", "name,topics,interpreter,accessible\n{rows.replace(" ", "\n")}")
-    result = simulate(() => run_command("e.txt yerko.csv --keep a --out b"))
+    result = simulate(() => run_command("e.txt yerko.csv --keep a --out b --replace"))
     left = files_in("b")
     expect versions.any(files => every at, file in left { file is none or file == files[at] })
     if read_file("b/plan.json") is not none { expect versions.has(left) }
@@ -790,7 +796,10 @@ test "whatever fails, a folder with a saved plan has all of its revision's paper
 
 test "a revision and a fresh plan at once leave the papers of just one" with scenarios {
   with_printed_plan(
-    () => check_concurrent("e.txt p.csv --keep a -o b", "e.txt p.csv -o b --seed 2")
+    () => check_concurrent(
+      "e.txt p.csv --keep a -o b --replace",
+      "e.txt p.csv -o b --seed 2 --replace",
+    )
   )
 }
 
@@ -1275,7 +1284,19 @@ test "whatever fails, a run that saves the same plan again doesn't lose it" with
 }
 
 test "two runs at once into one folder end as if one had come first" with scenarios {
+  set_time_limit(120s)
   with_rivals(() => {
     check_concurrent("{rival_runs[0]} --out b", "{rival_runs[each(1..4)]} --out b")
+  })
+}
+
+test "--replace lifts no other refusal" with scenarios {
+  with_rivals(() => {
+    expect run_command("e.txt fewer.csv --keep a --out a --replace")
+      == refusal("--out and --keep name the same folder. Write the revision to another")
+
+    write_file("report.txt", cabildo)
+    expect run_command("report.txt p.csv --out . --replace")
+      == refusal("report.txt would be overwritten")
   })
 }

@@ -79,7 +79,7 @@ def run(event, flags=("--out", "papers")):
         rows.append(f"{name},{wishes},{person.language},{'yes' * person.needs_access}")
     Path("event.txt").write_text("\n".join(lines), encoding="utf-8")
     Path("people.csv").write_text("\n".join(rows), encoding="utf-8")
-    command = [os.environ["PROGRAM"], "event.txt", "people.csv", *flags]
+    command = [os.environ["PROGRAM"], "event.txt", "people.csv", "--replace", *flags]
     return subprocess.run(command, capture_output=True, encoding="utf-8")
 
 

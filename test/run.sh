@@ -22,7 +22,7 @@ done
 rm cards/report.txt again/report.txt
 mkdir cards/report.txt again/report.txt
 code=0
-"$PROGRAM" "$example/event.txt" "$example/people.csv" --out cards --seed 2 > out 2>&1 || code=$?
+"$PROGRAM" "$example/event.txt" "$example/people.csv" --out cards --seed 2 --replace > out 2>&1 || code=$?
 test "$code" = 3
 diff -r cards again
 
@@ -56,3 +56,15 @@ code=0
 revise link > out 2>&1 || code=$?
 test "$code" = 2
 diff -r printed before
+
+# Of several runs at once into one folder, one saves its plan and the others are refused.
+for seed in 1 2 3 4; do
+  (
+    code=0
+    "$PROGRAM" "$example/event.txt" fewer.csv --out raced --seed $seed > report$seed 2>&1 || code=$?
+    echo "$code $seed" > code$seed
+  ) &
+done
+wait
+test "$(cut -c 1 code? | sort | tr -d '\n')" = 0222
+diff raced/report.txt "report$(sed -n 's/^0 //p' code?)"

@@ -106,7 +106,7 @@ def reported_shortage(room):
     rows += [f"Person {n},,{p.language},{'yes' * p.access}" for n, p in enumerate(room.people)]
     Path("event.txt").write_text("\n".join(lines), encoding="utf-8")
     Path("people.csv").write_text("\n".join(rows), encoding="utf-8")
-    command = [os.environ["PROGRAM"], "event.txt", "people.csv", "--out", "papers"]
+    command = [os.environ["PROGRAM"], "event.txt", "people.csv", "--out", "papers", "--replace"]
     result = subprocess.run(command, capture_output=True, encoding="utf-8")
 
     unmet = len(re.findall(r"^- Person \d+ has no ", result.stdout, re.M))
