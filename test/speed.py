@@ -3,6 +3,7 @@
 than it took to plan that room. It compares processor time, which a busy machine hardly changes."""
 import math
 import os
+import random
 import re
 import resource
 import subprocess
@@ -47,9 +48,23 @@ def listeners(count):
     return [f"K{n + 1},,Kreyòl," for n in range(count)]
 
 
+def check_drawn_revisions(room, rounds, rng):
+    """With fewer interpreters than rounds, a listener often has to go without. Finding that no
+    places for them would do better is what takes the time."""
+    for _ in range(8):
+        canceled = rng.sample(range(1000), rng.randint(1, 6))
+        newcomers = listeners(rng.randint(2, 5)) + ["Zoe,,,"] * rng.randint(0, 1)
+        interpreters = rng.randint(2, rounds - 1)
+        print(rounds, "rounds:", canceled, newcomers, interpreters, flush=True)
+        room.revise(canceled, newcomers, interpreters)
+
+
 def main():
+    rng = random.Random(1)
     room = FullRoom(rounds=5, topics=6)
     assert room.revise(range(6), listeners(4), interpreters=4) <= 16
+    check_drawn_revisions(room, 5, rng)
+    check_drawn_revisions(FullRoom(rounds=8, topics=8), 8, rng)
 
 
 if __name__ == "__main__":
