@@ -203,6 +203,7 @@ Nothing tests how the pages look, or that your browser repeats a long roster's h
 preview before the day.
 
 A room of 50 takes under a second, 5,000 people take about 8 seconds, and 20,000 about 20. A revision
-of 20,000 takes 3 to 10 seconds, or a minute and a half if every name is new. Placing even one person can
-take much longer in a full room with hundreds of tables, many rounds, and three or more idle interpreters
-of their language.
+of 20,000 takes 3 to 10 seconds, or a minute and a half if every name is new. Placing a few listeners and
+their interpreters in a full room of 1,000 usually takes about a second. test/speed.py and slow/long_days.py
+check that it's no slower than planning that room, for up to ten rounds. It can be somewhat slower than
+that with twenty rounds, or with ten newcomers in a room of 200.

@@ -2,6 +2,7 @@
 // that any spare card can go unless it was chosen to stay, and that a free interpreter can come to
 // every table at once. So no route can do better, and route_search.stet checks what it assumes.
 import ./cost { Cost }
+import ./coverage { most_covered }
 import ./hall { Hall, Setup }
 import ./matching { cheapest_topics }
 import ./plan { Guest }
@@ -28,6 +29,9 @@ pub data Prospect {
   // The sum for its seats, where `spare_loss` and `invitations` only say for sure whether it
   // calls for any.
   cost: Cost,
+  // No route lacks less. It's above the cost's lacks if there are too few interpreters to go to
+  // every table that the route counts on.
+  least_lacks: Int,
   assumption: Question?,  // The first thing that has to be settled before the route can be taken.
 }
 
@@ -63,30 +67,68 @@ pub fn best_prospect(hall: Hall, person: Size, worth: [List<Int>], choices: Choi
   }
 
   if outlook.now.vacancy.overfull_table() is not none { cost.spare_loss += 1 }
-  Prospect { assumption: outlook.assumption(route, invitation), route, cost }
+  least_lacks = if invitation is none { cost.lacks } else { max(cost.lacks, outlook.least_lacks()) }
+  Prospect { assumption: outlook.assumption(route, invitation), route, cost, least_lacks }
 }
 
 data Seat { table: Size, cost: Cost, invited: Size? }
+
+// Visits each seat that the person could take, with its round and its topic.
+fn Outlook.for_each_seat(self, visit: fn(Size, Size, Seat)) {
+  for table, agenda in @hall.printed.draft.agendas {
+    interpreter = @interpreter_for(table)
+    for round, topic in agenda {
+      if not @choices.allow(round, table, topic) { continue }
+      visit(round, topic, @seat(round, table, interpreter) else continue)
+    }
+  }
+}
 
 // Returns the best seat for each round and topic.
 fn Outlook.best_seats(self, worth: [List<Int>]) -> List<List<Seat?>> {
   event = @hall.printed.event
   strangers = @strangers()
   var best: List<List<Seat?>> = List.filled(event.rounds, List.filled(event.topics.size, none))
-  for table, agenda in @hall.printed.draft.agendas {
-    interpreter = @interpreter_for(table)
-    for round, topic in agenda {
-      if not @choices.allow(round, table, topic) { continue }
-      var seat = @seat(round, table, interpreter) else continue
-      seat.cost.wishes = -worth[round][table]
-      seat.cost.neighbors = -strangers[round][table]
-      seat.cost.meetings = @hall.seated[round][table].size
-      if best[round][topic] is some(other) and other.cost <= seat.cost { continue }
-      best[round][topic] = seat
+  @for_each_seat((round, topic, found) => {
+    var seat = found
+    seat.cost.wishes = -worth[round][seat.table]
+    seat.cost.neighbors = -strangers[round][seat.table]
+    seat.cost.meetings = @hall.seated[round][seat.table].size
+    if best[round][topic] is some(other) and other.cost <= seat.cost { return }
+    best[round][topic] = seat
+  })
+
+  best
+}
+
+// No route lacks less than this, since each free interpreter can only go to one table. It leaves
+// aside that no topic may be repeated.
+fn Outlook.least_lacks(self) -> Int {
+  // For each round, each seat's lacks, and its table if that counts on a free interpreter.
+  var offers = List.filled(@hall.seated.size, List<(Int, Size?)>())
+  @for_each_seat((round, _, seat) => {
+    takes_one = seat.invited is some(at) and @at_best.stations[at] is none
+    offers[round].push((seat.cost.lacks, if takes_one { seat.table } else { none }))
+  })
+
+  // A round that's at its best only with a free interpreter lacks one more, unless it gets one.
+  var lacks = 0, helped = Map<Size, List<Size>>()
+  for round, seats in offers {
+    least = seats.map(seat => seat.0).min() else panic("the prospect has a seat in every round")
+    lacks += least
+    if seats.has((least, none)) { continue }
+    lacks += 1
+    for (here, table) in seats {
+      if here == least and table is some(at) { helped.get_or_insert(at, []).push(round) }
     }
   }
 
-  best
+  var free: Size = 0
+  for at, station in @at_best.stations {
+    if station is none and @speaks_for_them(at) { free += 1 }
+  }
+
+  lacks - most_covered(helped.values(), free)
 }
 
 fn Choices.allow(self, round: Size, table: Size, topic: Size) -> Bool {

@@ -1,5 +1,6 @@
-import ./consultation { Needs, Participant }
-import ./samples { handmade_plan }
+import ./consultation { Consultation, Interpreter, Needs, Participant, Table }
+import ./plan { Draft, Plan }
+import ./samples { crowd, handmade_plan, numbered_topics }
 
 // Zoe joins those of the handmade plan's people who stay. Its spare card sits at table 1.
 fn prospect_of_zoe(staying: [Size], needs: Needs, is_spare_kept: Bool = false) -> Prospect? {
@@ -29,4 +30,28 @@ test "an interpreter with no table is only invited where there's a seat all day"
 
   tight = try prospect_of_zoe([1, 2, 3], Needs { language: "Aymara" })
   expect tight.cost.lacks == 2 and tight.assumption is none
+}
+
+test "one free interpreter can't be at two tables" {
+  event = Consultation {
+    rounds: 2,
+    topics: numbered_topics(2),
+    tables: List.filled(2, Table { seats: 2 }),
+    interpreters: List.filled(each(1, 2), Interpreter { name: "Luc", language: "Kreyòl" }),
+    participants: crowd(1),
+  }
+
+  // Zoe and an interpreter only fit at the table where the other person isn't.
+  draft = Draft {
+    guests: [Guest { needs: Needs {}, route: [0, 1] }],
+    agendas: [[0, 1], [0, 1]],
+    stations: event.interpreters.map(_ => none),
+  }
+
+  plan = try Plan.of(event, draft)
+  people = event.participants + [Participant { name: "Zoe", needs: Needs { language: "Kreyòl" } }]
+  hall = Hall(plan, people)
+  choices = Choices { setup: hall.setup, is_kept: [] }
+  prospect = try best_prospect(hall, 1, [[0, 0], [0, 0]], choices)
+  expect prospect.cost.lacks == 0 and prospect.least_lacks == 2 - event.interpreters.size
 }

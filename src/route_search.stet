@@ -89,7 +89,7 @@ fn Search.run(edit self, choices: Choices, terms: Terms) {
 fn Search.explore(edit self, take choices: Choices, terms: Terms) {
   loop {
     prospect = best_prospect(@hall, @request.person, @request.worth, choices) else return
-    if terms.most_lacks is some(most) and prospect.cost.lacks > most { return }
+    if terms.most_lacks is some(most) and prospect.least_lacks > most { return }
     bound = @lower_bound(choices, prospect, terms)
     if not @is_better(bound) { return }
 
@@ -138,11 +138,14 @@ fn Search.decline(self, edit choices: Choices, question: Question) {
 
 fn Search.lower_bound(self, choices: Choices, prospect: Prospect, terms: Terms) -> Cost {
   hoped = prospect.cost
-  var bound =
-    @hall.cost_of_setup(choices.setup).plus(@hall.cost_of_lacks(@request.person, hoped.lacks))
+  var bound = @hall.cost_of_setup(choices.setup)
+    .plus(@hall.cost_of_lacks(@request.person, prospect.least_lacks))
 
   bound.moves = terms.moves
-  if hoped.spare_loss == 0 and hoped.invitations == 0 {
+  if prospect.least_lacks > hoped.lacks {
+    // The rest of what was hoped says nothing of the routes that lack more.
+    bound.wishes = Int.min_value()
+  } else if hoped.spare_loss == 0 and hoped.invitations == 0 {
     bound.wishes = hoped.wishes
     bound.neighbors = hoped.neighbors
     bound.meetings = hoped.meetings

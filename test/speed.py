@@ -29,6 +29,7 @@ class FullRoom:
     """Has 1,000 people and their 100 spare cards in 1,100 seats."""
 
     def __init__(self, rounds, topics):
+        self.rounds = rounds
         self.event = ["title: T", f"rounds: {rounds}"]
         self.event += [f"topic: t{n + 1}" for n in range(topics)] + ["table: 11"] * 100
         self.rows = [f"P{n + 1},,," for n in range(1000)]
@@ -48,23 +49,21 @@ def listeners(count):
     return [f"K{n + 1},,Kreyòl," for n in range(count)]
 
 
-def check_drawn_revisions(room, rounds, rng):
+def check_drawn_revisions(room, count, rng):
     """With fewer interpreters than rounds, a listener often has to go without. Finding that no
     places for them would do better is what takes the time."""
-    for _ in range(8):
+    for _ in range(count):
         canceled = rng.sample(range(1000), rng.randint(1, 6))
         newcomers = listeners(rng.randint(2, 5)) + ["Zoe,,,"] * rng.randint(0, 1)
-        interpreters = rng.randint(2, rounds - 1)
-        print(rounds, "rounds:", canceled, newcomers, interpreters, flush=True)
+        interpreters = rng.randint(2, room.rounds - 1)
+        print(room.rounds, "rounds:", canceled, newcomers, interpreters, flush=True)
         room.revise(canceled, newcomers, interpreters)
 
 
 def main():
-    rng = random.Random(1)
     room = FullRoom(rounds=5, topics=6)
     assert room.revise(range(6), listeners(4), interpreters=4) <= 16
-    check_drawn_revisions(room, 5, rng)
-    check_drawn_revisions(FullRoom(rounds=8, topics=8), 8, rng)
+    check_drawn_revisions(room, 8, random.Random(1))
 
 
 if __name__ == "__main__":
