@@ -229,3 +229,24 @@ test "the seed decides the plan" {
   expect make_plan(event).draft == make_plan(event).draft
   expect make_plan(event).draft != make_plan(event, MixOptions { seed: 2 }).draft
 }
+
+test "seven people who need access each meet at least 15, whatever tables are listed last" {
+  eights = List.filled(6, Table { seats: 8 })
+  accessible = [8, 6, 12].map(seats => Table { seats, is_accessible: true })
+  (people, tables) = each(
+    (48, eights + [accessible[0], accessible[0]]),
+    (48, eights + accessible[..2]),
+    (41, accessible[2..] + eights[..5]),
+  )
+
+  plan = make_plan(Consultation {
+    rounds: 4,
+    topics: numbered_topics(4),
+    tables,
+    participants: crowd(7, Needs { access: true }) + crowd(people - 7),
+    spare_orders: [SpareOrder { count: 5, is_optional: true }],
+  })
+
+  expect plan.shortages() == [] and plan.spares().size == 5
+  for guest in 0..7 { expect neighbor_count(plan, guest) >= 15 }
+}
