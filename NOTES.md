@@ -39,6 +39,12 @@
   enough tables and rounds. The report names any topic that no participant discusses.
 - Tables that aren't needed for seats, needs or topics stay closed, smallest first, since fuller tables
   give more neighbors. The rest are filled evenly. For smaller groups, list smaller sizes.
+- An accessible table never closes while an ordinary one of its size stays open.
+- While people who need access are over half of the participants at the accessible tables, others join
+  them: in free seats, and by keeping more accessible tables open, largest first. Likewise, others take the
+  free seats at a table where an interpreter's listeners are over half. That holds in each round. It comes
+  after needs, spare cards and three participants for each table, but before closing the smallest and
+  filling evenly.
 - A table stays open just for more topics, or so that interpreters of different languages needn't share
   one, only if that leaves three participants for each table. None stays open just to employ one.
 - Someone may stay at a table for the next round, while its topic and their neighbors change.

@@ -1,5 +1,7 @@
+import random
 import ./consultation { Interpreter, Needs, SpareOrder, Table }
-import ./samples { Sketch, crowd, numbered_topics }
+import ./late_model { lacks_of }
+import ./samples { Sketch, crowd, drawn_event, numbered_topics }
 
 // The rules don't depend on how long the mixing goes on.
 const quickly = MixOptions { tries_per_seat: 10 }
@@ -249,4 +251,95 @@ test "seven people who need access each meet at least 15, whatever tables are li
 
   expect plan.shortages() == [] and plan.spares().size == 5
   for guest in 0..7 { expect neighbor_count(plan, guest) >= 15 }
+}
+
+// What follows is written from the rules in NOTES.md, and shares no code with the planner.
+
+// For the accessible tables together, and then for each interpreter's table, by how many those who
+// need it outnumber the other participants there. `seats` has each participant's table.
+fn majorities(plan: Plan, seats: [Size]) -> List<Int> {
+  event = plan.event
+  var leads = List.filled(1 + event.interpreters.size, 0)
+  for person, table in seats {
+    needs = event.participants[person].needs
+    if event.tables[table].is_accessible {
+      leads[0] += if needs.access { 1 } else { -1 }
+    }
+
+    for at, interpreter in event.interpreters {
+      if plan.draft.stations[at] != table { continue }
+      leads[1 + at] += if needs.language == interpreter.language { 1 } else { -1 }
+    }
+  }
+
+  leads.map(lead => max(lead, 0))
+}
+
+// Whether a participant could come to this table and lessen a majority, at no cost to their own
+// needs, to anyone else's company, or to their table's three participants.
+fn has_someone_to_join(plan: Plan, round: Size, table: Size) -> Bool {
+  event = plan.event
+  seats = plan.draft.guests[..event.participants.size].map(guest => guest.route[round])
+  before = majorities(plan, seats)
+  for person, from in seats {
+    needs = event.participants[person].needs
+    keeps_needs = [Needs { access: needs.access }, Needs { language: needs.language }].all(need => {
+      lacks_of(event, Guest { needs: need, route: [table] }, plan.draft.stations)
+        <= lacks_of(event, Guest { needs: need, route: [from] }, plan.draft.stations)
+    })
+
+    if not keeps_needs or seats.count(seat => seat == from) <= 3 { continue }
+    var moved = copy seats
+    moved[person] = table
+    after = majorities(plan, moved)
+    if after != before and every at, lead in after { lead <= before[at] } { return true }
+  }
+
+  false
+}
+
+fn check_company(seed: Int) {
+  var rng = random.new(seed)
+  event = drawn_event(edit rng)
+  plan = make_plan(event, quickly)
+  open = plan.open_tables()
+  for at, table in event.tables {
+    if not table.is_accessible or open.has(at) { continue }
+    expect open.all(other => event.tables[other] != Table { seats: table.seats })
+  }
+
+  for round in 0..event.rounds {
+    seats = plan.draft.guests[..event.participants.size].map(guest => guest.route[round])
+    leads = majorities(plan, seats)
+    for at in open {
+      is_outnumbered = (event.tables[at].is_accessible and leads[0] > 0)
+        or any interpreter, station in plan.draft.stations {
+          station == at and leads[1 + interpreter] > 0
+        }
+
+      taken = plan.roster(at, round).size + plan.interpreters_at(at).size
+      if is_outnumbered and taken < event.tables[at].seats {
+        expect not has_someone_to_join(plan, round, at)
+      }
+    }
+
+    // With no interpreters to tie people down, another table can have three if there are enough.
+    has_room_for_more = event.interpreters.is_empty()
+      and event.tables.all(table => table.seats >= 4)
+      and event.participants.size >= 3 * (open.size + 1)
+    for at, table in event.tables {
+      if has_room_for_more and leads[0] > 0 and table.is_accessible and not open.has(at) {
+        expect not has_someone_to_join(plan, round, at)
+      }
+    }
+  }
+}
+
+test "nobody with a need is kept apart while others could join them" (seed: Int) {
+  check_company(seed)
+}
+
+test "that holds in 2,000 more rooms" {
+  set_time_limit(120s)
+  for seed in 0..2000 { check_company(seed) }
 }

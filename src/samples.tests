@@ -140,6 +140,34 @@ pub fn drawn_person(edit rng: random.Rng, name: Str, topics: Size, need_rate: F6
   Participant { name, wishes, needs: drawn_needs(edit rng, need_rate) }
 }
 
+// A room of a few sizes of table, from half empty to full, where few or most people have needs.
+pub fn drawn_event(edit rng: random.Rng) -> Consultation {
+  rounds = rng.between(1, 3)
+  topics = numbered_topics(rounds * rng.between(1, 3))
+  sizes = List.filled_by(rng.between(1, 3), _ => rng.between(2, 10))
+  tables = List.filled_by(rng.between(2, 8), _ => Table {
+    seats: sizes[rng.below(sizes.size)],
+    is_accessible: rng.chance(0.4),
+  })
+
+  var event = Consultation { rounds, topics, tables }
+  for at in 0..rng.below(2) * rng.between(1, 3) {
+    event.interpreters.push(Interpreter {
+      name: "Interpreter {at + 1}",
+      language: drawn_languages[at],
+    })
+  }
+
+  need_rate = rng.float() * 0.6
+  for at in 0..rng.between(event.seat_count() / 2, event.seat_count()) {
+    event.participants.push(drawn_person(edit rng, "Person {at + 1}", topics.size, need_rate))
+  }
+
+  event.spare_orders.push(SpareOrder { count: rng.below(6) })
+  event.spare_orders.push(SpareOrder { count: rng.below(2), needs: drawn_needs(edit rng, 0.5) })
+  event
+}
+
 // A small room that's all but full. It keeps the rules, but is odder than the planner's: people sit
 // at random, so many lack something, and interpreters are often there just for a spare card.
 pub fn drawn_plan(edit rng: random.Rng) -> Plan {
