@@ -7,7 +7,7 @@ test "a swap's cost is the change in the total" (sketch: Sketch, timing: Timing,
   var event = sketch.event()
   event.participants.truncate(event.seat_count())
   room = lay_out(event) else panic("the participants fit")
-  zones = List.filled_by(event.tables.size, table => room.zone(event, table))
+  zones = room.zones(event)
   homes = find_homes(event, zones)
   if homes.is_empty() { return }
 

@@ -32,7 +32,7 @@ pub fn make_plan(event: Consultation, options: MixOptions = MixOptions {}) -> Pl
 
   room =
     lay_out(event) else fail Impossible.too_few_seats(event.seat_count(), event.participants.size)
-  zones = List.filled_by(event.tables.size, table => room.zone(event, table))
+  zones = room.zones(event)
   homes = find_homes(event, zones)
 
   // Which timing is better depends on the wishes and the room, so try both.

@@ -3,7 +3,8 @@
 // Topics play no part here. A table's topic changes each round, so a seating that meets everyone's
 // needs once can meet them in every round.
 import ./allotment { Group, Zone, allot, groups_of }
-import ./consultation { Consultation }
+import ./consultation { Consultation, Table }
+import ./homes { find_homes, headcounts }
 
 pub data Room {
   is_open: List<Bool>,
@@ -50,11 +51,16 @@ pub fn lay_out(event: Consultation) -> Room? {
   }
 
   search.close_unneeded_tables()
+  search.room.prefer_accessible_tables(event)
   search.room
 }
 
+pub fn Room.zones(self, event: Consultation) -> List<Zone> {
+  List.filled_by(event.tables.size, table => @zone(event, table))
+}
+
 // Returns what a table offers its guests, once its interpreters have sat down.
-pub fn Room.zone(self, event: Consultation, table: Size) -> Zone {
+fn Room.zone(self, event: Consultation, table: Size) -> Zone {
   var languages = List<Text>()
   for at, station in @stations {
     if station == table { languages.push(event.interpreters[at].language) }
@@ -229,4 +235,39 @@ fn Search.try_closing(edit self, table: Size, may_share: Bool) {
     @flaws = trial.flaws
     @room = take trial.room
   }
+}
+
+// An accessible table offers all that an ordinary one of its size does. So if it's closed, or
+// nobody would sit there, it takes the other's place.
+fn Room.prefer_accessible_tables(edit self, event: Consultation) {
+  tables = List.filled_by(event.tables.size, at => Size(at))
+  var has_changed = tables.any(table => @open_twin(event, table) is not none)
+  while has_changed {
+    has_changed = false
+    counts = headcounts(find_homes(event, @zones(event)), tables.size)
+    for table in tables.filter(at => counts[at] == 0) {
+      twin = @open_twin(event, table) else continue
+      @is_open[table] = true
+      @is_open[twin] = false
+      for edit station in @stations {
+        if station == table { station = none } else if station == twin { station = table }
+      }
+
+      has_changed = true
+    }
+  }
+}
+
+// For an accessible table, finds the open, ordinary one of its size that would be the next to
+// close.
+fn Room.open_twin(self, event: Consultation, table: Size) -> Size? {
+  Table { seats, is_accessible, .. } = event.tables[table]
+  if not is_accessible { return none }
+
+  var twins = List<Size>()
+  for at, other in event.tables {
+    if @is_open[at] and not other.is_accessible and other.seats == seats { twins.push(at) }
+  }
+
+  twins.min_by(at => (@stations.has(at), -at))
 }

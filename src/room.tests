@@ -68,8 +68,7 @@ test "no interpreter keeps a seat that would lessen a shortage" (sketch: Sketch,
 }
 
 fn shortage_in(room: Room, event: Consultation) -> (Int, Int) {
-  zones = List.filled_by(event.tables.size, table => room.zone(event, table))
-  allotment = allot(groups_of(event), zones) else panic("the participants fit")
+  allotment = allot(groups_of(event), room.zones(event)) else panic("the participants fit")
   (allotment.unmet, allotment.spare_loss)
 }
 
@@ -120,4 +119,19 @@ test "a large table isn't closed while small ones stay open for interpreters" {
   event.tables.push(Table { seats: 36, is_accessible: true })
   event.spare_orders.push(SpareOrder { count: 1, needs: creole })
   expect lay_out(event)?.is_open.last() == true
+}
+
+test "an ordinary table closes before an accessible one of its size, wherever that's listed" {
+  var tables = List.filled(3, Table { seats: 8 })
+  at = each(0..3)
+  tables[at].is_accessible = true
+  expect lay_out(event_with(tables, [], crowd(6)))?.is_open
+    == tables.map(table => table.is_accessible)
+}
+
+test "listeners who would leave an accessible table empty move there with their interpreter" {
+  tables = [Table { seats: 8 }, Table { seats: 8, is_accessible: true }]
+  event = event_with(tables, ["Kreyòl"], crowd(6, creole))
+  expect lay_out(Consultation { ..event, topics: numbered_topics(2) })
+    == Room { is_open: [false, true], stations: [1] }
 }
