@@ -1,6 +1,7 @@
 // A seating that's being mixed. It only changes by two guests swapping seats, so everyone keeps one
 // seat per round, and each table keeps its headcount.
 import ./allotment { Zone }
+import ./company { Seating }
 import ./consultation { Consultation, Needs }
 import ./homes { Home }
 import ./plan { Guest }
@@ -13,6 +14,7 @@ pub type Floor {
   tables: List<Size>,  // Each guest's table in each round, one guest after another.
   // For each round and table, the guests who sit there.
   pub readonly seated: List<List<List<Size>>>,
+  company: List<Seating>,  // One for each round, if swaps have to leave people their company.
 }
 
 // Begins with everyone at their home table in every round.
@@ -21,11 +23,17 @@ pub fn Floor.new(
   zones: [Zone],
   homes: [Home],
   agendas: [List<Size>],
+  keeps_company: Bool = false,
 ) -> Floor {
   var at_home = List.filled(zones.size, List<Size>())
   for guest, home in homes { at_home[home.table].push(guest) }
   tables = homes.flat_map(home => List.filled(event.rounds, home.table))
-  Floor { event, zones, homes, agendas, tables, seated: List.filled(event.rounds, at_home) }
+  seated = List.filled(event.rounds, at_home)
+  company = List.filled_by(if keeps_company { event.rounds } else { 0 }, _ => {
+    Seating(zones, copy homes, event.participants.size)
+  })
+
+  Floor { event, zones, homes, agendas, tables, seated, company }
 }
 
 pub fn Floor.guests(self) -> List<Guest> {
@@ -49,7 +57,8 @@ pub fn Floor.is_participant(self, guest: Size) -> Bool { guest < @event.particip
 
 // If two guests swap seats in one round, either may get a topic that they have in another, so they
 // have to swap in that round too, and so on. This fills `rounds` with all of those rounds, and
-// returns whether the swap is allowed: it has to move them, and take away nothing that they need.
+// returns whether the swap is allowed: it has to move them, and take away nothing that they need,
+// and nobody's company if that's to be kept.
 pub fn Floor.find_swap(self, a: Size, b: Size, first_round: Size, edit rounds: List<Size>) -> Bool {
   rounds.clear()
   if @table(a, first_round) == @table(b, first_round) { return false }
@@ -59,6 +68,7 @@ pub fn Floor.find_swap(self, a: Size, b: Size, first_round: Size, edit rounds: L
   while rounds.get(done) is some(round) {
     done += 1
     if not @can_take_seat(a, b, round) or not @can_take_seat(b, a, round) { return false }
+    if @company.get(round) is some(seating) and not seating.allows_swap(a, b) { return false }
     topic_of_a = @topic(a, round)
     topic_of_b = @topic(b, round)
     if topic_of_a == topic_of_b { continue }
@@ -84,4 +94,5 @@ pub fn Floor.swap(edit self, a: Size, b: Size, round: Size) {
   }
 
   @tables.swap(a * @event.rounds + round, b * @event.rounds + round)
+  if edit @company.get(round) is some(seating) { seating.swap(a, b) }
 }

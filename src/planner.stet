@@ -1,8 +1,9 @@
 // Turns a consultation into a plan.
 import ./agendas { Timing, assign_topics }
+import ./company { Seating }
 import ./consultation { Consultation }
 import ./floor { Floor }
-import ./homes { find_homes }
+import ./homes { Home, find_homes }
 import ./mixing { MixOptions, mix, total_cost }
 import ./plan { Draft, Guest, Plan }
 import ./room { Room, lay_out }
@@ -32,20 +33,53 @@ pub fn make_plan(event: Consultation, options: MixOptions = MixOptions {}) -> Pl
 
   room =
     lay_out(event) else fail Impossible.too_few_seats(event.seat_count(), event.participants.size)
+  Plan.of(event, seat_everyone(event, room, options)) else panic("the planner broke a seating rule")
+}
+
+// People are only moved for company, and the mixing only held back, in a room that calls for it.
+fn seat_everyone(event: Consultation, room: Room, options: MixOptions) -> Draft {
   zones = room.zones(event)
-  homes = find_homes(event, zones)
+  var seating = Seating(zones, find_homes(event, zones), event.participants.size)
+  if not seating.leaves_a_seat_unused() {
+    draft = mixed(event, room, seating.homes, options, keeps_company: false)
+    if not keeps_people_apart(event, room, draft) { return draft }
+  }
+
+  seating.bring_company()
+  mixed(event, room, seating.homes, options, keeps_company: true)
+}
+
+fn keeps_people_apart(event: Consultation, room: Room, draft: Draft) -> Bool {
+  zones = room.zones(event)
+  any round in 0..event.rounds {
+    Seating(zones, seats_in(draft, round), event.participants.size).keeps_people_apart()
+  }
+}
+
+fn seats_in(draft: Draft, round: Size) -> List<Home> {
+  draft.guests.map(guest => Home { needs: guest.needs, table: guest.route[round] })
+}
+
+fn mixed(
+  event: Consultation,
+  room: Room,
+  homes: [Home],
+  options: MixOptions,
+  keeps_company: Bool,
+) -> Draft {
+  zones = room.zones(event)
 
   // Which timing is better depends on the wishes and the room, so try both.
   candidates = Timing.all.map(timing => {
     agendas = assign_topics(event, zones, homes, timing)
-    var floor = Floor(event, zones, homes, agendas)
+    var floor = Floor(event, zones, homes, agendas, keeps_company)
     mix(edit floor, options)
     guests = floor.guests()
     (total_cost(floor), Draft { guests, agendas, stations: on_duty(event, room, guests) })
   })
 
   (_, draft) = candidates.min_by(((cost, _)) => cost) else panic("there are two timings")
-  Plan.of(event, draft) else panic("the planner broke a seating rule")
+  draft
 }
 
 // An interpreter has nothing to do at a table where nobody who needs them ever sits.

@@ -3,6 +3,7 @@
 // Topics play no part here. A table's topic changes each round, so a seating that meets everyone's
 // needs once can meet them in every round.
 import ./allotment { Group, Zone, allot, groups_of }
+import ./company { smallest_discussion }
 import ./consultation { Consultation, Table }
 import ./homes { find_homes, headcounts }
 
@@ -201,10 +202,6 @@ fn Search.try_every_layout(edit self, room: Room, unplaced: [Size], edit limit: 
 
   @try_every_layout(room, unplaced[1..], edit limit)
 }
-
-// A table that's only open to make room for more topics, or to keep interpreters apart, should have
-// at least this many participants.
-const smallest_discussion = 3
 
 // Fuller tables give everyone more neighbors, so this closes each table that isn't needed. It
 // begins with the smallest, and among equals with the last that has no interpreter.

@@ -1,0 +1,57 @@
+import ./consultation { Needs }
+
+const access = Needs { access: true }
+const creole = Needs { language: "Kreyòl" }
+
+fn plain(seats: Int) -> Zone { Zone { seats, is_accessible: false } }
+
+fn accessible(seats: Int) -> Zone { Zone { seats, is_accessible: true } }
+
+fn interpreted(seats: Int) -> Zone { Zone { ..plain(seats), languages: ["Kreyòl"] } }
+
+fn at(table: Size, count: Size, needs: Needs = Needs {}) -> List<Home> {
+  List.filled(count, Home { needs, table })
+}
+
+// Returns how many participants each table ends up with.
+fn turnouts(zones: [Zone], participants: [Home], spares: [Home] = []) -> List<Int> {
+  var seating = Seating(zones, participants + spares, participants.size)
+  seating.bring_company()
+  expect not seating.keeps_people_apart()
+  seating.turnouts
+}
+
+test "others join from the fullest tables, until they're half or the seats run out" {
+  (zone, needs) = each((accessible(12), access), (interpreted(12), creole))
+  zones = [zone, plain(8), plain(8)]
+  expect turnouts(zones, at(0, 4, needs) + at(1, 8) + at(2, 6)) == [8, 5, 5]
+  expect turnouts(zones, at(0, 9, needs) + at(1, 8) + at(2, 7)) == [12, 6, 6]
+}
+
+test "a table keeps three participants, or the fewer that it has" {
+  (others, left) = each((5, 3), (3, 3), (2, 2), (1, 1))
+  expect turnouts([accessible(12), plain(8)], at(0, 6, access) + at(1, others))[1] == left
+}
+
+test "a spare card gives its seat to a participant, unless it needs that table" {
+  zones = [accessible(4), plain(6)]
+  people = at(0, 3, access) + at(1, 6)
+  expect turnouts(zones, people, spares: at(0, 1)) == [4, 5]
+  expect turnouts(zones, people, spares: at(0, 1, access)) == [3, 6]
+}
+
+test "nobody leaves their interpreter, or listeners whose only company they are" {
+  people = at(0, 4, access) + at(1, 3, creole) + at(1, 4)
+  expect turnouts([accessible(8), interpreted(8)], people) == [5, 6]
+}
+
+test "the accessible tables count together" {
+  people = at(0, 4, access) + at(1, 4) + at(2, 6)
+  expect turnouts([accessible(8), accessible(8), plain(8)], people) == [4, 4, 6]
+}
+
+test "a swap can't replace company with a spare card" {
+  homes = at(0, 2, access) + at(0, 2) + at(1, 3) + at(1, 1)
+  seating = Seating([accessible(4), plain(4)], homes, participant_count: 7)
+  expect seating.allows_swap(2, 4) and not seating.allows_swap(2, 7)
+}
