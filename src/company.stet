@@ -13,6 +13,8 @@ data Circle {
   lead: Int = 0,    // Its members, less the other participants in it.
 }
 
+const access_circle = 0
+
 // One round's seats, and who has company in them.
 pub type Seating {
   zones: [Zone],
@@ -29,7 +31,7 @@ pub fn Seating.new(zones: [Zone], take homes: List<Home>, participant_count: Siz
   var circles: List<Circle> = [Circle { language: none }]
   var circles_at = List.filled(zones.size, List<Size>())
   for table, zone in zones {
-    if zone.is_accessible { circles_at[table].push(0) }
+    if zone.is_accessible { circles_at[table].push(access_circle) }
     for language in zone.languages {
       circles_at[table].push(circles.size)
       circles.push(Circle { language })
@@ -191,6 +193,19 @@ pub fn Seating.bring_company(edit self) {
     }
   }
 }
+
+// How far the tables that have seats are from three participants each.
+pub fn Seating.total_thinness(self) -> Int {
+  var total = 0
+  for table, zone in @zones {
+    if zone.seats > 0 { total += thinness(@turnouts[table]) }
+  }
+
+  total
+}
+
+// How many more others it would take to be half of the participants at the accessible tables.
+pub fn Seating.company_lacking_for_access(self) -> Int { max(@circles[access_circle].lead, 0) }
 
 // Whether two guests can swap seats without undoing what `bring_company` does.
 pub fn Seating.allows_swap(self, a: Size, b: Size) -> Bool {

@@ -3,7 +3,7 @@
 // Topics play no part here. A table's topic changes each round, so a seating that meets everyone's
 // needs once can meet them in every round.
 import ./allotment { Group, Zone, allot, groups_of }
-import ./company { smallest_discussion }
+import ./company { Seating, smallest_discussion }
 import ./consultation { Consultation, Table }
 import ./homes { find_homes, headcounts }
 
@@ -51,9 +51,14 @@ pub fn lay_out(event: Consultation) -> Room? {
     search.station_interpreters()  // That search may have stopped short of the best.
   }
 
-  search.close_unneeded_tables()
+  search.close_unneeded_tables(all_tables(event))
   search.room.prefer_accessible_tables(event)
+  search.reopen_for_company()
   search.room
+}
+
+fn all_tables(event: Consultation) -> List<Size> {
+  List.filled_by(event.tables.size, at => Size(at))
 }
 
 pub fn Room.zones(self, event: Consultation) -> List<Zone> {
@@ -203,13 +208,12 @@ fn Search.try_every_layout(edit self, room: Room, unplaced: [Size], edit limit: 
   @try_every_layout(room, unplaced[1..], edit limit)
 }
 
-// Fuller tables give everyone more neighbors, so this closes each table that isn't needed. It
+// Fuller tables give everyone more neighbors, so this closes each of these that isn't needed. It
 // begins with the smallest, and among equals with the last that has no interpreter.
-fn Search.close_unneeded_tables(edit self) {
+fn Search.close_unneeded_tables(edit self, tables: [Size]) {
   event = @event
   most_discussions = max(1, event.participants.size / smallest_discussion)
   keep_open = min(event.topics.size.ceil_div(event.rounds), most_discussions)
-  tables = List.filled_by(event.tables.size, at => Size(at))
   for table in tables.sorted_by(at => (event.tables[at].seats, @room.stations.has(at), -at)) {
     open_count = @room.is_open.count(is_open => is_open)
     if open_count <= keep_open { return }
@@ -237,7 +241,7 @@ fn Search.try_closing(edit self, table: Size, may_share: Bool) {
 // An accessible table offers all that an ordinary one of its size does. So if it's closed, or
 // nobody would sit there, it takes the other's place.
 fn Room.prefer_accessible_tables(edit self, event: Consultation) {
-  tables = List.filled_by(event.tables.size, at => Size(at))
+  tables = all_tables(event)
   var has_changed = tables.any(table => @open_twin(event, table) is not none)
   while has_changed {
     has_changed = false
@@ -267,4 +271,58 @@ fn Room.open_twin(self, event: Consultation, table: Size) -> Size? {
   }
 
   twins.min_by(at => (@stations.has(at), -at))
+}
+
+// How a layout does once others have joined those who lack company. Lower is better.
+data Mingling { thinness: Int, company_lacking: Int }
+
+fn Room.mingling(self, event: Consultation) -> Mingling {
+  zones = @zones(event)
+  var seating = Seating(zones, find_homes(event, zones), event.participants.size)
+  seating.bring_company()
+  Mingling {
+    thinness: seating.total_thinness(),
+    company_lacking: seating.company_lacking_for_access(),
+  }
+}
+
+// Opens more accessible tables, largest first, if that gives more company to those who need them.
+// It opens the fewest that do as much good as any could without making the tables thinner.
+fn Search.reopen_for_company(edit self) {
+  event = @event
+  closed = all_tables(event)
+    .filter(at => event.tables[at].is_accessible and not @room.is_open[at])
+    .sorted_by(at => -event.tables[at].seats)
+  if closed.is_empty() { return }
+
+  now = @room.mingling(event)
+  if now.company_lacking == 0 { return }
+
+  counts = List.filled_by(closed.size, at => Size(at + 1))
+  most = counts.partition_point(count => {
+    @with_open(closed[..count]).mingling(event).thinness <= now.thinness
+  })
+
+  least_lacking = @with_open(closed[..most]).mingling(event).company_lacking
+  if most == 0 or least_lacking >= now.company_lacking { return }
+
+  too_few = counts[..most - 1].partition_point(count => {
+    trial = @with_open(closed[..count]).mingling(event)
+    trial.company_lacking > least_lacking or trial.thinness > now.thinness
+  })
+
+  @room = @with_open(closed[..too_few + 1])
+}
+
+// Returns the room with these tables open, and without the ordinary ones that it then doesn't need.
+fn Search.with_open(self, tables: [Size]) -> Room {
+  var room = @room
+  for table in tables { room.is_open[table] = true }
+  flaws = room.flaws(@event, @groups, @wanted) else panic("there are only more seats")
+  ordinary =
+    all_tables(@event).filter(at => room.is_open[at] and not @event.tables[at].is_accessible)
+
+  var trial = Search { event: @event, groups: @groups, wanted: @wanted, room, flaws }
+  trial.close_unneeded_tables(ordinary)
+  take trial.room
 }

@@ -135,3 +135,22 @@ test "listeners who would leave an accessible table empty move there with their 
   expect lay_out(Consultation { ..event, topics: numbered_topics(2) })
     == Room { is_open: [false, true], stations: [1] }
 }
+
+fn open_tables(ordinary: [Int], accessible: [Int], needing: Size, others: Size) -> List<Int> {
+  tables = ordinary.map(seats => Table { seats })
+    + accessible.map(seats => Table { seats, is_accessible: true })
+  event = event_with(tables, [], crowd(needing, Needs { access: true }) + crowd(others))
+  room = lay_out(event) else panic("the participants fit")
+  all_tables(event).filter(at => room.is_open[at]).map(at => Int(tables[at].seats))
+}
+
+test "just enough accessible tables stay open for others to be half, and ordinary ones close" {
+  expect open_tables([10, 10, 10], [8, 4, 6, 5], needing: 4, others: 24) == [10, 10, 8]
+  expect open_tables([10, 10, 10], [8, 4, 6, 5], needing: 7, others: 17) == [10, 8, 6]
+  expect open_tables([10, 10, 10], [8, 4, 6, 5], needing: 8, others: 21) == [10, 8, 6, 5]
+}
+
+test "no accessible table stays open if nobody could join, or it would leave fewer than three" {
+  expect open_tables([], [10, 6], needing: 7, others: 2) == [10]
+  expect open_tables([8], [6, 2], needing: 6, others: 8) == [8, 6]
+}
