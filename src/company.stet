@@ -95,8 +95,14 @@ fn Seating.send(edit self, guest: Size, table: Size) {
   @count(guest, table, 1)
 }
 
-// It's squared, so that two tables of two are better than one of three and someone alone.
-fn thinness(turnout: Int) -> Int { max(smallest_discussion - turnout, 0).pow(2) }
+// How bad it is for a table to have so few participants. Two pairs are better than three and one
+// alone, and a table with none only takes its first from one that has more than three.
+table thinness(turnout: Int) -> Int {
+  0    => 9
+  1    => 8
+  2    => 2
+  else => 0
+}
 
 data Effect {
   thinning: Int,        // What a move adds to the two tables' thinness.
@@ -126,6 +132,7 @@ fn Seating.effect(self, move: Move) -> Effect {
 // Needs come first, then three participants for each table, and then company.
 fn Seating.is_worthwhile(self, move: Move) -> Bool {
   from = @homes[move.guest].table
+  if move.partner is none and @seated[from].size == 1 { return false }  // That would close it.
   if not @can_sit_at(move.guest, move.table) { return false }
   if move.partner is some(partner) and not @can_sit_at(partner, from) { return false }
 

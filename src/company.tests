@@ -55,3 +55,9 @@ test "a swap can't replace company with a spare card" {
   seating = Seating([accessible(4), plain(4)], homes, participant_count: 7)
   expect seating.allows_swap(2, 4) and not seating.allows_swap(2, 7)
 }
+
+test "a table of spare cards gets participants, but a pair isn't split for it" {
+  spares = at(1, 4)
+  expect turnouts([plain(6), plain(4)], at(0, 6), spares) == [3, 3]
+  expect turnouts([plain(6), plain(4)], at(0, 2), spares) == [2, 0]
+}

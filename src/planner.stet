@@ -1,5 +1,6 @@
 // Turns a consultation into a plan.
 import ./agendas { Timing, assign_topics }
+import ./allotment { Zone }
 import ./company { Seating }
 import ./consultation { Consultation }
 import ./floor { Floor }
@@ -37,23 +38,31 @@ pub fn make_plan(event: Consultation, options: MixOptions = MixOptions {}) -> Pl
 }
 
 // People are only moved for company, and the mixing only held back, in a room that calls for it.
-fn seat_everyone(event: Consultation, room: Room, options: MixOptions) -> Draft {
-  zones = room.zones(event)
-  var seating = Seating(zones, find_homes(event, zones), event.participants.size)
-  if not seating.leaves_a_seat_unused() {
-    draft = mixed(event, room, seating.homes, options, keeps_company: false)
-    if not keeps_people_apart(event, room, draft) { return draft }
+//
+// The mixing may free someone who could be company, or the seat of an interpreter who ends up with
+// no listener. It then begins again from the round where that happened. That can't go on for ever,
+// since each time there's more company, or fewer thin tables, or an interpreter fewer.
+fn seat_everyone(event: Consultation, take room: Room, options: MixOptions) -> Draft {
+  people = event.participants.size
+  var zones = room.zones(event)
+  var homes = find_homes(event, zones)
+  var keeps_company = Seating(zones, homes, people).leaves_a_seat_unused()
+  loop {
+    if keeps_company { homes = with_company(zones, homes, people) }
+    draft = mixed(event, room, homes, options, keeps_company)
+    room.stations = draft.stations
+    zones = room.zones(event)
+    rounds = List.filled_by(event.rounds, round => seats_in(draft, round))
+    homes = rounds.first_where(seats => Seating(zones, seats, people).keeps_people_apart())
+      else return draft
+    keeps_company = true
   }
-
-  seating.bring_company()
-  mixed(event, room, seating.homes, options, keeps_company: true)
 }
 
-fn keeps_people_apart(event: Consultation, room: Room, draft: Draft) -> Bool {
-  zones = room.zones(event)
-  any round in 0..event.rounds {
-    Seating(zones, seats_in(draft, round), event.participants.size).keeps_people_apart()
-  }
+fn with_company(zones: [Zone], take homes: List<Home>, people: Size) -> List<Home> {
+  var seating = Seating(zones, homes, people)
+  seating.bring_company()
+  seating.homes
 }
 
 fn seats_in(draft: Draft, round: Size) -> List<Home> {

@@ -343,3 +343,16 @@ test "that holds in 2,000 more rooms" {
   set_time_limit(120s)
   for seed in 0..2000 { check_company(seed) }
 }
+
+test "the seat of an interpreter who has no listener goes to someone who's company" {
+  signing = Needs { language: "LSCh" }
+  plan = make_plan(Consultation {
+    ..even_room(2, 10, 2, 4),
+    tables: [Table { seats: 10 }, Table { seats: 10, is_accessible: true }],
+    interpreters: ["Elisa", "Iván"].map(name => Interpreter { name, language: "LSCh" }),
+    participants: crowd(9, Needs { access: true }) + crowd(2, signing) + crowd(5),
+  })
+
+  expect plan.draft.stations == [0, none]
+  for round in 0..2 { expect plan.roster(1, round).size == 10 }
+}
