@@ -88,7 +88,7 @@ fn Seating.make(edit self, move: Move) {
 
 fn Seating.send(edit self, guest: Size, table: Size) {
   from = @homes[guest].table
-  @seated[from].retain(other => other != guest)
+  _ = @seated[from].swap_remove(@seated[from].find(guest) else panic("that's where they sit"))
   @count(guest, from, -1)
   @homes[guest].table = table
   @seated[table].push(guest)
@@ -175,16 +175,11 @@ fn Seating.find_company(self, table: Size) -> Move? {
   none
 }
 
+pub fn Seating.has_a_majority(self) -> Bool { @circles.any(circle => circle.lead > 0) }
+
 // Whether some circle lacks company that it could have.
 pub fn Seating.keeps_people_apart(self) -> Bool {
   any table in 0..@zones.size { @lacks_company(table) and @find_company(table) is not none }
-}
-
-// Whether it could have that in a free seat, which no swapping would ever fill.
-pub fn Seating.leaves_a_seat_unused(self) -> Bool {
-  any table in 0..@zones.size {
-    @lacks_company(table) and @find_company(table) is some(move) and move.partner is none
-  }
 }
 
 // Brings others to the circles that lack them. Tables with too few participants are served too,
@@ -216,8 +211,16 @@ pub fn Seating.company_lacking_for_access(self) -> Int { max(@circles[access_cir
 
 // Whether two guests can swap seats without undoing what `bring_company` does.
 pub fn Seating.allows_swap(self, a: Size, b: Size) -> Bool {
+  if @takes_a_needed_seat(a, b) or @takes_a_needed_seat(b, a) { return false }
   effect = @effect(Move { guest: a, table: @homes[b].table, partner: b })
   effect.thinning <= 0 and not effect.hurts
+}
+
+// Whether this is a spare card that would come to sit where company is lacking.
+fn Seating.takes_a_needed_seat(self, guest: Size, owner: Size) -> Bool {
+  @head(guest) == 0
+    and @lacks_company(@homes[owner].table)
+    and not @lacks_company(@homes[guest].table)
 }
 
 pub fn Seating.swap(edit self, a: Size, b: Size) {

@@ -61,3 +61,9 @@ test "a table of spare cards gets participants, but a pair isn't split for it" {
   expect turnouts([plain(6), plain(4)], at(0, 6), spares) == [3, 3]
   expect turnouts([plain(6), plain(4)], at(0, 2), spares) == [2, 0]
 }
+
+test "nor can it bring a spare card to listeners who lack company" {
+  homes = at(0, 3, creole) + at(0, 1) + at(1, 1, creole) + at(1, 3) + at(1, 1, creole)
+  seating = Seating([interpreted(4), interpreted(5)], homes, participant_count: 8)
+  expect seating.allows_swap(0, 5) and not seating.allows_swap(0, 8)
+}

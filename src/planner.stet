@@ -37,6 +37,10 @@ pub fn make_plan(event: Consultation, options: MixOptions = MixOptions {}) -> Pl
   Plan.of(event, seat_everyone(event, room, options)) else panic("the planner broke a seating rule")
 }
 
+// A room this small is quick to mix, so it's first tried without regard to company. A larger one
+// doesn't risk being mixed twice, if people with needs begin as a majority anywhere.
+const few_people = 100
+
 // People are only moved for company, and the mixing only held back, in a room that calls for it.
 //
 // The mixing may free someone who could be company, or the seat of an interpreter who ends up with
@@ -46,7 +50,7 @@ fn seat_everyone(event: Consultation, take room: Room, options: MixOptions) -> D
   people = event.participants.size
   var zones = room.zones(event)
   var homes = find_homes(event, zones)
-  var keeps_company = Seating(zones, homes, people).leaves_a_seat_unused()
+  var keeps_company = people > few_people and Seating(zones, homes, people).has_a_majority()
   loop {
     if keeps_company { homes = with_company(zones, homes, people) }
     draft = mixed(event, room, homes, options, keeps_company)

@@ -356,3 +356,20 @@ test "the seat of an interpreter who has no listener goes to someone who's compa
   expect plan.draft.stations == [0, none]
   for round in 0..2 { expect plan.roster(1, round).size == 10 }
 }
+
+test "a room too large to mix twice gives listeners their company too" {
+  plan = make_plan(
+    Consultation {
+      ..even_room(14, 10, 3, 3),
+      tables: [Table { seats: 17 }] + List.filled(13, Table { seats: 10 }),
+      interpreters: [Interpreter { name: "Elisa", language: "LSCh" }],
+      participants: crowd(8, Needs { language: "LSCh" }) + crowd(few_people),
+      spare_orders: [SpareOrder { count: 11 }],
+    },
+    quickly,
+  )
+
+  for round in 0..3 {
+    expect plan.roster(0, round).count(guest => not plan.is_spare(guest)) == 16
+  }
+}
