@@ -1,5 +1,12 @@
 # Notes
 
+## Open questions
+1. Should one or two people at an ordinary table join those who lack company, if that leaves their table
+   with no participant? "Three participants for each table" comes first, so for now they stay, even at a
+   table that's only open for more topics. Someone who's alone there is named in the report.
+2. Should an interpreter go to a larger table, or more of them work, so that listeners have company? The
+   ticket only gives listeners the free seats, so for now interpreters are placed without regard to it.
+
 ## Rules that must always hold
 1. I have exactly one seat in every round.
 2. I never discuss the same topic twice.
@@ -45,6 +52,9 @@
   free seats at a table where an interpreter's listeners are over half. That holds in each round. It comes
   after needs, spare cards and three participants for each table, but before closing the smallest and
   filling evenly.
+- Where there's no free seat for such company, a spare card that can sit elsewhere changes places with a
+  participant. Nobody is taken from a table where they're the company that others would then lack. No
+  accessible table opens if nobody more could join.
 - A table stays open just for more topics, or so that interpreters of different languages needn't share
   one, only if that leaves three participants for each table. None stays open just to employ one.
 - Someone may stay at a table for the next round, while its topic and their neighbors change.
@@ -84,6 +94,7 @@ These come before the rules above, where they differ.
 - People are matched by name, as duplicates are. A name that's now written another way gets a new card
   with the same route. A language keeps the spelling that was printed, and names that sort alike keep
   their order, so the order of the rows alone changes no paper.
+- Nobody is moved or placed for the sake of company, or so as not to be alone.
 - Someone moves only if they lack something that they need, and the new route lacks less. Each need
   counts once for each round without it.
 - In placing people, seats for everyone come first, and then needs, spare cards, leaving people and

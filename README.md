@@ -22,6 +22,10 @@ The same input always gives the same plan, and `--seed 2` gives another. Each ca
 sheet shows its plan's code. Without `--keep`, any edit to the input can move everyone, so never mix
 papers whose codes differ.
 
+In a fresh plan, people who need an accessible table or an interpreter aren't left among themselves.
+While they're over half of the participants at their tables, others take the free seats there, and more
+accessible tables stay open. Needs, spare cards and three participants for each table come first.
+
 If a table has just one participant in a round, the report says so, as in `Alone in round 2: Ana Soto,
 at table 1`. Spare cards and interpreters aren't company. It's no shortage, and nobody is moved for it.
 
@@ -101,7 +105,8 @@ and do what the end of the report says:
 The plan keeps its code, and each new paper shows its revision too, as in "Plan 1A710E, revision 2".
 Note sheets never change. **Always give `--keep` the folder whose changes you last carried out.** Two
 runs from one folder are two different revisions with the same number. A folder from before there was
-`--keep` has no saved plan, but the same input and seed write the same papers again, with one.
+`--keep` has no saved plan. The same input and seed usually write the same papers again, with one, but
+check that the plan's code is the same.
 
 - People are matched by name, in any order. Whoever has left the list frees their seats.
 - The open tables and their topics stay. People keep their routes, even if their wishes change, and
@@ -173,8 +178,9 @@ The rules about keeping cards and routes rely on recognizing the printed plan's 
 languages in the edited files. That matching is only tested.
 
 **Only tested:**
-- Reading the input, and writing the files, including on a full or failing disk, through a kill or a
-  power cut, and by two runs at once. That no run loses a saved plan without `--replace`.
+- Reading the input, including that direction marks change nothing, and writing the files, including on a
+  full or failing disk, through a kill or a power cut, and by two runs at once. That no run loses a saved
+  plan without `--replace`.
 - The rest of the papers: their wording, the note sheets, the interpreters' names and the tables that
   they're sent to, the rounds and the numbers of spare cards in the report, and that there's no extra card,
   row or warning. test/papers.py reads the papers back in both languages, and compares them with the input
@@ -197,13 +203,16 @@ languages in the edited files. That matching is only tested.
   One person's route is compared with every possible one, in rooms of up to four tables. In a large room,
   the search for fewer withdrawals, more wishes and more neighbors may stop early.
 - Which tables stay closed, and that every interpreter on duty has a listener.
+- That others join people with needs. In drawn rooms of up to eight tables, every round is searched for
+  someone who could have. Moving several people or interpreters at once might give more company.
 - How well the groups mix and the wishes are met. The result isn't always the best possible.
 
 Nothing tests how the pages look, or that your browser repeats a long roster's head, so see a print
 preview before the day.
 
-A room of 50 takes under a second, 5,000 people take about 8 seconds, and 20,000 about 20. A revision
-of 20,000 takes 3 to 10 seconds, or a minute and a half if every name is new. Placing a few listeners and
-their interpreters in a full room of 1,000 usually takes about a second. test/speed.py and slow/long_days.py
-check that it's no slower than planning that room, for up to ten rounds. It can be somewhat slower than
-that with twenty rounds, or with ten newcomers in a room of 200.
+A room of 50 takes under a second, 5,000 people take about 8 seconds, and 20,000 about 20. It can be up to
+twice that where people with needs have to be given company. A revision of 20,000 takes 3 to 10 seconds,
+or a minute and a half if every name is new. Placing a few listeners and their interpreters in a full room
+of 1,000 usually takes about a second. test/speed.py and slow/long_days.py check that it's no slower than
+planning that room, for up to ten rounds. It can be somewhat slower than that with twenty rounds, or with
+ten newcomers in a room of 200.
