@@ -22,9 +22,9 @@ The same input always gives the same plan, and `--seed 2` gives another. Each ca
 sheet shows its plan's code. Without `--keep`, any edit to the input can move everyone, so never mix
 papers whose codes differ.
 
-In a fresh plan, people who need an accessible table or an interpreter aren't left among themselves.
-While they're over half of the participants at their tables, others take the free seats there, and more
-accessible tables stay open. Needs, spare cards and three participants for each table come first.
+In a fresh plan, while people who need access or an interpreter are over half of the participants at their
+tables, others take the free seats there. For access, more accessible tables stay open too. Needs, spare
+cards and three participants for each table come first.
 
 If a table has just one participant in a round, the report says so, as in `Alone in round 2: Ana Soto,
 at table 1`. Spare cards and interpreters aren't company. It's no shortage, and nobody is moved for it.
@@ -157,8 +157,8 @@ skip this check. One that failed it would stop the run:
 - Each roster gives the number of the table that its people's routes lead to, its round and the plan's
   code.
 - The report names everyone who lacks an interpreter or an accessible table, and says which.
-- The report has a line for each round in which a participant sits alone, and its list of those lines has
-  no other. Their wording, order and place in the report are only tested.
+- The report has a line for each round in which a participant sits alone, and such a line is made for
+  nobody else. That it gives the right name, round and table, and where it comes, are only tested.
 - A run makes one plan. The files that it hands over to be saved are that plan's, and so is the report
   that it prints.
 - A revision withdraws exactly the printed cards that the revised plan no longer has. Every card or
