@@ -1,5 +1,5 @@
 import ./consultation { Participant }
-import ./samples { Language, Sketch, numbered_topics }
+import ./samples { Language, Sketch, needs_access, numbered_topics }
 
 // The participants sit in pairs, and only the last table is accessible.
 fn agendas_for(
@@ -38,7 +38,7 @@ test "with too few tables for the topics, the least wanted are left out" {
 }
 
 test "topics come to those who can't leave their table" {
-  participants = wishing(4, [0]) + wishing(2, [2], Needs { access: true })
+  participants = wishing(4, [0]) + wishing(2, [2], needs_access)
   expect agendas_for(1, 3, participants) == [[0], [1], [2]]
 }
 

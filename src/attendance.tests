@@ -2,7 +2,7 @@ import random
 import ./event_file
 import ./mixing { MixOptions }
 import ./planner { make_plan }
-import ./samples { Sketch }
+import ./samples { Sketch, needs_access, needs_kreyol }
 
 const header = "name,topics,interpreter,accessible\n"
 
@@ -33,13 +33,12 @@ test "wishes are read by name or number, and languages are spelled alike" {
 test "a Chilean spreadsheet's export is read" {
   text = "\u{feff}Accesible;Nombre;Teléfono;Intérprete;Temas\r\nSí;Ñusta;555;;\"2;3\"\r\n;;;;\r\n"
   expect read_list(text).participants
-    == [Participant { name: "Ñusta", wishes: [1, 2], needs: Needs { access: true } }]
+    == [Participant { name: "Ñusta", wishes: [1, 2], needs: needs_access }]
 }
 
 test "a list with semicolons is read though a heading has many commas" {
   text = "nombre;temas;intérprete;accesible;Calle, número, depto, comuna, región, país\nAna;;;x"
-  expect read_list(text).participants
-    == [Participant { name: "Ana", needs: Needs { access: true } }]
+  expect read_list(text).participants == [Participant { name: "Ana", needs: needs_access }]
 }
 
 // No later check could notice a need that was lost in reading.
@@ -132,7 +131,7 @@ test "whole rows in quotes are refused or warned of, with any separator" (sketch
 
 test "a spare card's language is spelled as its interpreter's is" {
   expect read_list("{header}Ana", "spare cards: 1 | language: KREYOL").spare_orders
-    == [SpareOrder { count: 1, needs: Needs { language: "Kreyòl" } }]
+    == [SpareOrder { count: 1, needs: needs_kreyol }]
 }
 
 test "a mistake is reported with its line" {

@@ -1,9 +1,9 @@
-import ./samples { crowd, numbered_topics }
+import ./samples { accessible_zone, crowd, needs_access, numbered_topics, plain_zone }
 
 // Guest 0 sits at table 0, which is the only accessible one, and guest 1 at table 1.
 fn rounds_to_swap(agendas: [List<Size>], needs: Needs = Needs {}) -> List<Size>? {
   event = Consultation { rounds: 3, topics: numbered_topics(5), tables: [], participants: crowd(2) }
-  zones = [Zone { seats: 1, is_accessible: true }, Zone { seats: 1, is_accessible: false }]
+  zones = [accessible_zone(1), plain_zone(1)]
   homes = [Home { needs, table: 0 }, Home { needs: Needs {}, table: 1 }]
   var rounds = List<Size>()
   if Floor(event, zones, homes, agendas).find_swap(0, 1, 0, edit rounds) {
@@ -21,12 +21,12 @@ test "a swap takes in the rounds in which a topic would repeat" {
 }
 
 test "nobody is swapped away from a table that they need" {
-  expect rounds_to_swap([[0, 1, 2], [0, 1, 2]], Needs { access: true }) is none
+  expect rounds_to_swap([[0, 1, 2], [0, 1, 2]], needs_access) is none
 }
 
 test "a swap changes two routes in one round" {
   event = Consultation { rounds: 2, topics: numbered_topics(2), tables: [], participants: crowd(3) }
-  zones = List.filled(2, Zone { seats: 2, is_accessible: false })
+  zones = List.filled(2, plain_zone(2))
   homes = [0, 0, 1].map(table => Home { needs: Needs {}, table })
   agendas: List<List<Size>> = [[0, 1], [0, 1]]
   var floor = Floor(event, zones, homes, agendas)

@@ -1,9 +1,9 @@
 import random
 import ./consultation { Needs, Table }
 import ./late_model { after_handover }
-import ./samples { crowd, drawn_interpreters, drawn_person, drawn_plan, numbered_topics }
-
-const kreyol = Needs { language: "Kreyòl" }
+import ./samples {
+  crowd, drawn_interpreters, drawn_person, drawn_plan, needs_kreyol, numbered_topics,
+}
 
 fn speakers(names: [Str]) -> List<Interpreter> {
   names.map(name => Interpreter { name, language: "Kreyòl" })
@@ -16,10 +16,10 @@ fn room(people: [List<Size>], spares: [List<Size>] = []) -> Plan {
     topics: numbered_topics(2),
     tables: List.filled(3, Table { seats: 5 }),
     interpreters: speakers(["Luc", "Paul", "Rose", "Yves"]),
-    participants: crowd(people.size, kreyol),
+    participants: crowd(people.size, needs_kreyol),
   }
 
-  guests = (people + spares).map(route => Guest { needs: kreyol, route })
+  guests = (people + spares).map(route => Guest { needs: needs_kreyol, route })
   Plan.of(event, Draft { guests, agendas: List.filled(3, [0, 1]), stations: [2, 1, 0, none] })
     else panic("the room keeps the rules")
 }
@@ -43,7 +43,7 @@ test "an interpreter whose listeners have left takes over, but not a table with 
   event = Consultation {
     ..printed.event,
     interpreters: speakers(["Paul", "Marie"]),
-    participants: crowd(1, kreyol),
+    participants: crowd(1, needs_kreyol),
   }
 
   expect hand_over(printed, event).plan.draft.stations == [2, none]

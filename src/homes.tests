@@ -1,7 +1,5 @@
 import ./consultation { Participant, SpareOrder }
-import ./samples { crowd, numbered_topics }
-
-const wheelchair = Needs { access: true }
+import ./samples { accessible_zone, crowd, needs_access, numbered_topics, plain_zone }
 
 fn homes_of(participants: [Participant], spare_orders: [SpareOrder], zones: [Zone]) -> List<Home> {
   event = Consultation {
@@ -15,27 +13,23 @@ fn homes_of(participants: [Participant], spare_orders: [SpareOrder], zones: [Zon
   find_homes(event, zones)
 }
 
-fn plain(seats: Int) -> Zone { Zone { seats, is_accessible: false } }
-
-fn accessible(seats: Int) -> Zone { Zone { seats, is_accessible: true } }
-
 test "tables are filled evenly, up to their sizes" {
-  homes = homes_of(crowd(12), [], [plain(8), plain(0), plain(2), plain(8)])
+  homes = homes_of(crowd(12), [], [plain_zone(8), plain_zone(0), plain_zone(2), plain_zone(8)])
   expect headcounts(homes, 4) == [5, 0, 2, 5]
 }
 
 test "evening out takes nobody from a table that they need" {
-  homes = homes_of(crowd(6, wheelchair) + crowd(2), [], [accessible(8), plain(8)])
+  homes = homes_of(crowd(6, needs_access) + crowd(2), [], [accessible_zone(8), plain_zone(8)])
   expect homes.map(home => home.table) == [0, 0, 0, 0, 0, 0, 1, 1]
 }
 
 test "those who are listed first get the scarce seats" {
-  homes = homes_of(crowd(3, wheelchair), [], [plain(2), accessible(2)])
+  homes = homes_of(crowd(3, needs_access), [], [plain_zone(2), accessible_zone(2)])
   expect homes.map(home => home.table) == [1, 1, 0]
 }
 
 test "spare cards get the seats that are left" {
-  orders = [SpareOrder { count: 9 }, SpareOrder { count: 1, needs: wheelchair }]
-  homes = homes_of(crowd(2), orders, [plain(3), accessible(1)])
-  expect homes[2..] == [Home { needs: Needs {}, table: 0 }, Home { needs: wheelchair, table: 1 }]
+  orders = [SpareOrder { count: 9 }, SpareOrder { count: 1, needs: needs_access }]
+  homes = homes_of(crowd(2), orders, [plain_zone(3), accessible_zone(1)])
+  expect homes[2..] == [Home { needs: Needs {}, table: 0 }, Home { needs: needs_access, table: 1 }]
 }

@@ -1,4 +1,5 @@
 import ./consultation { Interpreter, Participant, Table, Topic }
+import ./samples { needs_access, needs_kreyol }
 
 // Ana needs an accessible table, and Beto needs the interpreter.
 fn small_event() -> Consultation {
@@ -8,8 +9,8 @@ fn small_event() -> Consultation {
     tables: [Table { seats: 3, is_accessible: true }, Table { seats: 2 }, Table { seats: 2 }],
     interpreters: [Interpreter { name: "Elisa", language: "Kreyòl" }],
     participants: [
-      Participant { name: "Ana", needs: Needs { access: true } },
-      Participant { name: "Beto", needs: Needs { language: "Kreyòl" } },
+      Participant { name: "Ana", needs: needs_access },
+      Participant { name: "Beto", needs: needs_kreyol },
     ],
   }
 }
@@ -18,8 +19,8 @@ fn small_event() -> Consultation {
 fn small_draft() -> Draft {
   Draft {
     guests: [
-      Guest { needs: Needs { access: true }, route: [0, 0] },
-      Guest { needs: Needs { language: "Kreyòl" }, route: [0, 0] },
+      Guest { needs: needs_access, route: [0, 0] },
+      Guest { needs: needs_kreyol, route: [0, 0] },
       Guest { needs: Needs {}, route: [1, 1] },
     ],
     agendas: [[0, 1], [1, 0], []],

@@ -1,7 +1,7 @@
 import random
 import ./consultation { Interpreter, Needs, SpareOrder, Table }
 import ./late_model { lacks_of }
-import ./samples { Sketch, crowd, drawn_event, numbered_topics }
+import ./samples { Sketch, crowd, drawn_event, needs_access, needs_lsch, numbered_topics }
 
 // The rules don't depend on how long the mixing goes on.
 const quickly = MixOptions { tries_per_seat: 10 }
@@ -84,7 +84,7 @@ test "a full room with one accessible table still gives a wheelchair user every 
     rounds: 3,
     topics: numbered_topics(3),
     tables: [Table { seats: 4, is_accessible: true }] + List.filled(4, Table { seats: 8 }),
-    participants: crowd(30) + crowd(3, Needs { access: true }),
+    participants: crowd(30) + crowd(3, needs_access),
     spare_orders: [SpareOrder { count: 3 }],
   })
 
@@ -185,7 +185,7 @@ test "two listeners sit together, though there's an interpreter for each" {
   plan = make_plan(Consultation {
     ..even_room(2, 8, 2, 2),
     interpreters: ["Elisa", "Iván"].map(name => Interpreter { name, language: "LSCh" }),
-    participants: crowd(2, Needs { language: "LSCh" }),
+    participants: crowd(2, needs_lsch),
   })
 
   expect plan.shortages() == [] and neighbor_count(plan, 0) == 1
@@ -196,7 +196,7 @@ test "a seventh interpreter doesn't cost a spare card when another could stand d
   plan = make_plan(Consultation {
     ..even_room(6, 4, 1, 1),
     interpreters: languages.map(language => Interpreter { name: "Elisa", language }),
-    participants: crowd(6, Needs { language: "LSCh" }) + crowd(1, Needs { language: "Aymara" }),
+    participants: crowd(6, needs_lsch) + crowd(1, Needs { language: "Aymara" }),
     spare_orders: [SpareOrder { count: 11 }],
   })
 
@@ -245,7 +245,7 @@ test "seven people who need access each meet at least 15, whatever tables are li
     rounds: 4,
     topics: numbered_topics(4),
     tables,
-    participants: crowd(7, Needs { access: true }) + crowd(people - 7),
+    participants: crowd(7, needs_access) + crowd(people - 7),
     spare_orders: [SpareOrder { count: 5, is_optional: true }],
   })
 
@@ -345,12 +345,11 @@ test "that holds in 2,000 more rooms" {
 }
 
 test "the seat of an interpreter who has no listener goes to someone who's company" {
-  signing = Needs { language: "LSCh" }
   plan = make_plan(Consultation {
     ..even_room(2, 10, 2, 4),
     tables: [Table { seats: 10 }, Table { seats: 10, is_accessible: true }],
     interpreters: ["Elisa", "Iván"].map(name => Interpreter { name, language: "LSCh" }),
-    participants: crowd(9, Needs { access: true }) + crowd(2, signing) + crowd(5),
+    participants: crowd(9, needs_access) + crowd(2, needs_lsch) + crowd(5),
   })
 
   expect plan.draft.stations == [0, none]
@@ -363,7 +362,7 @@ test "a room too large to mix twice gives listeners their company too" {
       ..even_room(14, 10, 3, 3),
       tables: [Table { seats: 17 }] + List.filled(13, Table { seats: 10 }),
       interpreters: [Interpreter { name: "Elisa", language: "LSCh" }],
-      participants: crowd(8, Needs { language: "LSCh" }) + crowd(few_people),
+      participants: crowd(8, needs_lsch) + crowd(few_people),
       spare_orders: [SpareOrder { count: 11 }],
     },
     quickly,

@@ -1,6 +1,6 @@
 import ./consultation { Consultation, Interpreter, Needs, Participant, Table }
 import ./plan { Draft, Plan }
-import ./samples { crowd, handmade_plan, numbered_topics }
+import ./samples { crowd, handmade_plan, needs_access, needs_kreyol, numbered_topics }
 
 // Zoe joins those of the handmade plan's people who stay. Its spare card sits at table 1.
 fn prospect_of_zoe(staying: [Size], needs: Needs, is_spare_kept: Bool = false) -> Prospect? {
@@ -15,10 +15,10 @@ test "free seats come before a spare card's, and needs before both" {
   free = try prospect_of_zoe([1, 2, 3], Needs {})
   expect free.route == [1, 1] and free.assumption is none
 
-  accessible = try prospect_of_zoe([1, 2, 3], Needs { access: true })
+  accessible = try prospect_of_zoe([1, 2, 3], needs_access)
   expect accessible.route == [0, 0] and accessible.assumption == :withdraw(0)
 
-  kept = try prospect_of_zoe([1, 2, 3], Needs { access: true }, is_spare_kept: true)
+  kept = try prospect_of_zoe([1, 2, 3], needs_access, is_spare_kept: true)
   expect kept.route == [1, 1] and kept.cost.lacks == 2
 }
 
@@ -49,7 +49,7 @@ test "one free interpreter can't be at two tables" {
   }
 
   plan = try Plan.of(event, draft)
-  people = event.participants + [Participant { name: "Zoe", needs: Needs { language: "Kreyòl" } }]
+  people = event.participants + [Participant { name: "Zoe", needs: needs_kreyol }]
   hall = Hall(plan, people)
   choices = Choices { setup: hall.setup, is_kept: [] }
   prospect = try best_prospect(hall, 1, [[0, 0], [0, 0]], choices)

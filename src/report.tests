@@ -1,7 +1,10 @@
 import random
 import ./consultation { Consultation, Interpreter, SpareOrder, Table }
 import ./planner { make_plan }
-import ./samples { crowd, drawn_plan, handmade_plan, revised_handmade_plan, numbered_topics }
+import ./samples {
+  crowd, drawn_plan, handmade_plan, needs_access, needs_lsch, numbered_topics,
+  revised_handmade_plan,
+}
 
 test "the report has the shortages, the figures and the room" {
   plan = handmade_plan()
@@ -37,7 +40,7 @@ test "a full table leaves no seat for the interpreter, and everyone meets again"
     topics: numbered_topics(2),
     tables: [Table { seats: 3 }],
     interpreters: [Interpreter { name: "Elisa", language: "LSCh" }],
-    participants: crowd(3, Needs { language: "LSCh" }),
+    participants: crowd(3, needs_lsch),
   }))
 
   expect text.count("There's no suitable seat beside one.") == 3
@@ -47,11 +50,11 @@ test "a full table leaves no seat for the interpreter, and everyone meets again"
 test "orders for the same kind of spare card are added up, and each kind that's short has a line" {
   plan = handmade_plan()
   spare_orders: List<SpareOrder> = [
-    SpareOrder { count: 1, needs: Needs { access: true } },
+    SpareOrder { count: 1, needs: needs_access },
     SpareOrder { count: 3 },
     SpareOrder { count: 0, needs: Needs { language: "Aymara" } },
     SpareOrder { count: 1, needs: Needs { access: true, language: "LSCh" } },
-    SpareOrder { count: 1, needs: Needs { access: true } },
+    SpareOrder { count: 1, needs: needs_access },
   ]
   short = Plan.of(Consultation { ..plan.event, spare_orders }, plan.draft)
     else panic("the seating is the same")

@@ -3,12 +3,13 @@ import ./late_model { best_score, is_allowed, score }
 import ./mixing { MixOptions }
 import ./plan { Draft, Guest }
 import ./planner { make_plan }
-import ./samples { crowd, drawn_person, drawn_plan, numbered_topics }
+import ./samples { crowd, drawn_person, drawn_plan, needs_access, needs_kreyol, numbered_topics }
 
 // The rules don't depend on how often people choose again.
 const quickly = ReseatOptions { tries_per_person: 5 }
 
-// Some cancel, some get other needs, and as many sign up as the ticket promises room for, or fewer.
+// Some cancel, and some get other needs. There's at most a newcomer for each cancellation and spare
+// card, so there has to be room for them all.
 fn drawn_list(edit rng: random.Rng, printed: Plan) -> List<Participant> {
   topics = printed.event.topics.size
   var people = printed.event.participants.filter(_ => rng.chance(0.7))
@@ -96,9 +97,6 @@ fn with_newcomers(printed: Plan, newcomers: [Participant]) -> Draft {
 
 fn routes(draft: Draft) -> List<List<Size>> { draft.guests.map(guest => guest.route) }
 
-const kreyol = Needs { language: "Kreyòl" }
-const access = Needs { access: true }
-
 test "free seats are no use if they'd repeat a topic, and the last listed go without" {
   printed = room([(1, false, [0, 1]), (1, false, [2, 0])], staying: [[1, 0]])
   expect with_newcomers(printed, [Participant { name: "Zoe" }]) fails NoRoom { names: ["Zoe"] }
@@ -123,16 +121,20 @@ test "a wish costs nobody their seat, and no spare card either" {
 }
 
 test "a seat comes before an interpreter, and a need before a wish" {
-  newcomers = [Participant { name: "Yerko", needs: kreyol }, Participant { name: "Zoe" }]
+  newcomers = [Participant { name: "Yerko", needs: needs_kreyol }, Participant { name: "Zoe" }]
   expect with_newcomers(room([(2, false, [0])]), newcomers).stations == [none]
 
-  rivals = [Participant { name: "Yerko", wishes: [0] }, Participant { name: "Zoe", needs: access }]
+  rivals = [
+    Participant { name: "Yerko", wishes: [0] },
+    Participant { name: "Zoe", needs: needs_access },
+  ]
   expect routes(with_newcomers(room([(1, true, [0]), (1, false, [1])]), rivals)) == [[1], [0]]
 }
 
 test "an interpreter goes to the table that holds a whole family" {
   printed = room([(2, false, [0, 1]), (3, false, [0, 1]), (5, false, [2, 3]), (4, false, [1, 0])])
-  family = ["W", "X", "Y", "Z"].map(name => Participant { name, wishes: [0, 1], needs: kreyol })
+  family =
+    ["W", "X", "Y", "Z"].map(name => Participant { name, wishes: [0, 1], needs: needs_kreyol })
   draft = with_newcomers(printed, family)
   expect draft.stations == [2] and routes(draft) == List.filled(4, [2, 2])
 }
@@ -140,9 +142,9 @@ test "an interpreter goes to the table that holds a whole family" {
 test "if a need can't be met for all, those who are listed first get it in every round" {
   printed = room([(1, true, [0, 1]), (2, false, [0, 1])])
   newcomers = [
-    Participant { name: "X", needs: access },
-    Participant { name: "Y", wishes: [0], needs: access },
-    Participant { name: "Z", wishes: [1], needs: access },
+    Participant { name: "X", needs: needs_access },
+    Participant { name: "Y", wishes: [0], needs: needs_access },
+    Participant { name: "Z", wishes: [1], needs: needs_access },
   ]
   expect routes(with_newcomers(printed, newcomers)) == [[0, 0], [1, 1], [1, 1]]
 }
@@ -150,8 +152,8 @@ test "if a need can't be met for all, those who are listed first get it in every
 test "two people whose needs have changed exchange seats in a full room" {
   printed = room([(1, true, [0]), (2, false, [0])], staying: [[0], [1]])
   var people = copy printed.event.participants
-  people[0].needs = kreyol
-  people[1].needs = access
+  people[0].needs = needs_kreyol
+  people[1].needs = needs_access
   draft = reseat(printed, people, ReseatOptions {}).draft()
   expect routes(draft) == [[1], [0]] and draft.stations == [1]
 }

@@ -1,6 +1,8 @@
 import random
 import ./consultation { Interpreter, Needs, Participant, SpareOrder, Table }
-import ./samples { Language, Sketch, crowd, numbered_topics }
+import ./samples {
+  Language, Sketch, crowd, needs_access, needs_kreyol, needs_lsch, numbered_topics,
+}
 
 fn event_with(tables: [Table], languages: [Str], participants: [Participant]) -> Consultation {
   Consultation {
@@ -12,36 +14,34 @@ fn event_with(tables: [Table], languages: [Str], participants: [Participant]) ->
   }
 }
 
-const creole = Needs { language: "Kreyòl" }
-
 test "an interpreter goes to the accessible table only if a listener needs it" {
   tables = [Table { seats: 3, is_accessible: true }, Table { seats: 3 }]
-  walking = crowd(1, creole) + crowd(4)
+  walking = crowd(1, needs_kreyol) + crowd(4)
   expect lay_out(event_with(tables, ["Kreyòl"], walking))?.stations == [1]
 
-  wheeling = crowd(1, Needs { ..creole, access: true }) + crowd(4)
+  wheeling = crowd(1, Needs { ..needs_kreyol, access: true }) + crowd(4)
   expect lay_out(event_with(tables, ["Kreyòl"], wheeling))?.stations == [0]
 }
 
 test "the larger group of listeners gets the larger table" {
-  participants = crowd(2, creole) + crowd(4, Needs { language: "LSCh" })
+  participants = crowd(2, needs_kreyol) + crowd(4, needs_lsch)
   event = event_with([Table { seats: 5 }, Table { seats: 3 }], ["Kreyòl", "LSCh"], participants)
   expect lay_out(event)?.stations == [1, 0]
 }
 
 test "two interpreters share the only accessible table if both are needed there" {
-  participants =
-    crowd(1, Needs { ..creole, access: true }) + crowd(1, Needs { language: "LSCh", access: true })
+  participants = crowd(1, Needs { ..needs_kreyol, access: true })
+    + crowd(1, Needs { language: "LSCh", access: true })
   tables = [Table { seats: 4 }, Table { seats: 4, is_accessible: true }]
   expect lay_out(event_with(tables, ["Kreyòl", "LSCh"], participants))?.stations == [1, 1]
 }
 
 test "three interpreters move at once if that seats the spare cards" {
-  signing = Needs { language: "LSCh" }
-  participants = crowd(1, Needs { language: "Aymara" }) + crowd(4, signing) + crowd(2, creole)
+  participants =
+    crowd(1, Needs { language: "Aymara" }) + crowd(4, needs_lsch) + crowd(2, needs_kreyol)
   tables = [Table { seats: 7 }, Table { seats: 5 }]
   var event = event_with(tables, ["Aymara", "LSCh", "Kreyòl"], participants)
-  event.spare_orders.push(SpareOrder { count: 2, needs: signing })
+  event.spare_orders.push(SpareOrder { count: 2, needs: needs_lsch })
   expect lay_out(event)?.stations == [1, 0, 1]
 }
 
@@ -73,8 +73,10 @@ fn shortage_in(room: Room, event: Consultation) -> (Int, Int) {
 }
 
 test "an interpreter is off duty if nobody needs them, or there's no seat for them" {
-  expect lay_out(event_with([Table { seats: 4 }], ["LSCh"], crowd(2, creole)))?.stations == [none]
-  expect lay_out(event_with([Table { seats: 2 }], ["Kreyòl"], crowd(2, creole)))?.stations == [none]
+  expect lay_out(event_with([Table { seats: 4 }], ["LSCh"], crowd(2, needs_kreyol)))?.stations
+    == [none]
+  expect lay_out(event_with([Table { seats: 2 }], ["Kreyòl"], crowd(2, needs_kreyol)))?.stations
+    == [none]
 }
 
 expect lay_out(event_with([Table { seats: 2 }], [], crowd(3))) is none
@@ -89,7 +91,7 @@ test "a table stays open for a need, a spare card or a topic" {
   event = event_with(tables, [], crowd(6))
   expect lay_out(event)?.is_open == [true, false]
 
-  participants = crowd(5) + crowd(1, Needs { access: true })
+  participants = crowd(5) + crowd(1, needs_access)
   expect lay_out(Consultation { ..event, participants })?.is_open == [true, true]
   expect lay_out(Consultation { ..event, spare_orders: [SpareOrder { count: 3 }] })?.is_open
     == [true, true]
@@ -98,14 +100,14 @@ test "a table stays open for a need, a spare card or a topic" {
 
 test "an interpreter moves to let a table close" {
   tables = [Table { seats: 8 }, Table { seats: 8, is_accessible: true }]
-  participants = crowd(1, creole) + crowd(1, Needs { access: true })
+  participants = crowd(1, needs_kreyol) + crowd(1, needs_access)
   expect lay_out(event_with(tables, ["Kreyòl"], participants))
     == Room { is_open: [false, true], stations: [1] }
 }
 
 test "two languages keep their own tables if there are three participants for each" {
   (others, open_tables) = each((4, 2), (3, 1))
-  participants = crowd(1, creole) + crowd(1, Needs { language: "LSCh" }) + crowd(others)
+  participants = crowd(1, needs_kreyol) + crowd(1, needs_lsch) + crowd(others)
   event = event_with(List.filled(2, Table { seats: 8 }), ["Kreyòl", "LSCh"], participants)
   expect lay_out(event)?.is_open.count(is_open => is_open) == open_tables
 }
@@ -113,11 +115,10 @@ test "two languages keep their own tables if there are three participants for ea
 test "a large table isn't closed while small ones stay open for interpreters" {
   small = [4, 4, 5, 3, 5, 2, 5].map(seats => Table { seats })
   languages = "Kreyòl LSCh LSCh Kreyòl Kreyòl Aymara LSCh LSCh Kreyòl LSCh".words().list()
-  listeners =
-    crowd(5, Needs { language: "LSCh" }) + crowd(3, creole) + crowd(1, Needs { language: "Aymara" })
+  listeners = crowd(5, needs_lsch) + crowd(3, needs_kreyol) + crowd(1, Needs { language: "Aymara" })
   var event = event_with(small, languages, crowd(9) + listeners)
   event.tables.push(Table { seats: 36, is_accessible: true })
-  event.spare_orders.push(SpareOrder { count: 1, needs: creole })
+  event.spare_orders.push(SpareOrder { count: 1, needs: needs_kreyol })
   expect lay_out(event)?.is_open.last() == true
 }
 
@@ -131,7 +132,7 @@ test "an ordinary table closes before an accessible one of its size, wherever th
 
 test "listeners who would leave an accessible table empty move there with their interpreter" {
   tables = [Table { seats: 8 }, Table { seats: 8, is_accessible: true }]
-  event = event_with(tables, ["Kreyòl"], crowd(6, creole))
+  event = event_with(tables, ["Kreyòl"], crowd(6, needs_kreyol))
   expect lay_out(Consultation { ..event, topics: numbered_topics(2) })
     == Room { is_open: [false, true], stations: [1] }
 }
@@ -139,7 +140,7 @@ test "listeners who would leave an accessible table empty move there with their 
 fn open_tables(ordinary: [Int], accessible: [Int], needing: Size, others: Size) -> List<Int> {
   tables = ordinary.map(seats => Table { seats })
     + accessible.map(seats => Table { seats, is_accessible: true })
-  event = event_with(tables, [], crowd(needing, Needs { access: true }) + crowd(others))
+  event = event_with(tables, [], crowd(needing, needs_access) + crowd(others))
   room = lay_out(event) else panic("the participants fit")
   all_tables(event).filter(at => room.is_open[at]).map(at => Int(tables[at].seats))
 }

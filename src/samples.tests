@@ -1,9 +1,20 @@
-// Consultations for the tests to share.
+// Needs, zones, consultations and plans for the tests to share.
 import random
+import ./allotment { Zone }
 import ./consultation {
   Consultation, Interpreter, Needs, Participant, PrintLanguage, SpareOrder, Table, Topic,
 }
 import ./plan { Draft, Guest, Plan }
+
+pub const needs_access = Needs { access: true }
+pub const needs_kreyol = Needs { language: "Kreyòl" }
+pub const needs_lsch = Needs { language: "LSCh" }
+
+pub fn plain_zone(seats: Int) -> Zone { Zone { seats, is_accessible: false } }
+
+pub fn accessible_zone(seats: Int) -> Zone { Zone { seats, is_accessible: true } }
+
+pub fn kreyol_zone(seats: Int) -> Zone { Zone { ..plain_zone(seats), languages: ["Kreyòl"] } }
 
 pub fn numbered_topics(count: Size) -> List<Topic> {
   List.filled_by(count, at => Topic { name: "Topic {at + 1}" })
@@ -83,18 +94,18 @@ pub fn handmade_plan(print_in: PrintLanguage = :english) -> Plan {
       Interpreter { name: "Iván", language: "Aymara" },
     ],
     participants: [
-      Participant { name: "Dalia", wishes: [2, 0], needs: Needs { language: "LSCh" } },
-      Participant { name: "Ana", wishes: [1], needs: Needs { access: true } },
-      Participant { name: "Beto", needs: Needs { language: "Kreyòl" } },
+      Participant { name: "Dalia", wishes: [2, 0], needs: needs_lsch },
+      Participant { name: "Ana", wishes: [1], needs: needs_access },
+      Participant { name: "Beto", needs: needs_kreyol },
       Participant { name: "Cai" },
     ],
-    spare_orders: [SpareOrder { count: 2, needs: Needs { access: true } }],
+    spare_orders: [SpareOrder { count: 2, needs: needs_access }],
   }
 
   routes: List<List<Size>> = [[1, 1], [0, 1], [0, 0], [1, 0]]
   var guests =
     List.filled_by(4, at => Guest { needs: event.participants[at].needs, route: routes[at] })
-  guests.push(Guest { needs: Needs { access: true }, route: [0, 0] })
+  guests.push(Guest { needs: needs_access, route: [0, 0] })
   Plan.of(event, Draft { guests, agendas: [[0, 1], [0, 1], []], stations: [0, none] })
     else panic("the plan keeps the rules")
 }
