@@ -5,7 +5,7 @@ import server/scenarios {
 }
 import ./samples { Few, rosters_of, sections_of }
 
-const event = """
+const small_event = """
   title: Cabildo
   rounds: 2
   topic: Agua | question: ¿De quién es?
@@ -16,7 +16,7 @@ const event = """
   spare cards: 1
   """
 
-const people = """
+const small_list = """
   name,topics,interpreter,accessible
   Ana,Salud; 1,,yes
   "Soto, Beto",,Kreyòl,
@@ -25,8 +25,53 @@ const people = """
 
   """
 
+// The machine begins with those two, as e.txt and p.csv.
 fn with_tool(scene: fn()) {
-  scenarios.run(main, autostart: false, files: [("event", event), ("people", people)], scene)
+  scenarios.run(
+    main,
+    autostart: false,
+    files: [("e.txt", small_event), ("p.csv", small_list)],
+    scene,
+  )
+}
+
+fn list_of(rows: [Str]) -> Text { "name,topics,interpreter,accessible\n{rows.join("\n")}\n" }
+
+// Runs the command on e.txt, and on this list as p.csv.
+fn run_on(list: Str, options: Str) -> CommandResult {
+  write_file("p.csv", list)
+  run_command("e.txt p.csv {options}")
+}
+
+const page_names: List<Text> = ["route-cards.html", "spare-cards.html", "facilitator-packs.html"]
+const fresh_names: List<Text> = page_names + ["report.txt", "plan.json"]
+const revised_names: List<Text> = fresh_names + ["reprints.html"]
+
+fn saved(path: Str) -> Text { read_file("./" + path) else panic("it's saved") }
+
+// Returns the text of each of the program's files that's in a folder, by its name.
+fn files_in(folder: Str) -> Map<Text, Text> {
+  var files = Map<Text, Text>()
+  for name in revised_names { files[name] = read_file("{folder}/{name}") else continue }
+
+  files
+}
+
+// Returns the cards and the packs.
+fn pages_in(folder: Str) -> List<Text> { page_names.map(name => saved("{folder}/{name}")) }
+
+// A plan that's been printed: its input, and the report that it gave.
+data Printed { event: Text, list: Text, report: Text }
+
+// The folder a has the plan, and the scene has to leave it as it is.
+fn with_printed(plan: Printed, scene: fn()) {
+  with_tool(() => {
+    write_file("e.txt", plan.event)
+    expect run_on(plan.list, "--out a") == CommandResult { exit_code: 0, stdout: plan.report }
+    printed = files_in("a")
+    scene()
+    expect files_in("a") == printed
+  })
 }
 
 fn refusal(message: Str) -> CommandResult {
@@ -35,7 +80,7 @@ fn refusal(message: Str) -> CommandResult {
 
 test "the report is printed and saved" with scenarios {
   with_tool(() => {
-    result = run_command("event people --out cards")
+    result = run_command("e.txt p.csv --out cards")
     expect result.exit_code == 0 and result.stderr == ""
     expect result.stdout.contains(
       "4 participants, 1 spare card, 2 tables, 2 rounds\n\nNo shortages."
@@ -46,8 +91,8 @@ test "the report is printed and saved" with scenarios {
 
 test "a shortage is reported, and exits with 1" with scenarios {
   with_tool(() => {
-    write_file("people", people.replace("Dalia,,,", "Dalia,,Aymara,"))
-    result = run_command("event people --out cards")
+    write_file("p.csv", small_list.replace("Dalia,,,", "Dalia,,Aymara,"))
+    result = run_command("e.txt p.csv --out cards")
     expect result.exit_code == 1
     expect result.stderr == "table-cards: the cards are written, but the report has 1 shortage\n"
     expect result.stdout.contains(
@@ -59,8 +104,8 @@ test "a shortage is reported, and exits with 1" with scenarios {
 
 test "a spare card with no seat is enough to exit with 1" with scenarios {
   with_tool(() => {
-    write_file("event", event.replace("spare cards: 1", "spare cards: 2"))
-    result = run_command("event people --out cards")
+    write_file("e.txt", small_event.replace("spare cards: 1", "spare cards: 2"))
+    result = run_command("e.txt p.csv --out cards")
     expect result.exit_code == 1
     expect result.stdout.contains("SHORTAGES\n- Spare cards: 2 asked for, 1 seated.\n\n")
   })
@@ -68,37 +113,37 @@ test "a spare card with no seat is enough to exit with 1" with scenarios {
 
 test "an interpreter whom nobody needs doesn't cost the usual spare card" with scenarios {
   with_tool(() => {
-    write_file("event", event.replace("spare cards: 1", ""))
-    write_file("people", people.replace("Kreyòl", "") + "Eva")
-    result = run_command("event people --out cards")
+    write_file("e.txt", small_event.replace("spare cards: 1", ""))
+    write_file("p.csv", small_list.replace("Kreyòl", "") + "Eva")
+    result = run_command("e.txt p.csv --out cards")
     expect result.exit_code == 0 and result.stdout.contains("5 participants, 1 spare card,")
   })
 }
 
 test "input that can't be planned exits with 2, and writes nothing" with scenarios {
   with_tool(() => {
-    expect run_command("event missing -o cards") == refusal("missing: no such file or folder")
+    expect run_command("e.txt missing -o cards") == refusal("missing: no such file or folder")
 
     write_file("latin", [u8(0xf1)])
-    expect run_command("event latin -o cards").stderr.ends_with("Save it as UTF-8\n")
+    expect run_command("e.txt latin -o cards").stderr.ends_with("Save it as UTF-8\n")
 
-    write_file("typo", event.replace("table: 3\n", "table: tres\n"))
-    expect run_command("typo people -o cards") == refusal("typo:6: \"tres\" isn't a whole number")
+    write_file("typo", small_event.replace("table: 3\n", "table: tres\n"))
+    expect run_command("typo p.csv -o cards") == refusal("typo:6: \"tres\" isn't a whole number")
 
     write_file("empty", "")
-    expect run_command("event empty -o cards") == refusal("empty: nobody is listed")
+    expect run_command("e.txt empty -o cards") == refusal("empty: nobody is listed")
 
-    write_file("twice", "{people}ana")
-    expect run_command("event twice -o cards") == refusal(
+    write_file("twice", "{small_list}ana")
+    expect run_command("e.txt twice -o cards") == refusal(
       "twice:6: \"ana\" is already listed. If these are two people, add something to one name"
     )
 
-    write_file("crowd", "{people}Eva\nFlor\nGael")
-    expect run_command("event crowd -o cards")
+    write_file("crowd", "{small_list}Eva\nFlor\nGael")
+    expect run_command("e.txt crowd -o cards")
       == refusal("too few seats (6) for 7 participants: add a table or make one larger")
 
-    write_file("long", event.replace("rounds: 2", "rounds: 3"))
-    expect run_command("long people -o cards")
+    write_file("long", small_event.replace("rounds: 2", "rounds: 3"))
+    expect run_command("long p.csv -o cards")
       == refusal("too few topics (2) for 3 rounds: someone would have to repeat one")
     expect read_file("cards/report.txt") is none
   })
@@ -106,87 +151,81 @@ test "input that can't be planned exits with 2, and writes nothing" with scenari
 
 test "an input is never overwritten" with scenarios {
   with_tool(() => {
-    write_file("report.txt", event)
-    expect run_command("report.txt people -o .") == refusal("report.txt would be overwritten")
-    expect read_file("report.txt") == event
+    write_file("report.txt", small_event)
+    expect run_command("report.txt p.csv -o .") == refusal("report.txt would be overwritten")
+    expect read_file("report.txt") == small_event
   })
 }
 
 test "a folder that can't be written exits with 3" with scenarios {
   with_tool(() => {
     write_file("taken", "")
-    expect run_command("event people -o taken").exit_code == 3
+    expect run_command("e.txt p.csv -o taken").exit_code == 3
   })
-}
-
-const paper_names: List<Text> = [
-  "route-cards.html", "spare-cards.html", "facilitator-packs.html", "report.txt", "plan.json",
-]
-
-fn saved_papers() -> List<Text> {
-  paper_names.map(name => read_file("cards/{name}") else panic("every paper is saved"))
 }
 
 test "a disk that fills up partway leaves all of the earlier plan's papers" with scenarios {
   with_tool(() => {
-    expect run_command("event people -o cards").exit_code == 0
-    earlier = saved_papers()
-    room = earlier[..each(0..5)].sum(paper => paper.size) + 100
+    expect run_command("e.txt p.csv -o cards").exit_code == 0
+    earlier = files_in("cards")
+    written = fresh_names[..each(0..fresh_names.size)]
+    room = written.sum(name => saved("cards/{name}").size) + 100
     main_host().edit_disk(disk => disk.free_bytes = room)
-    expect run_command("event people -o cards --seed 2 --replace").exit_code == 3
-    expect saved_papers() == earlier
+    expect run_command("e.txt p.csv -o cards --seed 2 --replace").exit_code == 3
+    expect files_in("cards") == earlier
   })
 }
 
-// Whichever papers are in the folder, they're whole, and all from one of these plans.
-fn has_papers_of_one(plans: [List<Text>]) -> Bool {
-  plans.any(papers => {
-    every at, name in paper_names {
-      if read_file("cards/{name}") is some(saved) { saved == papers[at] } else { true }
-    }
-  })
+// Whichever files are in the folder, they're whole, and all from one of these plans.
+fn has_files_of_one(folder: Str, plans: [Map<Text, Text>]) -> Bool {
+  left = files_in(folder)
+  plans.any(files => left.all((name, text) => files.get(name) == text))
 }
 
-// Returns the papers of seeds 2 and 1, and leaves the latter in the folder.
-fn two_plans() -> List<List<Text>> {
-  [2, 1].map(seed => {
-    expect run_command("event people -o cards --seed {seed} --replace").exit_code == 0
-    saved_papers()
-  })
+data TwoPlans { first: Map<Text, Text>, second: Map<Text, Text> }
+
+// Returns the files of seeds 1 and 2, and leaves the first plan in the folder.
+fn two_plans() -> TwoPlans {
+  expect run_command("e.txt p.csv -o cards --seed 2").exit_code == 0
+  second = files_in("cards")
+  expect run_command("e.txt p.csv -o cards --replace").exit_code == 0
+  first = files_in("cards")
+  expect first.keys() == fresh_names and second.keys() == fresh_names
+  TwoPlans { first, second }
 }
 
 test "a kill between two renames doesn't leave new cards beside old rosters" with scenarios {
   with_tool(() => {
-    plans = two_plans()
+    TwoPlans { first, second } = two_plans()
     result = simulate(replay: "crash(Fs.rename, 2)", () => {
-      run_command("event people -o cards --seed 2 --replace")
+      run_command("e.txt p.csv -o cards --seed 2 --replace")
     })
 
-    expect result.exit_code == 137 and has_papers_of_one(plans)
+    expect result.exit_code == 137 and has_files_of_one("cards", [first, second])
   })
 }
 
 test "whatever fails, the folder never has papers of two plans" with scenarios {
   with_tool(() => {
-    plans = two_plans()
-    result = simulate(() => run_command("event people -o cards --seed 2 --replace"))
-    expect has_papers_of_one(plans)
-    if read_file("cards/plan.json") is not none { expect plans.has(saved_papers()) }
-    if result.exit_code == 0 { expect saved_papers() == plans[0] }
+    TwoPlans { first, second } = two_plans()
+    result = simulate(() => run_command("e.txt p.csv -o cards --seed 2 --replace"))
+    expect has_files_of_one("cards", [first, second])
+    if read_file("cards/plan.json") is not none { expect [first, second].has(files_in("cards")) }
+    if result.exit_code == 0 { expect files_in("cards") == second }
 
-    expect run_command("event people -o cards --seed 2 --replace").exit_code == 0
-    expect saved_papers() == plans[0]
+    expect run_command("e.txt p.csv -o cards --seed 2 --replace").exit_code == 0
+    expect files_in("cards") == second
   })
 }
 
 test "another seating replaces every paper, under another code" with scenarios {
   with_tool(() => {
     codes = [1, 2].map(seed => {
-      heading = run_command("event people -o cards --seed {seed} --replace").stdout
+      heading = run_command("e.txt p.csv -o cards --seed {seed} --replace").stdout
       copy heading.cut(')').0.trim_prefix("Cabildo (plan ")
     })
 
-    for paper in saved_papers() {
+    for paper in fresh_names.map(name => saved("cards/{name}")) {
       expect paper.contains(codes[1]) and not paper.contains(codes[0])
     }
   })
@@ -195,20 +234,14 @@ test "another seating replaces every paper, under another code" with scenarios {
 test "two runs at once leave the papers of just one plan" with scenarios {
   with_tool(
     () => check_concurrent(
-      "event people -o cards --replace",
-      "event people -o cards --seed 2 --replace",
+      "e.txt p.csv -o cards --replace",
+      "e.txt p.csv -o cards --seed 2 --replace",
     )
   )
 }
 
 const one_table = "title: Cabildo\nrounds: 1\ntopic: Agua\ntable: 8\n"
 const headings = "name,topics,interpreter,accessible,notes"
-
-fn run_on_list(list: Str) -> CommandResult {
-  write_file("e.txt", one_table)
-  write_file("p.csv", list)
-  run_command("e.txt p.csv --out cards")
-}
 
 fn one_table_report(code: Str, participants: Int, shortages: Str = "No shortages.") -> Text {
   neighbors = participants - 1
@@ -243,7 +276,8 @@ const stray_quotes = """
 
 test "people between two stray quotes aren't lost without a word" with scenarios {
   with_tool(() => {
-    expect run_on_list(stray_quotes) == CommandResult {
+    write_file("e.txt", one_table)
+    expect run_on(stray_quotes, "--out cards") == CommandResult {
       exit_code: 0,
       stdout: one_table_report("82401D", 2),
       stderr: quote_warning(2, 4),
@@ -253,10 +287,11 @@ test "people between two stray quotes aren't lost without a word" with scenarios
 
 test "a warning counts CR LF once and blank lines too, and hides no shortage" with scenarios {
   with_tool(() => {
+    write_file("e.txt", one_table)
     list = "{headings}\r\nAna,,,,\r\n\r\nBeto,,Kreyòl,,\"llega tarde,\r\ncon su hija\"\r\n"
       + "Carla,,,,\"agua, salud\"\r\n"
     shortages = "SHORTAGES\n- Beto has no Kreyòl interpreter in round 1. None is listed."
-    expect run_on_list(list) == CommandResult {
+    expect run_on(list, "--out cards") == CommandResult {
       exit_code: 1,
       stdout: one_table_report("3F9E4C", 3, shortages),
       stderr: quote_warning(4, 5)
@@ -267,8 +302,9 @@ test "a warning counts CR LF once and blank lines too, and hides no shortage" wi
 
 test "the row of headings can get a warning" with scenarios {
   with_tool(() => {
+    write_file("e.txt", one_table)
     list = "name,topics,interpreter,accessible,\"notes\nAna,,,,silla de 18\"\nBeto,,,,\nCarla,,,,\n"
-    expect run_on_list(list) == CommandResult {
+    expect run_on(list, "--out cards") == CommandResult {
       exit_code: 0,
       stdout: one_table_report("DF2BBE", 2),
       stderr: quote_warning(1, 2),
@@ -278,9 +314,10 @@ test "the row of headings can get a warning" with scenarios {
 
 test "only the list's own separator brings a warning" with scenarios {
   with_tool(() => {
+    write_file("e.txt", one_table)
     list = "nombre;temas;intérprete;accesible;notas\nAna;;;;\"agua, salud,\ny vivienda\"\n"
       + "Beto;;;;\"llega tarde\nCarla;;;;silla de 18\"\nDora;;;;\n"
-    expect run_on_list(list) == CommandResult {
+    expect run_on(list, "--out cards") == CommandResult {
       exit_code: 0,
       stdout: one_table_report("1123C0", 3),
       stderr: quote_warning(4, 5),
@@ -290,9 +327,12 @@ test "only the list's own separator brings a warning" with scenarios {
 
 test "a run that's refused gives its error, and no warning" with scenarios {
   with_tool(() => {
-    expect run_on_list("{headings}\nAna,,,,\"llega tarde,\ncon su hija\"\nBeto,,,maybe,\n")
-      == refusal("p.csv:4: under \"accessible\", write yes or no, and not \"maybe\"")
-    expect run_on_list(stray_quotes + "A\nB\nC\nD\nE\nF\nG\n")
+    write_file("e.txt", one_table)
+    expect run_on(
+      "{headings}\nAna,,,,\"llega tarde,\ncon su hija\"\nBeto,,,maybe,\n",
+      "--out cards",
+    ) == refusal("p.csv:4: under \"accessible\", write yes or no, and not \"maybe\"")
+    expect run_on(stray_quotes + "A\nB\nC\nD\nE\nF\nG\n", "--out cards")
       == refusal("too few seats (8) for 9 participants: add a table or make one larger")
 
     write_file("report.txt", stray_quotes)
@@ -302,8 +342,9 @@ test "a run that's refused gives its error, and no warning" with scenarios {
 
 test "a run that saves no papers gives no warning" with scenarios {
   with_tool(() => {
+    write_file("e.txt", one_table)
     write_file("cards", "")
-    result = run_on_list(stray_quotes)
+    result = run_on(stray_quotes, "--out cards")
     expect result.exit_code == 3 and result.stderr.lines().size == 1
   })
 }
@@ -347,7 +388,8 @@ test "a row gets a warning just if one cell has a line break and the separator" 
   }
 
   with_tool(() => {
-    result = run_on_list(list)
+    write_file("e.txt", one_table)
+    result = run_on(list, "--out cards")
     expect result.exit_code == 0 and result.stdout.contains("\n8 participants,")
     expect result.stderr == warnings
   })
@@ -374,7 +416,8 @@ test "rows that quotes swallow are refused, or their lines are named" (
   rows[rows_before][opened].insert(0, "\"")
   rows[last_row][closed].add("\"")
   with_tool(() => {
-    result = run_on_list(rows.map(row => row.join(separator.text)).join("\n"))
+    write_file("e.txt", one_table)
+    result = run_on(rows.map(row => row.join(separator.text)).join("\n"), "--out cards")
     if result.exit_code == 2 {
       expect read_file("cards/route-cards.html") is none
     } else {
@@ -383,14 +426,12 @@ test "rows that quotes swallow are refused, or their lines are named" (
   })
 }
 
-fn saved_rosters() -> List<Text> {
-  rosters_of(read_file("cards/facilitator-packs.html") else panic("the packs are saved"))
-}
+fn saved_rosters() -> List<Text> { rosters_of(saved("cards/facilitator-packs.html")) }
 
 test "each of a table's four rosters shows the table and the plan's code" with scenarios {
   with_tool(() => {
     write_file(
-      "event",
+      "e.txt",
       """
         title: Cabildo
         rounds: 4
@@ -401,9 +442,8 @@ test "each of a table's four rosters shows the table and the plan's code" with s
         table: 8
         """,
     )
-    names: List<Text> = ["Ana", "Beto", "Carla", "Dora", "Eva", "Fidel", "Gloria", "Hugo"]
-    write_file("people", "name,topics,interpreter,accessible\n{names.join(",,,\n")},,,\n")
-    expect run_command("event people --out cards") == CommandResult {
+    list = list_of(["Ana", "Beto", "Carla", "Dora", "Eva", "Fidel", "Gloria", "Hugo"])
+    expect run_on(list, "--out cards") == CommandResult {
       exit_code: 0,
       stdout: """
         Cabildo (plan 552B61)
@@ -432,7 +472,7 @@ test "each of a table's four rosters shows the table and the plan's code" with s
 test "a roster shows its table's own number, though an earlier table is closed" with scenarios {
   with_tool(() => {
     write_file(
-      "event",
+      "e.txt",
       """
         title: Cabildo
         rounds: 2
@@ -443,8 +483,7 @@ test "a roster shows its table's own number, though an earlier table is closed" 
         table: 6 | accessible
         """,
     )
-    write_file("people", "name,topics,interpreter,accessible\nAna,,,yes\nBeto,,,\nCarla,,,\n")
-    expect run_command("event people --out cards") == CommandResult {
+    expect run_on(list_of(["Ana,,,yes", "Beto", "Carla"]), "--out cards") == CommandResult {
       exit_code: 0,
       stdout: """
         Cabildo (plan 5ECC22)
@@ -470,7 +509,7 @@ test "a roster shows its table's own number, though an earlier table is closed" 
   })
 }
 
-const cabildo = """
+const cabildo_event = """
   title: Cabildo
   rounds: 2
   print in: English
@@ -486,19 +525,8 @@ const cabildo = """
 
   """
 
-const ten_people = "Ana,,,yes Beto Carla Dora Eva Fidel Gloria Hugo Inés Juan"
-
-// The rows are separated by spaces.
-fn run_on_rows(rows: Str, options: Str) -> CommandResult {
-  write_file("p.csv", "name,topics,interpreter,accessible\n{rows.replace(" ", "\n")}\n")
-  run_command("e.txt p.csv {options}")
-}
-
-fn saved(path: Str) -> Text { read_file("./" + path) else panic("it's saved") }
-
-fn files_in(folder: Str) -> List<Text?> {
-  (paper_names + ["reprints.html"]).map(name => read_file("{folder}/{name}"))
-}
+const ten_people =
+  list_of(["Ana,,,yes", "Beto", "Carla", "Dora", "Eva", "Fidel", "Gloria", "Hugo", "Inés", "Juan"])
 
 const cabildo_room = """
   Table 1: 4 seats, accessible
@@ -510,30 +538,21 @@ const cabildo_room = """
   Luc (Kreyòl) has no table.
   """
 
-// The folder a has the printed plan, and the scene has to leave it as it is.
-fn with_printed_plan(scene: fn()) {
-  with_tool(() => {
-    write_file("e.txt", cabildo)
-    expect run_on_rows(ten_people, "--out a") == CommandResult {
-      exit_code: 0,
-      stdout: """
-        Cabildo (plan 1A710E)
-        10 participants, 2 spare cards, 3 tables, 2 rounds
+const cabildo = Printed {
+  event: cabildo_event,
+  list: ten_people,
+  report: """
+    Cabildo (plan 1A710E)
+    10 participants, 2 spare cards, 3 tables, 2 rounds
 
-        No shortages.
+    No shortages.
 
-        Different neighbors per person: 4.2 on average, from 3 to 5
-        Pairs who meet more than once: 3
+    Different neighbors per person: 4.2 on average, from 3 to 5
+    Pairs who meet more than once: 3
 
-        {cabildo_room}
+    {cabildo_room}
 
-        """,
-    }
-
-    printed = files_in("a")
-    scene()
-    expect files_in("a") == printed
-  })
+    """,
 }
 
 // Returns the words at the top of each card or sheet, after the plan's code.
@@ -545,9 +564,12 @@ fn tops_of(path: Str) -> List<Text> {
 }
 
 test "another order of the rows and other wishes change no paper" with scenarios {
-  with_printed_plan(() => {
-    rows = "Juan Inés Hugo Gloria Fidel Eva Dora Carla,Agua Beto,Regiones Ana,,,yes"
-    expect run_on_rows(rows, "--keep a --out b") == CommandResult {
+  with_printed(cabildo, () => {
+    list = list_of([
+      "Juan", "Inés", "Hugo", "Gloria", "Fidel", "Eva", "Dora", "Carla,Agua", "Beto,Regiones",
+      "Ana,,,yes",
+    ])
+    expect run_on(list, "--keep a --out b") == CommandResult {
       exit_code: 0,
       stdout: """
         Cabildo (plan 1A710E)
@@ -567,15 +589,15 @@ test "another order of the rows and other wishes change no paper" with scenarios
         """,
     }
 
-    expect files_in("b")[..3] == files_in("a")[..3] and tops_of("b/reprints.html") == []
+    expect pages_in("b") == pages_in("a") and tops_of("b/reprints.html") == []
   })
 }
 
 test "a cancellation replaces two tables' rosters, and a newcomer then takes the seats"
     with scenarios {
-  with_printed_plan(() => {
-    nine_people = ten_people.replace("Beto ", "")
-    expect run_on_rows(nine_people, "--keep a --out c") == CommandResult {
+  with_printed(cabildo, () => {
+    without_beto = ten_people.replace("Beto\n", "")
+    expect run_on(without_beto, "--keep a --out c") == CommandResult {
       exit_code: 0,
       stdout: """
         Cabildo (plan 1A710E, revision 2)
@@ -597,7 +619,7 @@ test "a cancellation replaces two tables' rosters, and a newcomer then takes the
     }
 
     expect tops_of("c/reprints.html") == [", revision 2 Table 1", ", revision 2 Table 3"]
-    expect run_on_rows("{nine_people} Zoe,Regiones", "--keep c --out d") == CommandResult {
+    expect run_on(without_beto + "Zoe,Regiones\n", "--keep c --out d") == CommandResult {
       exit_code: 0,
       stdout: """
         Cabildo (plan 1A710E, revision 3)
@@ -628,8 +650,8 @@ test "a cancellation replaces two tables' rosters, and a newcomer then takes the
 
 test "a newcomer takes an ordinary spare card's seats, and the other keeps its number"
     with scenarios {
-  with_printed_plan(() => {
-    result = run_on_rows("{ten_people} Zoe,,Kreyòl", "--keep a --out e")
+  with_printed(cabildo, () => {
+    result = run_on(ten_people + "Zoe,,Kreyòl\n", "--keep a --out e")
     expect result.exit_code == 1 and result.stdout == saved("e/report.txt")
     expect result.stdout == """
       Cabildo (plan 1A710E, revision 2)
@@ -656,8 +678,8 @@ test "a newcomer takes an ordinary spare card's seats, and the other keeps its n
 
 test "someone who now needs an accessible table takes the accessible spare card's seats"
     with scenarios {
-  with_printed_plan(() => {
-    result = run_on_rows(ten_people.replace("Hugo", "Hugo,,,yes"), "--keep a --out f")
+  with_printed(cabildo, () => {
+    result = run_on(ten_people.replace("Hugo", "Hugo,,,yes"), "--keep a --out f")
     expect result.exit_code == 1
     expect result.stdout == """
       Cabildo (plan 1A710E, revision 2)
@@ -682,9 +704,9 @@ test "someone who now needs an accessible table takes the accessible spare card'
 }
 
 test "an interpreter with no table takes a freed seat for a newcomer" with scenarios {
-  with_printed_plan(() => {
-    rows = "Zoe,,Kreyòl " + ten_people.replace("Hugo Inés ", "")
-    expect run_on_rows(rows, "--keep a --out g") == CommandResult {
+  with_printed(cabildo, () => {
+    list = ten_people.replace("Ana", "Zoe,,Kreyòl\nAna").replace("Hugo\nInés\n", "")
+    expect run_on(list, "--keep a --out g") == CommandResult {
       exit_code: 0,
       stdout: """
         Cabildo (plan 1A710E, revision 2)
@@ -714,39 +736,41 @@ test "an interpreter with no table takes a freed seat for a newcomer" with scena
 }
 
 test "a revision that's refused exits with 2, says why and writes nothing" with scenarios {
-  with_printed_plan(() => {
+  with_printed(cabildo, () => {
     afresh = "but a run without --keep plans afresh"
-    expect run_on_rows("{ten_people} Ximena Yerko Zoe", "--keep a --out h")
+    expect run_on(ten_people + "Ximena\nYerko\nZoe\n", "--keep a --out h")
       == refusal("no room for Zoe, {afresh}")
-    expect run_on_rows(ten_people, "--keep none --out h") == refusal("none has no saved plan")
-    expect run_on_rows(ten_people, "--keep a --out ./a/")
+    expect run_on(ten_people, "--keep none --out h") == refusal("none has no saved plan")
+    expect run_on(ten_people, "--keep a --out ./a/")
       == refusal("--out and --keep name the same folder. Write the revision to another")
 
     main_host().edit_disk(disk => {
       disk.files["torn/plan.json"] = copy disk.files["a/plan.json"][..100]
     })
 
-    expect run_on_rows(ten_people, "--keep torn --out h")
-      == refusal("torn: the saved plan is damaged")
+    expect run_on(ten_people, "--keep torn --out h") == refusal("torn: the saved plan is damaged")
 
-    write_file("e.txt", cabildo.replace("spare cards: 1\n", "spare cards: 2\n"))
-    expect run_on_rows(ten_people, "--keep a --out h")
+    write_file("e.txt", cabildo_event.replace("spare cards: 1\n", "spare cards: 2\n"))
+    expect run_on(ten_people, "--keep a --out h")
       == refusal("the event differs from the saved one, {afresh}")
-    expect files_in("h").all(file => file is none)
+    expect files_in("h").is_empty()
   })
 }
 
 test "comments and spacing don't make another event" with scenarios {
-  with_printed_plan(() => {
-    write_file("e.txt", "# Final\n" + cabildo.replace(": ", " :   ").replace("\n", "\r\n\r\n"))
-    expect run_on_rows(ten_people, "--keep a --out b").stdout.ends_with("No changes to print.\n")
+  with_printed(cabildo, () => {
+    write_file(
+      "e.txt",
+      "# Final\n" + cabildo_event.replace(": ", " :   ").replace("\n", "\r\n\r\n"),
+    )
+    expect run_on(ten_people, "--keep a --out b").stdout.ends_with("No changes to print.\n")
   })
 }
 
 test "a language keeps its printed spelling, whoever is now listed first" with scenarios {
-  with_printed_plan(() => {
-    expect run_on_rows("Ana,,aymara Beto,,AYMARA", "--out b").exit_code == 1
-    result = run_on_rows("Beto,,AYMARA Ana,,aymara", "--keep b --out c")
+  with_printed(cabildo, () => {
+    expect run_on(list_of(["Ana,,aymara", "Beto,,AYMARA"]), "--out b").exit_code == 1
+    result = run_on(list_of(["Beto,,AYMARA", "Ana,,aymara"]), "--keep b --out c")
     expect result.exit_code == 1 and result.stdout.ends_with("No changes to print.\n")
   })
 }
@@ -754,56 +778,56 @@ test "a language keeps its printed spelling, whoever is now listed first" with s
 test "an interpreter keeps their printed name and language, however they're now written"
     with scenarios {
   with_tool(() => {
-    printed = run_command("event people --out a")
+    printed = run_command("e.txt p.csv --out a")
     write_file(
-      "event",
-      event.replace("Elisa | language: Kreyòl", "ELI\u{200b}SA | language: kreyol"),
+      "e.txt",
+      small_event.replace("Elisa | language: Kreyòl", "ELI\u{200b}SA | language: kreyol"),
     )
-    expect run_command("event people --keep a --out b")
+    expect run_command("e.txt p.csv --keep a --out b")
       == CommandResult { exit_code: 0, stdout: printed.stdout + "\nNo changes to print.\n" }
-    expect files_in("b")[..3] == files_in("a")[..3]
+    expect pages_in("b") == pages_in("a")
   })
 }
 
 test "a fresh plan leaves no old reprints, unless they're its input" with scenarios {
-  with_printed_plan(() => {
-    expect run_on_rows(ten_people.replace("Beto", "Zoe"), "--keep a --out b").exit_code == 0
-    expect run_on_rows(ten_people, "--out b --replace").exit_code == 0
+  with_printed(cabildo, () => {
+    expect run_on(ten_people.replace("Beto", "Zoe"), "--keep a --out b").exit_code == 0
+    expect run_on(ten_people, "--out b --replace").exit_code == 0
     expect files_in("b") == files_in("a") and read_file("b/reprints.html") is none
 
-    write_file("reprints.html", cabildo)
+    write_file("reprints.html", cabildo_event)
     expect run_command("reprints.html p.csv -o .") == refusal("reprints.html would be overwritten")
   })
 }
 
 test "whatever fails, a folder with a saved plan has all of its revision's papers" with scenarios {
-  with_printed_plan(() => {
+  with_printed(cabildo, () => {
     versions = ["Yerko", "Zoe"].map(name => {
-      rows = ten_people.replace("Beto", name)
-      expect run_on_rows(rows, "--keep a --out b --replace").exit_code == 0
+      list = ten_people.replace("Beto", name)
+      expect run_on(list, "--keep a --out b --replace").exit_code == 0
       files_in("b")
     })
 
-    rows = ten_people.replace("Beto", "Yerko")
-    write_file("yerko.csv", "name,topics,interpreter,accessible\n{rows.replace(" ", "\n")}")
+    write_file("yerko.csv", ten_people.replace("Beto", "Yerko"))
     result = simulate(() => run_command("e.txt yerko.csv --keep a --out b --replace"))
     left = files_in("b")
-    expect versions.any(files => every at, file in left { file is none or file == files[at] })
+    expect has_files_of_one("b", versions)
     if read_file("b/plan.json") is not none { expect versions.has(left) }
     if result.exit_code == 0 { expect left == versions[0] }
   })
 }
 
 test "a revision and a fresh plan at once leave the papers of just one" with scenarios {
-  with_printed_plan(
+  with_printed(
+    cabildo,
     () => check_concurrent(
       "e.txt p.csv --keep a -o b --replace",
       "e.txt p.csv -o b --seed 2 --replace",
-    )
+    ),
   )
 }
 
-const staffed_cabildo = """
+const unstaffed_event = """
   title: Cabildo
   rounds: 2
   print in: English
@@ -817,13 +841,21 @@ const staffed_cabildo = """
 
   """
 
-const nine_rows = "Ana,,Kreyòl Beto,,Kreyòl Carla,,Kreyòl Dora,,Kreyòl Eva Fidel Gloria Hugo Inés"
+const nine_people = list_of([
+  "Ana,,Kreyòl", "Beto,,Kreyòl", "Carla,,Kreyòl", "Dora,,Kreyòl", "Eva", "Fidel", "Gloria", "Hugo",
+  "Inés",
+])
+
 const three_interpreters = "Luc:Kreyòl Paul:Kreyòl Elisa:Mapudungun"
 
 // The interpreters are separated by spaces, and each is written as name:language.
-fn write_event(interpreters: Str, rest: Str = staffed_cabildo) {
+fn event_with(interpreters: Str, rest: Str = unstaffed_event) -> Text {
   lines = interpreters.words().map(word => "interpreter: {word.replace(":", " | language: ")}\n")
-  write_file("e.txt", rest + lines.join(""))
+  rest + lines.join("")
+}
+
+fn write_event(interpreters: Str, rest: Str = unstaffed_event) {
+  write_file("e.txt", event_with(interpreters, rest))
 }
 
 // The report while Ana and the other eight sit as they were printed, with no shortage.
@@ -852,40 +884,34 @@ const idle_elisa = "Elisa (Mapudungun) has no table.\n"
 const table_1_changes =
   "\nCHANGES\nReplace card: Beto\nReplace card: Dora\nReplace rosters: table 1\n"
 
-// The folder a has the printed plan, and the scene has to leave it as it is.
-fn with_staffed_plan(scene: fn()) {
-  with_tool(() => {
-    write_event(three_interpreters)
-    expect run_on_rows(nine_rows, "--out a")
-      == CommandResult { exit_code: 0, stdout: staffed_report("", "Luc", idle_elisa) }
-    printed = files_in("a")
-    scene()
-    expect files_in("a") == printed
-  })
+const staffed = Printed {
+  event: event_with(three_interpreters),
+  list: nine_people,
+  report: staffed_report("", "Luc", idle_elisa),
 }
 
 test "another order of the interpreters, and an idle one who cancels, change no paper"
     with scenarios {
-  with_staffed_plan(() => {
+  with_printed(staffed, () => {
     write_event("Paul:Kreyòl Luc:Kreyòl")
-    expect run_on_rows(nine_rows, "--keep a --out b") == CommandResult {
+    expect run_on(nine_people, "--keep a --out b") == CommandResult {
       exit_code: 0,
       stdout: staffed_report("", "Luc", "\nNo changes to print.\n"),
     }
 
-    expect files_in("b")[..3] == files_in("a")[..3] and not saved("b/plan.json").contains("Elisa")
+    expect pages_in("b") == pages_in("a") and not saved("b/plan.json").contains("Elisa")
   })
 }
 
 test "a colleague takes over, and the papers name her in his place" with scenarios {
-  with_staffed_plan(() => {
+  with_printed(staffed, () => {
     write_event("Paul:Kreyòl Elisa:Mapudungun Marie:Kreyòl")
-    expect run_on_rows(nine_rows, "--keep a --out c") == CommandResult {
+    expect run_on(nine_people, "--keep a --out c") == CommandResult {
       exit_code: 0,
       stdout: staffed_report(", revision 2", "Marie", idle_elisa + table_1_changes),
     }
 
-    for name in paper_names[..3] {
+    for name in page_names {
       expect saved("c/{name}").replace(", revision 2", "")
         == saved("a/{name}").replace("Luc", "Marie")
     }
@@ -893,9 +919,9 @@ test "a colleague takes over, and the papers name her in his place" with scenari
 }
 
 test "with nobody to take over, the listeners are warned, until someone steps in" with scenarios {
-  with_staffed_plan(() => {
+  with_printed(staffed, () => {
     write_event("Paul:Kreyòl Elisa:Mapudungun")
-    result = run_on_rows(nine_rows, "--keep a --out d")
+    result = run_on(nine_people, "--keep a --out d")
     expect result.exit_code == 1
     expect result.stdout == """
       Cabildo (plan E50A3E, revision 2)
@@ -925,10 +951,10 @@ test "with nobody to take over, the listeners are warned, until someone steps in
     reprints = sections_of(saved("d/reprints.html"))
     warning = "No interpreter (Kreyòl). Please tell the organizers."
     expect reprints.map(paper => paper.count(warning)) == [1, 2, 3]
-    expect files_in("d").all(file => file is some(text) and not text.contains("Luc"))
+    expect revised_names.all(name => not saved("d/{name}").contains("Luc"))
 
     write_event("Paul:Kreyòl Elisa:Kreyòl")
-    expect run_on_rows(nine_rows, "--keep d --out f") == CommandResult {
+    expect run_on(nine_people, "--keep d --out f") == CommandResult {
       exit_code: 0,
       stdout: staffed_report(", revision 3", "Elisa", table_1_changes),
     }
@@ -936,10 +962,10 @@ test "with nobody to take over, the listeners are warned, until someone steps in
 }
 
 test "listeners move to another interpreter, if there are seats" with scenarios {
-  with_staffed_plan(() => {
+  with_printed(staffed, () => {
     write_event("Paul:Kreyòl Elisa:Mapudungun")
-    rows = nine_rows.replace(" Carla,,Kreyòl", "").replace(" Inés", "")
-    expect run_on_rows(rows, "--keep a --out g") == CommandResult {
+    list = nine_people.replace("Carla,,Kreyòl\n", "").replace("Inés\n", "")
+    expect run_on(list, "--keep a --out g") == CommandResult {
       exit_code: 0,
       stdout: """
         Cabildo (plan E50A3E, revision 2)
@@ -974,9 +1000,9 @@ test "listeners move to another interpreter, if there are seats" with scenarios 
 }
 
 test "a new interpreter takes a seat for someone who needs them" with scenarios {
-  with_staffed_plan(() => {
+  with_printed(staffed, () => {
     write_event("{three_interpreters} Marco:LSCh")
-    result = run_on_rows(nine_rows.replace("Eva", "Eva,,LSCh"), "--keep a --out h")
+    result = run_on(nine_people.replace("Eva", "Eva,,LSCh"), "--keep a --out h")
     expect result.exit_code == 1
     expect result.stdout == """
       Cabildo (plan E50A3E, revision 2)
@@ -1006,12 +1032,12 @@ test "a new interpreter takes a seat for someone who needs them" with scenarios 
 }
 
 test "another change to the event is still refused" with scenarios {
-  with_staffed_plan(() => {
-    larger = staffed_cabildo.replace("Regiones\ntable: 4", "Regiones\ntable: 5")
+  with_printed(staffed, () => {
+    larger = unstaffed_event.replace("Regiones\ntable: 4", "Regiones\ntable: 5")
     write_event("Paul:Kreyòl Elisa:Mapudungun Marie:Kreyòl", larger)
-    expect run_on_rows(nine_rows, "--keep a --out i")
+    expect run_on(nine_people, "--keep a --out i")
       == refusal("the event differs from the saved one, but a run without --keep plans afresh")
-    expect files_in("i").all(file => file is none)
+    expect files_in("i").is_empty()
   })
 }
 
@@ -1020,45 +1046,45 @@ test "a spare card is replaced if its interpreter is, and withdrawn if he only c
   with_tool(() => {
     rest = "title: T\nrounds: 1\ntopic: Agua\ntable: 4\nspare cards: 1 | language: kreyol\nspare cards: 1\n"
     write_event("Luc:Kreyòl", rest)
-    expect run_on_rows("Ana", "--out a").exit_code == 0
+    expect run_on(list_of(["Ana"]), "--out a").exit_code == 0
 
     write_event("Marie:KREYOL", rest)
-    swapped = run_on_rows("Ana", "--keep a --out b")
+    swapped = run_on(list_of(["Ana"]), "--keep a --out b")
     expect swapped.exit_code == 0
     expect swapped.stdout.ends_with("CHANGES\nReplace card: Reserva 1\nReplace rosters: table 1\n")
     expect saved("b/spare-cards.html").replace(", revisión 2", "")
       == saved("a/spare-cards.html").replace("Luc", "Marie")
 
     write_event("", rest)
-    canceled = run_on_rows("Ana", "--keep b --out c")
+    canceled = run_on(list_of(["Ana"]), "--keep b --out c")
     expect canceled.exit_code == 1
     expect canceled.stdout.contains("SHORTAGES\n- Spare cards (Kreyòl): 1 asked for, 0 seated.\n\n")
     expect canceled.stdout.ends_with("CHANGES\nWithdraw spare card: 1\nReplace rosters: table 1\n")
     expect sections_of(saved("c/spare-cards.html")) == sections_of(saved("a/spare-cards.html"))[1..]
 
     write_event("Luc:Kreyòl", rest)
-    expect run_on_rows("Ana", "--keep c --out d").stdout.ends_with("No changes to print.\n")
+    expect run_on(list_of(["Ana"]), "--keep c --out d").stdout.ends_with("No changes to print.\n")
   })
 }
 
 const shared_table = "title: T\nrounds: 1\ntopic: Agua\ntable: 4\nspare cards: 0\n"
-const two_listeners = "Ana,,Kreyòl Beto,,LSCh"
+const two_listeners = list_of(["Ana,,Kreyòl", "Beto,,LSCh"])
 
 test "interpreters who share a table keep their printed order, until one of them changes"
     with scenarios {
   with_tool(() => {
     write_event("Luc:Kreyòl Elisa:LSCh", shared_table)
-    expect run_on_rows(two_listeners, "--out a").exit_code == 0
+    expect run_on(two_listeners, "--out a").exit_code == 0
 
     write_event("Elisa:LSCh Luc:Kreyòl", shared_table)
     for options in ["--keep a --out b", "--keep b --out c"] {
-      expect run_on_rows(two_listeners, options).stdout.ends_with("No changes to print.\n")
+      expect run_on(two_listeners, options).stdout.ends_with("No changes to print.\n")
     }
 
-    expect files_in("c")[..3] == files_in("a")[..3]
+    expect pages_in("c") == pages_in("a")
 
     write_event("Marco:LSCh Luc:Kreyòl", shared_table)
-    expect run_on_rows(two_listeners, "--keep c --out d").exit_code == 0
+    expect run_on(two_listeners, "--keep c --out d").exit_code == 0
     expect saved("d/reprints.html").contains("Marco (LSCh) · Intérprete: Luc (Kreyòl)")
   })
 }
@@ -1080,11 +1106,11 @@ test "a plan that an earlier version saved can be revised" with scenarios {
   with_tool(() => {
     write_file("plan.json", earlier_saved_plan.join(""))
     write_event("Elisa:LSCh Luc:Kreyòl", shared_table)
-    expect run_on_rows(two_listeners, "--keep . --out b").stdout.ends_with("No changes to print.\n")
+    expect run_on(two_listeners, "--keep . --out b").stdout.ends_with("No changes to print.\n")
     expect saved("b/facilitator-packs.html").contains("Luc (Kreyòl) · Intérprete: Elisa (LSCh)")
 
     write_event("Elisa:LSCh Marie:Kreyòl", shared_table)
-    expect run_on_rows(two_listeners, "--keep . --out c").stdout
+    expect run_on(two_listeners, "--keep . --out c").stdout
       .ends_with("CHANGES\nReplace card: Ana\nReplace rosters: table 1\n")
   })
 }
@@ -1106,7 +1132,7 @@ test "a direction mark makes no second person, and costs nobody their interprete
       "p.csv:3: \"Soto, Ana\" is already listed. If these are two people, add something to one name"
     )
 
-    expect run_on_rows("Ana Beto,,Krey\u{200e}òl Carla", "--out a") == CommandResult {
+    expect run_on(list_of(["Ana", "Beto,,Krey\u{200e}òl", "Carla"]), "--out a") == CommandResult {
       exit_code: 0,
       stdout: """
         Cabildo (plan 5C2EC9)
@@ -1144,17 +1170,17 @@ fn with_marks(text: Str, edit rng: random.Rng) -> Text {
 test "direction marks change no paper, report or warning, wherever they are" (seed: Int)
     with scenarios {
   var rng = random.new(seed)
-  list = "\u{feff}" + people.replace("\n", "\r\n") + "\"Eva,\r\nFlor\",,,\r\n"
+  list = "\u{feff}" + small_list.replace("\n", "\r\n") + "\"Eva,\r\nFlor\",,,\r\n"
   with_tool(() => {
-    write_file("people", list)
-    fresh = run_command("event people --out a")
-    revised = run_command("event people --keep a --out b")
+    write_file("p.csv", list)
+    fresh = run_command("e.txt p.csv --out a")
+    revised = run_command("e.txt p.csv --keep a --out b")
     expect fresh.exit_code == 1 and fresh.stderr.contains("lines 6 to 7 were read as one row")
 
-    write_file("event", with_marks(event, edit rng))
-    write_file("people", with_marks(list, edit rng))
-    expect run_command("event people --out c") == fresh and files_in("c") == files_in("a")
-    expect run_command("event people --keep a --out d") == revised
+    write_file("e.txt", with_marks(small_event, edit rng))
+    write_file("p.csv", with_marks(list, edit rng))
+    expect run_command("e.txt p.csv --out c") == fresh and files_in("c") == files_in("a")
+    expect run_command("e.txt p.csv --keep a --out d") == revised
     expect files_in("d") == files_in("b")
   })
 }
@@ -1170,18 +1196,14 @@ const two_threes = """
   spare cards: 1
   """
 
-fn run_on_names(names: [Text], options: Str) -> CommandResult {
-  write_file("p.csv", "{headings}\n{names.join("\n")}\n")
-  run_command("e.txt p.csv {options}")
-}
-
-const five_names: List<Text> = ["Ana Soto", "Beto", "Carla", "Dora", "Eva"]
+const five_people = list_of(["Ana Soto", "Beto", "Carla", "Dora", "Eva"])
+const three_people = five_people.replace("Dora\nEva\n", "")
 
 test "the report names those whom cancellations leave alone, and it's no shortage" with scenarios {
   with_tool(() => {
     write_file("e.txt", two_threes)
-    expect run_on_names(five_names, "--out a").exit_code == 0
-    expect run_on_names(five_names[..3], "--keep a --out b") == CommandResult {
+    expect run_on(five_people, "--out a").exit_code == 0
+    expect run_on(three_people, "--keep a --out b") == CommandResult {
       exit_code: 0,
       stdout: """
         Cabildo (plan 7616CE, revision 2)
@@ -1220,33 +1242,36 @@ test "repeating a command keeps the printed plan, whether or not the list has ch
     with scenarios {
   with_tool(() => {
     write_file("e.txt", two_threes)
-    first = run_on_names(five_names, "--out a")
+    first = run_on(five_people, "--out a")
     printed = files_in("a")
     expect first.exit_code == 0 and first.stdout.starts_with("Cabildo (plan 7616CE)\n")
-    expect run_on_names(five_names, "--out a") == first
-    expect run_on_names(five_names[..3], "--out a") == holds_another_plan("a")
+    expect run_on(five_people, "--out a") == first
+    expect run_on(three_people, "--out a") == holds_another_plan("a")
     expect files_in("a") == printed
 
-    marked: List<Text> = ["Ana Soto", "Be\u{200e}to", "Carla", "\u{202a}Do\u{202c}ra", "Eva"]
-    expect run_on_names(marked, "--keep a --out c")
+    marked = list_of(["Ana Soto", "Be\u{200e}to", "Carla", "\u{202a}Do\u{202c}ra", "Eva"])
+    expect run_on(marked, "--keep a --out c")
       == CommandResult { exit_code: 0, stdout: first.stdout + "\nNo changes to print.\n" }
 
-    expect run_on_names(five_names[..4] + ["Zoe"], "--out a --replace")
+    expect run_on(five_people.replace("Eva", "Zoe"), "--out a --replace")
       == CommandResult { exit_code: 0, stdout: first.stdout.replace("7616CE", "7E3118") }
-    expect files_in("a")[..5].all(file => file is some(text) and text.contains("7E3118"))
+    expect fresh_names.all(name => saved("a/{name}").contains("7E3118"))
   })
 }
 
-// Each of these saves another plan, apart from the last, which saves the same as the first.
-const rival_runs: List<Text> = [
-  "e.txt p.csv",
-  "e.txt p.csv --seed 2",
-  "e.txt fewer.csv --keep a",
-  "e.txt p.csv --keep a",
-]
+// Runs that may compete for a folder. Each saves another plan, but for the revision with no change,
+// which saves the fresh one again.
+table Rival  | command: Str {
+  fresh      | "e.txt p.csv"
+  other_seed | "e.txt p.csv --seed 2"
+  revised    | "e.txt fewer.csv --keep a"
+  unchanged  | "e.txt p.csv --keep a"
+}
+
+fn Rival.into(self, folder: Str) -> Text { "{@command} --out {folder}" }
 
 fn with_rivals(scene: fn()) {
-  with_printed_plan(() => {
+  with_printed(cabildo, () => {
     write_file("fewer.csv", saved("p.csv").replace("Beto\n", ""))
     scene()
   })
@@ -1257,8 +1282,9 @@ fn files_on_disk() -> Map<Text, List<u8>> { main_host().edit_disk(disk => copy d
 test "a folder with any other saved plan, even a damaged one, is left just as it is"
     with scenarios {
   with_rivals(() => {
-    (first, second) = (each(0..3), each(0..3))
-    expect run_command("{rival_runs[first]} --out b").exit_code == 0
+    rivals = [Rival.fresh, :other_seed, :revised]
+    (first, second) = (each(rivals), each(rivals))
+    expect run_command(first.into("b")).exit_code == 0
     if first == second {
       whole = saved("b/plan.json")
       write_file("b/plan.json", each("", whole[..100], whole + "\n"))
@@ -1266,19 +1292,19 @@ test "a folder with any other saved plan, even a damaged one, is left just as it
 
     write_file("b/.report.txt.draft~", "from a run that was killed")
     before = files_on_disk()
-    expect run_command("{rival_runs[second]} --out b") == holds_another_plan("b")
+    expect run_command(second.into("b")) == holds_another_plan("b")
     expect files_on_disk() == before
   })
 }
 
 test "whatever fails, a run that saves the same plan again doesn't lose it" with scenarios {
   with_rivals(() => {
-    expect run_command("{rival_runs[3]} --out b").exit_code == 0
+    expect run_command(Rival.unchanged.into("b")).exit_code == 0
     printed = files_in("b")
-    _ = simulate(() => run_command("{rival_runs[0]} --out b"))
-    left = files_in("b")
-    for at in 0..paper_names.size {
-      expect left[at] == printed[at] or left[at] == files_in("a")[at]
+    _ = simulate(() => run_command(Rival.fresh.into("b")))
+    for name in fresh_names {
+      left = saved("b/{name}")
+      expect left == printed.get(name) or left == saved("a/{name}")
     }
   })
 }
@@ -1286,7 +1312,7 @@ test "whatever fails, a run that saves the same plan again doesn't lose it" with
 test "two runs at once into one folder end as if one had come first" with scenarios {
   set_time_limit(120s)
   with_rivals(() => {
-    check_concurrent("{rival_runs[0]} --out b", "{rival_runs[each(1..4)]} --out b")
+    check_concurrent(Rival.fresh.into("b"), each(Rival.other_seed, :revised, :unchanged).into("b"))
   })
 }
 
@@ -1295,7 +1321,7 @@ test "--replace lifts no other refusal" with scenarios {
     expect run_command("e.txt fewer.csv --keep a --out a --replace")
       == refusal("--out and --keep name the same folder. Write the revision to another")
 
-    write_file("report.txt", cabildo)
+    write_file("report.txt", cabildo_event)
     expect run_command("report.txt p.csv --out . --replace")
       == refusal("report.txt would be overwritten")
   })
