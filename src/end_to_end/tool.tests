@@ -44,8 +44,6 @@ pub fn refusal(message: Str) -> CommandResult {
   CommandResult { exit_code: 2, stderr: "table-cards: {message}\n" }
 }
 
-pub const headings = "name,topics,interpreter,accessible,notes"
-
 pub const page_names: List<Text> = [
   "route-cards.html", "spare-cards.html", "facilitator-packs.html",
 ]
