@@ -77,19 +77,16 @@ test "input that can't be planned exits with 2, and writes nothing" with scenari
 fn saved_rosters() -> List<Text> { rosters_of(saved("cards/facilitator-packs.html")) }
 
 test "each of a table's four rosters shows the table and the plan's code" with scenarios {
-  with_tool(() => {
-    write_file(
-      "e.txt",
-      """
-        title: Cabildo
-        rounds: 4
-        topic: Salud
-        topic: Vivienda
-        topic: Regiones
-        topic: Agua
-        table: 8
-        """,
-    )
+  event = """
+    title: Cabildo
+    rounds: 4
+    topic: Salud
+    topic: Vivienda
+    topic: Regiones
+    topic: Agua
+    table: 8
+    """
+  with_tool(event, () => {
     list = list_of(["Ana", "Beto", "Carla", "Dora", "Eva", "Fidel", "Gloria", "Hugo"])
     expect run_on(list, "--out cards") == CommandResult {
       exit_code: 0,
@@ -118,19 +115,16 @@ test "each of a table's four rosters shows the table and the plan's code" with s
 }
 
 test "a roster shows its table's own number, though an earlier table is closed" with scenarios {
-  with_tool(() => {
-    write_file(
-      "e.txt",
-      """
-        title: Cabildo
-        rounds: 2
-        print in: English
-        topic: Agua
-        topic: Salud
-        table: 4
-        table: 6 | accessible
-        """,
-    )
+  event = """
+    title: Cabildo
+    rounds: 2
+    print in: English
+    topic: Agua
+    topic: Salud
+    table: 4
+    table: 6 | accessible
+    """
+  with_tool(event, () => {
     expect run_on(list_of(["Ana,,,yes", "Beto", "Carla"]), "--out cards") == CommandResult {
       exit_code: 0,
       stdout: """

@@ -7,8 +7,7 @@ pub data Printed { event: Text, list: Text, report: Text }
 
 // The folder a has the plan, and the scene has to leave it as it is.
 pub fn with_printed(plan: Printed, scene: fn()) {
-  with_tool(() => {
-    write_file("e.txt", plan.event)
+  with_tool(plan.event, () => {
     expect run_on(plan.list, "--out a") == CommandResult { exit_code: 0, stdout: plan.report }
     printed = files_in("a")
     scene()

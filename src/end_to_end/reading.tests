@@ -39,8 +39,7 @@ const stray_quotes = """
   """
 
 test "people between two stray quotes aren't lost without a word" with scenarios {
-  with_tool(() => {
-    write_file("e.txt", one_table)
+  with_tool(one_table, () => {
     expect run_on(stray_quotes, "--out cards") == CommandResult {
       exit_code: 0,
       stdout: one_table_report("82401D", 2),
@@ -50,8 +49,7 @@ test "people between two stray quotes aren't lost without a word" with scenarios
 }
 
 test "a warning counts CR LF once and blank lines too, and hides no shortage" with scenarios {
-  with_tool(() => {
-    write_file("e.txt", one_table)
+  with_tool(one_table, () => {
     list = "{headings}\r\nAna,,,,\r\n\r\nBeto,,Kreyòl,,\"llega tarde,\r\ncon su hija\"\r\n"
       + "Carla,,,,\"agua, salud\"\r\n"
     shortages = "SHORTAGES\n- Beto has no Kreyòl interpreter in round 1. None is listed."
@@ -65,8 +63,7 @@ test "a warning counts CR LF once and blank lines too, and hides no shortage" wi
 }
 
 test "the row of headings can get a warning" with scenarios {
-  with_tool(() => {
-    write_file("e.txt", one_table)
+  with_tool(one_table, () => {
     list = "name,topics,interpreter,accessible,\"notes\nAna,,,,silla de 18\"\nBeto,,,,\nCarla,,,,\n"
     expect run_on(list, "--out cards") == CommandResult {
       exit_code: 0,
@@ -77,8 +74,7 @@ test "the row of headings can get a warning" with scenarios {
 }
 
 test "only the list's own separator brings a warning" with scenarios {
-  with_tool(() => {
-    write_file("e.txt", one_table)
+  with_tool(one_table, () => {
     list = "nombre;temas;intérprete;accesible;notas\nAna;;;;\"agua, salud,\ny vivienda\"\n"
       + "Beto;;;;\"llega tarde\nCarla;;;;silla de 18\"\nDora;;;;\n"
     expect run_on(list, "--out cards") == CommandResult {
@@ -90,12 +86,10 @@ test "only the list's own separator brings a warning" with scenarios {
 }
 
 test "a run that's refused gives its error, and no warning" with scenarios {
-  with_tool(() => {
-    write_file("e.txt", one_table)
-    expect run_on(
-      "{headings}\nAna,,,,\"llega tarde,\ncon su hija\"\nBeto,,,maybe,\n",
-      "--out cards",
-    ) == refusal("p.csv:4: under \"accessible\", write yes or no, and not \"maybe\"")
+  with_tool(one_table, () => {
+    list = "{headings}\nAna,,,,\"llega tarde,\ncon su hija\"\nBeto,,,maybe,\n"
+    expect run_on(list, "--out cards")
+      == refusal("p.csv:4: under \"accessible\", write yes or no, and not \"maybe\"")
     expect run_on(stray_quotes + "A\nB\nC\nD\nE\nF\nG\n", "--out cards")
       == refusal("too few seats (8) for 9 participants: add a table or make one larger")
 
@@ -105,8 +99,7 @@ test "a run that's refused gives its error, and no warning" with scenarios {
 }
 
 test "a run that saves no papers gives no warning" with scenarios {
-  with_tool(() => {
-    write_file("e.txt", one_table)
+  with_tool(one_table, () => {
     write_file("cards", "")
     result = run_on(stray_quotes, "--out cards")
     expect result.exit_code == 3 and result.stderr.lines().size == 1
@@ -151,8 +144,7 @@ test "a row gets a warning just if one cell has a line break and the separator" 
     line = last + 1
   }
 
-  with_tool(() => {
-    write_file("e.txt", one_table)
+  with_tool(one_table, () => {
     result = run_on(list, "--out cards")
     expect result.exit_code == 0 and result.stdout.contains("\n8 participants,")
     expect result.stderr == warnings
@@ -179,8 +171,7 @@ test "rows that quotes swallow are refused, or their lines are named" (
 
   rows[rows_before][opened].insert(0, "\"")
   rows[last_row][closed].add("\"")
-  with_tool(() => {
-    write_file("e.txt", one_table)
+  with_tool(one_table, () => {
     result = run_on(rows.map(row => row.join(separator.text)).join("\n"), "--out cards")
     if result.exit_code == 2 {
       expect read_file("cards/route-cards.html") is none
@@ -200,8 +191,7 @@ const lucs_table = """
   """
 
 test "a direction mark makes no second person, and costs nobody their interpreter" with scenarios {
-  with_tool(() => {
-    write_file("e.txt", lucs_table)
+  with_tool(lucs_table, () => {
     write_file("p.csv", "{headings}\n\"Soto, Ana\",,,\n\"Soto\u{200e}, Ana\",,,\n")
     expect run_command("e.txt p.csv --out a") == refusal(
       "p.csv:3: \"Soto, Ana\" is already listed. If these are two people, add something to one name"

@@ -188,8 +188,7 @@ test "an interpreter with no table takes a freed seat for a newcomer" with scena
 }
 
 test "the report names those whom cancellations leave alone, and it's no shortage" with scenarios {
-  with_tool(() => {
-    write_file("e.txt", two_threes)
+  with_tool(two_threes, () => {
     expect run_on(five_people, "--out a").exit_code == 0
     expect run_on(three_people, "--keep a --out b") == CommandResult {
       exit_code: 0,

@@ -86,8 +86,7 @@ test "an input is never overwritten" with scenarios {
 
 test "repeating a command keeps the printed plan, whether or not the list has changed"
     with scenarios {
-  with_tool(() => {
-    write_file("e.txt", two_threes)
+  with_tool(two_threes, () => {
     first = run_on(five_people, "--out a")
     printed = files_in("a")
     expect first.exit_code == 0 and first.stdout.starts_with("Cabildo (plan 7616CE)\n")

@@ -22,12 +22,12 @@ pub const small_list = """
 
   """
 
-// The machine begins with those two, as e.txt and p.csv.
-pub fn with_tool(scene: fn()) {
+// The machine begins with the event as e.txt, and the small list as p.csv.
+pub fn with_tool(event: Str = small_event, scene: fn()) {
   scenarios.run(
     main.main,
     autostart: false,
-    files: [("e.txt", small_event), ("p.csv", small_list)],
+    files: [("e.txt", event), ("p.csv", small_list)],
     scene,
   )
 }
