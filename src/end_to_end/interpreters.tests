@@ -261,6 +261,88 @@ test "a spare card is replaced if its interpreter is, and withdrawn if he only c
   })
 }
 
+test "a swap and then a cancellation each list just the papers that they change" with scenarios {
+  rest = """
+    title: Cabildo
+    rounds: 2
+    topic: Agua
+    topic: Salud
+    table: 6
+    spare cards: 1 | language: Kreyòl
+    spare cards: 1
+
+    """
+  list = list_of(["Ana", "Beto", "Carla"])
+  with_tool(event_with("Luc:Kreyòl", rest), () => {
+    expect run_on(list, "--out a") == CommandResult {
+      exit_code: 0,
+      stdout: """
+        Cabildo (plan 2AF861)
+        3 participants, 2 spare cards, 1 table, 2 rounds
+
+        No shortages.
+
+        Different neighbors per person: 2.0 on average, from 2 to 2
+        Pairs who meet more than once: 3
+
+        Table 1: 6 seats, Luc interprets Kreyòl
+          Agua > Salud
+
+        """,
+    }
+
+    write_event("Marie:KREYOL", rest)
+    expect run_on(list, "--keep a --out b") == CommandResult {
+      exit_code: 0,
+      stdout: """
+        Cabildo (plan 2AF861, revision 2)
+        3 participants, 2 spare cards, 1 table, 2 rounds
+
+        No shortages.
+
+        Different neighbors per person: 2.0 on average, from 2 to 2
+        Pairs who meet more than once: 3
+
+        Table 1: 6 seats, Marie interprets Kreyòl
+          Agua > Salud
+
+        CHANGES
+        Replace card: Reserva 1
+        Replace rosters: table 1
+
+        """,
+    }
+
+    write_event("", rest)
+    expect run_on(list, "--keep b --out c") == CommandResult {
+      exit_code: 1,
+      stdout: """
+        Cabildo (plan 2AF861, revision 3)
+        3 participants, 1 spare card, 1 table, 2 rounds
+
+        SHORTAGES
+        - Spare cards (Kreyòl): 1 asked for, 0 seated.
+
+        Different neighbors per person: 2.0 on average, from 2 to 2
+        Pairs who meet more than once: 3
+
+        Table 1: 6 seats
+          Agua > Salud
+
+        CHANGES
+        Withdraw spare card: 1
+        Replace rosters: table 1
+
+        """,
+      stderr: "table-cards: the cards are written, but the report has 1 shortage\n",
+    }
+
+    write_event("Marie:KREYOL", rest)
+    expect run_on(list, "--keep a --out a --replace")
+      == refusal("--out and --keep name the same folder. Write the revision to another")
+  })
+}
+
 const shared_table = "title: T\nrounds: 1\ntopic: Agua\ntable: 4\nspare cards: 0\n"
 const two_listeners = list_of(["Ana,,Kreyòl", "Beto,,LSCh"])
 

@@ -1,4 +1,4 @@
-// A fresh plan's report, rosters and exit code.
+// A fresh plan's report, rosters and exit code, and whole plans for a few rooms.
 import server/scenarios { CommandResult, read_file, run_command, write_file }
 import ../samples { rosters_of }
 import ./tool { list_of, refusal, run_on, saved, small_event, small_list, with_tool }
@@ -148,5 +148,134 @@ test "a roster shows its table's own number, though an earlier table is closed" 
       "Round 1: Agua (Note sheet 1) Table 2 · Round 1 · Plan 5ECC22",
       "Round 2: Salud (Note sheet 2) Table 2 · Round 2 · Plan 5ECC22",
     ]
+  })
+}
+
+test "two accessible tables stay open, so that those who need them have company" with scenarios {
+  event = """
+    title: Cabildo
+    rounds: 2
+    print in: English
+    topic: Agua
+    topic: Salud
+    table: 4
+    table: 4
+    table: 4 | accessible
+    table: 4 | accessible
+    spare cards: 0
+    """
+  list = list_of([
+    "Ana,,,yes", "Beto,,,yes", "Carla,,,yes", "Dora,,,yes", "Eva", "Fidel", "Gloria", "Hugo",
+    "Inés", "Juan", "Karen", "Luis",
+  ])
+  with_tool(event, () => {
+    expect run_on(list, "--out a") == CommandResult {
+      exit_code: 0,
+      stdout: """
+        Cabildo (plan 74987F)
+        12 participants, 0 spare cards, 3 tables, 2 rounds
+
+        No shortages.
+
+        Different neighbors per person: 5.5 on average, from 5 to 6
+        Pairs who meet more than once: 3
+
+        Table 1: 4 seats
+          Agua > Salud
+        Table 2: 4 seats
+          not needed
+        Table 3: 4 seats, accessible
+          Agua > Salud
+        Table 4: 4 seats, accessible
+          Agua > Salud
+
+        """,
+    }
+  })
+}
+
+test "others take the free seats at an interpreter's table" with scenarios {
+  event = """
+    title: Cabildo
+    rounds: 2
+    print in: English
+    topic: Agua
+    topic: Salud
+    table: 9
+    table: 6
+    interpreter: Luc | language: Kreyòl
+    spare cards: 0
+    """
+  list = list_of([
+    "Ana,,Kreyòl", "Beto,,Kreyòl", "Carla,,Kreyòl", "Dora,,Kreyòl", "Eva", "Fidel", "Gloria",
+    "Hugo", "Inés", "Juan", "Karen",
+  ])
+  with_tool(event, () => {
+    expect run_on(list, "--out a") == CommandResult {
+      exit_code: 0,
+      stdout: """
+        Cabildo (plan 8589ED)
+        11 participants, 0 spare cards, 2 tables, 2 rounds
+
+        No shortages.
+
+        Different neighbors per person: 8.4 on average, from 7 to 10
+        Pairs who meet more than once: 16
+
+        Table 1: 9 seats, Luc interprets Kreyòl
+          Agua > Salud
+        Table 2: 6 seats
+          Agua > Salud
+
+        """,
+    }
+  })
+}
+
+test "the last listed goes without access, and those who are tied choose the topic" with scenarios {
+  event = """
+    title: Cabildo
+    rounds: 1
+    topic: Agua
+    topic: Salud
+    topic: Regiones
+    table: 3 | accessible | facilitator: Rosa Paillal
+    table: 3
+    spare cards: 0
+    """
+  list = """
+    nombre;temas;intérprete;accesible
+    Ana;2;;sí
+    Beto;salud;no;x
+    Carla;Salud;;yes
+    Dora;1;;sí
+    Eva;AGUA;;
+    Fidel;1|3;;no
+
+    """
+  with_tool(event, () => {
+    expect run_on(list, "--out a") == CommandResult {
+      exit_code: 1,
+      stdout: """
+        Cabildo (plan EBDEFB)
+        6 participants, 0 spare cards, 2 tables, 1 round
+
+        SHORTAGES
+        - Dora has no accessible table in round 1.
+
+        Different neighbors per person: 2.0 on average, from 2 to 2
+        Pairs who meet more than once: 0
+        First choices granted: 6 of 6
+        All choices granted: 6 of 6
+        Nobody discusses: Regiones
+
+        Table 1: 3 seats, accessible, led by Rosa Paillal
+          Salud
+        Table 2: 3 seats
+          Agua
+
+        """,
+      stderr: "table-cards: the cards are written, but the report has 1 shortage\n",
+    }
   })
 }

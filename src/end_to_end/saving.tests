@@ -122,6 +122,16 @@ test "a folder with any other saved plan, even a damaged one, is left just as it
   })
 }
 
+test "a saved plan that's cut short counts as another, even with no papers beside it"
+    with scenarios {
+  event = "title: Cabildo\nrounds: 2\nprint in: English\ntopic: Agua\ntopic: Salud\ntable: 4\n"
+  with_tool(event, () => {
+    main_host().edit_disk(disk => disk.files["a/plan.json"] = copy `{"sha256":"12900f`.bytes)
+    expect run_on(list_of(["Ana", "Beto", "Carla"]), "--out a") == holds_another_plan("a")
+    expect files_in("a").keys() == ["plan.json"]
+  })
+}
+
 test "--replace lifts no other refusal" with scenarios {
   with_rivals(() => {
     expect run_command("e.txt fewer.csv --keep a --out a --replace")
