@@ -2,18 +2,17 @@
 """Runs the built program, $PROGRAM, on random consultations and on a very large one, and checks
 the rules in NOTES.md against nothing but its input and the papers that it prints."""
 import html
-import os
 import random
 import re
-import subprocess
 from collections import Counter, defaultdict, namedtuple
 from pathlib import Path
 
-Table = namedtuple("Table", "seats is_accessible")
-Person = namedtuple("Person", "wishes language needs_access")
-Event = namedtuple("Event", "print_in rounds topics tables interpreters people spares")
+import tool
+from tool import Event, Needs, Person, Table, Topic
+
 Stop = namedtuple("Stop", "round table topic notes")
 Row = namedtuple("Row", "name notes next_table")
+PAGES = ["route-cards.html", "spare-cards.html", "facilitator-packs.html"]
 LANGUAGES = ["Mapudungun", "Kreyòl", "LSCh", "Aymara"]
 
 # The wording is repeated here, so that a phrase that's wrong or untranslated fails.
@@ -45,42 +44,33 @@ def say(event, phrase):
     return phrase if event.print_in == "English" else SPANISH[phrase]
 
 
+def drawn_person(rng, topics, need_rate):
+    wishes = rng.sample([topic.name for topic in topics], rng.randint(0, len(topics)))
+    language = rng.choice(LANGUAGES) if rng.random() < need_rate else ""
+    return Person(wishes, Needs(access=rng.random() < need_rate, language=language))
+
+
 def random_event(rng, print_in, tables, people_count, interpreter_count, need_rate):
-    """Its `spares` has the number of cards that are ordered for each (language, needs_access)."""
     rounds = rng.randint(1, 5)
-    topics = [f"Región & <agua> {n}" for n in range(rounds + rng.choice([0, 0, 1, 4]))]
+    names = [f"Región & <agua> {n}" for n in range(rounds + rng.choice([0, 0, 1, 4]))]
+    topics = [Topic(name, question=f"¿{name}?") for name in names]
+    tables = [table._replace(facilitator=f"Rosa {n}") for n, table in enumerate(tables, 1)]
     people = {
-        f"Ñusta O'Ryan <{n}>": Person(
-            wishes=rng.sample(topics, rng.randint(0, len(topics))),
-            language=rng.choice(LANGUAGES) if rng.random() < need_rate else "",
-            needs_access=rng.random() < need_rate,
-        )
-        for n in range(people_count)
+        f"Ñusta O'Ryan <{n}>": drawn_person(rng, topics, need_rate) for n in range(people_count)
     }
     interpreters = {f"Elisa <{n}>": rng.choice(LANGUAGES) for n in range(interpreter_count)}
-    spares = Counter({("", False): people_count // 10, ("LSCh", True): 1})
-    spares[rng.choice(LANGUAGES + [""]), rng.random() < 0.5] += 2
-    return Event(print_in, rounds, topics, tables, interpreters, people, spares)
+    spares = Counter({Needs(): people_count // 10, Needs(access=True, language="LSCh"): 1})
+    spares[Needs(language=rng.choice(LANGUAGES + [""]), access=rng.random() < 0.5)] += 2
+    return Event(rounds, topics, tables, people, interpreters, spares, print_in)
 
 
-def run(event, flags=("--out", "papers")):
-    lines = ["title: Test", f"rounds: {event.rounds}"]
-    lines += [f"print in: {event.print_in}"] * bool(event.print_in)
-    lines += [f"topic: {topic} | question: ¿{topic}?" for topic in event.topics]
-    for number, (seats, is_accessible) in enumerate(event.tables, 1):
-        lines.append(f"table: {seats} | facilitator: Rosa {number}" + " | accessible" * is_accessible)
-    lines += [f"interpreter: {who} | language: {what}" for who, what in event.interpreters.items()]
-    for (language, needs_access), count in event.spares.items():
-        options = " | accessible" * needs_access + f" | language: {language}" * bool(language)
-        lines.append(f"spare cards: {count}{options}")
-    rows = ["name,topics,interpreter,accessible"]
-    for name, person in event.people.items():
-        wishes = ";".join(person.wishes)
-        rows.append(f"{name},{wishes},{person.language},{'yes' * person.needs_access}")
-    Path("event.txt").write_text("\n".join(lines), encoding="utf-8")
-    Path("people.csv").write_text("\n".join(rows), encoding="utf-8")
-    command = [os.environ["PROGRAM"], "event.txt", "people.csv", "--replace", *flags]
-    return subprocess.run(command, capture_output=True, encoding="utf-8")
+def code_in(report):
+    return re.match(r"Test \(plan (\w+)\)", report)[1]
+
+
+def read_pages(folder):
+    """Returns the source of the cards and the packs, under each file's name."""
+    return {name: Path(folder, name).read_text(encoding="utf-8") for name in PAGES}
 
 
 def texts(source):
@@ -92,19 +82,19 @@ def table_rows(source):
     return [texts(row) for row in re.findall(r"<tr>(.*)</tr>", source)]
 
 
-def sections(event, name, code):
-    """Returns each card or sheet of a file, once it has checked and removed the banner."""
-    head, *found = re.split(r"<section[^>]*>", Path("papers", name).read_text(encoding="utf-8"))
+def sections(event, page, code):
+    """Returns each card or sheet of a page, once it has checked and removed the banner."""
+    head, *found = re.split(r"<section[^>]*>", page)
     assert f'<html lang="{"en" if event.print_in == "English" else "es"}">' in head
     parts = [section.split("</header>") for section in found]
     assert all(texts(banner) == ["Test", f"Plan {code}"] for banner, _ in parts)
     return [body for _, body in parts]
 
 
-def read_cards(event, name, code):
+def read_cards(event, page, code):
     """Returns each card's name and stops."""
     cards = []
-    for card in sections(event, name, code):
+    for card in sections(event, page, code):
         columns, *rows = table_rows(card)
         assert columns == [say(event, phrase) for phrase in ["Round", "Table", "Topic"]]
         stops = [Stop(int(r), int(t), topic, notes) for r, t, topic, *notes in rows]
@@ -134,11 +124,11 @@ def check_roster_head(event, source, table, number, code):
     ]
 
 
-def read_packs(event, code):
+def read_packs(event, page, code):
     """Returns the rows for each (round, table, topic), and each table's interpreters. Checks that
     a table's rosters are followed by the note sheets whose numbers they give."""
-    pages = sections(event, "facilitator-packs.html", code)
-    packs = [pages[at : at + event.rounds + 1] for at in range(0, len(pages), event.rounds + 1)]
+    parts = sections(event, page, code)
+    packs = [parts[at : at + event.rounds + 1] for at in range(0, len(parts), event.rounds + 1)]
     rosters, interpreters, sheets = {}, {}, []
     for first_page, *note_sheets in packs:
         heading, *rounds = first_page.split('<div class="roster">')
@@ -178,25 +168,25 @@ def interpreter_note(event, who):
 
 
 def promised(event, stops):
-    """Returns the person whom a spare card says that it would suit."""
+    """Returns the needs that a spare card says that it meets."""
     notes = " ".join(note for stop in stops for note in stop.notes)
     language = next((language for language in LANGUAGES if language in notes), "")
-    return Person([], language, say(event, "Accessible table") in notes)
+    return Needs(say(event, "Accessible table") in notes, language)
 
 
-def notes_and_lacks(event, person, table, interpreters):
+def notes_and_lacks(event, needs, table, interpreters):
     """Returns the notes that someone should have at a table, and what they lack there."""
     notes, lacks, advice = [], [], say(event, "Please tell the organizers")
-    if person.needs_access and event.tables[table - 1].is_accessible:
+    if needs.access and event.tables[table - 1].is_accessible:
         notes.append(say(event, "Accessible table"))
-    elif person.needs_access:
+    elif needs.access:
         notes.append(f"{say(event, 'No accessible table')}. {advice}.")
         lacks.append("accessible table")
-    helpers = [who for who in interpreters[table] if event.interpreters[who] == person.language]
+    helpers = [who for who in interpreters[table] if event.interpreters[who] == needs.language]
     notes += [interpreter_note(event, who) for who in helpers]
-    if person.language and not helpers:
-        notes.append(f"{say(event, 'No interpreter')} ({person.language}). {advice}.")
-        lacks.append(f"{person.language} interpreter")
+    if needs.language and not helpers:
+        notes.append(f"{say(event, 'No interpreter')} ({needs.language}). {advice}.")
+        lacks.append(f"{needs.language} interpreter")
     return notes, lacks
 
 
@@ -205,12 +195,11 @@ def check_spares(event, spares, report, withdrawn):
     numbers = [n for n in range(1, len(spares) + len(withdrawn) + 1) if n not in withdrawn]
     numbered = [f"{say(event, 'Spare')} {n}" for n in numbers]
     assert [name for name, _ in spares] == numbered
-    printed = Counter(promised(event, stops)[1:] for _, stops in spares)
+    printed = Counter(promised(event, stops) for _, stops in spares)
     assert printed <= event.spares
     expected = []
     for kind in event.spares - printed:
-        language, needs_access = kind
-        words = ", ".join(["accessible"] * needs_access + [language] * bool(language))
+        words = ", ".join(["accessible"] * kind.access + [kind.language] * bool(kind.language))
         label = f"Spare cards ({words})" if words else "Spare cards"
         expected.append(f"- {label}: {event.spares[kind]} asked for, {printed[kind]} seated.")
     assert re.findall(r"^- Spare cards.*", report, re.M) == expected
@@ -244,16 +233,17 @@ def check_lone_sitters(event, rosters, report):
 
 
 def check(event):
-    result = run(event)
-    check_papers(event, result, re.match(r"Test \(plan (\w+)\)", result.stdout)[1])
+    report = tool.run(event, out="papers")
+    check_papers(event, report, read_pages("papers"), code_in(report))
 
 
-def check_papers(event, result, code, withdrawn_spares=(), is_revised=False, is_restaffed=False):
-    report = result.stdout
-    assert result.returncode == (1 if "SHORTAGES" in report else 0), result.stderr
-    cards = read_cards(event, "route-cards.html", code)
-    spares = read_cards(event, "spare-cards.html", code)
-    rosters, interpreters = read_packs(event, code)
+def check_papers(
+    event, report, pages, code, withdrawn_spares=(), is_revised=False, is_restaffed=False
+):
+    """The pages mustn't have revision marks."""
+    cards = read_cards(event, pages["route-cards.html"], code)
+    spares = read_cards(event, pages["spare-cards.html"], code)
+    rosters, interpreters = read_packs(event, pages["facilitator-packs.html"], code)
     assert sorted(name for name, _ in cards) == sorted(event.people)
     check_spares(event, spares, report, withdrawn_spares)
     check_room_setup(event, rosters, interpreters, report, is_restaffed)
@@ -262,11 +252,11 @@ def check_papers(event, result, code, withdrawn_spares=(), is_revised=False, is_
     seated, shortages = defaultdict(list), defaultdict(list)
     for name, stops in cards + spares:
         assert [stop.round for stop in stops] == list(range(1, event.rounds + 1))
-        assert len({stop.topic for stop in stops} & set(event.topics)) == event.rounds
-        person = event.people.get(name) or promised(event, stops)
+        assert len({stop.topic for stop in stops} & {topic.name for topic in event.topics}) == event.rounds
+        needs = event.people[name].needs if name in event.people else promised(event, stops)
         next_tables = [str(stop.table) for stop in stops[1:]] + ["–"]
         for stop, next_table in zip(stops, next_tables):
-            notes, lacks = notes_and_lacks(event, person, stop.table, interpreters)
+            notes, lacks = notes_and_lacks(event, needs, stop.table, interpreters)
             assert stop.notes == notes, (name, stop)
             seated[stop.round, stop.table, stop.topic].append(Row(name, notes, next_table))
             for need in lacks:

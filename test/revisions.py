@@ -8,9 +8,10 @@ import unicodedata
 from pathlib import Path
 
 import papers
-from papers import LANGUAGES, Person, Table, say, texts
+import tool
+from papers import LANGUAGES, PAGES, drawn_person, say, texts
+from tool import Table
 
-PAGES = ["route-cards.html", "spare-cards.html", "facilitator-packs.html"]
 KINDS = ["Withdraw card", "Withdraw spare card", "New card", "Replace card", "Replace rosters"]
 MARK = r", revisi[oó]n \d+"
 
@@ -32,25 +33,17 @@ def contents(folder):
     return {path.name: path.read_bytes() for path in Path(folder).iterdir()}
 
 
-def drawn_person(rng, event, need_rate):
-    return Person(
-        wishes=rng.sample(event.topics, rng.randint(0, len(event.topics))),
-        language=rng.choice(LANGUAGES) if rng.random() < need_rate else "",
-        needs_access=rng.random() < need_rate,
-    )
-
-
 def next_list(rng, event, spare_count, turn, need_rate):
     """There are never more newcomers than cancellations and spare cards, and often just as many."""
     staying = rng.choice([1, 0.9, 0.6])
     rows = [row for row in event.people.items() if rng.random() < staying]
-    rows = [(name, drawn_person(rng, event, need_rate) if rng.random() < 0.05 else person)
+    rows = [(name, drawn_person(rng, event.topics, need_rate) if rng.random() < 0.05 else person)
             for name, person in rows]
     room = len(event.people) - len(rows) + rng.choice([0, 0, spare_count])
     for n in range(max(rng.choice([room, room, room // 2]), not rows)):
         # Some of these names differ only by an accent, and sort alike.
         name = f"Ñusta {'eé'[n % 2]} {turn}.{n // 2}"
-        rows.append((name, drawn_person(rng, event, need_rate)))
+        rows.append((name, drawn_person(rng, event.topics, need_rate)))
     rng.shuffle(rows)
     return event._replace(people=dict(rows))
 
@@ -108,16 +101,15 @@ def follow(event, changes, in_hand, reprints, mark):
     assert not reprints
 
 
-def check_rules_of_a_fresh_plan(event, result, code, folder, withdrawn, is_restaffed):
-    Path("papers").mkdir(exist_ok=True)
-    for name in PAGES:
-        source = Path(folder, name).read_text(encoding="utf-8")
-        Path("papers", name).write_text(re.sub(MARK, "", source), encoding="utf-8")
-    papers.check_papers(event, result, code, withdrawn, is_revised=True, is_restaffed=is_restaffed)
+def check_rules_of_a_fresh_plan(event, report, code, folder, withdrawn, is_restaffed):
+    pages = {name: re.sub(MARK, "", page) for name, page in papers.read_pages(folder).items()}
+    papers.check_papers(
+        event, report, pages, code, withdrawn, is_revised=True, is_restaffed=is_restaffed
+    )
 
 
 def check(rng, event, turns, need_rate, is_restaffed=False):
-    code = re.match(r"Test \(plan (\w+)\)", papers.run(event, ["--out", "0"]).stdout)[1]
+    code = papers.code_in(tool.run(event, out="0"))
     in_hand, revision, withdrawn = whole_plan("0"), 1, []
     for turn in range(1, turns + 1):
         printed, folder = str(turn - 1), str(turn)
@@ -126,13 +118,12 @@ def check(rng, event, turns, need_rate, is_restaffed=False):
             event = next_list(rng, event, len(read(f"{printed}/spare-cards.html")), turn, need_rate)
         if is_restaffed:
             event = next_interpreters(rng, event, turn)
-        result = papers.run(event, ["--keep", printed, "--out", folder])
-        assert result.returncode in [0, 1], result.stderr
+        report = tool.run(event, keep=printed, out=folder)
         assert contents(printed) == untouched
 
-        changes = listed_changes(result.stdout)
+        changes = listed_changes(report)
         revision += bool(changes)
-        assert result.stdout.startswith(f"Test (plan {code}{f', revision {revision}' * (revision > 1)})\n")
+        assert report.startswith(f"Test (plan {code}{f', revision {revision}' * (revision > 1)})\n")
         word = "revision" if event.print_in == "English" else "revisión"
         follow(event, changes, in_hand, read(f"{folder}/reprints.html"), f"{code}, {word} {revision}")
         assert in_hand == whole_plan(folder)
@@ -141,12 +132,12 @@ def check(rng, event, turns, need_rate, is_restaffed=False):
                 if event.interpreters.get(who) != what]
         assert not any(who in paper for who in gone for paper in in_hand.values())
         for name, person in event.people.items():
-            same_needs = name in earlier.people and earlier.people[name][1:] == person[1:]
+            same_needs = name in earlier.people and earlier.people[name].needs == person.needs
             if same_needs and 'class="warning"' not in before[name]:
                 assert (in_hand[name] == before[name]) != any(who in before[name] for who in gone)
 
         withdrawn += [int(what) for kind, what in changes if kind == "Withdraw spare card"]
-        check_rules_of_a_fresh_plan(event, result, code, folder, withdrawn, is_restaffed)
+        check_rules_of_a_fresh_plan(event, report, code, folder, withdrawn, is_restaffed)
 
 
 def main():

@@ -2,15 +2,13 @@
 """Checks that the built program, $PROGRAM, leaves no more of a shortage than it has to, in rooms
 with up to six interpreters. The rooms are tight, since any layout will do for a loose one."""
 import functools
-import os
 import random
 import re
-import subprocess
-from collections import namedtuple
-from pathlib import Path
+from collections import Counter, namedtuple
 
-Table = namedtuple("Table", "seats is_accessible")
-Needs = namedtuple("Needs", "access language")
+import tool
+from tool import Event, Needs, Person, Table, Topic
+
 Room = namedtuple("Room", "tables interpreters people spares")
 LANGUAGES = ["Mapudungun", "Kreyòl", "LSCh", "Aymara", "Quechua", "Rapanui"]
 
@@ -40,7 +38,7 @@ def full_room(rng, tables, interpreter_count):
 def spoil(rng, room):
     """Makes one change to a full room, which often leaves a shortage that can't be avoided."""
     at = rng.randrange(len(room.tables))
-    seats, is_accessible = room.tables[at]
+    seats, is_accessible, _ = room.tables[at]
     needs = Needs(rng.random() < 0.5, rng.choice(room.interpreters + [""]))
     change = rng.choice(["seats", "access", "person", "spare"])
     if change == "seats":
@@ -90,29 +88,26 @@ def least_shortage(room, most_unmet):
                 best = min(best, (unmet + lacks, loss))
         return best
 
-    tables = tuple((seats, is_accessible, ()) for seats, is_accessible in room.tables)
+    tables = tuple((seats, is_accessible, ()) for seats, is_accessible, _ in room.tables)
     return seat(0, tables, tuple(sorted(room.interpreters)), most_unmet)
 
 
 def reported_shortage(room):
     """Runs the program for one round, and returns what it reports in `least_shortage`'s terms."""
-    lines = ["title: Test", "rounds: 1", "topic: Agua", "spare cards: 0"]
-    lines += [f"table: {t.seats}" + " | accessible" * t.is_accessible for t in room.tables]
-    lines += [f"interpreter: I{n} | language: {what}" for n, what in enumerate(room.interpreters)]
-    for access, language in room.spares:
-        options = " | accessible" * access + f" | language: {language}" * bool(language)
-        lines.append(f"spare cards: 1{options}")
-    rows = ["name,topics,interpreter,accessible"]
-    rows += [f"Person {n},,{p.language},{'yes' * p.access}" for n, p in enumerate(room.people)]
-    Path("event.txt").write_text("\n".join(lines), encoding="utf-8")
-    Path("people.csv").write_text("\n".join(rows), encoding="utf-8")
-    command = [os.environ["PROGRAM"], "event.txt", "people.csv", "--out", "papers", "--replace"]
-    result = subprocess.run(command, capture_output=True, encoding="utf-8")
+    event = Event(
+        rounds=1,
+        topics=[Topic("Agua")],
+        tables=room.tables,
+        people={f"Person {n}": Person(needs=needs) for n, needs in enumerate(room.people)},
+        interpreters={f"I{n}": language for n, language in enumerate(room.interpreters)},
+        spares={Needs(): 0, **Counter(room.spares)},  # With no order, there'd be the usual ones.
+    )
+    report = tool.run(event, out="papers")
 
-    unmet = len(re.findall(r"^- Person \d+ has no ", result.stdout, re.M))
-    short = re.findall(r"^- Spare cards(.*): (\d+) asked for, (\d+) seated", result.stdout, re.M)
+    unmet = len(re.findall(r"^- Person \d+ has no ", report, re.M))
+    short = re.findall(r"^- Spare cards(.*): (\d+) asked for, (\d+) seated", report, re.M)
     loss = sum((int(asked) - int(seated)) * (2 if needs else 1) for needs, asked, seated in short)
-    assert result.returncode == (1 if unmet or loss else 0), result.stderr
+    assert ("SHORTAGES" in report) == bool(unmet or loss)
     return unmet, loss
 
 

@@ -5,24 +5,16 @@ import math
 import os
 import random
 import re
-import resource
-import subprocess
-from pathlib import Path
+
+import tool
+from tool import Event, Needs, Person, Table, Topic
 
 
-def run(event, rows, flags, limit=resource.RLIM_INFINITY):
-    """Returns the report and the seconds that it took. The run is killed at the limit."""
-    Path("event.txt").write_text("\n".join(event), encoding="utf-8")
-    Path("people.csv").write_text("\n".join(["name,topics,interpreter,accessible", *rows]), "utf-8")
+def timed_run(event, **options):
+    """Returns the report and the seconds that it took."""
     before = os.times().children_user
-    result = subprocess.run(
-        [os.environ["PROGRAM"], "event.txt", "people.csv", "--replace", *flags],
-        capture_output=True,
-        encoding="utf-8",
-        preexec_fn=lambda: resource.setrlimit(resource.RLIMIT_CPU, (limit, limit)),
-    )
-    assert result.returncode in [0, 1], result.stderr or f"still running after {limit} seconds"
-    return result.stdout, os.times().children_user - before
+    report = tool.run(event, **options)
+    return report, os.times().children_user - before
 
 
 class FullRoom:
@@ -30,23 +22,29 @@ class FullRoom:
 
     def __init__(self, rounds, topics):
         self.rounds = rounds
-        self.event = ["title: T", f"rounds: {rounds}"]
-        self.event += [f"topic: t{n + 1}" for n in range(topics)] + ["table: 11"] * 100
-        self.rows = [f"P{n + 1},,," for n in range(1000)]
-        _, self.seconds = run(self.event, self.rows, ["--out", "printed"])
+        self.event = Event(
+            rounds,
+            topics=[Topic(f"t{n + 1}") for n in range(topics)],
+            tables=[Table(11)] * 100,
+            people={f"P{n + 1}": Person() for n in range(1000)},
+        )
+        _, self.seconds = timed_run(self.event, out="printed")
 
     def revise(self, canceled, newcomers, interpreters):
         """Returns how many rounds people go without an interpreter, in all."""
-        event = self.event + [f"interpreter: I{n + 1} | language: Kreyòl" for n in range(interpreters)]
-        rows = [row for at, row in enumerate(self.rows) if at not in canceled] + newcomers
-        flags = ["--keep", "printed", "--out", "revised"]
-        report, seconds = run(event, rows, flags, limit=math.ceil(self.seconds) + 1)
+        staying = [row for at, row in enumerate(self.event.people.items()) if at not in canceled]
+        event = self.event._replace(
+            people=dict(staying + newcomers),
+            interpreters={f"I{n + 1}": "Kreyòl" for n in range(interpreters)},
+        )
+        limit = math.ceil(self.seconds) + 1
+        report, seconds = timed_run(event, keep="printed", out="revised", cpu_seconds=limit)
         assert seconds <= self.seconds, (seconds, self.seconds)
         return sum(len(rounds.split(",")) for rounds in re.findall(r" in rounds? (.*?)\.", report))
 
 
 def listeners(count):
-    return [f"K{n + 1},,Kreyòl," for n in range(count)]
+    return [(f"K{n + 1}", Person(needs=Needs(language="Kreyòl"))) for n in range(count)]
 
 
 def check_drawn_revisions(room, count, rng):
@@ -54,9 +52,9 @@ def check_drawn_revisions(room, count, rng):
     places for them would do better is what takes the time."""
     for _ in range(count):
         canceled = rng.sample(range(1000), rng.randint(1, 6))
-        newcomers = listeners(rng.randint(2, 5)) + ["Zoe,,,"] * rng.randint(0, 1)
+        newcomers = listeners(rng.randint(2, 5)) + [("Zoe", Person())] * rng.randint(0, 1)
         interpreters = rng.randint(2, room.rounds - 1)
-        print(room.rounds, "rounds:", canceled, newcomers, interpreters, flush=True)
+        print(room.rounds, "rounds:", canceled, list(dict(newcomers)), interpreters, flush=True)
         room.revise(canceled, newcomers, interpreters)
 
 
