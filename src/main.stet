@@ -11,6 +11,7 @@ import ./consultation { Consultation }
 import ./event_file
 import ./input { Mistake, without_direction_marks }
 import ./mixing { MixOptions }
+import ./output_folder { Action, Destination, Output, Update, save }
 import ./packs
 import ./plan { Plan }
 import ./planner
@@ -142,90 +143,19 @@ fn Outcome.summary(self) -> Text {
     + changes.listing(revised.printed, revised.plan, revised.changes)
 }
 
-fn Outcome.reprints(self) -> Text? {
+// A fresh plan has no reprints, and an earlier revision's mustn't be left among its papers.
+fn Outcome.reprints(self) -> Action {
   claim match self {
-    :fresh(_) => result is none
-    :revised(revised) => result == changes.reprints(revised.plan, revised.changes)
+    :fresh(_) => result is :remove
+    :revised(revised) => result == :write(changes.reprints(revised.plan, revised.changes))
   }
 
-  :revised(revised) = self else return none
-  changes.reprints(revised.plan, revised.changes)
+  :revised(revised) = self else return :remove
+  :write(changes.reprints(revised.plan, revised.changes))
 }
 
-// One with no contents is only removed.
-data Paper { name: Text, contents: Text? }
-
-// What it's called until it's put in place.
-fn Paper.draft_name(self) -> Text { ".{@name}.draft~" }
-
-fn Paper.is_saved_plan(self, file: [u8]) -> Bool {
-  @name == saved_plan.file_name and @contents is some(text) and text.bytes == file
-}
-
-fn save(papers: [Paper], options: Options) {
-  out = options.out.path()
-  io.make_folders(out)
-  if options.keep is some(printed) and io.is_same_file(printed.path(), out) {
-    fail Failure {
-      trouble: :bad_input,
-      message: "--out and --keep name the same folder. Write the revision to another",
-    }
-  }
-
-  for name in papers.flat_map(paper => [paper.name, paper.draft_name()]) {
-    for input in [options.event, options.people] {
-      if io.is_same_file(input.path(), "{out}/{name}") {
-        fail Failure { trouble: :bad_input, message: "{input.text()} would be overwritten" }
-      }
-    }
-  }
-
-  folder = io.Folder.open_to_edit(out)
-  _lock = folder.lock()
-  held = if options.replace { none } else { read_saved_plan(folder) }
-  if held is some(file) and not papers.any(paper => paper.is_saved_plan(file)) {
-    advice = "Write to a new folder, with --keep to revise it, or give --replace"
-    fail Failure {
-      trouble: :bad_input,
-      message: "{options.out.text()} holds another plan. {advice}",
-    }
-  }
-
-  replace_papers(folder, papers, is_same_plan: held is not none) catch e {
-    remove_drafts(folder, papers) catch _ {}  // The next run tries again.
-    fail e
-  }
-}
-
-// Returns none only if there's no such file. One that can't be read may still be a plan.
-fn read_saved_plan(folder: io.Folder) -> List<u8>? {
-  folder.read(saved_plan.file_name) catch io.Error { reason: :missing, .. } { none }
-}
-
-// The new papers are all written before an old one goes, so that a full disk loses none. The old
-// ones all go before a new one appears, so that a kill can't leave papers of two plans together.
-// The last paper goes first and appears last, so it's only there with all of the others.
-// But if the folder has the same plan, each paper stays until its copy takes its place, so that a
-// kill can't lose the plan.
-fn replace_papers(folder: io.Folder, papers: [Paper], is_same_plan: Bool) {
-  remove_drafts(folder, papers)
-  for paper in papers {
-    // This refuses a folder, a link or a read-only file.
-    if folder.stat(paper.name) is not none { _ = folder.open_to_write(paper.name, create: false) }
-    folder.stage(paper.name, paper.contents else continue, at: paper.draft_name(), mode: 0o600)
-  }
-
-  for paper in reverse papers {
-    if paper.contents is none or not is_same_plan { folder.remove(paper.name) }
-  }
-
-  for paper in papers {
-    if paper.contents is not none { folder.rename(paper.draft_name(), paper.name) }
-  }
-}
-
-fn remove_drafts(folder: io.Folder, papers: [Paper]) {
-  for paper in papers { folder.remove(paper.draft_name()) }
+fn Options.destination(self) -> Destination {
+  Destination { folder: @out, inputs: [@event, @people], printed: @keep, may_replace: @replace }
 }
 
 // A run makes one plan, for the input that it read.
@@ -237,15 +167,15 @@ claim never uses planner.make_plan except [decide]
 claim never uses revision.revise except [decide]
 
 // What's saved and printed is that plan's papers, each under its own name.
-claim before save(papers, _) {
+claim before save(output, _) {
   last decide returned outcome
-    and papers.size == 6
-    and includes(papers, "route-cards.html", cards.route_cards(outcome.plan()))
-    and includes(papers, "spare-cards.html", cards.spare_cards(outcome.plan()))
-    and includes(papers, "facilitator-packs.html", packs.facilitator_packs(outcome.plan()))
-    and papers.has(Paper { name: "reprints.html", contents: outcome.reprints() })
-    and includes(papers, "report.txt", outcome.summary())
-    and includes(papers, saved_plan.file_name, saved_plan.encode(outcome.plan()))
+    and output.papers.size == 5
+    and writes(output, "route-cards.html", cards.route_cards(outcome.plan()))
+    and writes(output, "spare-cards.html", cards.spare_cards(outcome.plan()))
+    and writes(output, "facilitator-packs.html", packs.facilitator_packs(outcome.plan()))
+    and output.papers.has(Update { name: "reprints.html", action: outcome.reprints() })
+    and writes(output, "report.txt", outcome.summary())
+    and output.plan_file == saved_plan.encode(outcome.plan())
 }
 
 claim before io.write_stdout(text) {
@@ -262,9 +192,9 @@ claim before warn(_, warnings) {
 
 claim never uses files except [files.read, save]
 
-spec fn includes(papers: [Paper], name: [u8], contents: [u8]) -> Bool {
-  any paper in papers {
-    paper.name == name and paper.contents is some(text) and text == contents
+spec fn writes(output: Output, name: [u8], contents: [u8]) -> Bool {
+  any paper in output.papers {
+    paper.name == name and paper.action is :write(text) and text == contents
   }
 }
 
@@ -274,15 +204,20 @@ fn run(options: Options) {
   outcome = decide(input, options.seed)
   plan = outcome.plan()
   summary = outcome.summary()
-  papers = [
-    Paper { name: "route-cards.html", contents: cards.route_cards(plan) },
-    Paper { name: "spare-cards.html", contents: cards.spare_cards(plan) },
-    Paper { name: "facilitator-packs.html", contents: packs.facilitator_packs(plan) },
-    Paper { name: "reprints.html", contents: outcome.reprints() },
-    Paper { name: "report.txt", contents: summary },
-    Paper { name: saved_plan.file_name, contents: saved_plan.encode(plan) },
+  papers: List<Update> = [
+    Update { name: "route-cards.html", action: :write(cards.route_cards(plan)) },
+    Update { name: "spare-cards.html", action: :write(cards.spare_cards(plan)) },
+    Update { name: "facilitator-packs.html", action: :write(packs.facilitator_packs(plan)) },
+    Update { name: "reprints.html", action: outcome.reprints() },
+    Update { name: "report.txt", action: :write(summary) },
   ]
-  save(papers, options) catch io.Error(e) { fail lost_output(e) }
+  save(Output { papers, plan_file: saved_plan.encode(plan) }, options.destination()) catch e {
+    fail match e {
+      output_folder.Refusal(refusal) => Failure { trouble: :bad_input, message: refusal.text() }
+      io.Error(error) => lost_output(error)
+    }
+  }
+
   io.write_stdout(summary) catch e {
     warn(options.people, warnings)  // The papers are saved, so someone may print them.
     fail lost_output(e)
