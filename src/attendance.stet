@@ -1,7 +1,7 @@
 // Reads the attendance list, a CSV file with a row for each participant.
 import csv
-import ./consultation { Consultation, Needs, Participant, SpareOrder, Topic }
-import ./input { Mistake, Names, key_of, name_key, tidy }
+import ./consultation { Consultation, Needs, Participant, Topic }
+import ./input { Mistake, Names, key_of, tidy }
 
 // Every column is required, so that a misspelled heading can't hide anyone's needs.
 table Column  | spanish: Str {
@@ -13,22 +13,11 @@ table Column  | spanish: Str {
 
 fn Column.is_headed(self, key: Str) -> Bool { key == @name or key == key_of(@spanish) }
 
-// Completes an event with the participants on its attendance list. Languages and interpreters keep
-// their `printed` spellings, so that no paper depends on who's listed first, or how.
-pub fn add_to(
-  take event: Consultation,
-  text: Str,
-  printed: read Consultation? = none,
-) -> Consultation {
-  event.participants = read_participants(text, event) catch csv.ParseError(e) {
-    fail invalid_csv(e)
-  }
-
-  if event.participants.is_empty() { fail Mistake { line: none, message: "nobody is listed" } }
-  if event.spare_orders.is_empty() { event.spare_orders.push(usual_spares(event)) }
-  spell_languages_alike(edit event, printed.map(earlier => languages_of(earlier)) else [])
-  if printed is some(earlier) { keep_interpreters_names(edit event, earlier) }
-  event
+// The event has the topics that people may wish for, and the staff whose names they can't have.
+pub fn parse(text: Str, event: Consultation) -> List<Participant> {
+  participants = read_participants(text, event) catch csv.ParseError(e) { fail invalid_csv(e) }
+  if participants.is_empty() { fail Mistake { line: none, message: "nobody is listed" } }
+  participants
 }
 
 fn invalid_csv(error: csv.ParseError) -> Mistake {
@@ -56,40 +45,6 @@ pub fn warnings(text: Str) -> List<Mistake> {
   }
 
   found
-}
-
-// One for every ten participants, as far as there are seats.
-fn usual_spares(event: Consultation) -> SpareOrder {
-  SpareOrder { count: event.participants.size.ceil_div(10), is_optional: true }
-}
-
-fn languages_of(event: Consultation) -> List<Text> {
-  event.interpreters.map(interpreter => interpreter.language)
-    + event.spare_orders.filter_map(order => order.needs.language)
-    + event.participants.filter_map(participant => participant.needs.language)
-}
-
-fn spell_languages_alike(edit event: Consultation, printed: [Text]) {
-  var spellings = Map.of(printed, language => (key_of(language), language))
-  for edit interpreter in event.interpreters { respell(edit interpreter.language, edit spellings) }
-  for edit order in event.spare_orders {
-    if edit order.needs.language is some(language) { respell(edit language, edit spellings) }
-  }
-
-  for edit participant in event.participants {
-    if edit participant.needs.language is some(language) { respell(edit language, edit spellings) }
-  }
-}
-
-fn respell(edit language: Text, edit spellings: Map<Text, Text>) {
-  language = spellings.get_or_insert(key_of(language), language)
-}
-
-fn keep_interpreters_names(edit event: Consultation, printed: Consultation) {
-  names = Map.of(printed.interpreters, was => ((name_key(was.name), was.language), was.name))
-  for edit interpreter in event.interpreters {
-    interpreter.name = names.get((name_key(interpreter.name), interpreter.language)) else continue
-  }
 }
 
 fn read_participants(text: Str, event: Consultation) -> List<Participant> {

@@ -1,12 +1,10 @@
 import random
 import ./event_file
-import ./mixing { MixOptions }
-import ./planner { make_plan }
 import ./samples { Sketch, needs_access, needs_kreyol }
 
 const header = "name,topics,interpreter,accessible\n"
 
-fn read_list(text: Str, more_lines: Str = "") -> Consultation {
+fn read_list(text: Str, more_lines: Str = "") -> List<Participant> {
   event = event_file.parse("""
     title: Cabildo
     rounds: 2
@@ -17,14 +15,14 @@ fn read_list(text: Str, more_lines: Str = "") -> Consultation {
     interpreter: Elisa | language: Kreyòl
     {more_lines}
     """)
-  add_to(event, text)
+  parse(text, event)
 }
 
-test "wishes are read by name or number, and languages are spelled alike" {
+test "wishes are read by name or number" {
   rows =
     "Ana, salud; 1;3 ,kreyol,yes\n\"Soto, Beto\",\"educacion, ciencia y cultura|1\",no,no\nCai\n"
-  expect read_list(header + rows).participants == [
-    Participant { name: "Ana", wishes: [2, 0], needs: Needs { access: true, language: "Kreyòl" } },
+  expect read_list(header + rows) == [
+    Participant { name: "Ana", wishes: [2, 0], needs: Needs { access: true, language: "kreyol" } },
     Participant { name: "Soto, Beto", wishes: [1, 0] },
     Participant { name: "Cai" },
   ]
@@ -32,13 +30,12 @@ test "wishes are read by name or number, and languages are spelled alike" {
 
 test "a Chilean spreadsheet's export is read" {
   text = "\u{feff}Accesible;Nombre;Teléfono;Intérprete;Temas\r\nSí;Ñusta;555;;\"2;3\"\r\n;;;;\r\n"
-  expect read_list(text).participants
-    == [Participant { name: "Ñusta", wishes: [1, 2], needs: needs_access }]
+  expect read_list(text) == [Participant { name: "Ñusta", wishes: [1, 2], needs: needs_access }]
 }
 
 test "a list with semicolons is read though a heading has many commas" {
   text = "nombre;temas;intérprete;accesible;Calle, número, depto, comuna, región, país\nAna;;;x"
-  expect read_list(text).participants == [Participant { name: "Ana", needs: needs_access }]
+  expect read_list(text) == [Participant { name: "Ana", needs: needs_access }]
 }
 
 // No later check could notice a need that was lost in reading.
@@ -72,7 +69,7 @@ test "needs and wishes read back, however the list is laid out" (sketch: Sketch,
 
   top = one_of(["", "\u{feff}\n", "{separator.repeat(4)}\n"], edit rng)
   text = top + rows.map(row => order.map(at => row[at]).join(separator)).join("\n")
-  expect add_to(Consultation { ..event, participants: [] }, text).participants == event.participants
+  expect parse(text, Consultation { ..event, participants: [] }) == event.participants
 }
 
 fn one_of(choices: [Text], edit rng: random.Rng) -> Text { choices[rng.below(choices.size)] }
@@ -103,12 +100,12 @@ test "a slip in a row never loses a person or a need unnoticed" (sketch: Sketch,
     }
   }
 
-  listed = add_to(event, header.replace(",", separator) + rows.join("\n")) catch mistake {
+  listed = parse(header.replace(",", separator) + rows.join("\n"), event) catch mistake {
     expect mistake.line == 2
     return
   }
 
-  expect listed.participants == people
+  expect listed == people
 }
 
 test "whole rows in quotes are refused or warned of, with any separator" (sketch: Sketch) {
@@ -127,11 +124,6 @@ test "whole rows in quotes are refused or warned of, with any separator" (sketch
   }
 
   expect warnings(text) is [Mistake { line: some(2), .. }]
-}
-
-test "a spare card's language is spelled as its interpreter's is" {
-  expect read_list("{header}Ana", "spare cards: 1 | language: KREYOL").spare_orders
-    == [SpareOrder { count: 1, needs: needs_kreyol }]
 }
 
 test "a mistake is reported with its line" {
@@ -161,7 +153,8 @@ test "an invisible character makes no new person, topic or language" {
   expect read_list("{header}Ana\nAna{hidden}") fails Mistake { line: some(3), .. }
   expect read_list("{header}Ana\n{hidden},1") fails Mistake { line: some(3), .. }
   expect read_list("{header}Ana", "topic: A{hidden}gua") fails Mistake { line: some(8), .. }
-  expect read_list("{header}Ana,,{hidden} Kreyòl,").participants[0].needs.language == "Kreyòl"
+  language = try read_list("{header}Ana,,{hidden} Kreyòl,")[0].needs.language
+  expect key_of(language) == key_of("Kreyòl")
 }
 
 test "a row with another separator is refused, and not taken for a name" {
@@ -174,10 +167,10 @@ test "a whole row in quotes is refused in a list with bars too" {
 }
 
 test "bars in a name are refused only where they could hide a row unnoticed" {
-  expect read_list("{header}Ana | Anita | Soto").participants[0].name == "Ana | Anita | Soto"
+  expect read_list("{header}Ana | Anita | Soto")[0].name == "Ana | Anita | Soto"
 
   text = "name|topics|interpreter|accessible\n\"Ana|||\nBeto\"|||\n"
-  expect read_list(text).participants.size == 1 and warnings(text).size == 1
+  expect read_list(text).size == 1 and warnings(text).size == 1
 }
 
 test "a missing or repeated column is refused" {
@@ -187,23 +180,3 @@ test "a missing or repeated column is refused" {
 }
 
 expect read_list(each("", header)) fails Mistake { line: none, message: "nobody is listed" }
-
-test "unless the event says, there's a spare card for every ten people, as far as seats go" {
-  (people, more_lines, spares) =
-    each((11, "", 2), (22, "", 2), (23, "", 1), (24, "", 0), (11, "spare cards: 0", 0))
-  rows = List.filled_by(people, at => "Person {at}\n").join("")
-  expect make_plan(read_list(header + rows, more_lines)).spares().size == spares
-}
-
-test "the usual spare cards stop only at a full room, and are never a shortage" (sketch: Sketch) {
-  var event = Consultation { ..sketch.event(), spare_orders: [] }
-  people = copy event.participants.first_items(event.seat_count())
-  if people.is_empty() { return }
-
-  rows = people.map(person => "{person.name},,{person.needs.language else ""}")
-  plan = make_plan(add_to(event, header + rows.join("\n")), MixOptions { tries_per_seat: 10 })
-  on_duty = plan.draft.stations.count(station => station is not none)
-  expect plan.spares().size
-    == min(people.size.ceil_div(10), event.seat_count() - people.size - on_duty)
-  expect plan.spare_shortages() == []
-}

@@ -48,3 +48,9 @@ pub data Consultation {
 }
 
 pub fn Consultation.seat_count(self) -> Int { @tables.sum(table => Int(table.seats)) }
+
+// An event that orders no spare cards gets one for every ten participants, as far as seats go.
+pub fn Consultation.order_usual_spares(edit self) {
+  if not @spare_orders.is_empty() { return }
+  @spare_orders.push(SpareOrder { count: @participants.size.ceil_div(10), is_optional: true })
+}

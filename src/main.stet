@@ -19,6 +19,7 @@ import ./report
 import ./reseating { ReseatOptions }
 import ./revision { Revision }
 import ./saved_plan
+import ./spelling
 
 // Seats a consultation's participants, and writes their cards and the facilitators' packs.
 data Options {
@@ -77,17 +78,18 @@ data Input { event: Consultation, warnings: List<Mistake>, printed: Plan? }
 fn read_input(options: Options) -> Input {
   printed = options.keep.map(folder => read_printed(folder))
   event_text = read_text(options.event)
-  event = event_file.parse(event_text) catch e { fail mistake_in(options.event, e) }
-  people_text = read_text(options.people)
-  {
-    Input {
-      event: attendance.add_to(event, people_text, printed?.event),
-      warnings: attendance.warnings(people_text),
-      printed,
-    }
-  } catch e {
-    fail mistake_in(options.people, e)
+  var event = event_file.parse(event_text) catch e { fail mistake_in(options.event, e) }
+  list = read_text(options.people)
+  event.participants = attendance.parse(list, event) catch e { fail mistake_in(options.people, e) }
+  warnings = attendance.warnings(list) catch e { fail mistake_in(options.people, e) }
+
+  event.order_usual_spares()
+  match printed {
+    none => spelling.spell_alike(edit event)
+    some(plan) => spelling.spell_as_printed(edit event, plan.event)
   }
+
+  Input { event, warnings, printed }
 }
 
 fn warn(file: cli.File, warnings: [Mistake]) {
