@@ -3,6 +3,7 @@
 import ./allotment { Zone }
 import ./consultation { Consultation, Needs }
 import ./homes { Home, headcounts }
+import ./lists { indexes }
 
 // When the tables that share a topic discuss it.
 pub type Timing =
@@ -106,5 +107,3 @@ fn put_in_order(topics: [Size], tallies: [List<Int>], timing: Timing) -> List<Si
 
   agenda.map(topic => topic else panic("there are as many topics as rounds"))
 }
-
-fn indexes(count: Size) -> List<Size> { List.filled_by(count, at => Size(at)) }

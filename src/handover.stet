@@ -2,6 +2,7 @@
 // take over the seats of those who are gone.
 import ./consultation { Consultation, Interpreter }
 import ./hall { Hall }
+import ./lists { indexes }
 import ./plan { Draft, Edition, Guest, Plan }
 
 pub data Handover {
@@ -14,10 +15,9 @@ pub fn hand_over(printed: Plan, event: Consultation) -> Handover {
   people = printed.event.participants.size
 
   // A spare card can't go without its interpreter, as a participant can.
-  spares = List
-    .filled_by(printed.spares().size, at => Size(people + at))
+  spares = indexes(printed.draft.guests.size)[people..]
     .filter(at => is_served(printed.draft.guests[at], event.interpreters, stations))
-  guests = List.filled_by(people, at => Size(at)) + spares
+  guests = indexes(people) + spares
   plan = Plan.of_edition(
     Consultation { ..printed.event, interpreters: event.interpreters },
     Draft { ..printed.draft, guests: guests.map(at => printed.draft.guests[at]), stations },

@@ -3,6 +3,7 @@
 import codec
 import sha256
 import ./consultation { Consultation, Interpreter, Need, Needs, PositiveCount, Topic }
+import ./lists { indexes }
 
 // Whoever holds one card: a participant, or someone who arrives unannounced and takes a spare.
 pub data Guest {
@@ -190,7 +191,7 @@ pub fn Plan.open_tables(self) -> List<Size> {
 
   claim every at in 1..result.size { result[at - 1] < result[at] }
 
-  tables = List.filled_by(@event.tables.size, at => Size(at))
+  tables = indexes(@event.tables.size)
   prove every at in 0..tables.size { tables[at] == at and tables.has(at) }
   tables.filter(at => is_open(@event, @draft, at))
 }

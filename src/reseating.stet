@@ -5,6 +5,7 @@ import random
 import ./consultation { Needs, Participant }
 import ./cost { Cost }
 import ./hall { Hall }
+import ./lists { indexes }
 import ./plan { Plan }
 import ./route_search { Request, find_route }
 
@@ -32,7 +33,7 @@ type Reseater {
 // Everyone has seats in the hall that's returned.
 pub fn reseat(printed: Plan, people: [Participant], options: ReseatOptions) -> Hall {
   hall = Hall(printed, people)
-  everyone = List.filled_by(people.size, at => Size(at))
+  everyone = indexes(people.size)
   newcomers = everyone.filter(person => hall.origins[person] is none)
   room = hall.utmost_vacancy(hall.setup).room_for(newcomers.size)
   if room < newcomers.size {

@@ -6,6 +6,7 @@ import ./allotment { Group, Zone, allot, groups_of }
 import ./company { Seating, smallest_discussion }
 import ./consultation { Consultation, Table }
 import ./homes { find_homes, headcounts }
+import ./lists { indexes }
 
 pub data Room {
   is_open: List<Bool>,
@@ -51,14 +52,10 @@ pub fn lay_out(event: Consultation) -> Room? {
     search.station_interpreters()  // That search may have stopped short of the best.
   }
 
-  search.close_unneeded_tables(all_tables(event))
+  search.close_unneeded_tables(indexes(event.tables.size))
   search.room.prefer_accessible_tables(event)
   search.reopen_for_company()
   search.room
-}
-
-fn all_tables(event: Consultation) -> List<Size> {
-  List.filled_by(event.tables.size, at => Size(at))
 }
 
 pub fn Room.zones(self, event: Consultation) -> List<Zone> {
@@ -241,7 +238,7 @@ fn Search.try_closing(edit self, table: Size, may_share: Bool) {
 // An accessible table offers all that an ordinary one of its size does. So if it's closed, or
 // nobody would sit there, it takes the other's place.
 fn Room.prefer_accessible_tables(edit self, event: Consultation) {
-  tables = all_tables(event)
+  tables = indexes(event.tables.size)
   var has_changed = tables.any(table => @open_twin(event, table) is not none)
   while has_changed {
     has_changed = false
@@ -290,7 +287,7 @@ fn Room.mingling(self, event: Consultation) -> Mingling {
 // It opens the fewest that do as much good as any could without making the tables thinner.
 fn Search.reopen_for_company(edit self) {
   event = @event
-  closed = all_tables(event)
+  closed = indexes(event.tables.size)
     .filter(at => event.tables[at].is_accessible and not @room.is_open[at])
     .sorted_by(at => -event.tables[at].seats)
   if closed.is_empty() { return }
@@ -319,8 +316,8 @@ fn Search.with_open(self, tables: [Size]) -> Room {
   var room = @room
   for table in tables { room.is_open[table] = true }
   flaws = room.flaws(@event, @groups, @wanted) else panic("there are only more seats")
-  ordinary =
-    all_tables(@event).filter(at => room.is_open[at] and not @event.tables[at].is_accessible)
+  ordinary = indexes(@event.tables.size)
+    .filter(at => room.is_open[at] and not @event.tables[at].is_accessible)
 
   var trial = Search { event: @event, groups: @groups, wanted: @wanted, room, flaws }
   trial.close_unneeded_tables(ordinary)

@@ -142,7 +142,7 @@ fn open_tables(ordinary: [Int], accessible: [Int], needing: Size, others: Size) 
     + accessible.map(seats => Table { seats, is_accessible: true })
   event = event_with(tables, [], crowd(needing, needs_access) + crowd(others))
   room = lay_out(event) else panic("the participants fit")
-  all_tables(event).filter(at => room.is_open[at]).map(at => Int(tables[at].seats))
+  indexes(tables.size).filter(at => room.is_open[at]).map(at => Int(tables[at].seats))
 }
 
 test "just enough accessible tables stay open for others to be half, and ordinary ones close" {

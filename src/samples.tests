@@ -4,6 +4,7 @@ import ./allotment { Zone }
 import ./consultation {
   Consultation, Interpreter, Needs, Participant, PrintLanguage, SpareOrder, Table, Topic,
 }
+import ./lists { indexes }
 import ./plan { Draft, Guest, Plan }
 
 pub const needs_access = Needs { access: true }
@@ -147,7 +148,7 @@ fn drawn_needs(edit rng: random.Rng, rate: F64) -> Needs {
 }
 
 pub fn drawn_person(edit rng: random.Rng, name: Str, topics: Size, need_rate: F64) -> Participant {
-  wishes = rng.sample(List.filled_by(topics, at => Size(at)), rng.below(3))
+  wishes = rng.sample(indexes(topics), rng.below(3))
   Participant { name, wishes, needs: drawn_needs(edit rng, need_rate) }
 }
 
@@ -190,10 +191,9 @@ pub fn drawn_plan(edit rng: random.Rng) -> Plan {
   })
 
   var event = Consultation { rounds, topics, tables }
-  indexes = List.filled_by(topics.size, at => Size(at))
   var draft = Draft {
     guests: [],
-    agendas: tables.map(_ => rng.sample(indexes, rounds)),
+    agendas: tables.map(_ => rng.sample(indexes(topics.size), rounds)),
     stations: [],
   }
 

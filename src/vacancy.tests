@@ -1,4 +1,5 @@
 import random
+import ./lists { indexes }
 import ./samples { Few }
 
 // Each table keeps one topic all day, which gives every round a seat count for every topic.
@@ -40,7 +41,7 @@ test "safe topics lead everyone to a seat, where as many routes were freed" (see
   agendas = agendas_for(rounds, topic_count)
   var free = List.filled(rounds, List.filled(topic_count, 0))
   for _ in 0..20 {
-    route = rng.sample(List.filled_by(topic_count, at => at), rounds)
+    route = rng.sample(indexes(topic_count), rounds)
     for round, table in route { free[round][table] += 1 }
   }
 
