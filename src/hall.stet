@@ -4,6 +4,7 @@ import ./allotment { spare_worth }
 import ./consultation { Needs, Participant }
 import ./cost { Cost }
 import ./input { name_key }
+import ./interpreting { is_listener, rounds_uninterpreted, speaks_for }
 import ./plan { Draft, Guest, Plan }
 import ./vacancy { Vacancy }
 
@@ -73,7 +74,7 @@ fn Hall.release_interpreters(edit self) {
   for at, interpreter in @printed.event.interpreters {
     table = @setup.engagements[at] else continue
     has_listener = @seated.any(tables => {
-      tables[table].any(person => @people[person].needs.language == interpreter.language)
+      tables[table].any(person => speaks_for(interpreter, @people[person].needs))
     })
 
     if not has_listener { @setup.engagements[at] = none }
@@ -82,9 +83,7 @@ fn Hall.release_interpreters(edit self) {
 
 // Whether this interpreter was printed on this spare card.
 pub fn Hall.serves(self, interpreter: Size, spare: Guest) -> Bool {
-  spare.needs.language == @printed.event.interpreters[interpreter].language
-    and @printed.draft.stations[interpreter] is some(table)
-    and spare.route.has(table)
+  is_listener(spare, @printed.event.interpreters[interpreter], @printed.draft.stations[interpreter])
 }
 
 // Returns each interpreter's table.
@@ -160,11 +159,7 @@ pub fn Hall.lacks(self, person: Size, route: [Size], stations: [Size?]) -> Int {
   event = @printed.event
   needs = @people[person].needs
   route.count(table => needs.access and not event.tables[table].is_accessible)
-    + route.count(table => {
-      needs.language is some(language) and every at, station in stations {
-        station != table or event.interpreters[at].language != language
-      }
-    })
+    + rounds_uninterpreted(route, needs, event.interpreters, stations)
 }
 
 // Returns none for a newcomer.

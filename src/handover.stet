@@ -2,6 +2,7 @@
 // take over the seats of those who are gone.
 import ./consultation { Consultation, Interpreter }
 import ./hall { Hall }
+import ./interpreting { is_listener, rounds_uninterpreted }
 import ./lists { indexes }
 import ./plan { Draft, Edition, Guest, Plan }
 
@@ -54,17 +55,13 @@ fn vacant_posts(printed: Plan, event: Consultation, remaining: Draft) -> List<Po
   for at, interpreter in printed.event.interpreters {
     if event.interpreters.has(interpreter) { continue }
     table = remaining.stations[at] else continue
-    language = interpreter.language
-    listeners =
-      remaining.guests.count(guest => guest.needs.language == language and guest.route.has(table))
-    posts.push(Post { table, language, listeners })
+    listeners = remaining.guests.count(guest => is_listener(guest, interpreter, table))
+    posts.push(Post { table, language: interpreter.language, listeners })
   }
 
   posts.sorted_by(post => (-post.listeners, post.table))
 }
 
 fn is_served(spare: Guest, interpreters: [Interpreter], stations: [Size?]) -> Bool {
-  spare.needs.language is none or spare.route.all(table => any at, station in stations {
-    station == table and spare.needs.language == interpreters[at].language
-  })
+  rounds_uninterpreted(spare.route, spare.needs, interpreters, stations) == 0
 }

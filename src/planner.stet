@@ -5,6 +5,7 @@ import ./company { Seating }
 import ./consultation { Consultation }
 import ./floor { Floor }
 import ./homes { Home, find_homes }
+import ./interpreting { is_listener }
 import ./mixing { MixOptions, mix, total_cost }
 import ./plan { Draft, Guest, Plan }
 import ./room { Room, lay_out }
@@ -98,9 +99,8 @@ fn mixed(
 // An interpreter has nothing to do at a table where nobody who needs them ever sits.
 fn on_duty(event: Consultation, room: Room, guests: [Guest]) -> List<Size?> {
   List.filled_by(event.interpreters.size, at => {
-    table = try room.stations[at]
-    language = event.interpreters[at].language
-    has_listener = guests.any(guest => guest.needs.language == language and guest.route.has(table))
-    if has_listener { table } else { none }
+    station = try room.stations[at]
+    has_listener = guests.any(guest => is_listener(guest, event.interpreters[at], station))
+    if has_listener { station } else { none }
   })
 }

@@ -4,6 +4,7 @@
 import ./cost { Cost }
 import ./coverage { most_covered }
 import ./hall { Hall, Setup }
+import ./interpreting { speaker_at, speaks_for }
 import ./matching { cheapest_topics }
 import ./plan { Guest }
 import ./vacancy { Vacancy }
@@ -152,16 +153,12 @@ fn Outlook.strangers(self) -> List<List<Int>> {
 }
 
 fn Outlook.speaks_for_them(self, interpreter: Size) -> Bool {
-  @hall.people[@person].needs.language == @hall.printed.event.interpreters[interpreter].language
+  speaks_for(@hall.printed.event.interpreters[interpreter], @hall.people[@person].needs)
 }
 
 // Returns the interpreter of the person's language whom these stations have at a table.
 fn Outlook.speaker_at(self, table: Size, stations: [Size?]) -> Size? {
-  for at, station in stations {
-    if station == table and @speaks_for_them(at) { return at }
-  }
-
-  none
+  speaker_at(table, @hall.people[@person].needs, @hall.printed.event.interpreters, stations)
 }
 
 // Returns the interpreter who's at a table for the person, or could be. No other takes the place of

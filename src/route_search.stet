@@ -3,6 +3,7 @@
 import ./consultation { Needs }
 import ./cost { Cost }
 import ./hall { Hall, Setup }
+import ./interpreting { speaks_for }
 import ./prospects { Choices, Prospect, Question, best_prospect }
 
 pub data Request {
@@ -167,7 +168,7 @@ fn Search.consider(edit self, choices: Choices, route: [Size], bound: Cost) {
   var setup = Setup { ..choices.setup, engagements: hall.setup.engagements }
   for at, interpreter in hall.printed.event.interpreters {
     table = stations[at] else continue
-    if hall.people[person].needs.language == interpreter.language and route.has(table) {
+    if speaks_for(interpreter, hall.people[person].needs) and route.has(table) {
       setup.engagements[at] = table
     }
   }
