@@ -3,8 +3,8 @@
 import ./allotment { spare_worth }
 import ./consultation { Needs, Participant }
 import ./cost { Cost }
-import ./input { name_key }
 import ./interpreting { is_listener, rounds_uninterpreted, speaks_for }
+import ./origins { find_origins }
 import ./plan { Draft, Guest, Plan }
 import ./vacancy { Vacancy }
 
@@ -28,13 +28,10 @@ pub type Hall {
 
 // Begins with everyone who has a card on its route.
 pub fn Hall.new(printed: Plan, people: [Participant]) -> Hall {
-  var places = Map<Text, Size>()
-  for at, person in printed.event.participants { places[name_key(person.name)] = at }
-
   var hall = Hall {
     printed,
     people,
-    origins: people.map(person => places.get(name_key(person.name))),
+    origins: find_origins(printed, people),
     routes: List.filled(people.size, []),
     seated: List.filled(printed.event.rounds, List.filled(printed.event.tables.size, [])),
     setup: Setup {

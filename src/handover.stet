@@ -1,9 +1,9 @@
 // Brings a printed plan's interpreters up to date, before anyone is placed. Those who have no table
 // take over the seats of those who are gone.
-import ./consultation { Consultation, Interpreter }
-import ./hall { Hall }
+import ./consultation { Consultation, Interpreter, Participant }
 import ./interpreting { is_listener, rounds_uninterpreted }
 import ./lists { indexes }
+import ./origins { find_origins }
 import ./plan { Draft, Edition, Guest, Plan }
 
 pub data Handover {
@@ -27,15 +27,26 @@ pub fn hand_over(printed: Plan, event: Consultation) -> Handover {
   Handover { plan, spares }
 }
 
+// Returns the spare cards and the people who are still listed, on their printed routes and with
+// the needs that they have now. Nobody else keeps an interpreter at a table.
+fn remaining_guests(printed: Plan, people: [Participant]) -> List<Guest> {
+  var guests = copy printed.spares()
+  for person, origin in find_origins(printed, people) {
+    route = printed.draft.guests[origin else continue].route
+    guests.push(Guest { needs: people[person].needs, route })
+  }
+
+  guests
+}
+
 fn new_stations(printed: Plan, event: Consultation) -> List<Size?> {
-  // Those who have left the list aren't in this, and no longer keep an interpreter at a table.
-  remaining = Hall(printed, event.participants).draft()
+  remaining = remaining_guests(printed, event.participants)
   var stations = List<Size?>(), idle = List<Size>()
   for at, interpreter in event.interpreters {
     was = printed.event.interpreters.find(interpreter)
-    stations.push(if was is some(place) { printed.draft.stations[place] } else { none })
-    if was is some(place) and remaining.stations[place] is not none { continue }
-    idle.push(at)
+    station = if was is some(place) { printed.draft.stations[place] } else { none }
+    stations.push(station)
+    if not remaining.any(guest => is_listener(guest, interpreter, station)) { idle.push(at) }
   }
 
   for post in vacant_posts(printed, event, remaining) {
@@ -50,13 +61,15 @@ fn new_stations(printed: Plan, event: Consultation) -> List<Size?> {
 data Post { table: Size, language: Text, listeners: Size }
 
 // Returns them in the order that they're served.
-fn vacant_posts(printed: Plan, event: Consultation, remaining: Draft) -> List<Post> {
+fn vacant_posts(printed: Plan, event: Consultation, remaining: [Guest]) -> List<Post> {
   var posts = List<Post>()
   for at, interpreter in printed.event.interpreters {
     if event.interpreters.has(interpreter) { continue }
-    table = remaining.stations[at] else continue
-    listeners = remaining.guests.count(guest => is_listener(guest, interpreter, table))
-    posts.push(Post { table, language: interpreter.language, listeners })
+    table = printed.draft.stations[at] else continue
+    listeners = remaining.count(guest => is_listener(guest, interpreter, table))
+    if listeners > 0 {
+      posts.push(Post { table, language: interpreter.language, listeners })
+    }
   }
 
   posts.sorted_by(post => (-post.listeners, post.table))
