@@ -1,5 +1,8 @@
-// A printed plan's room, while late changes are made to it. The tables and their topics are
-// settled. People leave seats and take them, and spare cards and interpreters make way.
+// A plan's room, while late changes are made to it. The tables and their topics are settled. People
+// leave seats and take them, and spare cards and interpreters make way.
+//
+// The changes begin from the baseline, which is the printed plan after the handover. Its routes are
+// the printed ones, but it has the new interpreters, and lacks the spare cards that lost theirs.
 import ./allotment { spare_worth }
 import ./consultation { Needs, Participant }
 import ./cost { Cost }
@@ -9,40 +12,40 @@ import ./plan { Draft, Guest, Plan }
 import ./vacancy { Vacancy }
 
 pub data Setup {
-  is_withdrawn: List<Bool>,  // For each of the printed spare cards.
+  is_withdrawn: List<Bool>,  // For each of the baseline's spare cards.
   // The table where participants count on each interpreter. Any other interpreter is at their
-  // printed table for as long as a spare card needs them, and then has none.
+  // baseline table for as long as a spare card needs them, and then has none.
   engagements: List<Size?>,
 }
 
 pub type Hall {
-  pub readonly printed: read Plan,
+  pub readonly baseline: read Plan,
   pub readonly people: [Participant],
-  // Each person's place in the printed plan, unless they're new.
+  // Each person's place in the baseline, unless they're new.
   pub readonly origins: List<Size?>,
   pub readonly routes: List<List<Size>>,        // A person's is empty while they have no seats.
   pub readonly seated: List<List<List<Size>>>,  // For each round and table, the people there.
   pub readonly setup: Setup,
-  agendas: Frozen<List<List<Size>>>,  // The printed ones, for each Vacancy to share.
+  agendas: Frozen<List<List<Size>>>,  // The baseline's, for each Vacancy to share.
 }
 
 // Begins with everyone who has a card on its route.
-pub fn Hall.new(printed: Plan, people: [Participant]) -> Hall {
+pub fn Hall.new(baseline: Plan, people: [Participant]) -> Hall {
   var hall = Hall {
-    printed,
+    baseline,
     people,
-    origins: find_origins(printed, people),
+    origins: find_origins(baseline, people),
     routes: List.filled(people.size, []),
-    seated: List.filled(printed.event.rounds, List.filled(printed.event.tables.size, [])),
+    seated: List.filled(baseline.event.rounds, List.filled(baseline.event.tables.size, [])),
     setup: Setup {
-      is_withdrawn: List.filled(printed.spares().size, false),
-      engagements: printed.draft.stations,
+      is_withdrawn: List.filled(baseline.spares().size, false),
+      engagements: baseline.draft.stations,
     },
-    agendas: Frozen.of(printed.draft.agendas),
+    agendas: Frozen.of(baseline.draft.agendas),
   }
 
   for person in 0..people.size {
-    if hall.origins[person] is some(was) { hall.put(person, printed.draft.guests[was].route) }
+    if hall.origins[person] is some(was) { hall.put(person, baseline.draft.guests[was].route) }
   }
 
   hall.release_interpreters()
@@ -68,7 +71,7 @@ pub fn Hall.unseat(edit self, person: Size) {
 }
 
 fn Hall.release_interpreters(edit self) {
-  for at, interpreter in @printed.event.interpreters {
+  for at, interpreter in @baseline.event.interpreters {
     table = @setup.engagements[at] else continue
     has_listener = @seated.any(tables => {
       tables[table].any(person => speaks_for(interpreter, @people[person].needs))
@@ -78,18 +81,22 @@ fn Hall.release_interpreters(edit self) {
   }
 }
 
-// Whether this interpreter was printed on this spare card.
+// Whether this spare card counts on this interpreter, at their baseline table.
 pub fn Hall.serves(self, interpreter: Size, spare: Guest) -> Bool {
-  is_listener(spare, @printed.event.interpreters[interpreter], @printed.draft.stations[interpreter])
+  is_listener(
+    spare,
+    @baseline.event.interpreters[interpreter],
+    @baseline.draft.stations[interpreter],
+  )
 }
 
 // Returns each interpreter's table.
 pub fn Hall.stations(self, setup: Setup) -> List<Size?> {
   var stations = setup.engagements
-  for at, spare in @printed.spares() {
+  for at, spare in @baseline.spares() {
     if setup.is_withdrawn[at] or spare.needs.language is none { continue }
     for interpreter, edit station in stations {
-      if @serves(interpreter, spare) { station = @printed.draft.stations[interpreter] }
+      if @serves(interpreter, spare) { station = @baseline.draft.stations[interpreter] }
     }
   }
 
@@ -98,14 +105,14 @@ pub fn Hall.stations(self, setup: Setup) -> List<Size?> {
 
 // A closed table has no free seat.
 pub fn Hall.vacancy(self, setup: Setup) -> Vacancy {
-  event = @printed.event
+  event = @baseline.event
   agendas = @agendas
   free = @seated.map(tables => List.filled_by(tables.size, table => {
     if agendas[table].is_empty() { 0 } else { event.tables[table].seats - tables[table].size }
   }))
 
   var vacancy = Vacancy { agendas, topic_count: event.topics.size, free }
-  for at, spare in @printed.spares() {
+  for at, spare in @baseline.spares() {
     if not setup.is_withdrawn[at] { vacancy.fill(spare.route) }
   }
 
@@ -125,7 +132,7 @@ pub fn Hall.utmost_vacancy(self, setup: Setup) -> Vacancy {
 pub fn Hall.restore_spares(edit self) {
   var vacancy = @vacancy(@setup)
   for is_ordinary in [false, true] {
-    for at, spare in @printed.spares() {
+    for at, spare in @baseline.spares() {
       if not @setup.is_withdrawn[at] or (spare.needs == Needs {}) != is_ordinary { continue }
       if not @has_seats_for(spare, vacancy) or @has_lost_an_interpreter(spare) { continue }
 
@@ -147,13 +154,13 @@ fn Hall.has_seats_for(self, spare: Guest, vacancy: Vacancy) -> Bool {
 
 fn Hall.has_lost_an_interpreter(self, spare: Guest) -> Bool {
   any at, engagement in @setup.engagements {
-    @serves(at, spare) and engagement is not none and engagement != @printed.draft.stations[at]
+    @serves(at, spare) and engagement is not none and engagement != @baseline.draft.stations[at]
   }
 }
 
 // Returns how many of a person's needs a route leaves unmet, counting each round.
 pub fn Hall.lacks(self, person: Size, route: [Size], stations: [Size?]) -> Int {
-  event = @printed.event
+  event = @baseline.event
   needs = @people[person].needs
   route.count(table => needs.access and not event.tables[table].is_accessible)
     + rounds_uninterpreted(route, needs, event.interpreters, stations)
@@ -161,12 +168,12 @@ pub fn Hall.lacks(self, person: Size, route: [Size], stations: [Size?]) -> Int {
 
 // Returns none for a newcomer.
 pub fn Hall.printed_route(self, person: Size) -> [Size]? {
-  @printed.draft.guests[try @origins[person]].route
+  @baseline.draft.guests[try @origins[person]].route
 }
 
-// What someone would lack if their route and the interpreters stayed as they were printed.
-pub fn Hall.printed_lacks(self, person: Size) -> Int? {
-  @lacks(person, try @printed_route(person), @printed.draft.stations)
+// What someone would lack if their route and the interpreters stayed as they are in the baseline.
+pub fn Hall.baseline_lacks(self, person: Size) -> Int? {
+  @lacks(person, try @printed_route(person), @baseline.draft.stations)
 }
 
 pub fn Hall.cost_of_lacks(self, person: Size, lacks: Int) -> Cost {
@@ -176,9 +183,9 @@ pub fn Hall.cost_of_lacks(self, person: Size, lacks: Int) -> Cost {
 // What a route costs the person who takes it.
 pub fn Hall.cost_of_route(self, person: Size, route: [Size], stations: [Size?]) -> Cost {
   var cost = @cost_of_lacks(person, @lacks(person, route, stations)), met = Set<Size>()
-  if @printed_route(person) is some(printed) and printed != route { cost.moves = 1 }
+  if @printed_route(person) is some(was) and was != route { cost.moves = 1 }
   for round, table in route {
-    cost.wishes -= @people[person].worth_of(@printed.draft.agendas[table][round])
+    cost.wishes -= @people[person].worth_of(@baseline.draft.agendas[table][round])
     for other in @seated[round][table] {
       if other == person { continue }
       cost.meetings += 1
@@ -191,14 +198,14 @@ pub fn Hall.cost_of_route(self, person: Size, route: [Size], stations: [Size?]) 
 
 pub fn Hall.cost_of_setup(self, setup: Setup) -> Cost {
   var cost = Cost {}
-  for at, spare in @printed.spares() {
+  for at, spare in @baseline.spares() {
     if not setup.is_withdrawn[at] { continue }
     cost.spare_loss += spare_worth(spare.needs)
     if spare.needs != Needs {} { cost.special_spares += 1 }
   }
 
   for at, engagement in setup.engagements {
-    if engagement is not none and engagement != @printed.draft.stations[at] {
+    if engagement is not none and engagement != @baseline.draft.stations[at] {
       cost.invitations += 1
     }
   }
@@ -210,9 +217,9 @@ pub fn Hall.draft(self) -> Draft {
   var guests =
     List.filled_by(@people.size, at => Guest { needs: @people[at].needs, route: @routes[at] })
 
-  for at, spare in @printed.spares() {
+  for at, spare in @baseline.spares() {
     if not @setup.is_withdrawn[at] { guests.push(spare) }
   }
 
-  Draft { guests, agendas: @printed.draft.agendas, stations: @stations(@setup) }
+  Draft { guests, agendas: @baseline.draft.agendas, stations: @stations(@setup) }
 }

@@ -8,13 +8,13 @@ test "people keep their routes, whatever their order and the case of their names
   expect hall.routes == [[1, 0], [], [0, 1], []]
 }
 
-test "with the same list, the hall is the printed plan" {
+test "with the same list, the hall is its baseline" {
   plan = handmade_plan()
   hall = Hall(plan, plan.event.participants)
   expect hall.draft() == plan.draft
   expect hall.vacancy(hall.setup).free == [[0, 0, 0], [0, 0, 0]]
   expect hall.utmost_vacancy(hall.setup).free == [[1, 0, 0], [1, 0, 0]]
-  expect [0, 1, 2, 3].map(person => hall.printed_lacks(person)) == [2, 1, 0, 0]
+  expect [0, 1, 2, 3].map(person => hall.baseline_lacks(person)) == [2, 1, 0, 0]
 }
 
 test "an interpreter's seat is freed with their last listener's" {
@@ -29,8 +29,8 @@ test "a spare card keeps its interpreter, and only comes back with them" {
   plan = handmade_plan()
   var draft = plan.draft
   draft.guests[4].needs.language = "Kreyòl"
-  printed = Plan.of(plan.event, draft) else panic("Elisa is at the spare card's table")
-  var hall = Hall(printed, plan.event.participants)
+  baseline = Plan.of(plan.event, draft) else panic("Elisa is at the spare card's table")
+  var hall = Hall(baseline, plan.event.participants)
   hall.unseat(0)
   hall.unseat(1)
   hall.unseat(2)

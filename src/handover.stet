@@ -1,5 +1,5 @@
 // Brings a printed plan's interpreters up to date, before anyone is placed. Those who have no table
-// take over the seats of those who are gone.
+// take over the seats of those who are gone. The result is the baseline for placing people.
 import ./consultation { Consultation, Interpreter, Participant }
 import ./interpreting { is_listener, rounds_uninterpreted }
 import ./lists { indexes }
@@ -7,7 +7,7 @@ import ./origins { find_origins }
 import ./plan { Draft, Edition, Guest, Plan }
 
 pub data Handover {
-  plan: Plan,          // The printed participants on their routes, with the new interpreters.
+  baseline: Plan,      // The printed participants on their routes, with the new interpreters.
   spares: List<Size>,  // The place that each of its spare cards has among the printed guests.
 }
 
@@ -19,12 +19,12 @@ pub fn hand_over(printed: Plan, event: Consultation) -> Handover {
   spares = indexes(printed.draft.guests.size)[people..]
     .filter(at => is_served(printed.draft.guests[at], event.interpreters, stations))
   guests = indexes(people) + spares
-  plan = Plan.of_edition(
+  baseline = Plan.of_edition(
     Consultation { ..printed.event, interpreters: event.interpreters },
     Draft { ..printed.draft, guests: guests.map(at => printed.draft.guests[at]), stations },
     Edition { ..printed.edition, cards: guests.map(at => printed.edition.cards[at]) },
   ) else panic("the handover broke a seating rule")
-  Handover { plan, spares }
+  Handover { baseline, spares }
 }
 
 // Returns the spare cards and the people who are still listed, on their printed routes and with

@@ -30,12 +30,13 @@ fn with_speakers(printed: Plan, names: [Str]) -> Handover {
 
 test "tables with more listeners come first, then lower numbers, and interpreters go as listed" {
   printed = room([[0, 0], [1, 2], [2, 2]])
-  expect with_speakers(printed, ["Marie"]).plan.draft.stations == [2]
-  expect with_speakers(printed, ["Marie", "Yves"]).plan.draft.stations == [2, 0]
-  expect with_speakers(printed, ["Yves", "Marie", "B", "A"]).plan.draft.stations == [2, 0, 1, none]
+  expect with_speakers(printed, ["Marie"]).baseline.draft.stations == [2]
+  expect with_speakers(printed, ["Marie", "Yves"]).baseline.draft.stations == [2, 0]
+  expect with_speakers(printed, ["Yves", "Marie", "B", "A"]).baseline.draft.stations
+    == [2, 0, 1, none]
 
   // A listener counts once, however many rounds they stay.
-  expect with_speakers(room([[0, 1], [2, 2]]), ["Marie"]).plan.draft.stations == [0]
+  expect with_speakers(room([[0, 1], [2, 2]]), ["Marie"]).baseline.draft.stations == [0]
 }
 
 test "an interpreter whose listeners have left takes over, but not a table with no listener" {
@@ -46,14 +47,14 @@ test "an interpreter whose listeners have left takes over, but not a table with 
     participants: crowd(1, needs_kreyol),
   }
 
-  expect hand_over(printed, event).plan.draft.stations == [2, none]
+  expect hand_over(printed, event).baseline.draft.stations == [2, none]
 }
 
 test "one whose language changed is gone, and new" {
   printed = room([[2, 2], [1, 1], [0, 0]])
   var event = copy printed.event
   event.interpreters[0].language = "LSCh"
-  expect hand_over(printed, event).plan.draft.stations == [none, 1, 0, 2]
+  expect hand_over(printed, event).baseline.draft.stations == [none, 1, 0, 2]
 }
 
 test "a spare card is a listener, and is withdrawn if nobody takes over" {
@@ -61,8 +62,8 @@ test "a spare card is a listener, and is withdrawn if nobody takes over" {
   expect with_speakers(printed, ["Rose", "Marie", "Yves"]).spares == [1, 2, 3]
 
   short = with_speakers(printed, ["Rose", "Marie"])
-  expect short.plan.draft.stations == [0, 2] and short.spares == [2, 3]
-  expect short.plan.edition.cards.map(stamp => stamp.serial) == [0, 1, 2]
+  expect short.baseline.draft.stations == [0, 2] and short.spares == [2, 3]
+  expect short.baseline.edition.cards.map(stamp => stamp.serial) == [0, 1, 2]
 }
 
 test "the handover is the model's, in 2,000 rooms" {
@@ -79,6 +80,6 @@ test "the handover is the model's, in 2,000 rooms" {
       }
     }
 
-    expect hand_over(printed, event).plan.draft == after_handover(printed, event).draft
+    expect hand_over(printed, event).baseline.draft == after_handover(printed, event).draft
   }
 }

@@ -18,8 +18,8 @@ pub data Score {
 
 pub Score is Ordered
 
-pub fn printed_route(printed: Plan, name: Str) -> List<Size>? {
-  printed.draft.guests[try printed.event.participants.find_where(other => other.name == name)].route
+pub fn printed_route(plan: Plan, name: Str) -> List<Size>? {
+  plan.draft.guests[try plan.event.participants.find_where(other => other.name == name)].route
 }
 
 pub fn lacks_of(event: Consultation, guest: Guest, stations: [Size?]) -> Int {
@@ -36,7 +36,7 @@ pub fn lacks_of(event: Consultation, guest: Guest, stations: [Size?]) -> Int {
   })
 }
 
-// The printed plan with the event's interpreters, before anyone is placed.
+// The baseline: the printed plan with the event's interpreters, before anyone is placed.
 pub fn after_handover(printed: Plan, event: Consultation) -> Plan {
   var holders = copy printed.spares()
   for person in event.participants {
@@ -83,19 +83,19 @@ pub fn after_handover(printed: Plan, event: Consultation) -> Plan {
 }
 
 // Whether the revised seating keeps the rules about who may move, and about the interpreters.
-pub fn is_allowed(printed: Plan, event: Consultation, draft: Draft) -> Bool {
+pub fn is_allowed(baseline: Plan, event: Consultation, draft: Draft) -> Bool {
   var holders = copy draft.guests[event.participants.size..]
   for at, person in event.participants {
-    route = printed_route(printed, person.name) else continue
+    route = printed_route(baseline, person.name) else continue
     guest = draft.guests[at]
     holders.push(guest)
-    before = lacks_of(event, Guest { needs: person.needs, route }, printed.draft.stations)
+    before = lacks_of(event, Guest { needs: person.needs, route }, baseline.draft.stations)
     now = lacks_of(event, guest, draft.stations)
     if now > before or (now == before and guest.route != route) { return false }
   }
 
   for at, interpreter in event.interpreters {
-    was = printed.draft.stations[at]
+    was = baseline.draft.stations[at]
     station = draft.stations[at]
     if has_listener(holders, interpreter, was) and station != was { return false }
     if station is none { continue }
@@ -109,10 +109,10 @@ pub fn is_allowed(printed: Plan, event: Consultation, draft: Draft) -> Bool {
   Plan.of(event, draft) is not none
 }
 
-pub fn score(printed: Plan, event: Consultation, draft: Draft, person: Size) -> Score {
+pub fn score(baseline: Plan, event: Consultation, draft: Draft, person: Size) -> Score {
   people = event.participants
   spares = draft.guests[people.size..]
-  special_spares = printed.spares().count(spare => spare.needs != Needs {})
+  special_spares = baseline.spares().count(spare => spare.needs != Needs {})
     - spares.count(spare => spare.needs != Needs {})
   route = draft.guests[person].route
   var wishes = 0, met = Set<Size>(), invitations = 0
@@ -124,14 +124,14 @@ pub fn score(printed: Plan, event: Consultation, draft: Draft, person: Size) -> 
   }
 
   for at, station in draft.stations {
-    if station is not none and station != printed.draft.stations[at] { invitations += 1 }
+    if station is not none and station != baseline.draft.stations[at] { invitations += 1 }
   }
 
   Score {
     lacks: lacks_of(event, draft.guests[person], draft.stations),
-    spare_loss: printed.spares().size - spares.size + special_spares,
+    spare_loss: baseline.spares().size - spares.size + special_spares,
     special_spares,
-    has_moved: printed_route(printed, people[person].name) is some(was) and was != route,
+    has_moved: printed_route(baseline, people[person].name) is some(was) and was != route,
     invitations,
     wishes,
     neighbors: -met.size,
@@ -146,12 +146,12 @@ fn sequences(length: Int, limit: Int) -> List<List<Size>> {
 }
 
 // Every way to station the interpreters that moves none but those of this language.
-fn layouts(printed: Plan, language: Text?) -> List<List<Size?>> {
+fn layouts(baseline: Plan, language: Text?) -> List<List<Size?>> {
   var found: List<List<Size?>> = [[]]
-  for at, interpreter in printed.event.interpreters {
+  for at, interpreter in baseline.event.interpreters {
     var places: List<Size?> = [none]
-    for table in 0..printed.event.tables.size {
-      if language == interpreter.language or printed.draft.stations[at] == table {
+    for table in 0..baseline.event.tables.size {
+      if language == interpreter.language or baseline.draft.stations[at] == table {
         places.push(table)
       }
     }
@@ -163,23 +163,23 @@ fn layouts(printed: Plan, language: Text?) -> List<List<Size?>> {
 }
 
 // Everyone else in `guests` stays where they are. Returns none if the person can't be seated.
-pub fn best_score(printed: Plan, event: Consultation, guests: [Guest], person: Size) -> Score? {
-  var draft = printed.draft, best: Score? = none
+pub fn best_score(baseline: Plan, event: Consultation, guests: [Guest], person: Size) -> Score? {
+  var draft = baseline.draft, best: Score? = none
   routes = sequences(event.rounds, event.tables.size)
-  for stations in layouts(printed, guests[person].needs.language) {
+  for stations in layouts(baseline, guests[person].needs.language) {
     draft.stations = stations
-    for keeps in sequences(printed.spares().size, 2) {
+    for keeps in sequences(baseline.spares().size, 2) {
       draft.guests = copy guests[..event.participants.size]
-      for at, spare in printed.spares() {
+      for at, spare in baseline.spares() {
         if keeps[at] == 1 { draft.guests.push(spare) }
       }
 
       for route in routes {
         draft.guests[person].route = route
         if not fits_the_tables(event, draft) { continue }
-        found = score(printed, event, draft, person)
+        found = score(baseline, event, draft, person)
         if best is some(known) and known <= found { continue }
-        if is_allowed(printed, event, draft) { best = found }
+        if is_allowed(baseline, event, draft) { best = found }
       }
     }
   }

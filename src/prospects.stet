@@ -13,7 +13,7 @@ pub data Choices {
   setup: Setup,
   is_kept: List<Bool>,      // For each spare card, whether it has to stay.
   may_invite: Bool = true,  // Whether an interpreter can be brought to a table.
-  // These pairs of an interpreter's printed table and another mean that they aren't to go there.
+  // These pairs of an interpreter's baseline table and another mean that they aren't to go there.
   declined: List<(Size?, Size)> = [],
   route: List<Size> = [],    // The tables of the first rounds.
   avoided: List<Size> = [],  // Tables that are ruled out for the round after those.
@@ -76,7 +76,7 @@ data Seat { table: Size, cost: Cost, invited: Size? }
 
 // Visits each seat that the person could take, with its round and its topic.
 fn Outlook.for_each_seat(self, visit: fn(Size, Size, Seat)) {
-  for table, agenda in @hall.printed.draft.agendas {
+  for table, agenda in @hall.baseline.draft.agendas {
     interpreter = @interpreter_for(table)
     for round, topic in agenda {
       if not @choices.allow(round, table, topic) { continue }
@@ -87,7 +87,7 @@ fn Outlook.for_each_seat(self, visit: fn(Size, Size, Seat)) {
 
 // Returns the best seat for each round and topic.
 fn Outlook.best_seats(self, worth: [List<Int>]) -> List<List<Seat?>> {
-  event = @hall.printed.event
+  event = @hall.baseline.event
   strangers = @strangers()
   var best: List<List<Seat?>> = List.filled(event.rounds, List.filled(event.topics.size, none))
   @for_each_seat((round, topic, found) => {
@@ -153,30 +153,30 @@ fn Outlook.strangers(self) -> List<List<Int>> {
 }
 
 fn Outlook.speaks_for_them(self, interpreter: Size) -> Bool {
-  speaks_for(@hall.printed.event.interpreters[interpreter], @hall.people[@person].needs)
+  speaks_for(@hall.baseline.event.interpreters[interpreter], @hall.people[@person].needs)
 }
 
 // Returns the interpreter of the person's language whom these stations have at a table.
 fn Outlook.speaker_at(self, table: Size, stations: [Size?]) -> Size? {
-  speaker_at(table, @hall.people[@person].needs, @hall.printed.event.interpreters, stations)
+  speaker_at(table, @hall.people[@person].needs, @hall.baseline.event.interpreters, stations)
 }
 
 // Returns the interpreter who's at a table for the person, or could be. No other takes the place of
-// one who was printed there, since the two could as well stay as they were.
+// one whom the baseline has there, since the two could as well stay as they were.
 fn Outlook.interpreter_for(self, table: Size) -> Size? {
   if @hall.people[@person].needs.language is none { return none }
   if @speaker_at(table, @at_best.stations) is some(present) { return present }
   if not @choices.may_invite or not @at_best.vacancy.has_seat_all_day(table) { return none }
 
-  printed = @hall.printed.draft.stations
-  own = @speaker_at(table, printed)
+  baseline = @hall.baseline.draft.stations
+  own = @speaker_at(table, baseline)
   var candidates = List<Size>()
   for at, station in @at_best.stations {
     is_free = station is none and @speaks_for_them(at) and (own is none or own == at)
-    if is_free and not @choices.declined.has((printed[at], table)) { candidates.push(at) }
+    if is_free and not @choices.declined.has((baseline[at], table)) { candidates.push(at) }
   }
 
-  candidates.min_by(at => (@now.stations[at] is not none, printed[at] is not none))
+  candidates.min_by(at => (@now.stations[at] is not none, baseline[at] is not none))
 }
 
 // Returns none if the person can't sit there.
@@ -187,11 +187,11 @@ fn Outlook.seat(self, round: Size, table: Size, interpreter: Size?) -> Seat? {
 
   var seat = Seat { table, cost: Cost {}, invited: none }
   if @now.vacancy.free[round][table] < 1 { seat.cost.spare_loss = 1 }
-  if needs.access and not @hall.printed.event.tables[table].is_accessible { seat.cost.lacks += 1 }
+  if needs.access and not @hall.baseline.event.tables[table].is_accessible { seat.cost.lacks += 1 }
   if interpreter is some(at) and (@at_best.stations[at] == table or most_free >= 2) {
     if @now.stations[at] != table {
       seat.invited = at
-      if @hall.printed.draft.stations[at] != table { seat.cost.invitations = 1 }
+      if @hall.baseline.draft.stations[at] != table { seat.cost.invitations = 1 }
       is_blocked = @now.stations[at] is not none
         or @now.vacancy.free[round][table] < 2
         or not @now.vacancy.has_seat_all_day(table)
@@ -200,7 +200,7 @@ fn Outlook.seat(self, round: Size, table: Size, interpreter: Size?) -> Seat? {
   } else if needs.language is not none {
     // An interpreter never leaves someone who had a card behind at their table.
     had_a_card = @hall.origins[@person] is not none
-    if had_a_card and @speaker_at(table, @hall.printed.draft.stations) is not none { return none }
+    if had_a_card and @speaker_at(table, @hall.baseline.draft.stations) is not none { return none }
     seat.cost.lacks += 1
   }
 
@@ -237,7 +237,7 @@ fn Outlook.listener_of(self, interpreter: Size) -> Size? {
 
 // Finds a spare card that's neither withdrawn nor kept.
 fn Outlook.open_spare(self, is_wanted: fn(Guest) -> Bool) -> Size? {
-  for at, spare in @hall.printed.spares() {
+  for at, spare in @hall.baseline.spares() {
     is_open = not @choices.setup.is_withdrawn[at] and not @choices.is_kept[at]
     if is_open and is_wanted(spare) { return at }
   }

@@ -1,5 +1,5 @@
-// Places the newcomers in a printed plan, and those whose cards lack something that they need. They
-// go one at a time, each on their best route. Then a few at a time give up their seats and choose
+// Places the newcomers in the baseline (see hall.stet), and those who lack something there. They go
+// one at a time, each on their best route. Then a few at a time give up their seats and choose
 // again in another order, which stands if it costs less.
 import random
 import ./consultation { Needs, Participant }
@@ -31,8 +31,8 @@ type Reseater {
 }
 
 // Everyone has seats in the hall that's returned.
-pub fn reseat(printed: Plan, people: [Participant], options: ReseatOptions) -> Hall {
-  hall = Hall(printed, people)
+pub fn reseat(baseline: Plan, people: [Participant], options: ReseatOptions) -> Hall {
+  hall = Hall(baseline, people)
   everyone = indexes(people.size)
   newcomers = everyone.filter(person => hall.origins[person] is none)
   room = hall.utmost_vacancy(hall.setup).room_for(newcomers.size)
@@ -40,10 +40,10 @@ pub fn reseat(printed: Plan, people: [Participant], options: ReseatOptions) -> H
     fail NoRoom { names: newcomers[room..].map(at => people[at].name) }
   }
 
-  to_place = everyone.filter(person => hall.printed_lacks(person) != 0)
+  to_place = everyone.filter(person => hall.baseline_lacks(person) != 0)
   with_needs = to_place.filter(person => people[person].needs != Needs {})
   others = to_place.filter(person => people[person].needs == Needs {})
-  patience = max(least_patience, patience_budget / step_cost(printed) / max(to_place.size, 1))
+  patience = max(least_patience, patience_budget / step_cost(baseline) / max(to_place.size, 1))
   var reseater = Reseater { hall, waiting: newcomers.size, patience, rng: random.new(options.seed) }
 
   for person in with_needs { reseater.place(person) }
@@ -54,8 +54,8 @@ pub fn reseat(printed: Plan, people: [Participant], options: ReseatOptions) -> H
   take reseater.hall
 }
 
-fn step_cost(printed: Plan) -> Int {
-  (printed.event.tables.size + printed.spares().size) * printed.event.rounds + reads_per_step
+fn step_cost(baseline: Plan) -> Int {
+  (baseline.event.tables.size + baseline.spares().size) * baseline.event.rounds + reads_per_step
 }
 
 fn Reseater.place(edit self, person: Size) {
@@ -78,8 +78,8 @@ fn take_route(edit hall: Hall, request: Request) -> Bool {
 
 // How much someone wants each table in each round.
 fn wishes(hall: Hall, person: Size) -> List<List<Int>> {
-  var worth = List.filled(hall.seated.size, List.filled(hall.printed.event.tables.size, 0))
-  for table, agenda in hall.printed.draft.agendas {
+  var worth = List.filled(hall.seated.size, List.filled(hall.baseline.event.tables.size, 0))
+  for table, agenda in hall.baseline.draft.agendas {
     for round, topic in agenda { worth[round][table] = hall.people[person].worth_of(topic) }
   }
 
@@ -128,7 +128,7 @@ fn Reseater.cost(self, hall: Hall, group: [Size]) -> Cost {
 
 fn Reseater.shuffle(edit self, people: [Size], options: ReseatOptions) {
   if people.size < 2 { return }
-  var turns_left = tries_budget / step_cost(@hall.printed)
+  var turns_left = tries_budget / step_cost(@hall.baseline)
   for _ in 0..options.tries_per_person * people.size {
     group = @draw_group(people)
     turns_left -= group.size

@@ -10,16 +10,16 @@ const quickly = ReseatOptions { tries_per_person: 5 }
 
 // Some cancel, and some get other needs. There's at most a newcomer for each cancellation and spare
 // card, so there has to be room for them all.
-fn drawn_list(edit rng: random.Rng, printed: Plan) -> List<Participant> {
-  topics = printed.event.topics.size
-  var people = printed.event.participants.filter(_ => rng.chance(0.7))
+fn drawn_list(edit rng: random.Rng, baseline: Plan) -> List<Participant> {
+  topics = baseline.event.topics.size
+  var people = baseline.event.participants.filter(_ => rng.chance(0.7))
   for edit person in people {
     if rng.chance(0.2) {
       person = drawn_person(edit rng, person.name, topics, need_rate: 0.4)
     }
   }
 
-  for at in rng.below(2)..printed.draft.guests.size - people.size {
+  for at in rng.below(2)..baseline.draft.guests.size - people.size {
     people.push(drawn_person(edit rng, "Newcomer {at}", topics, need_rate: 0.3))
   }
 
@@ -29,23 +29,23 @@ fn drawn_list(edit rng: random.Rng, printed: Plan) -> List<Participant> {
 
 fn check_many_changes(seed: Int) {
   var rng = random.new(seed)
-  printed = drawn_plan(edit rng)
-  event = Consultation { ..printed.event, participants: drawn_list(edit rng, printed) }
-  hall = reseat(printed, event.participants, quickly)
+  baseline = drawn_plan(edit rng)
+  event = Consultation { ..baseline.event, participants: drawn_list(edit rng, baseline) }
+  hall = reseat(baseline, event.participants, quickly)
   draft = hall.draft()
-  expect is_allowed(printed, event, draft)
+  expect is_allowed(baseline, event, draft)
 
   // No spare card was withdrawn for nothing.
-  for at, spare in printed.spares() {
+  for at, spare in baseline.spares() {
     if not hall.setup.is_withdrawn[at] { continue }
-    expect not is_allowed(printed, event, Draft { ..draft, guests: draft.guests + [spare] })
+    expect not is_allowed(baseline, event, Draft { ..draft, guests: draft.guests + [spare] })
   }
 
   // A second run would find nobody a route that lacks less. The exception is a table that their
   // interpreter has just left for another, which only the first run has to keep them away from.
   revised = Plan.of(event, draft) else panic("it's allowed")
   for person, guest in draft.guests[..event.participants.size] {
-    has_left = any at, was in printed.draft.stations {
+    has_left = any at, was in baseline.draft.stations {
       guest.needs.language == event.interpreters[at].language
         and was is not none
         and draft.stations[at] is not none
@@ -90,16 +90,16 @@ fn room(
     else panic("the room keeps the rules")
 }
 
-fn with_newcomers(printed: Plan, newcomers: [Participant]) -> Draft {
-  people = printed.event.participants + newcomers
-  reseat(printed, people, ReseatOptions {}).draft()
+fn with_newcomers(baseline: Plan, newcomers: [Participant]) -> Draft {
+  people = baseline.event.participants + newcomers
+  reseat(baseline, people, ReseatOptions {}).draft()
 }
 
 fn routes(draft: Draft) -> List<List<Size>> { draft.guests.map(guest => guest.route) }
 
 test "free seats are no use if they'd repeat a topic, and the last listed go without" {
-  printed = room([(1, false, [0, 1]), (1, false, [2, 0])], staying: [[1, 0]])
-  expect with_newcomers(printed, [Participant { name: "Zoe" }]) fails NoRoom { names: ["Zoe"] }
+  baseline = room([(1, false, [0, 1]), (1, false, [2, 0])], staying: [[1, 0]])
+  expect with_newcomers(baseline, [Participant { name: "Zoe" }]) fails NoRoom { names: ["Zoe"] }
 
   roomy = room([(2, false, [0, 1])], staying: [[0, 0]])
   expect with_newcomers(roomy, ["X", "Y", "Z"].map(name => Participant { name })) fails NoRoom {
@@ -132,29 +132,29 @@ test "a seat comes before an interpreter, and a need before a wish" {
 }
 
 test "an interpreter goes to the table that holds a whole family" {
-  printed = room([(2, false, [0, 1]), (3, false, [0, 1]), (5, false, [2, 3]), (4, false, [1, 0])])
+  baseline = room([(2, false, [0, 1]), (3, false, [0, 1]), (5, false, [2, 3]), (4, false, [1, 0])])
   family =
     ["W", "X", "Y", "Z"].map(name => Participant { name, wishes: [0, 1], needs: needs_kreyol })
-  draft = with_newcomers(printed, family)
+  draft = with_newcomers(baseline, family)
   expect draft.stations == [2] and routes(draft) == List.filled(4, [2, 2])
 }
 
 test "if a need can't be met for all, those who are listed first get it in every round" {
-  printed = room([(1, true, [0, 1]), (2, false, [0, 1])])
+  baseline = room([(1, true, [0, 1]), (2, false, [0, 1])])
   newcomers = [
     Participant { name: "X", needs: needs_access },
     Participant { name: "Y", wishes: [0], needs: needs_access },
     Participant { name: "Z", wishes: [1], needs: needs_access },
   ]
-  expect routes(with_newcomers(printed, newcomers)) == [[0, 0], [1, 1], [1, 1]]
+  expect routes(with_newcomers(baseline, newcomers)) == [[0, 0], [1, 1], [1, 1]]
 }
 
 test "two people whose needs have changed exchange seats in a full room" {
-  printed = room([(1, true, [0]), (2, false, [0])], staying: [[0], [1]])
-  var people = copy printed.event.participants
+  baseline = room([(1, true, [0]), (2, false, [0])], staying: [[0], [1]])
+  var people = copy baseline.event.participants
   people[0].needs = needs_kreyol
   people[1].needs = needs_access
-  draft = reseat(printed, people, ReseatOptions {}).draft()
+  draft = reseat(baseline, people, ReseatOptions {}).draft()
   expect routes(draft) == [[1], [0]] and draft.stations == [1]
 }
 
@@ -168,12 +168,12 @@ test "newcomers for half of a full room take the freed seats, and no spare card'
     spare_orders: [SpareOrder { count: 6 }],
   }
 
-  printed = make_plan(event, MixOptions { seed, tries_per_seat: 10 })
+  baseline = make_plan(event, MixOptions { seed, tries_per_seat: 10 })
   var people = event.participants
   for at in 0..30 {
     people[at] = drawn_person(edit rng, "Newcomer {at}", 5, need_rate: 0.0)
   }
 
-  hall = reseat(printed, people, ReseatOptions { tries_per_person: 0 })
+  hall = reseat(baseline, people, ReseatOptions { tries_per_person: 0 })
   expect not hall.setup.is_withdrawn.has(true)
 }

@@ -40,7 +40,7 @@ pub fn revise(printed: Plan, event: Consultation, options: ReseatOptions) -> Rev
   if fixed_part(event) != fixed_part(printed.event) { fail Refusal.other_event }
 
   handover = hand_over(printed, event)
-  hall = reseat(handover.plan, event.participants, options) catch e {
+  hall = reseat(handover.baseline, event.participants, options) catch e {
     fail Refusal.no_room(e.names)
   }
 

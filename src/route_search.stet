@@ -40,7 +40,7 @@ pub fn find_route(hall: Hall, request: Request) -> Placement? {
 
   start = Choices { setup: hall.setup, is_kept: hall.setup.is_withdrawn.map(_ => false) }
   var terms = Terms {}
-  if (hall.printed_route(request.person), hall.printed_lacks(request.person))
+  if (hall.printed_route(request.person), hall.baseline_lacks(request.person))
       is (some(route), some(lacks)) {
     search.run(Choices { ..start, route: copy route }, Terms { most_lacks: lacks })
     terms = Terms { most_lacks: lacks - 1, moves: 1 }
@@ -63,7 +63,7 @@ pub fn find_route(hall: Hall, request: Request) -> Placement? {
 fn without_free_interpreters(hall: Hall, person: Size, take choices: Choices) -> Choices {
   choices.may_invite = false
   language = hall.people[person].needs.language else return choices
-  for at, spare in hall.printed.spares() {
+  for at, spare in hall.baseline.spares() {
     if spare.needs.language == language { choices.setup.is_withdrawn[at] = true }
   }
 
@@ -73,7 +73,7 @@ fn without_free_interpreters(hall: Hall, person: Size, take choices: Choices) ->
 // Ordinary spare cards get a search of their own, so that patience can't run out before they're
 // tried.
 fn Search.run(edit self, choices: Choices, terms: Terms) {
-  spares = @hall.printed.spares()
+  spares = @hall.baseline.spares()
   is_special = List.filled_by(spares.size, at => {
     spares[at].needs != Needs {} and not choices.setup.is_withdrawn[at]
   })
@@ -132,7 +132,7 @@ fn Search.decline(self, edit choices: Choices, question: Question) {
   match question {
     :withdraw(spare) => choices.is_kept[spare] = true
     :invite(interpreter, table) =>
-      choices.declined.push((@hall.printed.draft.stations[interpreter], table))
+      choices.declined.push((@hall.baseline.draft.stations[interpreter], table))
     :sit_at(table) => choices.avoided.push(table)
   }
 }
@@ -166,7 +166,7 @@ fn Search.consider(edit self, choices: Choices, route: [Size], bound: Cost) {
   Request { person, waiting, .. } = @request
   stations = hall.stations(choices.setup)
   var setup = Setup { ..choices.setup, engagements: hall.setup.engagements }
-  for at, interpreter in hall.printed.event.interpreters {
+  for at, interpreter in hall.baseline.event.interpreters {
     table = stations[at] else continue
     if speaks_for(interpreter, hall.people[person].needs) and route.has(table) {
       setup.engagements[at] = table

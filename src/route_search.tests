@@ -6,18 +6,18 @@ import ./samples { drawn_person, drawn_plan }
 // Some people cancel, and one either signs up or gets other needs.
 fn check_one_change(seed: Int, patience: Size) {
   var rng = random.new(seed)
-  printed = drawn_plan(edit rng)
-  var people = printed.event.participants.filter(_ => rng.chance(0.85))
+  baseline = drawn_plan(edit rng)
+  var people = baseline.event.participants.filter(_ => rng.chance(0.85))
   name = if rng.chance(0.5) and people.pop() is some(last) { last.name } else { "Zoe" }
-  people.push(drawn_person(edit rng, name, printed.event.topics.size, need_rate: 0.6))
-  event = Consultation { ..printed.event, participants: people }
+  people.push(drawn_person(edit rng, name, baseline.event.topics.size, need_rate: 0.6))
+  event = Consultation { ..baseline.event, participants: people }
   person = people.size - 1
 
-  var hall = Hall(printed, people)
+  var hall = Hall(baseline, people)
   hall.unseat(person)
-  best = best_score(printed, event, hall.draft().guests, person)
+  best = best_score(baseline, event, hall.draft().guests, person)
   worth = List.filled_by(event.rounds, round => {
-    printed.draft.agendas.map(agenda => people[person].worth_of(agenda[round]))
+    baseline.draft.agendas.map(agenda => people[person].worth_of(agenda[round]))
   })
 
   found = find_route(hall, Request { person, worth, waiting: 0, patience }) else {
@@ -27,9 +27,9 @@ fn check_one_change(seed: Int, patience: Size) {
 
   hall.seat(person, found.route, found.setup)
   draft = hall.draft()
-  expect is_allowed(printed, event, draft)
-  expect score(printed, event, draft, person).lacks == best?.lacks
-  if patience > 0 { expect score(printed, event, draft, person) == best }
+  expect is_allowed(baseline, event, draft)
+  expect score(baseline, event, draft, person).lacks == best?.lacks
+  if patience > 0 { expect score(baseline, event, draft, person) == best }
 }
 
 test "one person gets the best route that the rules allow" (seed: Int) {
