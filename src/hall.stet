@@ -5,7 +5,7 @@
 // the printed ones, but it has the new interpreters, and lacks the spare cards that lost theirs.
 import ./allotment { spare_worth }
 import ./consultation { Needs, Participant }
-import ./cost { Cost }
+import ./cost { Cost, Discomfort, Harm }
 import ./interpreting { is_listener, rounds_uninterpreted, speaks_for }
 import ./origins { find_origins }
 import ./plan { Draft, Guest, Plan }
@@ -176,41 +176,43 @@ pub fn Hall.baseline_lacks(self, person: Size) -> Int? {
   @lacks(person, try @printed_route(person), @baseline.draft.stations)
 }
 
-pub fn Hall.cost_of_lacks(self, person: Size, lacks: Int) -> Cost {
-  Cost { lacks, early_lacks: lacks * (@people.size - person) }
+pub fn Hall.harm_of_lacks(self, person: Size, lacks: Int) -> Harm {
+  Harm { lacks, early_lacks: lacks * (@people.size - person) }
 }
 
 // What a route costs the person who takes it.
 pub fn Hall.cost_of_route(self, person: Size, route: [Size], stations: [Size?]) -> Cost {
-  var cost = @cost_of_lacks(person, @lacks(person, route, stations)), met = Set<Size>()
-  if @printed_route(person) is some(was) and was != route { cost.moves = 1 }
+  var harm = @harm_of_lacks(person, @lacks(person, route, stations))
+  if @printed_route(person) is some(printed) and printed != route { harm.moves = 1 }
+
+  var discomfort = Discomfort {}, met = Set<Size>()
   for round, table in route {
-    cost.wishes -= @people[person].worth_of(@baseline.draft.agendas[table][round])
+    discomfort.wishes -= @people[person].worth_of(@baseline.draft.agendas[table][round])
     for other in @seated[round][table] {
       if other == person { continue }
-      cost.meetings += 1
-      if met.add(other) { cost.neighbors -= 1 }
+      discomfort.meetings += 1
+      if met.add(other) { discomfort.neighbors -= 1 }
     }
   }
 
-  cost
+  Cost { harm, discomfort }
 }
 
-pub fn Hall.cost_of_setup(self, setup: Setup) -> Cost {
-  var cost = Cost {}
+pub fn Hall.harm_of_setup(self, setup: Setup) -> Harm {
+  var harm = Harm {}
   for at, spare in @baseline.spares() {
     if not setup.is_withdrawn[at] { continue }
-    cost.spare_loss += spare_worth(spare.needs)
-    if spare.needs != Needs {} { cost.special_spares += 1 }
+    harm.spare_loss += spare_worth(spare.needs)
+    if spare.needs != Needs {} { harm.special_spares += 1 }
   }
 
   for at, engagement in setup.engagements {
     if engagement is not none and engagement != @baseline.draft.stations[at] {
-      cost.invitations += 1
+      harm.invitations += 1
     }
   }
 
-  cost
+  harm
 }
 
 pub fn Hall.draft(self) -> Draft {

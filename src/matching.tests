@@ -1,14 +1,16 @@
 import random
+import ./cost { Discomfort }
 import ./samples { Few }
+import ./seat_rank { SeatRank }
 
 // Tries every topic for every round.
-fn least_cost(costs: [List<Cost?>], taken: [Size]) -> Cost? {
-  offers = costs.get(taken.size) else return Cost {}
-  var totals = List<Cost>()
+fn least_cost(costs: [List<SeatRank?>], taken: [Size]) -> SeatRank? {
+  offers = costs.get(taken.size) else return SeatRank {}
+  var totals = List<SeatRank>()
   for topic, offer in offers {
     if taken.has(topic) { continue }
     if (offer, least_cost(costs, taken + [topic])) is (some(cost), some(rest)) {
-      totals.push(cost.plus(rest))
+      totals.push(cost.plus(rest, times: 1))
     }
   }
 
@@ -19,7 +21,11 @@ test "no other choice of topics is cheaper" (extra_rounds: Few, extra_topics: Fe
   var rng = random.new(seed)
   rounds = 1 + extra_rounds
   costs = List.filled_by(rounds, _ => List.filled_by(rounds + extra_topics, _ => {
-    cost: Cost? = Cost { lacks: rng.below(2), wishes: -rng.below(6), neighbors: -rng.below(6) }
+    cost: SeatRank? = SeatRank {
+      lacks: rng.below(2),
+      discomfort: Discomfort { wishes: -rng.below(6), neighbors: -rng.below(6) },
+    }
+
     if rng.chance(0.3) { none } else { cost }
   }))
 
@@ -28,9 +34,9 @@ test "no other choice of topics is cheaper" (extra_rounds: Few, extra_topics: Fe
     return
   }
 
-  var total = Cost {}
+  var total = SeatRank {}
   for round, topic in topics {
-    total = total.plus(costs[round][topic] else panic("it's offered"))
+    total = total.plus(costs[round][topic] else panic("it's offered"), times: 1)
   }
 
   expect Set.of(topics).size == rounds and least_cost(costs, []) == total

@@ -1,12 +1,16 @@
 // The best that one person can hope for in a hall, once some choices have been made. It assumes
 // that any spare card can go unless it was chosen to stay, and that a free interpreter can come to
-// every table at once. So no route can do better, and route_search.stet checks what it assumes.
-import ./cost { Cost }
+// every table at once. route_search.stet tries what it assumes, both ways.
+//
+// A prospect also gives that search its bound. No route that keeps to the choices lacks less than
+// `least_lacks`, and none that lacks just that much avoids the `price`.
+import ./cost { Discomfort }
 import ./coverage { most_covered }
 import ./hall { Hall, Setup }
 import ./interpreting { speaker_at, speaks_for }
 import ./matching { cheapest_topics }
 import ./plan { Guest }
+import ./seat_rank { SeatRank }
 import ./vacancy { Vacancy }
 
 pub data Choices {
@@ -27,14 +31,18 @@ pub type Question =
 
 pub data Prospect {
   route: List<Size>,
-  // The sum for its seats, where `spare_loss` and `invitations` only say for sure whether it
-  // calls for any.
-  cost: Cost,
-  // No route lacks less. It's above the cost's lacks if there are too few interpreters to go to
-  // every table that the route counts on.
   least_lacks: Int,
+  price: Price,
   assumption: Question?,  // The first thing that has to be settled before the route can be taken.
 }
+
+// The least that a route costs besides its lacks and the choices. One withdrawal or invitation may
+// do for every round, and open the way to any wish, so nothing more is known of those routes.
+pub type Price =
+  | unknown     // There are too few interpreters for this route, so it says nothing of the others.
+  | withdrawal  // Another spare card goes.
+  | invitation  // An interpreter comes to another table.
+  | discomfort(Discomfort)
 
 // The hall as it is, or as it would be without the spare cards that can still be withdrawn.
 data View { stations: List<Size?>, vacancy: Vacancy }
@@ -55,27 +63,35 @@ pub fn best_prospect(hall: Hall, person: Size, worth: [List<Int>], choices: Choi
 
   if outlook.at_best.vacancy.overfull_table() is not none { return none }
   seats = outlook.best_seats(worth)
-  topics = try cheapest_topics(seats.map(offers => offers.map(seat => seat?.cost)))
+  topics = try cheapest_topics(seats.map(offers => offers.map(seat => seat?.rank)))
 
-  var route = List<Size>(), cost = Cost {}, invitation: (Size, Size)? = none
+  var route = List<Size>(), rank = SeatRank {}, invitation: (Size, Size)? = none
   for round, topic in topics {
     seat = seats[round][topic] else panic("only a topic with a seat is chosen")
     route.push(seat.table)
-    cost = cost.plus(seat.cost)
+    rank = rank.plus(seat.rank, times: 1)
     if invitation is none and seat.invited is some(interpreter) {
       invitation = (interpreter, seat.table)
     }
   }
 
-  if outlook.now.vacancy.overfull_table() is not none { cost.spare_loss += 1 }
-  least_lacks = if invitation is none { cost.lacks } else { max(cost.lacks, outlook.least_lacks()) }
-  Prospect { assumption: outlook.assumption(route, invitation), route, cost, least_lacks }
+  least_lacks = if invitation is none { rank.lacks } else { max(rank.lacks, outlook.least_lacks()) }
+  price = outlook.price(rank, least_lacks)
+  Prospect { assumption: outlook.assumption(route, invitation), route, least_lacks, price }
 }
 
-data Seat { table: Size, cost: Cost, invited: Size? }
+// Takes the sum of the ranks of the best route's seats.
+fn Outlook.price(self, rank: SeatRank, least_lacks: Int) -> Price {
+  if least_lacks > rank.lacks { return :unknown }
+  if rank.crowding > 0 or @now.vacancy.overfull_table() is not none { return :withdrawal }
+  if rank.invited_rounds > 0 { :invitation } else { :discomfort(rank.discomfort) }
+}
+
+// A seat that the person could take, and the interpreter who'd have to be invited to it.
+data Offer { table: Size, rank: SeatRank, invited: Size? }
 
 // Visits each seat that the person could take, with its round and its topic.
-fn Outlook.for_each_seat(self, visit: fn(Size, Size, Seat)) {
+fn Outlook.for_each_seat(self, visit: fn(Size, Size, Offer)) {
   for table, agenda in @hall.baseline.draft.agendas {
     interpreter = @interpreter_for(table)
     for round, topic in agenda {
@@ -86,16 +102,19 @@ fn Outlook.for_each_seat(self, visit: fn(Size, Size, Seat)) {
 }
 
 // Returns the best seat for each round and topic.
-fn Outlook.best_seats(self, worth: [List<Int>]) -> List<List<Seat?>> {
+fn Outlook.best_seats(self, worth: [List<Int>]) -> List<List<Offer?>> {
   event = @hall.baseline.event
   strangers = @strangers()
-  var best: List<List<Seat?>> = List.filled(event.rounds, List.filled(event.topics.size, none))
+  var best: List<List<Offer?>> = List.filled(event.rounds, List.filled(event.topics.size, none))
   @for_each_seat((round, topic, found) => {
     var seat = found
-    seat.cost.wishes = -worth[round][seat.table]
-    seat.cost.neighbors = -strangers[round][seat.table]
-    seat.cost.meetings = @hall.seated[round][seat.table].size
-    if best[round][topic] is some(other) and other.cost <= seat.cost { return }
+    seat.rank.discomfort = Discomfort {
+      wishes: -worth[round][seat.table],
+      neighbors: -strangers[round][seat.table],
+      meetings: @hall.seated[round][seat.table].size,
+    }
+
+    if best[round][topic] is some(other) and other.rank <= seat.rank { return }
     best[round][topic] = seat
   })
 
@@ -109,7 +128,7 @@ fn Outlook.least_lacks(self) -> Int {
   var offers = List.filled(@hall.seated.size, List<(Int, Size?)>())
   @for_each_seat((round, _, seat) => {
     takes_one = seat.invited is some(at) and @at_best.stations[at] is none
-    offers[round].push((seat.cost.lacks, if takes_one { seat.table } else { none }))
+    offers[round].push((seat.rank.lacks, if takes_one { seat.table } else { none }))
   })
 
   // A round that's at its best only with a free interpreter lacks one more, unless it gets one.
@@ -180,34 +199,36 @@ fn Outlook.interpreter_for(self, table: Size) -> Size? {
 }
 
 // Returns none if the person can't sit there.
-fn Outlook.seat(self, round: Size, table: Size, interpreter: Size?) -> Seat? {
+fn Outlook.seat(self, round: Size, table: Size, interpreter: Size?) -> Offer? {
   needs = @hall.people[@person].needs
   most_free = @at_best.vacancy.free[round][table]
   if most_free < 1 { return none }
 
-  var seat = Seat { table, cost: Cost {}, invited: none }
-  if @now.vacancy.free[round][table] < 1 { seat.cost.spare_loss = 1 }
-  if needs.access and not @hall.baseline.event.tables[table].is_accessible { seat.cost.lacks += 1 }
+  var seat = Offer { table, rank: SeatRank {}, invited: none }
+  if @now.vacancy.free[round][table] < 1 { seat.rank.crowding = 1 }
+  if needs.access and not @hall.baseline.event.tables[table].is_accessible { seat.rank.lacks += 1 }
   if interpreter is some(at) and (@at_best.stations[at] == table or most_free >= 2) {
     if @now.stations[at] != table {
       seat.invited = at
-      if @hall.baseline.draft.stations[at] != table { seat.cost.invitations = 1 }
+      if @hall.baseline.draft.stations[at] != table { seat.rank.invited_rounds = 1 }
       is_blocked = @now.stations[at] is not none
         or @now.vacancy.free[round][table] < 2
         or not @now.vacancy.has_seat_all_day(table)
-      if is_blocked { seat.cost.spare_loss = 1 + @tightness(table) }
+      if is_blocked { seat.rank.crowding = 1 + @tightness(table) }
     }
   } else if needs.language is not none {
     // An interpreter never leaves someone who had a card behind at their table.
     had_a_card = @hall.origins[@person] is not none
     if had_a_card and @speaker_at(table, @hall.baseline.draft.stations) is not none { return none }
-    seat.cost.lacks += 1
+    seat.rank.lacks += 1
   }
 
   seat
 }
 
-// How far a table is from having two seats all day, for an interpreter and their listener.
+// How far a table is from having two seats all day, for an interpreter and their listener. The
+// search may run out of patience, so it should first try the table where the fewest spare cards are
+// likely to go. Seats that no withdrawal can free count twice.
 fn Outlook.tightness(self, table: Size) -> Int {
   @now.vacancy.free.sum(seats => max(2 - seats[table], 0))
     + @at_best.vacancy.free.sum(seats => max(2 - seats[table], 0))

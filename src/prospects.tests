@@ -13,23 +13,24 @@ fn prospect_of_zoe(staying: [Size], needs: Needs, is_spare_kept: Bool = false) -
 
 test "free seats come before a spare card's, and needs before both" {
   free = try prospect_of_zoe([1, 2, 3], Needs {})
-  expect free.route == [1, 1] and free.assumption is none
+  expect free.route == [1, 1] and free.assumption is none and free.price is :discomfort(_)
 
   accessible = try prospect_of_zoe([1, 2, 3], needs_access)
   expect accessible.route == [0, 0] and accessible.assumption == :withdraw(0)
+  expect accessible.price == :withdrawal
 
   kept = try prospect_of_zoe([1, 2, 3], needs_access, is_spare_kept: true)
-  expect kept.route == [1, 1] and kept.cost.lacks == 2
+  expect kept.route == [1, 1] and kept.least_lacks == 2
 }
 
 expect prospect_of_zoe([0, 1, 2, 3], Needs {}, is_spare_kept: true) is none
 
 test "an interpreter with no table is only invited where there's a seat all day" {
   roomy = try prospect_of_zoe([2], Needs { language: "Aymara" }, is_spare_kept: true)
-  expect roomy.route == [1, 1] and roomy.assumption == :invite(1, 1)
+  expect roomy.route == [1, 1] and roomy.assumption == :invite(1, 1) and roomy.price == :invitation
 
   tight = try prospect_of_zoe([1, 2, 3], Needs { language: "Aymara" })
-  expect tight.cost.lacks == 2 and tight.assumption is none
+  expect tight.least_lacks == 2 and tight.assumption is none
 }
 
 test "one free interpreter can't be at two tables" {
@@ -53,5 +54,6 @@ test "one free interpreter can't be at two tables" {
   hall = Hall(plan, people)
   choices = Choices { setup: hall.setup, is_kept: [] }
   prospect = try best_prospect(hall, 1, [[0, 0], [0, 0]], choices)
-  expect prospect.cost.lacks == 0 and prospect.least_lacks == 2 - event.interpreters.size
+  expect prospect.route == [1, 0] and prospect.least_lacks == 2 - event.interpreters.size
+  expect prospect.price == if event.interpreters.size == 1 { Price.unknown } else { :invitation }
 }

@@ -116,8 +116,8 @@ fn Reseater.choose_again(
 
 // All that can change when this group chooses again.
 fn Reseater.cost(self, hall: Hall, group: [Size]) -> Cost {
-  var cost = hall.cost_of_setup(hall.setup)
-  cost.spare_loss += @waiting - hall.vacancy(hall.setup).room_for(@waiting)
+  var cost = Cost { harm: hall.harm_of_setup(hall.setup) }
+  cost.harm.spare_loss += @waiting - hall.vacancy(hall.setup).room_for(@waiting)
   stations = hall.stations(hall.setup)
   for person in group {
     cost = cost.plus(hall.cost_of_route(person, hall.routes[person], stations))

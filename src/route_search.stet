@@ -1,7 +1,7 @@
 // Finds one person's best route in a hall, by branch and bound. Whatever their best prospect
 // assumes is tried both ways, for as long as it could beat the best route so far.
 import ./consultation { Needs }
-import ./cost { Cost }
+import ./cost { Cost, Discomfort, Harm }
 import ./hall { Hall, Setup }
 import ./interpreting { speaks_for }
 import ./prospects { Choices, Prospect, Question, best_prospect }
@@ -29,13 +29,16 @@ type Search {
 // What a part of the search asks of a route, and what each of its routes costs in moves.
 data Terms { most_lacks: Int? = none, moves: Int = 0 }
 
+// No route in a part of the search costs less. Without a discomfort, any is possible.
+data Bound { harm: Harm, discomfort: Discomfort? = none }
+
 // The route leaves room for those who are waiting. There's always one for a newcomer, if the hall
 // has room for them all. Someone who had a card gets its route again, or one that lacks less.
 pub fn find_route(hall: Hall, request: Request) -> Placement? {
   to_seat = request.waiting + 1
   vacancy = hall.vacancy(hall.setup)
   room = vacancy.room_for(to_seat)
-  least_spare_loss = hall.cost_of_setup(hall.setup).spare_loss + to_seat - room
+  least_spare_loss = hall.harm_of_setup(hall.setup).spare_loss + to_seat - room
   var search = Search { hall, request, least_spare_loss }
 
   start = Choices { setup: hall.setup, is_kept: hall.setup.is_withdrawn.map(_ => false) }
@@ -92,18 +95,18 @@ fn Search.explore(edit self, take choices: Choices, terms: Terms) {
     prospect = best_prospect(@hall, @request.person, @request.worth, choices) else return
     if terms.most_lacks is some(most) and prospect.least_lacks > most { return }
     bound = @lower_bound(choices, prospect, terms)
-    if not @is_better(bound) { return }
+    if not @could_improve(bound) { return }
 
     question = prospect.assumption else {
       @consider(choices, prospect.route, bound)
-      if not @is_better(bound) { return }
+      if not @could_improve(bound) { return }
       Question.sit_at(prospect.route.get(choices.route.size) else return)
     }
 
     @explore(@accept(copy choices, question), terms)
     if @patience > 0 {
       @patience -= 1
-    } else if @is_crowded or (@best is some(best) and best.cost.lacks <= bound.lacks) {
+    } else if @is_crowded or (@best is some(best) and best.cost.harm.lacks <= bound.harm.lacks) {
       return
     }
 
@@ -113,6 +116,12 @@ fn Search.explore(edit self, take choices: Choices, terms: Terms) {
 
 fn Search.is_better(self, cost: Cost) -> Bool {
   if @best is some(best) { cost < best.cost } else { true }
+}
+
+fn Search.could_improve(self, bound: Bound) -> Bool {
+  best = @best else return true
+  discomfort = bound.discomfort else return bound.harm <= best.cost.harm
+  Cost { harm: bound.harm, discomfort } < best.cost
 }
 
 fn Search.accept(self, take choices: Choices, question: Question) -> Choices {
@@ -137,31 +146,23 @@ fn Search.decline(self, edit choices: Choices, question: Question) {
   }
 }
 
-fn Search.lower_bound(self, choices: Choices, prospect: Prospect, terms: Terms) -> Cost {
-  hoped = prospect.cost
-  var bound = @hall.cost_of_setup(choices.setup)
-    .plus(@hall.cost_of_lacks(@request.person, prospect.least_lacks))
-
-  bound.moves = terms.moves
-  if prospect.least_lacks > hoped.lacks {
-    // The rest of what was hoped says nothing of the routes that lack more.
-    bound.wishes = Int.min_value()
-  } else if hoped.spare_loss == 0 and hoped.invitations == 0 {
-    bound.wishes = hoped.wishes
-    bound.neighbors = hoped.neighbors
-    bound.meetings = hoped.meetings
-  } else {
-    // One card or interpreter may do for every round, and may open the way to any wish.
-    if hoped.spare_loss > 0 { bound.spare_loss += 1 } else { bound.invitations += 1 }
-    bound.wishes = Int.min_value()
+fn Search.lower_bound(self, choices: Choices, prospect: Prospect, terms: Terms) -> Bound {
+  lacking = @hall.harm_of_lacks(@request.person, prospect.least_lacks)
+  var bound = Bound { harm: @hall.harm_of_setup(choices.setup).plus(lacking) }
+  bound.harm.moves = terms.moves
+  match prospect.price {
+    :unknown => {}
+    :withdrawal => bound.harm.spare_loss += 1
+    :invitation => bound.harm.invitations += 1
+    :discomfort(discomfort) => bound.discomfort = discomfort
   }
 
-  bound.spare_loss = max(bound.spare_loss, @least_spare_loss)
+  bound.harm.spare_loss = max(bound.harm.spare_loss, @least_spare_loss)
   bound
 }
 
 // Takes a route that fits the hall, and keeps it if it's the best so far.
-fn Search.consider(edit self, choices: Choices, route: [Size], bound: Cost) {
+fn Search.consider(edit self, choices: Choices, route: [Size], bound: Bound) {
   hall = @hall
   Request { person, waiting, .. } = @request
   stations = hall.stations(choices.setup)
@@ -173,9 +174,12 @@ fn Search.consider(edit self, choices: Choices, route: [Size], bound: Cost) {
     }
   }
 
-  var cost = hall.cost_of_setup(setup).plus(hall.cost_of_route(person, route, stations))
-  cost.wishes = 0
-  for round, table in route { cost.wishes -= @request.worth[round][table] }
+  var cost = hall.cost_of_route(person, route, stations)
+  cost.harm = cost.harm.plus(hall.harm_of_setup(setup))
+
+  // The request's worth may be a whim, and not the person's own wishes.
+  cost.discomfort.wishes = 0
+  for round, table in route { cost.discomfort.wishes -= @request.worth[round][table] }
 
   if waiting > 0 {
     var vacancy = hall.vacancy(setup), utmost = hall.utmost_vacancy(setup)
@@ -187,8 +191,8 @@ fn Search.consider(edit self, choices: Choices, route: [Size], bound: Cost) {
     }
 
     // Whoever is left with no free seats will take a spare card's.
-    cost.spare_loss += waiting - vacancy.room_for(waiting)
-    if cost.spare_loss > bound.spare_loss { @is_crowded = true }
+    cost.harm.spare_loss += waiting - vacancy.room_for(waiting)
+    if cost.harm.spare_loss > bound.harm.spare_loss { @is_crowded = true }
   }
 
   if @is_better(cost) { @best = Placement { route: copy route, setup, cost } }

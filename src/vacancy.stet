@@ -3,7 +3,6 @@
 // That isn't just their number, since nobody may repeat a topic. By König's theorem, n people fit
 // just if n free seats can be picked in every round, with no topic on more than n of them in all.
 import graph
-import ./cost { Cost }
 import ./matching { cheapest_topics }
 
 pub data Vacancy {
@@ -47,11 +46,13 @@ pub fn Vacancy.room_for(self, waiting: Size) -> Size {
 // room for the rest of `count` people. Returns none if there's no room for that many.
 pub fn Vacancy.safe_topics(self, count: Size) -> List<Size>? {
   picked = try pick_seats(@seats_by_topic(), count)
+
+  // If everyone has to take a topic, then this person mustn't miss it. So the route takes as few
+  // optional topics as it can.
+  is_optional = List.filled_by(@topic_count, topic => picked.sum(seats => seats[topic]) < count)
   cheapest_topics(picked.map(seats => List.filled_by(@topic_count, topic => {
-    // If everyone has to take a topic, then this person mustn't miss it.
-    is_compulsory = picked.sum(other => other[topic]) == count
-    cost: Cost? = Cost { lacks: if is_compulsory { 0 } else { 1 } }
-    if seats[topic] > 0 { cost } else { none }
+    optional_topics: Int? = if is_optional[topic] { 1 } else { 0 }
+    if seats[topic] > 0 { optional_topics } else { none }
   })))
 }
 
