@@ -121,34 +121,54 @@ fn Outlook.best_seats(self, worth: [List<Int>]) -> List<List<Offer?>> {
   best
 }
 
+// The least that a round can lack, if free interpreters could be everywhere.
+data RoundAtBest {
+  lacks: Int,
+  tables: List<Size>,       // Where it lacks only that much.
+  needs_interpreter: Bool,  // Whether each of those tables counts on a free interpreter.
+}
+
 // No route lacks less than this, since each free interpreter can only go to one table. It leaves
 // aside that no topic may be repeated.
 fn Outlook.least_lacks(self) -> Int {
-  // For each round, each seat's lacks, and its table if that counts on a free interpreter.
-  var offers = List.filled(@hall.seated.size, List<(Int, Size?)>())
-  @for_each_seat((round, _, seat) => {
-    takes_one = seat.invited is some(at) and @at_best.stations[at] is none
-    offers[round].push((seat.rank.lacks, if takes_one { seat.table } else { none }))
-  })
-
   // A round that's at its best only with a free interpreter lacks one more, unless it gets one.
-  var lacks = 0, helped = Map<Size, List<Size>>()
-  for round, seats in offers {
-    least = seats.map(seat => seat.0).min() else panic("the prospect has a seat in every round")
-    lacks += least
-    if seats.has((least, none)) { continue }
+  var lacks = 0, helped_rounds = Map<Size, List<Size>>()
+  for round, best in @rounds_at_best() {
+    lacks += best.lacks
+    if not best.needs_interpreter { continue }
     lacks += 1
-    for (here, table) in seats {
-      if here == least and table is some(at) { helped.get_or_insert(at, []).push(round) }
-    }
+    for table in best.tables { helped_rounds.get_or_insert(table, []).push(round) }
   }
 
+  lacks - most_covered(helped_rounds.values(), @free_interpreter_count())
+}
+
+fn Outlook.rounds_at_best(self) -> List<RoundAtBest> {
+  var offers = List.filled(@hall.seated.size, List<Offer>())
+  @for_each_seat((round, _, seat) => offers[round].push(seat))
+  offers.map(seats => {
+    lacks =
+      seats.map(seat => seat.rank.lacks).min() else panic("the prospect has a seat in every round")
+    best = seats.filter(seat => seat.rank.lacks == lacks)
+    RoundAtBest {
+      lacks,
+      tables: best.map(seat => seat.table),
+      needs_interpreter: best.all(seat => @takes_free_interpreter(seat)),
+    }
+  })
+}
+
+fn Outlook.takes_free_interpreter(self, seat: Offer) -> Bool {
+  seat.invited is some(at) and @at_best.stations[at] is none
+}
+
+fn Outlook.free_interpreter_count(self) -> Size {
   var free: Size = 0
   for at, station in @at_best.stations {
     if station is none and @speaks_for_them(at) { free += 1 }
   }
 
-  lacks - most_covered(helped.values(), free)
+  free
 }
 
 fn Choices.allow(self, round: Size, table: Size, topic: Size) -> Bool {
