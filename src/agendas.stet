@@ -2,8 +2,8 @@
 // would never repeat one. That's why there's always a plan, however full the room is.
 import ./allotment { Zone }
 import ./consultation { Consultation, Needs }
-import ./homes { Home, headcounts }
 import ./lists { indexes }
+import ./seats { Seat, headcounts }
 
 // When the tables that share a topic discuss it.
 pub type Timing =
@@ -14,7 +14,7 @@ pub type Timing =
 pub fn assign_topics(
   event: Consultation,
   zones: [Zone],
-  homes: [Home],
+  homes: [Seat],
   timing: Timing,
 ) -> List<List<Size>> {
   require event.topics.size >= event.rounds
@@ -33,7 +33,7 @@ pub fn assign_topics(
 
 // Gives topics seats in proportion to the wishes for them, and each topic a table if there are
 // enough to go around.
-fn choose_topics(event: Consultation, zones: [Zone], homes: [Home]) -> List<List<Size>> {
+fn choose_topics(event: Consultation, zones: [Zone], homes: [Seat]) -> List<List<Size>> {
   var unseated_wishes = List.filled(event.topics.size, 0)
   for participant in event.participants {
     for topic in participant.wishes.first_items(event.rounds) { unseated_wishes[topic] += 1 }
@@ -69,7 +69,7 @@ fn choose_topics(event: Consultation, zones: [Zone], homes: [Home]) -> List<List
 
 // Someone whose needs tie them to a few tables can't go to their topics, so the topics come to
 // them. Returns how much each topic is worth to those who are tied to each table.
-fn votes_of_the_tied(event: Consultation, zones: [Zone], homes: [Home]) -> List<List<Int>> {
+fn votes_of_the_tied(event: Consultation, zones: [Zone], homes: [Seat]) -> List<List<Int>> {
   var votes = List.filled(zones.size, List.filled(event.topics.size, 0))
   open_tables = zones.count(zone => zone.seats > 0)
   for at, participant in event.participants {

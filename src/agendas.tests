@@ -13,7 +13,7 @@ fn agendas_for(
   table_count = participants.size / 2
   zones = List.filled_by(table_count, at => Zone { seats: 2, is_accessible: at == table_count - 1 })
   homes = List.filled_by(participants.size, at => {
-    Home { needs: participants[at].needs, table: at / 2 }
+    Seat { needs: participants[at].needs, table: at / 2 }
   })
 
   assign_topics(event, zones, homes, timing)
@@ -52,7 +52,7 @@ test "a need that rules out no table changes no topic" (sketch: Sketch, is_met: 
   })
 
   homes = List.filled_by(event.participants.size, at => {
-    Home { needs: event.participants[at].needs, table: at % zones.size }
+    Seat { needs: event.participants[at].needs, table: at % zones.size }
   })
 
   var needless = copy event

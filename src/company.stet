@@ -3,7 +3,7 @@
 // A circle is the participants at the accessible tables, all together, or at one interpreter's
 // table. Its members are those who need what it offers. It lacks company while they're over half.
 import ./allotment { Zone }
-import ./homes { Home }
+import ./seats { Seat }
 
 // A table should have at least this many participants.
 pub const smallest_discussion = 3
@@ -19,7 +19,7 @@ const access_circle = 0
 pub type Seating {
   zones: [Zone],
   participant_count: Size,
-  pub readonly homes: List<Home>,
+  pub readonly homes: List<Seat>,
   seated: List<List<Size>>,  // Each table's guests.
   turnouts: List<Int>,       // How many of them are participants.
   circles: List<Circle>,
@@ -27,7 +27,7 @@ pub type Seating {
 }
 
 // The participants come first among the homes, and then the spare cards.
-pub fn Seating.new(zones: [Zone], take homes: List<Home>, participant_count: Size) -> Seating {
+pub fn Seating.new(zones: [Zone], take homes: List<Seat>, participant_count: Size) -> Seating {
   var circles: List<Circle> = [Circle { language: none }]
   var circles_at = List.filled(zones.size, List<Size>())
   for table, zone in zones {

@@ -1,12 +1,12 @@
 import ./consultation { Needs }
 import ./samples { accessible_zone, kreyol_zone, needs_access, needs_kreyol, plain_zone }
 
-fn at(table: Size, count: Size, needs: Needs = Needs {}) -> List<Home> {
-  List.filled(count, Home { needs, table })
+fn at(table: Size, count: Size, needs: Needs = Needs {}) -> List<Seat> {
+  List.filled(count, Seat { needs, table })
 }
 
 // Returns how many participants each table ends up with.
-fn turnouts(zones: [Zone], participants: [Home], spares: [Home] = []) -> List<Int> {
+fn turnouts(zones: [Zone], participants: [Seat], spares: [Seat] = []) -> List<Int> {
   var seating = Seating(zones, participants + spares, participants.size)
   seating.bring_company()
   expect not seating.keeps_people_apart()

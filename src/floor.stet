@@ -3,13 +3,13 @@
 import ./allotment { Zone }
 import ./company { Seating }
 import ./consultation { Consultation, Needs }
-import ./homes { Home }
 import ./plan { Guest }
+import ./seats { Seat, guests_by_table }
 
 pub type Floor {
   pub readonly event: read Consultation,
   zones: [Zone],
-  pub readonly homes: [Home],
+  pub readonly homes: [Seat],
   agendas: [List<Size>],
   tables: List<Size>,  // Each guest's table in each round, one guest after another.
   // For each round and table, the guests who sit there.
@@ -21,14 +21,12 @@ pub type Floor {
 pub fn Floor.new(
   event: Consultation,
   zones: [Zone],
-  homes: [Home],
+  homes: [Seat],
   agendas: [List<Size>],
   keeps_company: Bool = false,
 ) -> Floor {
-  var at_home = List.filled(zones.size, List<Size>())
-  for guest, home in homes { at_home[home.table].push(guest) }
   tables = homes.flat_map(home => List.filled(event.rounds, home.table))
-  seated = List.filled(event.rounds, at_home)
+  seated = List.filled(event.rounds, guests_by_table(homes, zones.size))
   company = List.filled_by(if keeps_company { event.rounds } else { 0 }, _ => {
     Seating(zones, copy homes, event.participants.size)
   })

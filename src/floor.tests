@@ -4,7 +4,7 @@ import ./samples { accessible_zone, crowd, needs_access, numbered_topics, plain_
 fn rounds_to_swap(agendas: [List<Size>], needs: Needs = Needs {}) -> List<Size>? {
   event = Consultation { rounds: 3, topics: numbered_topics(5), tables: [], participants: crowd(2) }
   zones = [accessible_zone(1), plain_zone(1)]
-  homes = [Home { needs, table: 0 }, Home { needs: Needs {}, table: 1 }]
+  homes = [Seat { needs, table: 0 }, Seat { needs: Needs {}, table: 1 }]
   var rounds = List<Size>()
   if Floor(event, zones, homes, agendas).find_swap(0, 1, 0, edit rounds) {
     rounds.sorted()
@@ -27,7 +27,7 @@ test "nobody is swapped away from a table that they need" {
 test "a swap changes two routes in one round" {
   event = Consultation { rounds: 2, topics: numbered_topics(2), tables: [], participants: crowd(3) }
   zones = List.filled(2, plain_zone(2))
-  homes = [0, 0, 1].map(table => Home { needs: Needs {}, table })
+  homes = [0, 0, 1].map(table => Seat { needs: Needs {}, table })
   agendas: List<List<Size>> = [[0, 1], [0, 1]]
   var floor = Floor(event, zones, homes, agendas)
   floor.swap(0, 2, 1)

@@ -1,13 +1,12 @@
-// Gives everyone a home table: a seating for one round, which every round starts from.
+// Gives everyone a home: the seat that they have in every round when the mixing begins.
 import ./allotment { Zone, allot, groups_of }
-import ./consultation { Consultation, Needs }
-
-pub data Home { needs: Needs, table: Size }
+import ./consultation { Consultation }
+import ./seats { Seat, headcounts }
 
 // Takes a zone for each table, with enough seats for the participants. Returns their homes in
 // order, and then those of the spare cards that fit. If a need can't be met for all who have it,
 // those who are listed first get it.
-pub fn find_homes(event: Consultation, zones: [Zone]) -> List<Home> {
+pub fn find_homes(event: Consultation, zones: [Zone]) -> List<Seat> {
   groups = groups_of(event)
   allotment = allot(groups, zones) else panic("the room was laid out with seats for everyone")
 
@@ -17,30 +16,24 @@ pub fn find_homes(event: Consultation, zones: [Zone]) -> List<Home> {
     seats[share.group].grow_by(share.count, share.zone)
   }
 
-  var homes = List<Home>()
+  var homes = List<Seat>()
   for participant in event.participants {
     group = groups.find_where(group => not group.is_spare and group.needs == participant.needs)
       else panic("every participant is in a group")
     table = seats[group].pop() else panic("every participant was allotted a seat")
-    homes.push(Home { needs: participant.needs, table })
+    homes.push(Seat { needs: participant.needs, table })
   }
 
   for at, group in groups {
-    for table in seats[at] { homes.push(Home { needs: group.needs, table }) }
+    for table in seats[at] { homes.push(Seat { needs: group.needs, table }) }
   }
 
   even_out(edit homes, zones)
   homes
 }
 
-pub fn headcounts(homes: [Home], table_count: Size) -> List<Int> {
-  var counts = List.filled(table_count, 0)
-  for home in homes { counts[home.table] += 1 }
-  counts
-}
-
 // Moves people from fuller tables to emptier ones, so that nobody is left talking to themselves.
-fn even_out(edit homes: List<Home>, zones: [Zone]) {
+fn even_out(edit homes: List<Seat>, zones: [Zone]) {
   var counts = headcounts(homes, zones.size), has_moved = true
   while has_moved {
     has_moved = false

@@ -1,7 +1,7 @@
-import ./consultation { Participant, SpareOrder }
+import ./consultation { Needs, Participant, SpareOrder }
 import ./samples { accessible_zone, crowd, needs_access, numbered_topics, plain_zone }
 
-fn homes_of(participants: [Participant], spare_orders: [SpareOrder], zones: [Zone]) -> List<Home> {
+fn homes_of(participants: [Participant], spare_orders: [SpareOrder], zones: [Zone]) -> List<Seat> {
   event = Consultation {
     rounds: 1,
     topics: numbered_topics(1),
@@ -31,5 +31,5 @@ test "those who are listed first get the scarce seats" {
 test "spare cards get the seats that are left" {
   orders = [SpareOrder { count: 9 }, SpareOrder { count: 1, needs: needs_access }]
   homes = homes_of(crowd(2), orders, [plain_zone(3), accessible_zone(1)])
-  expect homes[2..] == [Home { needs: Needs {}, table: 0 }, Home { needs: needs_access, table: 1 }]
+  expect homes[2..] == [Seat { needs: Needs {}, table: 0 }, Seat { needs: needs_access, table: 1 }]
 }

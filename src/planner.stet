@@ -4,11 +4,12 @@ import ./allotment { Zone }
 import ./company { Seating }
 import ./consultation { Consultation }
 import ./floor { Floor }
-import ./homes { Home, find_homes }
+import ./homes { find_homes }
 import ./interpreting { is_listener }
 import ./mixing { MixOptions, mix, total_cost }
 import ./plan { Draft, Guest, Plan }
 import ./room { Room, lay_out }
+import ./seats { Seat }
 
 pub type Impossible =
   | too_few_topics(topics: Int, rounds: Int)
@@ -64,20 +65,20 @@ fn seat_everyone(event: Consultation, take room: Room, options: MixOptions) -> D
   }
 }
 
-fn with_company(zones: [Zone], take homes: List<Home>, people: Size) -> List<Home> {
+fn with_company(zones: [Zone], take homes: List<Seat>, people: Size) -> List<Seat> {
   var seating = Seating(zones, homes, people)
   seating.bring_company()
   seating.homes
 }
 
-fn seats_in(draft: Draft, round: Size) -> List<Home> {
-  draft.guests.map(guest => Home { needs: guest.needs, table: guest.route[round] })
+fn seats_in(draft: Draft, round: Size) -> List<Seat> {
+  draft.guests.map(guest => Seat { needs: guest.needs, table: guest.route[round] })
 }
 
 fn mixed(
   event: Consultation,
   room: Room,
-  homes: [Home],
+  homes: [Seat],
   options: MixOptions,
   keeps_company: Bool,
 ) -> Draft {

@@ -5,8 +5,9 @@
 import ./allotment { Group, Zone, allot, groups_of }
 import ./company { Seating, smallest_discussion }
 import ./consultation { Consultation, Table }
-import ./homes { find_homes, headcounts }
+import ./homes { find_homes }
 import ./lists { indexes }
+import ./seats { headcounts }
 
 pub data Room {
   is_open: List<Bool>,
