@@ -1,10 +1,13 @@
 // A seating that's being mixed. It only changes by two guests swapping seats, so everyone keeps one
 // seat per round, and each table keeps its headcount.
 import ./allotment { Zone }
-import ./company { Seating }
+import ./company { CompanyTally, Move }
 import ./consultation { Consultation, Needs }
 import ./plan { Guest }
 import ./seats { Seat, guests_by_table }
+
+// Where the mixing begins. If there's a tally of the company there, no swap may undo it.
+pub data Start { homes: List<Seat>, company: CompanyTally? = none }
 
 pub type Floor {
   pub readonly event: read Consultation,
@@ -14,24 +17,15 @@ pub type Floor {
   tables: List<Size>,  // Each guest's table in each round, one guest after another.
   // For each round and table, the guests who sit there.
   pub readonly seated: List<List<List<Size>>>,
-  company: List<Seating>,  // One for each round, if swaps have to leave people their company.
+  company: List<CompanyTally>?,  // Each round's, if the start had one.
 }
 
 // Begins with everyone at their home table in every round.
-pub fn Floor.new(
-  event: Consultation,
-  zones: [Zone],
-  homes: [Seat],
-  agendas: [List<Size>],
-  keeps_company: Bool = false,
-) -> Floor {
-  tables = homes.flat_map(home => List.filled(event.rounds, home.table))
-  seated = List.filled(event.rounds, guests_by_table(homes, zones.size))
-  company = List.filled_by(if keeps_company { event.rounds } else { 0 }, _ => {
-    Seating(zones, copy homes, event.participants.size)
-  })
-
-  Floor { event, zones, homes, agendas, tables, seated, company }
+pub fn Floor.new(event: Consultation, zones: [Zone], start: Start, agendas: [List<Size>]) -> Floor {
+  tables = start.homes.flat_map(home => List.filled(event.rounds, home.table))
+  seated = List.filled(event.rounds, guests_by_table(start.homes, zones.size))
+  company = start.company.map(tally => List.filled(event.rounds, tally))
+  Floor { event, zones, homes: start.homes, agendas, tables, seated, company }
 }
 
 pub fn Floor.guests(self) -> List<Guest> {
@@ -66,7 +60,10 @@ pub fn Floor.find_swap(self, a: Size, b: Size, first_round: Size, edit rounds: L
   while rounds.get(done) is some(round) {
     done += 1
     if not @can_take_seat(a, b, round) or not @can_take_seat(b, a, round) { return false }
-    if @company.get(round) is some(seating) and not seating.allows_swap(a, b) { return false }
+    if @company is some(tallies) and not tallies[round].allows(@exchange(a, b, round)) {
+      return false
+    }
+
     topic_of_a = @topic(a, round)
     topic_of_b = @topic(b, round)
     if topic_of_a == topic_of_b { continue }
@@ -84,7 +81,13 @@ fn Floor.can_take_seat(self, guest: Size, owner: Size, round: Size) -> Bool {
   @zones[@table(owner, round)].serves_as_well_as(@zones[@table(guest, round)], @homes[guest].needs)
 }
 
+fn Floor.exchange(self, a: Size, b: Size, round: Size) -> Move {
+  Move { guest: a, from: @table(a, round), to: @table(b, round), partner: b }
+}
+
 pub fn Floor.swap(edit self, a: Size, b: Size, round: Size) {
+  move = @exchange(a, b, round)
+  if edit @company is some(tallies) { tallies[round].record(move) }
   for (leaving, arriving) in [(a, b), (b, a)] {
     edit seated = @seated[round][@table(leaving, round)]
     seat = seated.find(leaving) else panic("a guest sits where their route says")
@@ -92,5 +95,4 @@ pub fn Floor.swap(edit self, a: Size, b: Size, round: Size) {
   }
 
   @tables.swap(a * @event.rounds + round, b * @event.rounds + round)
-  if edit @company.get(round) is some(seating) { seating.swap(a, b) }
 }

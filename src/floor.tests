@@ -6,7 +6,7 @@ fn rounds_to_swap(agendas: [List<Size>], needs: Needs = Needs {}) -> List<Size>?
   zones = [accessible_zone(1), plain_zone(1)]
   homes = [Seat { needs, table: 0 }, Seat { needs: Needs {}, table: 1 }]
   var rounds = List<Size>()
-  if Floor(event, zones, homes, agendas).find_swap(0, 1, 0, edit rounds) {
+  if Floor(event, zones, Start { homes }, agendas).find_swap(0, 1, 0, edit rounds) {
     rounds.sorted()
   } else {
     none
@@ -29,7 +29,8 @@ test "a swap changes two routes in one round" {
   zones = List.filled(2, plain_zone(2))
   homes = [0, 0, 1].map(table => Seat { needs: Needs {}, table })
   agendas: List<List<Size>> = [[0, 1], [0, 1]]
-  var floor = Floor(event, zones, homes, agendas)
+  start = Start { homes }
+  var floor = Floor(event, zones, start, agendas)
   floor.swap(0, 2, 1)
   expect floor.guests().map(guest => guest.route) == [[0, 1], [0, 0], [1, 0]]
   expect floor.seated == [[[0, 1], [2]], [[2, 1], [0]]]

@@ -1,4 +1,5 @@
 import ./agendas { Timing, assign_topics }
+import ./floor { Start }
 import ./homes { find_homes }
 import ./room { lay_out }
 import ./samples { Sketch }
@@ -12,7 +13,8 @@ test "a swap's cost is the change in the total" (sketch: Sketch, timing: Timing,
   if homes.is_empty() { return }
 
   agendas = assign_topics(event, zones, homes, timing)
-  var floor = Floor(event, zones, homes, agendas), rng = random.new(seed), rounds = List<Size>()
+  start = Start { homes }
+  var floor = Floor(event, zones, start, agendas), rng = random.new(seed), rounds = List<Size>()
   for _ in 0..20 {
     a = rng.below(homes.size)
     b = rng.below(homes.size)

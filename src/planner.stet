@@ -1,15 +1,16 @@
 // Turns a consultation into a plan.
 import ./agendas { Timing, assign_topics }
 import ./allotment { Zone }
-import ./company { Seating }
+import ./company { CompanyTally }
 import ./consultation { Consultation }
-import ./floor { Floor }
+import ./floor { Floor, Start }
 import ./homes { find_homes }
 import ./interpreting { is_listener }
 import ./mixing { MixOptions, mix, total_cost }
 import ./plan { Draft, Guest, Plan }
 import ./room { Room, lay_out }
 import ./seats { Seat }
+import ./ushering { bring_company, keeps_people_apart }
 
 pub type Impossible =
   | too_few_topics(topics: Int, rounds: Int)
@@ -39,55 +40,54 @@ pub fn make_plan(event: Consultation, options: MixOptions = MixOptions {}) -> Pl
   Plan.of(event, seat_everyone(event, room, options)) else panic("the planner broke a seating rule")
 }
 
-// A room this small is quick to mix, so it's first tried without regard to company. A larger one
-// doesn't risk being mixed twice, if people with needs begin as a majority anywhere.
-const few_people = 100
-
 // People are only moved for company, and the mixing only held back, in a room that calls for it.
 //
 // The mixing may free someone who could be company, or the seat of an interpreter who ends up with
 // no listener. It then begins again from the round where that happened. That can't go on for ever,
 // since each time there's more company, or fewer thin tables, or an interpreter fewer.
 fn seat_everyone(event: Consultation, take room: Room, options: MixOptions) -> Draft {
-  people = event.participants.size
-  var zones = room.zones(event)
-  var homes = find_homes(event, zones)
-  var keeps_company = people > few_people and Seating(zones, homes, people).has_a_majority()
+  var start = first_start(event, room.zones(event))
   loop {
-    if keeps_company { homes = with_company(zones, homes, people) }
-    draft = mixed(event, room, homes, options, keeps_company)
+    draft = mixed(event, room, start, options)
     room.stations = draft.stations
     zones = room.zones(event)
     rounds = List.filled_by(event.rounds, round => seats_in(draft, round))
-    homes = rounds.first_where(seats => Seating(zones, seats, people).keeps_people_apart())
+    seats = rounds.first_where(seats => keeps_people_apart(zones, seats, event.participants.size))
       else return draft
-    keeps_company = true
+    start = start_with_company(event, zones, seats)
   }
 }
 
-fn with_company(zones: [Zone], take homes: List<Seat>, people: Size) -> List<Seat> {
-  var seating = Seating(zones, homes, people)
-  seating.bring_company()
-  seating.homes
+// A room this small is quick to mix, so it's first tried without regard to company. A larger one
+// doesn't risk being mixed twice, if company is lacking from the start.
+const few_people = 100
+
+fn first_start(event: Consultation, zones: [Zone]) -> Start {
+  people = event.participants.size
+  homes = find_homes(event, zones)
+  if people > few_people and CompanyTally(zones, homes, people).lacks_company_anywhere() {
+    return start_with_company(event, zones, homes)
+  }
+
+  Start { homes }
+}
+
+fn start_with_company(event: Consultation, zones: [Zone], take seats: List<Seat>) -> Start {
+  ushered = bring_company(zones, seats, event.participants.size)
+  Start { homes: ushered.seats, company: ushered.company }
 }
 
 fn seats_in(draft: Draft, round: Size) -> List<Seat> {
   draft.guests.map(guest => Seat { needs: guest.needs, table: guest.route[round] })
 }
 
-fn mixed(
-  event: Consultation,
-  room: Room,
-  homes: [Seat],
-  options: MixOptions,
-  keeps_company: Bool,
-) -> Draft {
+fn mixed(event: Consultation, room: Room, start: Start, options: MixOptions) -> Draft {
   zones = room.zones(event)
 
   // Which timing is better depends on the wishes and the room, so try both.
   candidates = Timing.all.map(timing => {
-    agendas = assign_topics(event, zones, homes, timing)
-    var floor = Floor(event, zones, homes, agendas, keeps_company)
+    agendas = assign_topics(event, zones, start.homes, timing)
+    var floor = Floor(event, zones, start, agendas)
     mix(edit floor, options)
     guests = floor.guests()
     (total_cost(floor), Draft { guests, agendas, stations: on_duty(event, room, guests) })

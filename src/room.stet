@@ -3,11 +3,12 @@
 // Topics play no part here. A table's topic changes each round, so a seating that meets everyone's
 // needs once can meet them in every round.
 import ./allotment { Group, Zone, allot, groups_of }
-import ./company { Seating, smallest_discussion }
+import ./company { smallest_discussion }
 import ./consultation { Consultation, Table }
 import ./homes { find_homes }
 import ./lists { indexes }
 import ./seats { headcounts }
+import ./ushering { bring_company }
 
 pub data Room {
   is_open: List<Bool>,
@@ -276,11 +277,10 @@ data Mingling { thinness: Int, company_lacking: Int }
 
 fn Room.mingling(self, event: Consultation) -> Mingling {
   zones = @zones(event)
-  var seating = Seating(zones, find_homes(event, zones), event.participants.size)
-  seating.bring_company()
+  company = bring_company(zones, find_homes(event, zones), event.participants.size).company
   Mingling {
-    thinness: seating.total_thinness(),
-    company_lacking: seating.company_lacking_for_access(),
+    thinness: company.total_thinness(zones),
+    company_lacking: company.company_lacking_for_access(),
   }
 }
 

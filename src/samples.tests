@@ -6,6 +6,7 @@ import ./consultation {
 }
 import ./lists { indexes }
 import ./plan { Draft, Guest, Plan }
+import ./seats { Seat }
 
 pub const needs_access = Needs { access: true }
 pub const needs_kreyol = Needs { language: "Kreyòl" }
@@ -23,6 +24,10 @@ pub fn numbered_topics(count: Size) -> List<Topic> {
 
 pub fn crowd(count: Size, needs: Needs = Needs {}) -> List<Participant> {
   List.filled_by(count, at => Participant { name: "Person {at + 1}", needs })
+}
+
+pub fn seated_at(table: Size, count: Size, needs: Needs = Needs {}) -> List<Seat> {
+  List.filled(count, Seat { needs, table })
 }
 
 // With so few languages, seats and topics, generated people often compete for the same thing.
