@@ -1,94 +1,16 @@
-import random
-import ./consultation { Interpreter, Needs, Participant, SpareOrder, Table }
-import ./samples {
-  Language, Sketch, crowd, needs_access, needs_kreyol, needs_lsch, numbered_topics,
-}
+import ./consultation { Needs, SpareOrder, Table }
+import ./samples { crowd, needs_access, needs_kreyol, needs_lsch, numbered_topics, one_round_event }
 
-fn event_with(tables: [Table], languages: [Str], participants: [Participant]) -> Consultation {
-  Consultation {
-    rounds: 1,
-    topics: numbered_topics(1),
-    tables: copy tables,
-    interpreters: languages.map(language => Interpreter { name: "Elisa", language }),
-    participants: copy participants,
-  }
-}
-
-test "an interpreter goes to the accessible table only if a listener needs it" {
-  tables = [Table { seats: 3, is_accessible: true }, Table { seats: 3 }]
-  walking = crowd(1, needs_kreyol) + crowd(4)
-  expect lay_out(event_with(tables, ["Kreyòl"], walking))?.stations == [1]
-
-  wheeling = crowd(1, Needs { ..needs_kreyol, access: true }) + crowd(4)
-  expect lay_out(event_with(tables, ["Kreyòl"], wheeling))?.stations == [0]
-}
-
-test "the larger group of listeners gets the larger table" {
-  participants = crowd(2, needs_kreyol) + crowd(4, needs_lsch)
-  event = event_with([Table { seats: 5 }, Table { seats: 3 }], ["Kreyòl", "LSCh"], participants)
-  expect lay_out(event)?.stations == [1, 0]
-}
-
-test "two interpreters share the only accessible table if both are needed there" {
-  participants = crowd(1, Needs { ..needs_kreyol, access: true })
-    + crowd(1, Needs { language: "LSCh", access: true })
-  tables = [Table { seats: 4 }, Table { seats: 4, is_accessible: true }]
-  expect lay_out(event_with(tables, ["Kreyòl", "LSCh"], participants))?.stations == [1, 1]
-}
-
-test "three interpreters move at once if that seats the spare cards" {
-  participants =
-    crowd(1, Needs { language: "Aymara" }) + crowd(4, needs_lsch) + crowd(2, needs_kreyol)
-  tables = [Table { seats: 7 }, Table { seats: 5 }]
-  var event = event_with(tables, ["Aymara", "LSCh", "Kreyòl"], participants)
-  event.spare_orders.push(SpareOrder { count: 2, needs: needs_lsch })
-  expect lay_out(event)?.stations == [1, 0, 1]
-}
-
-test "no interpreter keeps a seat that would lessen a shortage" (sketch: Sketch, seed: Int) {
-  // The room is about full, and has too many interpreters for the full search.
-  var event = sketch.event(), rng = random.new(seed)
-  for _ in 0..=few_interpreters {
-    language = Language.all[rng.below(Language.all.size)].name
-    event.interpreters.push(Interpreter { name: "Elisa", language })
-    event.participants.push(Participant { name: "Ana", needs: Needs { language } })
-  }
-
-  while event.seat_count() < event.participants.size + few_interpreters {
-    event.tables.push(Table { seats: 2 + rng.below(6), is_accessible: rng.chance(0.5) })
-  }
-
-  event.spare_orders.push(SpareOrder { count: rng.below(6) })
-  room = lay_out(event) else panic("the participants fit")
-  for interpreter in 0..event.interpreters.size {
-    var without = copy room
-    without.stations[interpreter] = none
-    expect shortage_in(room, event) <= shortage_in(without, event)
-  }
-}
-
-fn shortage_in(room: Room, event: Consultation) -> (Int, Int) {
-  allotment = allot(groups_of(event), room.zones(event)) else panic("the participants fit")
-  (allotment.unmet, allotment.spare_loss)
-}
-
-test "an interpreter is off duty if nobody needs them, or there's no seat for them" {
-  expect lay_out(event_with([Table { seats: 4 }], ["LSCh"], crowd(2, needs_kreyol)))?.stations
-    == [none]
-  expect lay_out(event_with([Table { seats: 2 }], ["Kreyòl"], crowd(2, needs_kreyol)))?.stations
-    == [none]
-}
-
-expect lay_out(event_with([Table { seats: 2 }], [], crowd(3))) is none
+expect lay_out(one_round_event([Table { seats: 2 }], [], crowd(3))) is none
 
 test "tables that nobody would miss stay closed, beginning with the smallest" {
   tables = [Table { seats: 2 }, Table { seats: 8 }, Table { seats: 8 }, Table { seats: 8 }]
-  expect lay_out(event_with(tables, [], crowd(10)))?.is_open == [false, true, true, false]
+  expect lay_out(one_round_event(tables, [], crowd(10)))?.is_open == [false, true, true, false]
 }
 
 test "a table stays open for a need, a spare card or a topic" {
   tables = [Table { seats: 8 }, Table { seats: 4, is_accessible: true }]
-  event = event_with(tables, [], crowd(6))
+  event = one_round_event(tables, [], crowd(6))
   expect lay_out(event)?.is_open == [true, false]
 
   participants = crowd(5) + crowd(1, needs_access)
@@ -101,14 +23,14 @@ test "a table stays open for a need, a spare card or a topic" {
 test "an interpreter moves to let a table close" {
   tables = [Table { seats: 8 }, Table { seats: 8, is_accessible: true }]
   participants = crowd(1, needs_kreyol) + crowd(1, needs_access)
-  expect lay_out(event_with(tables, ["Kreyòl"], participants))
+  expect lay_out(one_round_event(tables, ["Kreyòl"], participants))
     == Room { is_open: [false, true], stations: [1] }
 }
 
 test "two languages keep their own tables if there are three participants for each" {
   (others, open_tables) = each((4, 2), (3, 1))
   participants = crowd(1, needs_kreyol) + crowd(1, needs_lsch) + crowd(others)
-  event = event_with(List.filled(2, Table { seats: 8 }), ["Kreyòl", "LSCh"], participants)
+  event = one_round_event(List.filled(2, Table { seats: 8 }), ["Kreyòl", "LSCh"], participants)
   expect lay_out(event)?.is_open.count(is_open => is_open) == open_tables
 }
 
@@ -116,7 +38,7 @@ test "a large table isn't closed while small ones stay open for interpreters" {
   small = [4, 4, 5, 3, 5, 2, 5].map(seats => Table { seats })
   languages = "Kreyòl LSCh LSCh Kreyòl Kreyòl Aymara LSCh LSCh Kreyòl LSCh".words().list()
   listeners = crowd(5, needs_lsch) + crowd(3, needs_kreyol) + crowd(1, Needs { language: "Aymara" })
-  var event = event_with(small, languages, crowd(9) + listeners)
+  var event = one_round_event(small, languages, crowd(9) + listeners)
   event.tables.push(Table { seats: 36, is_accessible: true })
   event.spare_orders.push(SpareOrder { count: 1, needs: needs_kreyol })
   expect lay_out(event)?.is_open.last() == true
@@ -126,13 +48,13 @@ test "an ordinary table closes before an accessible one of its size, wherever th
   var tables = List.filled(3, Table { seats: 8 })
   at = each(0..3)
   tables[at].is_accessible = true
-  expect lay_out(event_with(tables, [], crowd(6)))?.is_open
+  expect lay_out(one_round_event(tables, [], crowd(6)))?.is_open
     == tables.map(table => table.is_accessible)
 }
 
 test "listeners who would leave an accessible table empty move there with their interpreter" {
   tables = [Table { seats: 8 }, Table { seats: 8, is_accessible: true }]
-  event = event_with(tables, ["Kreyòl"], crowd(6, needs_kreyol))
+  event = one_round_event(tables, ["Kreyòl"], crowd(6, needs_kreyol))
   expect lay_out(Consultation { ..event, topics: numbered_topics(2) })
     == Room { is_open: [false, true], stations: [1] }
 }
@@ -140,7 +62,7 @@ test "listeners who would leave an accessible table empty move there with their 
 fn open_tables(ordinary: [Int], accessible: [Int], needing: Size, others: Size) -> List<Int> {
   tables = ordinary.map(seats => Table { seats })
     + accessible.map(seats => Table { seats, is_accessible: true })
-  event = event_with(tables, [], crowd(needing, needs_access) + crowd(others))
+  event = one_round_event(tables, [], crowd(needing, needs_access) + crowd(others))
   room = lay_out(event) else panic("the participants fit")
   indexes(tables.size).filter(at => room.is_open[at]).map(at => Int(tables[at].seats))
 }

@@ -26,6 +26,21 @@ pub fn crowd(count: Size, needs: Needs = Needs {}) -> List<Participant> {
   List.filled_by(count, at => Participant { name: "Person {at + 1}", needs })
 }
 
+// It has an interpreter for each of these languages.
+pub fn one_round_event(
+  tables: [Table],
+  languages: [Str],
+  participants: [Participant],
+) -> Consultation {
+  Consultation {
+    rounds: 1,
+    topics: numbered_topics(1),
+    tables: copy tables,
+    interpreters: languages.map(language => Interpreter { name: "Elisa", language }),
+    participants: copy participants,
+  }
+}
+
 pub fn seated_at(table: Size, count: Size, needs: Needs = Needs {}) -> List<Seat> {
   List.filled(count, Seat { needs, table })
 }
