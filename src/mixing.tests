@@ -1,7 +1,7 @@
 import ./agendas { Timing, assign_topics }
 import ./floor { Start }
 import ./homes { find_homes }
-import ./room { lay_out }
+import ./layout { lay_out }
 import ./samples { Sketch }
 
 test "a swap's cost is the change in the total" (sketch: Sketch, timing: Timing, seed: Int) {

@@ -6,9 +6,10 @@ import ./consultation { Consultation }
 import ./floor { Floor, Start }
 import ./homes { find_homes }
 import ./interpreting { is_listener }
+import ./layout { lay_out }
 import ./mixing { MixOptions, mix, total_cost }
 import ./plan { Draft, Guest, Plan }
-import ./room { Room, lay_out }
+import ./room { Room }
 import ./seats { Seat }
 import ./ushering { bring_company, keeps_people_apart }
 

@@ -1,7 +1,7 @@
 import random
 import ./allotment { groups_of }
 import ./consultation { Interpreter, Needs, Participant, SpareOrder, Table }
-import ./room { lay_out }
+import ./layout { lay_out }
 import ./samples { Language, Sketch, crowd, needs_kreyol, needs_lsch, one_round_event }
 
 test "an interpreter goes to the accessible table only if a listener needs it" {
