@@ -44,8 +44,13 @@ fn open_twin(room: Room, event: Consultation, table: Size) -> Size? {
   twins.min_by(at => (room.stations.has(at), -at))
 }
 
-// How a layout does once others have joined those who lack company. Lower is better.
+// How a room does once others have joined those who lack company. Neither figure makes up for the
+// other, so of two rooms, it may be that neither is as good as the other.
 data Mingling { thinness: Int, company_lacking: Int }
+
+fn Mingling.is_as_good_as(self, other: Mingling) -> Bool {
+  @thinness <= other.thinness and @company_lacking <= other.company_lacking
+}
 
 fn mingling(room: Room, event: Consultation) -> Mingling {
   zones = room.zones(event)
@@ -57,7 +62,13 @@ fn mingling(room: Room, event: Consultation) -> Mingling {
 }
 
 // Opens more accessible tables, largest first, if that gives more company to those who need them.
-// It opens the fewest that do as much good as any could without making the tables thinner.
+// It finds the most that can open without making the tables thinner, and then opens the fewest that
+// do as much good.
+//
+// Each trial seats everyone, so both searches halve the range. That assumes that more open tables
+// are never less thin, and never give less company. It's nearly always so, but the ordinary tables
+// that close in their place can upset it. The searches may then miss the best count. They still
+// only return one that they've tried, so any change adds company, and never thins the tables.
 pub fn reopen_for_company(demand: Demand, take room: Room) -> Room {
   event = demand.event
   closed = indexes(event.tables.size)
@@ -69,19 +80,29 @@ pub fn reopen_for_company(demand: Demand, take room: Room) -> Room {
   if now.company_lacking == 0 { return room }
 
   counts = List.filled_by(closed.size, at => Size(at + 1))
-  most = counts.partition_point(count => {
+  most = last_that_passes(counts, count => {
     mingling(with_open(demand, room, closed[..count]), event).thinness <= now.thinness
-  })
+  }) else return room
 
   least_lacking = mingling(with_open(demand, room, closed[..most]), event).company_lacking
-  if most == 0 or least_lacking >= now.company_lacking { return room }
+  if least_lacking >= now.company_lacking { return room }
 
-  too_few = counts[..most - 1].partition_point(count => {
-    trial = mingling(with_open(demand, room, closed[..count]), event)
-    trial.company_lacking > least_lacking or trial.thinness > now.thinness
-  })
+  goal = Mingling { thinness: now.thinness, company_lacking: least_lacking }
+  fewest = first_that_passes(counts.filter(count => count < most), count => {
+    mingling(with_open(demand, room, closed[..count]), event).is_as_good_as(goal)
+  }) else most
 
-  with_open(demand, room, closed[..too_few + 1])
+  with_open(demand, room, closed[..fewest])
+}
+
+// Takes it that the counts which pass come before the others.
+fn last_that_passes(counts: [Size], passes: fn(Size) -> Bool) -> Size? {
+  counts[..counts.partition_point(passes)].last()
+}
+
+// Takes it that they come after the others.
+fn first_that_passes(counts: [Size], passes: fn(Size) -> Bool) -> Size? {
+  counts.get(counts.partition_point(count => not passes(count)))
 }
 
 // Returns the room with these tables open, and without the ordinary ones that it then doesn't need.

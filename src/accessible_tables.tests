@@ -34,3 +34,16 @@ test "no accessible table stays open if nobody could join, or it would leave few
   expect open_tables([], [10, 6], needing: 7, others: 2) == [10]
   expect open_tables([8], [6, 2], needing: 6, others: 8) == [8, 6]
 }
+
+test "halving only returns a count that passes, and the right one if they're in order" (
+  passes: List<Bool>,
+) {
+  counts = indexes(passes.size)
+  last = last_that_passes(counts, count => passes[count])
+  first = first_that_passes(counts, count => passes[count])
+  expect [first, last].all(found => if found is some(count) { passes[count] } else { true })
+  if passes.is_sorted() { expect first == passes.find(true) }
+  if passes.reversed().is_sorted() {
+    expect last == passes.find_last_where(is_passing => is_passing)
+  }
+}
