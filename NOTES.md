@@ -53,7 +53,8 @@ These are the ones that neither SPEC.md nor README.md gives.
 
 ### Company in a fresh plan
 - Company is counted in each round: at all of the accessible tables together, and at each interpreter's
-  table by itself. It comes before closing the smallest tables and filling the rest evenly.
+  table by itself. It comes before closing the smallest tables and filling the rest evenly. Spare cards
+  and interpreters aren't company.
 - The accessible tables that stay open for company are the largest, and none opens if nobody more could
   join.
 - Where there's no free seat for company, a spare card that can sit elsewhere changes places with a
@@ -108,6 +109,9 @@ These come before the rules above, where they differ.
 - Leaving people and interpreters where they are comes after spare cards, and before wishes. The last
   thing that counts is the number of different participants met.
 - If there isn't room for all of the newcomers, the refusal names those who are listed last.
+- In the end nobody could lack less by moving alone, except to a table that an interpreter of their
+  language has just left. In a large room, the search for fewer withdrawals, more wishes and more neighbors
+  may stop early.
 - A spare card is withdrawn only to seat someone or meet a need, even in just one round, or because its
   interpreter is gone and nobody took over. In that last case it goes even if another route would have
   given it an interpreter. The others keep their routes and numbers, and none is added.

@@ -1,43 +1,59 @@
 # table-cards
 
-Seats the participants of a consultation at discussion tables, round by round, so that they meet as
-many different people as possible and get the topics that they asked for. It writes the papers for
-the day, in Spanish or English.
+This program seats the participants of a public consultation at discussion tables. People change tables
+between rounds, so that they meet as many others as possible and get the topics that they asked for.
+Nobody discusses a topic twice. Anyone who needs an interpreter or an accessible table gets one, or the
+program tells you that they didn't.
+
+You give it an event file and an attendance list, and it writes the papers for the day, in Spanish or
+English. If people cancel or sign up after you've printed them, it tells you which papers to replace.
+
+## Making a plan
+Build the program, and run it on the example:
 
     stet release -o out/table-cards
     out/table-cards example/event.txt example/people.csv --out tmp/papers
 
-Open the pages in a browser, and print them on Letter or A4.
+It prints a report, which begins like this:
+
+    Cabildo constitucional de Temuco (plan 916FAA)
+    34 participants, 4 spare cards, 6 tables, 3 rounds
+
+    No shortages.
+
+It also writes these files to tmp/papers. Open the pages in a browser, and print them on Letter or A4.
 
 | File | What it has |
 |-|-|
-| route-cards.html | A card for each participant, with their table and topic for each round |
-| spare-cards.html | Numbered cards for people who arrive unannounced. Each has its own seats |
-| facilitator-packs.html | For each table, its rosters and a numbered note sheet for each round |
-| report.txt | Shortages, how well the groups mix, and how to set up the room. It's also printed |
-| plan.json | The plan itself, for `--keep`. It lists people's needs, like the papers. Don't edit it |
-| reprints.html | Only with `--keep`: the new and replaced cards and rosters |
+| route-cards.html | Each participant has a card, with their table and topic for each round. |
+| spare-cards.html | These numbered cards are for people who arrive unannounced. Each has its own seats. |
+| facilitator-packs.html | Each table has a roster and a numbered note sheet for each round. |
+| report.txt | The report lists any shortages, and says how well the groups mix and how to set up the room. |
+| plan.json | This is the saved plan, which `--keep` reads. It lists people's needs. Don't edit it. |
 
-The same input always gives the same plan, and `--seed 2` gives another. Each card, roster and note
-sheet shows its plan's code. Without `--keep`, any edit to the input can move everyone, so never mix
+A shortage is a need that isn't met, or a spare card that you ordered and that has no seat. The papers
+are still written, and a person's card and rosters warn of what they lack. The report also names anyone
+who is the only participant at their table, as in `Alone in round 2: Ana Soto, at table 1`. That isn't a
+shortage, and nobody is moved for it.
+
+Where people who need access or an interpreter are over half of the participants at their tables, others
+take the free seats there to keep them company. More accessible tables may stay open for that too. Needs,
+spare cards and having three participants at each table come first.
+
+The same input always gives the same plan, and `--seed 2` gives another. Each card, roster and note sheet
+shows its plan's code. Any edit to the input can move everyone, unless you give `--keep`, so never mix
 papers whose codes differ.
 
-In a fresh plan, while people who need access or an interpreter are over half of the participants at their
-tables, others take the free seats there. For access, more accessible tables stay open too. Needs, spare
-cards and three participants for each table come first.
-
-If a table has just one participant in a round, the report says so, as in `Alone in round 2: Ana Soto,
-at table 1`. Spare cards and interpreters aren't company. It's no shortage, and nobody is moved for it.
-
-A table's rosters share pages. Each gives its own table, round and plan code, in a line that the browser
-is asked to repeat if the roster runs on to another page.
-
 If the output folder has another saved plan, even a damaged one, the run is refused and changes nothing.
-Write to a new folder, or give `--replace` if you no longer need that plan. Repeating a command with the
-same input is always fine.
+Write to a new folder, or give `--replace` if you no longer need that plan. You can always repeat a
+command with the same input.
 
-The exit code is 0 if all is well, 1 if the papers were written but there's a shortage, 2 if the input
-is wrong or can't be planned or the folder holds another plan, and 3 if the output couldn't be written.
+| Exit code | What it means |
+|-|-|
+| 0 | All is well. |
+| 1 | The papers were written, but there's a shortage. |
+| 2 | The input is wrong or can't be planned, or the folder holds another plan. |
+| 3 | The output couldn't be written. |
 
 ## The event file
 
@@ -56,7 +72,8 @@ is wrong or can't be planned or the folder holds another plan, and 3 if the outp
   there have to be at least as many topics as rounds. Lines that begin with `#` are ignored.
 - What follows a `|` is optional, apart from an interpreter's language.
 - A table's number is its seats, which hold participants, spare cards and interpreters. The
-  facilitator's chair is extra.
+  facilitator's chair is extra. Tables that aren't needed stay closed, so list smaller sizes if you want
+  smaller groups.
 - Without `print in`, the papers are in Spanish. The report is always in English.
 - Without `spare cards`, there's one ordinary card for every ten participants, as far as seats go.
 
@@ -76,143 +93,129 @@ Save it as CSV in UTF-8, with commas or semicolons.
 - `accessible` is `yes`, `sí` or `x` if they need an accessible table, and otherwise blank or `no`.
 
 Two stray quotes turn the lines between them into one cell, just as a comment of several lines does. So
-if any cell of a row, even the row of headings, holds both a line break and the list's own separator,
-there's a warning for that row on standard error, after the report:
+if a cell holds both a line break and the list's separator, even among the headings, a warning follows the
+report on standard error:
 
     table-cards: people.csv:2: lines 2 to 4 were read as one row. If they are several people, check the quotes
 
 **Those lines are still read as one row,** so anyone inside the quotes has no card until you mend them.
 A warning changes neither the papers, the report nor the exit code, and a run that's refused gives only
-its error. A cell with only a line break, or only the separator, gives no warning. So quotes can still
-hide part of a row, or a line that has none of the list's separators, and `"Beto,2"` passes for a name.
+its error.
 
 ## Late changes
-Once the cards are printed, edit the attendance list and revise the plan into another folder:
+Once the cards are printed, edit the attendance list and revise the plan into another folder. In
+example/people-late.csv, Luis Flores has canceled and Zoe Aravena has signed up:
 
-    out/table-cards example/event.txt example/people.csv --keep tmp/papers --out tmp/papers-2
+    out/table-cards example/event.txt example/people-late.csv --keep tmp/papers --out tmp/papers-2
 
-You may also edit the event file's `interpreter` lines. The rest of it has to be the same, comments and
-spacing aside. The new folder gets all of the revised papers, but you only need to print reprints.html,
-and do what the end of the report says:
+The report now ends with what you have to do:
 
     CHANGES
-    Withdraw card: Beto
-    Withdraw spare card: 1
-    New card: Zoe
-    Replace card: Hugo
+    Withdraw card: Luis Flores
+    New card: Zoe Aravena
+    Replace rosters: table 1
     Replace rosters: table 2
+    Replace rosters: table 5
+    Replace rosters: table 6
 
-The plan keeps its code, and each new paper shows its revision too, as in "Plan 1A710E, revision 2".
-Note sheets never change. **Always give `--keep` the folder whose changes you last carried out.** Two
-runs from one folder are two different revisions with the same number. A folder from before there was
-`--keep` has no saved plan. The same input and seed usually write the same papers again, with one, but
-check that the plan's code is the same.
+The new folder gets all of the revised papers, but you only need to print its reprints.html, which has
+the new and replaced cards and rosters. The plan keeps its code, and each new paper shows its revision
+too, as in "Plan 916FAA, revisión 2". Note sheets never change.
+
+**Always give `--keep` the folder whose changes you last carried out.** Two runs from one folder are two
+different revisions with the same number.
 
 - People are matched by name, in any order. Whoever has left the list frees their seats.
 - The open tables and their topics stay. People keep their routes, even if their wishes change, and
   move only if they lack something that they need and another route lacks less.
-- For newcomers and movers, seats for everyone come first, and then needs, spare cards, wishes and new
-  neighbors. So one person's need can cost several spare cards, if an interpreter needs a seat all day.
 - There's always room for as many newcomers as there are cancellations and spare cards together.
-- Interpreters are matched by name and language, in any order. If one is gone, another of that language
-  who has no table takes over their seat, and the cards that named them are replaced. Tables with more
-  listeners are served first.
-- If nobody takes over, their listeners move if another route lacks less, and otherwise it's a shortage.
-  A spare card that named them is withdrawn, before anyone is placed.
+- For newcomers and people who move, seats for everyone come first, and then needs, spare cards, wishes
+  and new neighbors. So one person's need can cost several spare cards, if an interpreter needs a seat.
+- You may also edit the `interpreter` lines, which are matched by name and language. The rest of the event
+  file has to be the same, apart from comments and spacing.
+- If an interpreter is gone, another of that language who has no table takes over their seat, and the
+  cards that named them are replaced. Tables with more listeners are served first.
+- If nobody takes over, the listeners move if another route lacks less, and otherwise it's a shortage. A
+  spare card that named the interpreter is withdrawn, before anyone is placed.
 
-It exits with 2 and writes nothing if the saved plan is missing or damaged, the two folders are the
-same, the event differs in more than its interpreters, or there's no room for someone. A run without
-`--keep` then plans afresh.
+The run exits with 2 and writes nothing if the saved plan is missing or damaged, the two folders are the
+same, the event differs in more than its interpreters, or there's no room for someone. You can still plan
+afresh without `--keep`, and print everything again.
 
-**The limit.** If just one person needs placing, no shortage of theirs is avoidable under these rules.
-Several are placed one at a time, and then choose again in small groups. In the end nobody could lack
-less by moving alone, apart from going to a table that an interpreter of their language has just left.
-But a shortage or a withdrawal may remain that moving several people at once would avoid. In small, crowded
-rooms with two or three people to place, that happened about 4 times in 1,000, and it's likelier with more.
-Room for newcomers is counted before anyone moves, so nobody is moved to make it.
+## Limits
+**In the attendance list**
+- In a list with commas, `Beto;Kreyòl` passes for the name of someone with no needs, and so does
+  `"Beto,2"`. There's no warning for these, or for quotes that hide only part of a row or a line with no
+  separator. Read through the names on the cards.
 
-## What's proved, checked and tested
-**Checked on every run,** before anything is written. It's proved that no plan, fresh or revised, can
-skip this check. One that failed it would stop the run:
+**In a fresh plan**
+- Someone who needs the only accessible table can decide its topics, even if most people want others.
+- The mixing, the wishes and the company aren't always the best possible.
+- The planner tries every place for up to six interpreters, in a room with up to five tables or three
+  kinds of table. A kind is a size, with or without access. Beyond that, it may report a shortage that
+  another seating would avoid. With 8 to 12 interpreters and no seat to spare, that happened in 2 to 10 of
+  every 100 rooms.
+
+**In a revision**
+- `--keep` never opens a closed table or brings back a withdrawn spare card.
+- After interpreters change, a fresh plan may serve listeners whom a revision can't. A revision leaves
+  other people where they are, and an interpreter needs a seat at one table all day.
+- If just one person needs placing, they lack as little as these rules allow. With several, a shortage or a
+  withdrawal may remain that moving them all at once would avoid. In small, crowded rooms with two or three
+  people to place, that happened about 4 times in 1,000, and it's likelier with more.
+- Nobody is moved to make room for a newcomer.
+- A folder from before there was `--keep` has no saved plan. The same input and seed usually write the
+  same papers again, with one, but check that the plan's code is the same.
+
+**Time**
+- A room of 50 takes under a second, 5,000 people take about 8 seconds, and 20,000 about 20. It can take
+  twice that where people with needs have to be given company.
+- A small revision is usually much quicker than a fresh plan. One for 20,000 people takes 3 to 10 seconds,
+  or a minute and a half if every name is new.
+
+## What's proved and what's only tested
+**These rules are checked on every run,** before anything is written. It's proved that no plan can skip
+the check, and one that failed it would stop the run.
 - Every participant and spare card has exactly one seat in each round, and never repeats a topic.
 - No table exceeds its size, counting its interpreters and all the spare cards.
-- A spare card that's made for an interpreter or an accessible table has one in every round.
-- Each interpreter who's on duty is at an open table.
+- A spare card that's made for a need has it met in every round, and interpreters are only sent to open
+  tables.
 - A revision keeps the plan's code, its open tables and their topics.
-- A participant keeps the very same card if it lacked nothing, names no interpreter who's gone, and their
-  name and needs are the same. A spare card may be withdrawn even if nothing is wrong with it.
-- Swapping an interpreter for another of the same language leaves their listeners on the same routes, with
-  an interpreter in every round. This is checked for participants whose cards lacked nothing and whose
-  needs are the same. For other listeners and for spare cards, it's only tested.
+- A participant keeps the very same card if it lacked nothing, their name and needs are the same, and it
+  names no interpreter who's gone. If that interpreter was only swapped for another of the same language,
+  they keep their route, and have an interpreter all along it.
 
-**Proved** of every plan that passes it:
-- The topics on a route have different names.
-- The list behind a roster has exactly the people whose routes lead to that table, once each. They and
-  the table's interpreters fit its seats.
-- Every participant and seated spare card has a card with the plan's code. For each round it has their
-  table, that table's topic, and a warning if they lack an interpreter or an accessible table that they
-  need.
-- Every table in use has a pack with its number, and a roster for each round with the same topic.
-  Everyone who sits there has a row, with those warnings and the next table on their route.
-- Each roster gives the number of the table that its people's routes lead to, its round and the plan's
-  code.
-- The report names everyone who lacks an interpreter or an accessible table, and says which.
-- The report has a line for each round in which a participant sits alone, and such a line is made for
-  nobody else. That it gives the right name, round and table, and where it comes, are only tested.
-- A run makes one plan. The files that it hands over to be saved are that plan's, and so is the report
-  that it prints.
-- A revision withdraws exactly the printed cards that the revised plan no longer has. Every card or
-  roster that's new, or differs from the printed one, is in reprints.html. Each change has a line in the
-  report. That the line names the right card or table, and that nothing is reprinted needlessly, are only
-  tested.
-- Once they're saved and printed, the exit code is 1 if someone lacks what they need or a spare card
-  that the event file ordered has no seat, and otherwise 0. If saving or printing fails, it's neither.
-- A run that saves its papers goes on to its warnings, after the report. Finding the rows to warn about,
-  and printing a line for each, are only tested.
+**These are proved,** for every plan that passes the check.
+- Every participant and seated spare card has a card, and a row on the roster of each table that it sends
+  them to. The card and the roster show the same table, round, topic and plan code.
+- If someone lacks an interpreter or an accessible table, their card, their roster and the report all say
+  so.
+- The report has a line for each round in which a participant sits alone.
+- A revision withdraws exactly the cards that the revised plan no longer has. Every new or changed card or
+  roster is in reprints.html, and every change has a line in the report.
+- The papers and the report of a run all come from one plan. Once they're saved and printed, the exit code
+  is 1 if there's a shortage, and otherwise 0.
 
-The proofs begin with the consultation as it was read, and end with the text that's handed over to be
-saved. They say what that text contains, and not what else it has, in what order, or how a browser
-draws it. They take the phrases and the escaping of HTML on trust, and don't rule out a crash.
+The proofs begin with the input as it was read, and end with the text that's handed over to be saved. They
+show that this text has what it should, and not that it has nothing else. They take its wording and the
+escaping of HTML on trust, and they don't rule out a crash.
 
-The rules about keeping cards and routes rely on recognizing the printed plan's people, interpreters and
-languages in the edited files. That matching is only tested.
+**Everything else is only tested.** That includes these jobs:
+- Reading the two files, warning about quotes, and recognizing a printed plan's people and interpreters in
+  the edited files.
+- Finding a plan whenever there are enough seats and topics, avoiding shortages, and choosing who sits
+  where. In small rooms, the tests compare the shortages and a newcomer's route with a search of every
+  seating.
+- The wording and order of the papers and the report, the note sheets and the revision marks. The tests
+  read the papers back in both languages, for up to 5,000 people, and follow chains of revisions.
+- Naming the right person, card or table in a line about sitting alone or about a change, and reprinting
+  nothing needlessly.
+- Saving the files and reading a saved plan back, even with a failing disk, a power cut or two runs at
+  once.
 
-**Only tested:**
-- Reading the input, including that direction marks change nothing, and writing the files, including on a
-  full or failing disk, through a kill or a power cut, and by two runs at once. That no run loses a saved
-  plan without `--replace`.
-- The rest of the papers: their wording, the note sheets, the interpreters' names and the tables that
-  they're sent to, the rounds and the numbers of spare cards in the report, and that there's no extra card,
-  row or warning. test/papers.py reads the papers back in both languages, and compares them with the input
-  and with each other, for up to 5,000 people.
-- That there's a plan whenever there are enough seats and topics.
-- That a fresh plan's shortage is only reported if no seating could avoid it. The planner tries every place for up
-  to six interpreters, in a room with up to five tables or three kinds of table, where a kind is a size
-  with or without access. test/shortages.py tries up to six interpreters: against a search of all
-  seatings at up to five tables, and at up to nine in full rooms that are known to have a seating with
-  no shortage. Beyond those limits, the planner may miss a better place for them. In rooms with no seat
-  to spare and 8 to 12 interpreters, it reported an avoidable shortage in 2 to 10 of every 100.
-- That a saved plan reads back, and damage to it is noticed. The refusals, and that `--keep` leaves its
-  folder as it was.
-- Revision numbers and marks, the order and wording of the changes, and that there's no extra change or
-  reprint. That note sheets never change. test/revisions.py follows the changes through chains of
-  revisions, and compares the papers in hand with each revised plan's, for up to 2,000 people.
-- That no revised paper names an interpreter who's gone. Who takes over their seat is compared with a plain
-  model, in rooms of up to four tables.
-- Who moves, where newcomers and interpreters go, which spare cards are withdrawn, and that there's room.
-  One person's route is compared with every possible one, in rooms of up to four tables. In a large room,
-  the search for fewer withdrawals, more wishes and more neighbors may stop early.
-- Which tables stay closed, and that every interpreter on duty has a listener.
-- That others join people with needs. In drawn rooms of up to eight tables, every round is searched for
-  someone who could have. Moving several people or interpreters at once might give more company.
-- How well the groups mix and the wishes are met. The result isn't always the best possible.
+Nothing tests how the pages look, so see a print preview before the day. A table's rosters share pages,
+and the browser is asked to repeat a roster's table, round and plan code if it runs on to another page.
 
-Nothing tests how the pages look, or that your browser repeats a long roster's head, so see a print
-preview before the day.
-
-A room of 50 takes under a second, 5,000 people take about 8 seconds, and 20,000 about 20. It can be up to
-twice that where people with needs have to be given company. A revision of 20,000 takes 3 to 10 seconds,
-or a minute and a half if every name is new. Placing a few listeners and their interpreters in a full room
-of 1,000 usually takes about a second. test/speed.py and slow/long_days.py check that it's no slower than
-planning that room, for up to ten rounds. It can be somewhat slower than that with twenty rounds, or with
-ten newcomers in a room of 200.
+## Changing the program
+AGENTS.md says where things are in the code. NOTES.md has the rules that must always hold, and the finer
+rules that this page leaves out.

@@ -1,6 +1,7 @@
-// A slow model of placing one person in a printed plan, written from the rules in NOTES.md. It
-// tries every route, every set of spare cards and every table for each interpreter, and shares no
-// code with the search. It also models the handover between interpreters that comes before.
+// A slow model of placing one person in a printed plan, written from the rules in README.md and
+// NOTES.md. It tries every route, every set of spare cards and every table for each interpreter,
+// and shares no code with the search. It also models the handover between interpreters that comes
+// before.
 import ./consultation { Consultation, Needs }
 import ./plan { Draft, Guest, Plan, fits_the_tables }
 import ./samples { has_listener }

@@ -253,7 +253,7 @@ test "seven people who need access each meet at least 15, whatever tables are li
   for guest in 0..7 { expect neighbor_count(plan, guest) >= 15 }
 }
 
-// What follows is written from the rules in NOTES.md, and shares no code with the planner.
+// What follows is written from README.md and NOTES.md, and shares no code with the planner.
 
 // For the accessible tables together, and then for each interpreter's table, by how many those who
 // need it outnumber the other participants there. `seats` has each participant's table.
